@@ -1,0 +1,47 @@
+// Exact amounts of Chinese yuan. Every rounding is upward, so that a quote is never too low.
+
+pub type Yuan = Decimal(6)
+
+// The price of one piece. Sellers use 0 to mean "ask us", so that isn't a price. The upper limit
+// keeps every total inside an i128.
+pub type Price = Yuan where 0 < it <= 1_000_000_000
+
+// A number of pieces, whose limit has the same purpose.
+pub type Count = Int where 0 <= it <= 1_000_000_000_000
+pub type PositiveCount = Count where it >= 1
+
+// An amount to pay, in hundredths of a yuan.
+pub type Fen = i128 where it >= 0
+
+const millionths_per_fen = 10_000
+
+// Returns what these pieces cost, in millionths of a yuan.
+pub fn exact_cost(price: Price, pieces: Count) -> i128 { i128(price.units) * pieces }
+
+// Returns what one line of an order costs.
+pub fn line_cost(price: Price, pieces: Count) -> Fen {
+  claim (result - 1) * 10_000 < price.units * pieces <= result * 10_000
+
+  (exact_cost(price, pieces) + millionths_per_fen - 1) / millionths_per_fen
+}
+
+// Returns one module's share of a total.
+pub fn share(total: Fen, modules: PositiveCount) -> Fen {
+  claim (result - 1) * modules < total <= result * modules
+
+  if total % modules == 0 { total / modules } else { total / modules + 1 }
+}
+
+pub fn amount_text(amount: Fen) -> Text {
+  "¥{(amount / 100).text().with_commas()}.{Int(amount % 100).zero_pad(2)}"
+}
+
+// Shows at least two places, and more only if the price has them.
+pub fn price_text(price: Price) -> Text {
+  var digits = price.text().with_commas()
+  for _ in 0..4 {
+    if digits.ends_with("0") { _ = digits.pop() }
+  }
+
+  "¥{digits}"
+}

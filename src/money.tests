@@ -1,0 +1,27 @@
+test "a line is rounded up to the fen" {
+  expect line_cost(0.0021, 100) == 21
+  expect line_cost(0.0021, 101) == 22
+  expect line_cost(0.000001, 1) == 1
+}
+
+test "the largest line is exact" {
+  expect amount_text(line_cost(1_000_000_000, 1_000_000_000_000))
+    == "¥1,000,000,000,000,000,000,000.00"
+}
+
+test share {
+  1_000, 10 => 100
+  1_001, 10 => 101
+  1, 5_000  => 1
+}
+
+test amount_text {
+  5       => "¥0.05"
+  123_450 => "¥1,234.50"
+}
+
+test price_text {
+  0.000001 => "¥0.000001"
+  0.0021   => "¥0.0021"
+  1_200    => "¥1,200.00"
+}
