@@ -1,0 +1,91 @@
+// One seller's terms for one packaging of a part, and the cheapest quantity to order on them.
+import ./money { Count, PositiveCount, Price }
+
+// An order of at least `quantity` pieces pays `unit_price` for every piece.
+pub data PriceBreak { quantity: PositiveCount, unit_price: Price }
+
+// The limit is a hundred years, which keeps a delivery date inside the calendar.
+pub type Days = Int where 0 <= it <= 36_500
+
+pub data Offer {
+  sku: Text,
+  packaging: Text,
+  minimum: PositiveCount,
+  multiple: PositiveCount,
+  stock: Count,
+  prices: List<PriceBreak>,
+  lead_days: Days,
+  expires_at: Moment,
+}
+  where not prices.is_empty(), "has no prices",
+    every i in 0..prices.size {
+      every j in 0..i { prices[j].quantity < prices[i].quantity }
+    }, "has price breaks that aren't in rising order of quantity"
+
+pub data Order { quantity: Count, unit_price: Price }
+
+// The seller takes an order for this quantity, and charges the price at this break for it.
+pub spec fn Offer.sells(self, quantity: Int, tier: Int) -> Bool {
+  @minimum <= quantity <= @stock
+    and quantity % @multiple == 0
+    and 0 <= tier < @prices.size
+    and @prices[tier].quantity <= quantity
+    and (tier + 1 == @prices.size or quantity < @prices[tier + 1].quantity)
+}
+
+// Returns the smallest order that covers the need and is charged at this price break.
+fn Offer.smallest_order(self, need: Count, tier: Size) -> Order? {
+  require tier < @prices.size
+  claim if result is some(order) {
+    order.quantity >= need
+      and @sells(order.quantity, tier)
+      and order.unit_price == @prices[tier].unit_price
+  }
+
+  claim every quantity: Int {
+    if quantity >= need and @sells(quantity, tier) {
+      result is some(order) and order.quantity <= quantity
+    }
+  }
+
+  quantity = max(max(need, @minimum), @prices[tier].quantity).round_up(@multiple)
+  if quantity > @stock { return none }
+  if @prices.get(tier + 1) is some(next) and quantity >= next.quantity { return none }
+
+  Order { quantity, unit_price: @prices[tier].unit_price }
+}
+
+fn Order.exact_cost(self) -> i128 { money.exact_cost(@unit_price, @quantity) }
+
+// Returns the cheapest order that covers the need, or none if the seller takes no order that does.
+// Of two that cost the same, the smaller wins.
+pub fn Offer.cheapest_order(self, need: Count) -> Order? {
+  // **The order covers the need, and the seller takes it at that price.**
+  claim if result is some(order) {
+    order.quantity >= need and any tier in 0..@prices.size {
+      @sells(order.quantity, tier) and order.unit_price == @prices[tier].unit_price
+    }
+  }
+
+  // **If any order would do, one is found, and no other quantity costs less.**
+  claim every tier in 0..@prices.size {
+    every quantity: Int {
+      if quantity >= need and @sells(quantity, tier) {
+        result is some(order)
+          and order.quantity * order.unit_price.units <= quantity * @prices[tier].unit_price.units
+      }
+    }
+  }
+
+  var best: Order? = none
+  for tier in 0..@prices.size {
+    order = @smallest_order(need, tier) else continue
+    if best is some(rival) and rival.exact_cost() <= order.exact_cost() { continue }
+    best = order
+  }
+
+  best
+}
+
+// An offer is already expired at the moment that it names.
+pub fn Offer.is_expired(self, now: Moment) -> Bool { @expires_at <= now }

@@ -1,0 +1,20 @@
+// Sample values for the tests of several modules.
+import ./money { Price }
+import ./offers { Offer, PriceBreak }
+
+// The time at which the tests that have no clock take place.
+pub const now = Moment.from_seconds(1_800_000_000)
+
+// Loose parts at one price, which are plentiful, come in three days and are on offer for an hour.
+pub fn loose(unit_price: Price) -> Offer {
+  Offer {
+    sku: "loose",
+    packaging: "loose",
+    minimum: 1,
+    multiple: 1,
+    stock: 1_000_000,
+    prices: [PriceBreak { quantity: 1, unit_price }],
+    lead_days: 3,
+    expires_at: now + 1h,
+  }
+}
