@@ -1,0 +1,88 @@
+const header = "assembly,part,quantity,waste_percent,setup_loss,alternatives\n"
+
+fn needs_of(rows: Str, modules: PositiveCount) -> List<Text> {
+  read(header + rows)
+    .needs(modules)
+    .map(need => "{need.pieces} {([need.part] + need.alternatives).join("|")}")
+}
+
+test "waste is rounded up to a whole piece, and the setup loss is added once" {
+  expect needs_of(",R,2,,,", 100) == ["200 R"]
+  expect needs_of(",R,2,1,,", 100) == ["202 R"]
+  expect needs_of(",R,2,0.01,,", 100) == ["201 R"]
+  expect needs_of(",R,2,1,50,", 100) == ["252 R"]
+}
+
+test "an assembly's waste uses up its parts too, in whatever order the rows come" {
+  expect needs_of("probe,R,3,10,,\n,probe,2,10,,", 50) == ["363 R"]
+}
+
+test "an assembly that's used in two places is set up once" {
+  expect needs_of(",filter,1,,,\n,probe,2,,,\nprobe,filter,1,,,\nfilter,C,1,,7,", 10) == ["37 C"]
+}
+
+test "rows are added up only if they approve the same parts" {
+  rows = ",R,1,,,S|T\n,R,2,,, T | S | S | R \n,R,4,,,"
+  expect needs_of(rows, 1) == ["3 R|S|T", "4 R"]
+  expect read(header + rows).purchasable() == ["R", "S", "T"]
+}
+
+test "a spreadsheet's export is read" {
+  text = "\u{feff}part,note,assembly,quantity,waste_percent,setup_loss,alternatives\r\n"
+    + "电阻\u{3000},\"10k, 1%\",, 2 ,,,\r\n,,,,,,\r\n"
+  expect read(text).needs(1) == [Need { part: "电阻", alternatives: [], pieces: 2 }]
+}
+
+test "a list that can't be expanded is refused" {
+  expect read(header) fails Problem.empty
+  expect read(header + ",R,1,,,\n, ,1,,,") fails Problem.unnamed_part(3)
+  expect read(header + ",probe,1,,,\nprob,R,1,,,") fails Problem.unused_assembly("prob")
+  expect read(header + ",a,1,,,\na,b,1,,,\nb,a,1,,,") fails Problem.cycle(_)
+  expect read(header + ",R,1,,,\na,a,1,,,") fails Problem.cycle(_)
+  expect read(header + ",a,1,,,R\na,R,1,,,") fails Problem.assembly_with_alternative("a")
+  expect read(header + ",a,1,,,\na,R,1,,,a") fails Problem.assembly_with_alternative("a")
+}
+
+test "a number that's out of range is refused" {
+  row = each(",R,0,,,", ",R,,,,", ",R,1.5,,,", ",R,1,-1,,", ",R,1,101,,", ",R,1,,-1,")
+  expect read(header + row) fails csv.RecordError { line: 2, .. }
+}
+
+test "a misspelled column isn't taken to mean no waste" {
+  expect read(header.replace("waste_percent", "waste") + ",R,1,5,,") fails csv.RecordError { .. }
+}
+
+test "a run that's too large is refused" {
+  trillion = 1_000_000_000_000
+  expect needs_of(",R,1,,,", trillion) == ["1000000000000 R"]
+  expect needs_of(",R,{trillion},100,,", trillion) fails Problem.too_many("R")
+  expect needs_of(",R,1,,,\n,R,1,,,", trillion) fails Problem.too_many("R")
+}
+
+type Few = Int where 1 <= it <= 3
+type Item = Int where 0 <= it <= 4
+
+// Items 0 and 1 are bought, 2 and 3 may be assemblies, and 4 is the module.
+data Use { outer: Item, inner: Item, quantity: Few }
+
+fn count_inside(uses: [Use], outer: Int, wanted: Int) -> Int {
+  if outer == wanted { return 1 }
+  uses.sum(use => if use.outer == outer {
+    use.quantity * count_inside(uses, use.inner, wanted)
+  } else {
+    0
+  })
+}
+
+test "matches walking the whole tree" (extra: List<Use>, modules: Few) {
+  var uses: List<Use> =
+    extra.first_items(12).filter(use => use.outer >= 2 and use.inner < use.outer)
+  for (outer, inner) in [(2, 0), (2, 1), (3, 2), (4, 3)] {
+    uses.push(Use { outer, inner, quantity: 1 })
+  }
+
+  names = ["R", "C", "filter", "probe", ""]
+  rows = uses.map(use => "{names[use.outer]},{names[use.inner]},{use.quantity},,,").join("\n")
+  expected = [0, 1].map(item => "{modules * count_inside(uses, 4, item)} {names[item]}")
+  expect needs_of(rows, modules).sorted() == expected.sorted()
+}
