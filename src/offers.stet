@@ -1,5 +1,5 @@
 // One seller's terms for one packaging of a part, and the cheapest quantity to order on them.
-import ./money { Count, PositiveCount, Price }
+import ./money { Count, Fen, PositiveCount, Price }
 
 // An order of at least `quantity` pieces pays `unit_price` for every piece.
 pub data PriceBreak { quantity: PositiveCount, unit_price: Price }
@@ -23,6 +23,10 @@ pub data Offer {
     }, "has price breaks that aren't in rising order of quantity"
 
 pub data Order { quantity: Count, unit_price: Price }
+
+pub fn Order.cost(self) -> Fen { money.line_cost(@unit_price, @quantity) }
+
+fn Order.exact_cost(self) -> i128 { money.exact_cost(@unit_price, @quantity) }
 
 // The seller takes an order for this quantity, and charges the price at this break for it.
 pub spec fn Offer.sells(self, quantity: Int, tier: Int) -> Bool {
@@ -54,8 +58,6 @@ fn Offer.smallest_order(self, need: Count, tier: Size) -> Order? {
 
   Order { quantity, unit_price: @prices[tier].unit_price }
 }
-
-fn Order.exact_cost(self) -> i128 { money.exact_cost(@unit_price, @quantity) }
 
 // Returns the cheapest order that covers the need, or none if the seller takes no order that does.
 // Of two that cost the same, the smaller wins.

@@ -1,6 +1,8 @@
 // Sample values for the tests of several modules.
-import ./money { Price }
+import ./money { PositiveCount, Price }
 import ./offers { Offer, PriceBreak }
+import ./parts { Need }
+import ./purchases { Listing }
 
 // The time at which the tests that have no clock take place.
 pub const now = Moment.from_seconds(1_800_000_000)
@@ -17,4 +19,14 @@ pub fn loose(unit_price: Price) -> Offer {
     lead_days: 3,
     expires_at: now + 1h,
   }
+}
+
+pub fn listed(part: Str, offer: Offer, seller: Str = "A") -> Listing {
+  Listing { seller, part, offer }
+}
+
+// `names` is the part and then its alternatives, as in "R|S".
+pub fn need(pieces: PositiveCount, names: Str) -> Need {
+  approved: List<Text> = names.split('|').map(name => "{name}")
+  Need { part: approved[0], alternatives: approved[1..], pieces }
 }

@@ -1,0 +1,36 @@
+// One line of a purchase list. Only this module can make one, so its claims hold for them all.
+import ./money { Count, Fen }
+import ./offers { Offer, Order }
+import ./parts { Need }
+
+// An offer, with who makes it and for which part.
+pub data Listing { seller: Text, part: Text, offer: Offer }
+
+// Needs that are met from the same offer make one order, so they share its stock and its discounts.
+pub type Purchase {
+  pub readonly listing: Listing,
+  pub readonly needs: List<Need>,
+  pub readonly needed: Count,
+  pub readonly order: Order,
+}
+  // **The part is approved for each need, and there's enough for them all.**
+  claim every need in @needs {
+    @listing.part == need.part or need.alternatives.has(@listing.part)
+  }
+  claim @needs.sum(need => need.pieces) == @needed <= @order.quantity
+
+  // **The seller takes the order.**
+  claim @listing.offer.minimum <= @order.quantity <= @listing.offer.stock
+  claim @order.quantity % @listing.offer.multiple == 0
+
+  // **It's the cheapest order that this offer allows.**
+  claim @listing.offer.cheapest_order(@needed) == some(@order)
+
+// Returns none unless the part is approved for all of these needs, and the offer can cover them.
+pub fn Purchase.of(listing: Listing, needs: [Need]) -> Purchase? {
+  if not needs.all(need => need.approves(listing.part)) { return none }
+  needed = try Count.of(needs.sum(need => need.pieces))
+  Purchase { listing, needs, needed, order: try listing.offer.cheapest_order(needed) }
+}
+
+pub fn Purchase.cost(self) -> Fen { @order.cost() }
