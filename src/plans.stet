@@ -1,0 +1,178 @@
+// Chooses an offer for each need.
+//
+// Most needs can be settled alone. But where two approve the same part, one may take the stock that
+// the other needs, or both may fit on one reel. Such needs form a group, and a branch-and-bound
+// search settles them together.
+import graph
+import ./money { Count, Fen }
+import ./offers { Days }
+import ./parts { Need }
+import ./purchases { Listing, Purchase }
+
+pub data Plan {
+  purchases: List<Purchase>,
+  shortages: List<Need>,
+  // False if a search ran out of steps, so that there may be a better plan.
+  is_best: Bool = true,
+}
+
+// The search is exponential, so a large group gets the best plan that this many steps find.
+const steps_per_group = 200_000
+
+// A lower score is better, and an earlier field outweighs all the later ones. No field falls when
+// another need is settled, which is what lets the search give up on a branch.
+data Score { short: Size = 0, on_expired_offers: Size = 0, cost: Fen = 0, days: Days = 0 }
+Score is Ordered
+
+// A need, with its position in the parts list and the positions of the listings that could meet it.
+data Open { position: Size, pieces: Count, options: List<Size> }
+
+// The position of the listing that meets a need, or none if it's left short.
+type Choice = Size?
+
+data Branch { choice: Choice, score: Score }
+
+// What a search has put on one listing so far.
+data Load { pieces: Count = 0, cost: Fen = 0 }
+
+type Search {
+  listings: [Listing],
+  group: [Open],
+  now: Moment,
+  steps_left: Int,
+  loads: Map<Size, Load> = Map(),
+  choices: List<Choice> = [],
+  best_choices: List<Choice> = [],
+  best_score: Score? = none,
+  is_cut_short: Bool = false,
+}
+
+fn Search.load(self, listing: Size) -> Load { @loads.get(listing) else Load {} }
+
+// Returns a listing's load with these pieces added, or none if its offer can't cover that.
+fn Search.load_with(self, listing: Size, pieces: Count) -> Load? {
+  total = try Count.of(@load(listing).pieces + pieces)
+  order = try @listings[listing].offer.cheapest_order(total)
+  Load { pieces: total, cost: order.cost() }
+}
+
+// Returns the ways to settle one more need, best first.
+fn Search.branches(self, open: Open, score: Score) -> List<Branch> {
+  var branches = List<Branch>()
+  for listing in open.options {
+    load = @load_with(listing, open.pieces) else continue
+    offer = @listings[listing].offer
+    next = Score {
+      short: score.short,
+      on_expired_offers: score.on_expired_offers + if offer.is_expired(@now) { 1 } else { 0 },
+      cost: score.cost - @load(listing).cost + load.cost,
+      days: max(score.days, offer.lead_days),
+    }
+
+    branches.push(Branch { choice: listing, score: next })
+  }
+
+  branches.push(Branch { choice: none, score: Score { ..score, short: score.short + 1 } })
+  branches.sorted_by(branch => branch.score)
+}
+
+fn Search.settle_rest(edit self, score: Score) {
+  if @choices.size == @group.size {
+    @best_choices = @choices
+    @best_score = score
+    return
+  }
+
+  open = @group[@choices.size]
+  for branch in @branches(open, score) {
+    // Until there's a whole plan, there's nothing to beat and no step is counted.
+    if @best_score is some(best) {
+      if branch.score >= best { return }
+      if @steps_left == 0 {
+        @is_cut_short = true
+        return
+      }
+
+      @steps_left -= 1
+    }
+
+    @choices.push(branch.choice)
+    if branch.choice is some(listing) {
+      before = @load(listing)
+      @loads[listing] = @load_with(listing, open.pieces) else panic("a branch fits its listing")
+      @settle_rest(branch.score)
+      @loads[listing] = before
+    } else {
+      @settle_rest(branch.score)
+    }
+
+    _ = @choices.pop()
+  }
+}
+
+// Lists each need's options with its own part first, so that an alternative doesn't win a tie.
+fn open_needs(needs: [Need], listings: [Listing]) -> List<Open> {
+  var by_part = Map<Text, List<Size>>()
+  for position, listing in listings { by_part.get_or_insert(listing.part, []).push(position) }
+
+  var opens = List<Open>()
+  for position, need in needs {
+    var options = List<Size>()
+    for part in [need.part] + need.alternatives {
+      if by_part.get(part) is some(found) { options.extend(found) }
+    }
+
+    options.retain(listing => listings[listing].offer.cheapest_order(need.pieces) is not none)
+    opens.push(Open { position, pieces: need.pieces, options })
+  }
+
+  opens
+}
+
+// Splits the needs so that no two groups have an option in common. Those with the fewest options
+// come first in a group, which makes the search's first plan a good one.
+fn independent_groups(opens: [Open]) -> List<List<Open>> {
+  var linked = graph.UnionFind.new(), first_user = Map<Size, Size>()
+  for open in opens {
+    for listing in open.options {
+      _ = linked.union(first_user.get_or_insert(listing, open.position), open.position)
+    }
+  }
+
+  labels = linked.labels(opens.size)
+  opens
+    .sorted_by(open => (open.options.size, -open.pieces))
+    .group_by(open => labels[open.position])
+    .values()
+}
+
+// Returns the plan that leaves the fewest needs short, then rests the fewest on expired offers,
+// then costs the least, and then arrives the soonest.
+pub fn best(
+  needs: [Need],
+  listings: [Listing],
+  now: Moment,
+  steps: Size = steps_per_group,
+) -> Plan {
+  var choices = List<Choice>.filled(needs.size, none), is_best = true
+  for group in independent_groups(open_needs(needs, listings)) {
+    var search = Search { listings, group, now, steps_left: steps }
+    search.settle_rest(Score {})
+    for at, open in group { choices[open.position] = search.best_choices[at] }
+    if search.is_cut_short { is_best = false }
+  }
+
+  var by_listing = Map<Size, List<Need>>(), shortages = List<Need>()
+  for position, need in needs {
+    match choices[position] {
+      some(listing) => by_listing.get_or_insert(listing, []).push(need)
+      none => shortages.push(need)
+    }
+  }
+
+  purchases = by_listing.map((listing, met) => {
+    Purchase.of(listings[listing], met) else panic("the search only chooses offers that fit")
+  })
+
+  Plan { purchases, shortages, is_best }
+}

@@ -1,0 +1,155 @@
+import ./money { Price }
+import ./offers { Offer, PriceBreak }
+import ./samples { listed, loose, need, now }
+
+fn summary(plan: Plan) -> List<Text> {
+  plan.purchases.map(p => "{p.order.quantity} {p.listing.part} from {p.listing.seller}")
+    + plan.shortages.map(short => "{short.part} is short")
+}
+
+fn planned(needs: [Need], listings: [Listing]) -> List<Text> { summary(best(needs, listings, now)) }
+
+test "a whole reel wins once it's cheaper than the loose parts" {
+  listings = [listed("R", loose(0.05)), listed("R", Offer { ..loose(0.01), multiple: 5_000 }, "B")]
+  expect planned([need(999, "R")], listings) == ["999 R from A"]
+  expect planned([need(1_001, "R")], listings) == ["5000 R from B"]
+}
+
+test "a cheaper part is bought only if it's approved" {
+  listings = [listed("R", loose(3)), listed("S", loose(2)), listed("T", loose(1))]
+  expect planned([need(5, "R|S")], listings) == ["5 S from A"]
+}
+
+test "a tie goes to the sooner offer, and then to the part on the list" {
+  sooner = listed("S", Offer { ..loose(1), lead_days: 2 })
+  expect planned([need(5, "R|S")], [listed("R", loose(1)), sooner]) == ["5 S from A"]
+  expect planned([need(5, "R|S")], [listed("S", loose(1)), listed("R", loose(1))]) == ["5 R from A"]
+}
+
+test "an expired offer is used only where no live one will do" {
+  expired = listed("R", Offer { ..loose(1), expires_at: now })
+  live = listed("R", Offer { ..loose(9), stock: 10 }, "B")
+  expect planned([need(10, "R")], [expired, live]) == ["10 R from B"]
+  expect planned([need(11, "R")], [expired, live]) == ["11 R from A"]
+}
+
+test "two needs don't both count on the same stock" {
+  scarce = listed("S", Offer { ..loose(1), stock: 100 })
+  needs = [need(60, "R|S"), need(60, "S")]
+  expect planned(needs, [scarce, listed("R", loose(2))]) == ["60 R from A", "60 S from A"]
+  expect planned(needs, [scarce]) == ["60 S from A", "S is short"]
+}
+
+test "two needs share a reel that neither would buy alone" {
+  reel = listed("T", Offer { ..loose(0.015), multiple: 1_000 })
+  listings = [listed("R", loose(0.1)), listed("S", loose(0.1)), reel]
+  expect planned([need(100, "R|T")], listings) == ["100 R from A"]
+  expect planned([need(100, "R|T"), need(100, "S|T")], listings) == ["1000 T from A"]
+}
+
+test "a search that runs out of steps still covers the needs, and says so" {
+  reel = listed("T", Offer { ..loose(0.015), multiple: 1_000 })
+  listings = [listed("R", loose(0.1)), listed("S", loose(0.1)), reel]
+  plan = best([need(100, "R|T"), need(100, "S|T")], listings, now, steps: 0)
+  expect summary(plan) == ["100 R from A", "100 S from A"] and not plan.is_best
+}
+
+// ## A model that tries every assignment and every quantity
+
+type Few = Int where 1 <= it <= 6
+type Stock = Int where 0 <= it <= 15
+type Part = r | s | t
+
+data SmallNeed { part: Part, alternative: Part, pieces: Few }
+
+data SmallOffer {
+  part: Part,
+  minimum: Few,
+  multiple: Few,
+  stock: Stock,
+  yuan: Few,
+  bulk_yuan: Few,
+  days: Few,
+  is_expired: Bool,
+}
+
+const bulk = 5
+
+fn SmallOffer.listing(self, seller: Str) -> Listing {
+  offer = Offer {
+    ..loose(1),
+    minimum: @minimum,
+    multiple: @multiple,
+    stock: @stock,
+    prices: [
+      PriceBreak { quantity: 1, unit_price: Price.units(@yuan * 1_000_000) },
+      PriceBreak { quantity: bulk, unit_price: Price.units(@bulk_yuan * 1_000_000) },
+    ],
+    lead_days: @days,
+    expires_at: if @is_expired { now - 1s } else { now + 1s },
+  }
+
+  listed(@part.name, offer, seller)
+}
+
+fn SmallOffer.least_yuan(self, pieces: Int) -> Int? {
+  var costs = List<Int>()
+  for n in max(pieces, @minimum)..=@stock {
+    if n % @multiple == 0 {
+      costs.push(n * if n >= bulk { @bulk_yuan } else { @yuan })
+    }
+  }
+
+  costs.min()
+}
+
+// Each digit of `assignment` is one need's offer, or one past the last for a shortage.
+fn model_score(needs: [SmallNeed], offers: [SmallOffer], assignment: Int) -> (Int, Int, Int, Int)? {
+  var digits = assignment, pieces = List.filled(offers.size, 0)
+  var short = 0, expired = 0, yuan = 0, days = 0
+  for wanted in needs {
+    at = digits % (offers.size + 1)
+    digits /= offers.size + 1
+    if offers.get(at) is some(offer) {
+      if offer.part != wanted.part and offer.part != wanted.alternative { return none }
+      if offer.is_expired { expired += 1 }
+      pieces[at] += wanted.pieces
+    } else {
+      short += 1
+    }
+  }
+
+  for at, offer in offers {
+    if pieces[at] == 0 { continue }
+    yuan += try offer.least_yuan(pieces[at])
+    days = max(days, offer.days)
+  }
+
+  (short, expired, yuan * 100, days)
+}
+
+test "matches trying every assignment" (all_needs: List<SmallNeed>, all_offers: List<SmallOffer>) {
+  small_needs = all_needs.first_items(4)
+  small_offers = all_offers.first_items(5)
+  var scores = List<(Int, Int, Int, Int)>()
+  for assignment in 0..(small_offers.size + 1).pow(small_needs.size) {
+    if model_score(small_needs, small_offers, assignment) is some(score) { scores.push(score) }
+  }
+
+  needs = small_needs.map(n => need(n.pieces, "{n.part.name}|{n.alternative.name}"))
+  listings = List.filled_by(small_offers.size, at => small_offers[at].listing("{at}"))
+  plan = best(needs, listings, now)
+  score = (
+    plan.shortages.size,
+    plan.purchases.sum(p => if p.listing.offer.expires_at < now { p.needs.size } else { 0 }),
+    plan.purchases.sum(p => Int(p.cost())),
+    plan.purchases.map(p => Int(p.listing.offer.lead_days)).max() else 0,
+  )
+  expect plan.is_best and scores.min() == score
+
+  // Each need is settled once, and no offer's stock is spent twice.
+  settled = plan.purchases.flat_map(p => p.needs) + plan.shortages
+  expect settled.size == needs.size
+  expect needs.all(n => settled.count(other => other == n) == needs.count(other => other == n))
+  expect Set.of(plan.purchases.map(p => p.listing.seller)).size == plan.purchases.size
+}
