@@ -1,0 +1,57 @@
+// What a plan means for the customer: its cost, its delivery and whether it can be relied on.
+import ./money { Fen, PositiveCount }
+import ./plans { Plan }
+import ./purchases { Purchase }
+
+pub data Quote { modules: PositiveCount, plan: Plan }
+
+// `indicative` means that every part has a price, but some of those prices have expired.
+pub type Standing = firm(until: Moment) | indicative | incomplete
+
+pub fn Quote.standing(self, now: Moment) -> Standing {
+  // **A firm quote has every part, and none of its offers expires before the time that it gives.**
+  claim if result is :firm(until) {
+    @plan.shortages.is_empty()
+      and now < until
+      and every purchase in @plan.purchases { until <= purchase.listing.offer.expires_at }
+  }
+
+  // A quote isn't denied that name without a reason.
+  claim (result is :incomplete) == (@plan.shortages.size > 0 or @plan.purchases.size == 0)
+  claim if result is :indicative {
+    any purchase in @plan.purchases { purchase.listing.offer.expires_at <= now }
+  }
+
+  if not @plan.shortages.is_empty() { return :incomplete }
+  first =
+    @plan.purchases.min_by(purchase => purchase.listing.offer.expires_at) else return :incomplete
+  offer = first.listing.offer
+  if offer.is_expired(now) { :indicative } else { :firm(offer.expires_at) }
+}
+
+pub fn Quote.total(self) -> Fen { @plan.purchases.sum(purchase => purchase.cost()) }
+
+// Spare pieces are charged to the run, since they have to be paid for.
+pub fn Quote.cost_per_module(self) -> Fen {
+  // **This price for each module pays for every purchase, and a fen less wouldn't.**
+  claim (result - 1) * @modules
+    < @plan.purchases.sum(purchase => purchase.cost())
+    <= result * @modules
+
+  money.share(@total(), @modules)
+}
+
+// Returns the purchases that arrive last, which set the delivery date.
+pub fn Quote.slowest(self) -> List<Purchase> {
+  claim result.is_empty() == @plan.purchases.is_empty()
+  claim every slow in result {
+    @plan.purchases.has(slow) and every purchase in @plan.purchases {
+      purchase.listing.offer.lead_days <= slow.listing.offer.lead_days
+    }
+  }
+
+  last = @plan.purchases.max_by(purchase => purchase.listing.offer.lead_days) else return []
+  @plan.purchases.filter(
+    purchase => purchase.listing.offer.lead_days == last.listing.offer.lead_days
+  )
+}
