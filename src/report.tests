@@ -1,0 +1,60 @@
+import ./offers { Offer }
+import ./plans
+import ./samples { listed, loose, need, now }
+
+fn quote_for(modules: money.PositiveCount, offer: Offer) -> Quote {
+  listings = [listed("R", Offer { ..loose(0.0021), multiple: 1_000 }), listed("V", offer, "B")]
+  Quote { modules, plan: plans.best([need(modules, "R"), need(modules, "U|V")], listings, now) }
+}
+
+test "a firm quote and an incomplete one" {
+  offer = Offer { ..loose(12.5), stock: 500, lead_days: 20 }
+  expect write([quote_for(100, offer), quote_for(1_000, offer)], ["B was slow"], now) == """
+    Quoted at 2027-01-15 16:00:00, China time
+
+    Modules  Per module      Total  Parts by    Limited by  Status
+        100      ¥12.53  ¥1,252.10  2027-02-04  V           firm until 2027-01-15 17:00:00
+      1,000           -          -  -           -           incomplete: a part is short
+
+    Warning: B was slow
+
+    Purchases for 100 modules
+    Part  Seller  SKU    Packaging  Need    Buy     Each       Cost  Days  Note
+    R     A       loose  loose       100  1,000  ¥0.0021      ¥2.10     3
+    V     B       loose  loose       100    100   ¥12.50  ¥1,250.00    20  replaces 100 of U
+
+    Purchases for 1,000 modules
+    Part  Seller  SKU    Packaging   Need    Buy     Each   Cost  Days  Note
+    R     A       loose  loose      1,000  1,000  ¥0.0021  ¥2.10     3
+    Short: no offer can supply 1,000 of U or V
+
+    """
+}
+
+test "an expired offer is marked, and the word firm doesn't appear" {
+  text = write([quote_for(1, Offer { ..loose(1), expires_at: now })], [], now)
+  expect text.contains("R and 1 more  indicative") and text.contains("replaces 1 of U; EXPIRED")
+  expect not text.contains("firm")
+}
+
+test "a date is the one in Shenzhen" {
+  expect china_time(now + 8h - 1us) == "2027-01-15 23:59:59"
+  expect china_time(now + 8h) == "2027-01-16 00:00:00"
+}
+
+test "an offer that never expires has a date that can be shown" {
+  never_expires = time.parse("9999-12-31T23:59:59Z") else panic("that's a time")
+  expect china_time(never_expires) == "9999-12-31 23:59:59"
+}
+
+test "a distributor's text can't add lines or control the terminal" {
+  forged = "x\n100 firm\u{1b}[2J"
+  text = write([quote_for(1, Offer { ..loose(1), sku: forged })], [forged], now)
+  expect not text.contains("\n100 firm") and not text.contains("\u{1b}")
+}
+
+test "a search that was cut short is mentioned" {
+  quote = quote_for(1, loose(1))
+  cut_short = Quote { ..quote, plan: plans.Plan { ..quote.plan, is_best: false } }
+  expect write([cut_short], [], now).contains("there may be a better list")
+}
