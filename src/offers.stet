@@ -1,4 +1,5 @@
 // One seller's terms for one packaging of a part, and the cheapest quantity to order on them.
+import json { Json }
 import ./money { Count, Fen, PositiveCount, Price }
 
 // An order of at least `quantity` pieces pays `unit_price` for every piece.
@@ -21,6 +22,8 @@ pub data Offer {
     every i in 0..prices.size {
       every j in 0..i { prices[j].quantity < prices[i].quantity }
     }, "has price breaks that aren't in rising order of quantity"
+
+pub Offer is Json
 
 pub data Order { quantity: Count, unit_price: Price }
 

@@ -1,0 +1,81 @@
+// Asks a distributor for stock and prices. README.md describes the API.
+import error
+import json { Json }
+import rate_limit
+import settings
+import web
+import ./offers { Offer }
+
+pub type BatchSize = Int where it >= 1
+type CallsPerMinute = Int where 1 <= it <= 0x7fff_ffff  // The most that the limiter can count.
+
+pub type Distributor {
+  pub readonly name: Text,
+  pub readonly batch_size: BatchSize,
+  api: web.Client,
+}
+
+const default_batch_size = 20
+const default_calls_per_minute = 30
+
+pub fn Distributor.new(
+  name: Str,
+  api: web.Client,
+  batch_size: BatchSize,
+  calls_per_minute: CallsPerMinute,
+) -> Distributor {
+  // The quote is due today, so a distributor that asks for a long wait counts as not answering.
+  retry = web.Retry { max_attempts: 3, statuses: [429, 500, 502, 503, 504], time_limit: 5m }
+  max_rate = rate_limit.WindowLimit { n: calls_per_minute, per: 1m }
+  Distributor { name, batch_size, api: web.Client { ..api, retry, max_rate } }
+}
+
+pub fn configured() -> List<Distributor> {
+  [
+    Distributor(
+      "A",
+      web.from_env(url: "DISTRIBUTOR_A_URL", bearer: "DISTRIBUTOR_A_TOKEN"),
+      settings.int("DISTRIBUTOR_A_BATCH_SIZE", 1) else default_batch_size,
+      settings.int("DISTRIBUTOR_A_CALLS_PER_MINUTE", 1, 0x7fff_ffff) else default_calls_per_minute,
+    ),
+    Distributor(
+      "B",
+      web.from_env(url: "DISTRIBUTOR_B_URL", bearer: "DISTRIBUTOR_B_TOKEN"),
+      settings.int("DISTRIBUTOR_B_BATCH_SIZE", 1) else default_batch_size,
+      settings.int("DISTRIBUTOR_B_CALLS_PER_MINUTE", 1, 0x7fff_ffff) else default_calls_per_minute,
+    ),
+  ]
+}
+
+data Question is Json { parts: List<Text> }
+
+// Each offer is read separately, so that a bad one doesn't spoil its batch.
+data Reply is Json { currency: Text, offers: Map<Text, List<json.RawJson>> }
+
+// What a distributor said about one part. `flaws` says why each of its other offers was left out.
+pub data Answer { offers: List<Offer> = [], flaws: List<Text> = [] }
+
+fn Reply.answer_for(self, part: Str) -> Answer {
+  var answer = Answer {}
+  for raw in @offers.get(part) else return answer {
+    offer = raw.decode<Offer>() catch e {
+      answer.flaws.push("{e}")
+      continue
+    }
+
+    answer.offers.push(offer)
+  }
+
+  answer
+}
+
+// Makes one call, and returns an answer for each of these parts, in order. Offers for other parts
+// are ignored, since nobody has approved them.
+pub fn Distributor.ask(self, parts: [Text]) -> List<Answer> {
+  proved require parts.size <= @batch_size
+  claim if succeeds { result.size == parts.size }
+
+  reply = @api.post_json<Reply>("/offers", json.encode(Question { parts }), effect: :reads)
+  if reply.currency != "CNY" { fail error.other("its prices aren't in CNY") }
+  parts.map(part => reply.answer_for(part))
+}
