@@ -1,0 +1,85 @@
+// Collects what the distributors offer for a list of parts.
+import tasks
+import ./distributors { Answer, Distributor }
+import ./purchases { Listing }
+
+// After this many batches fail in a row, a distributor is taken to be down for the rest of the run.
+const max_failures_in_a_row = 3
+
+type Source {
+  distributor: Distributor,
+  answers: Map<Text, Answer> = Map(),
+  failures_in_a_row: Size = 0,
+  last_failure: Text = "",
+}
+
+pub type Market { parts: List<Text>, sources: List<Source> }
+
+pub fn Market.new(distributors: [Distributor], parts: [Text]) -> Market {
+  Market { parts, sources: distributors.map(distributor => Source { distributor }) }
+}
+
+fn Source.is_down(self) -> Bool { @failures_in_a_row >= max_failures_in_a_row }
+
+fn Source.ask_in_batches(edit self, parts: [Text]) {
+  for batch in parts.chunks(@distributor.batch_size) {
+    if @is_down() { return }
+    answers = @distributor.ask(batch) catch e {
+      @failures_in_a_row += 1
+      @last_failure = e.operator_message()
+      continue
+    }
+
+    @failures_in_a_row = 0
+    for at, part in batch { @answers[part] = answers[at] }
+  }
+}
+
+// Each distributor has its own rate limit, so neither waits for the other.
+pub fn Market.ask(edit self) {
+  tasks.each(edit @sources, (_, source) => source.ask_in_batches(@parts))
+}
+
+pub fn Market.has_answers(self) -> Bool { @sources.any(source => not source.answers.is_empty()) }
+
+// Returns the usable offers, and a warning for each of the others.
+fn Source.listings(self) -> (List<Listing>, List<Text>) {
+  seller = @distributor.name
+  var listings = List<Listing>(), warnings = List<Text>(), skus = Set<Text>()
+  for part, answer in @answers {
+    for flaw in answer.flaws {
+      warnings.push("{seller}'s offer for {part} was left out: {flaw}")
+    }
+
+    for offer in answer.offers {
+      // If a SKU were listed twice, its stock could be spent twice.
+      if skus.add(offer.sku) {
+        listings.push(Listing { seller, part, offer })
+      } else {
+        warnings.push("{seller}'s offer for {part} was left out: it repeats the SKU {offer.sku}")
+      }
+    }
+  }
+
+  (listings, warnings)
+}
+
+pub fn Market.listings(self) -> List<Listing> { @sources.flat_map(source => source.listings().0) }
+
+// Returns the reasons that there may be better offers than those in `listings`.
+pub fn Market.warnings(self) -> List<Text> {
+  var warnings = List<Text>()
+  for source in @sources {
+    seller = source.distributor.name
+    unanswered = @parts.size - source.answers.size
+    if unanswered > 0 {
+      warnings.push(
+        "{seller} gave no answer for {unanswered} of {@parts.size.with_noun("part", "parts")}: {source.last_failure}"
+      )
+    }
+
+    warnings.append(source.listings().1)
+  }
+
+  warnings
+}
