@@ -39,22 +39,36 @@ fn read_runs(options: Options) -> (List<Text>, List<ProductionRun>) {
   }
 }
 
-fn plan_quotes(runs: [ProductionRun], market: Market, now: Moment) -> List<Quote> {
-  listings = market.listings()
-  runs.map(run => Quote { modules: run.modules, plan: plans.best(run.needs, listings, now) })
+// Offers may expire faster than the rate limit lets them be renewed, so the refreshing has to end.
+const max_refreshes = 3
+
+// Returns the quotes, and the time at which the work on them ended.
+fn work_out_quotes(runs: [ProductionRun], edit market: Market) -> (List<Quote>, Moment) {
+  var refreshes = 0
+  loop {
+    market.refresh(Clock.now())
+    listings = market.listings()
+    quoted = runs.map(run => Quote {
+      modules: run.modules,
+      plan: plans.best(run.needs, listings, Clock.now()),
+    })
+
+    // The clock is read last, since an offer may have expired during the calls or the planning.
+    now = Clock.now()
+    if refreshes == max_refreshes or not market.is_stale(now) { return (quoted, now) }
+    refreshes += 1
+  }
 }
 
 // Returns true if every quote is firm.
 fn run(options: Options) -> Bool {
   (names, runs) = read_runs(options)
   var market = Market(distributors.configured() catch e { fail Failure.bad_input("{e}") }, names)
-  market.ask()
-  if not market.has_answers() { fail Failure.no_answers(market.warnings().join("; ")) }
-  quoted = plan_quotes(runs, market, Clock.now())
+  (quoted, now) = work_out_quotes(runs, edit market)
+  warnings = market.warnings(now)
+  if not market.has_answers() { fail Failure.no_answers(warnings.join("; ")) }
 
-  // The clock is read again, since an offer may have expired during the planning.
-  now = Clock.now()
-  io.write_stdout(report.write(quoted, market.warnings(), now)) catch e {
+  io.write_stdout(report.write(quoted, warnings, now)) catch e {
     fail Failure.write_failed("the output is incomplete: {e.text()}")
   }
 

@@ -1,9 +1,10 @@
 // These tests run the real main against two fake distributors, on a simulated network and clock.
 // Each test begins on 2027-03-01 at 17:00, China time.
 import json { Json }
+import time
 import server/scenarios {
   Behavior, CommandResult, FakeResponse, PeerRequest, Peers, peer_address, run_command, set_peer,
-  set_peer_behavior, start_command, write_file,
+  set_peer_behavior, start_command, wait, write_file,
 }
 
 with scenarios
@@ -35,7 +36,12 @@ fn Item.offer_json(self, now: Moment) -> Text {
 data Asked is Json { parts: List<Text> }
 data Call { seller: Text, parts: List<Text>, at: Moment }
 
-shared type Sellers { items: List<Item>, calls: List<Call> = [] }
+// `expiries` has the end of the latest offer that was made for each SKU.
+shared type Sellers {
+  items: List<Item>,
+  calls: List<Call> = [],
+  expiries: Map<Text, Moment> = Map(),
+}
 
 Sellers is Peers {
   fn respond(edit self, request: PeerRequest) -> FakeResponse {
@@ -46,6 +52,12 @@ Sellers is Peers {
     asked = json.try_decode<Asked>(request.body) else panic("a request lists its parts")
     @calls.push(Call { seller, parts: asked.parts, at: request.at })
     expect 1 <= asked.parts.size <= batch_size
+
+    for item in @items {
+      if item.seller == seller and asked.parts.has(item.part) {
+        @expiries[item.sku] = request.at + item.life
+      }
+    }
 
     members = asked.parts.map(part => {
       items = @items.filter(item => item.seller == seller and item.part == part)
@@ -65,6 +77,12 @@ fn Sellers.kept_to_the_rate(self) -> Bool {
     @calls.count(call => call.seller == first.seller and first.at <= call.at < first.at + 1m)
       <= calls_per_minute
   })
+}
+
+fn Sellers.change(edit self, sku: Str, how: nonblocking fn(edit Item)) {
+  for edit item in @items {
+    if item.sku == sku { how(edit item) }
+  }
 }
 
 // A sells R by the thousand, and B is dearer apart from V, which is approved in place of U.
@@ -197,5 +215,108 @@ test "output that's lost is reported" {
     process = start_command("parts.csv 10")
     process.close_output()
     expect process.wait_for_exit(10m) == 4
+  })
+}
+
+// ## Offers that expire
+// The rate limit makes the first round last a minute, so an offer that lasts 30 s expires in it.
+
+test "an offer that expires during the run is refreshed, and its new price is used" {
+  Peers.change("a-c", item => item.life = 30s)
+  with_sellers(() => {
+    process = start_command("parts.csv 10")
+    wait(10s)
+    Peers.change("a-c", item => item.price = 0.15)
+    expect process.wait_for_exit(10m) == 0
+    expect process.stdout().contains("¥184.05") and not process.stdout().contains("Warning")
+    expect process.stdout().contains("firm until 2027-03-01 17:01:31")
+    expect Peers.asked_of("A") == ["R C", "U V", "J", "C"] and Peers.asked_of("B").size == 3
+  })
+}
+
+test "an offer that's withdrawn when it's refreshed isn't used" {
+  Peers.change("b-v", item => item.life = 30s)
+  with_sellers(() => {
+    process = start_command("parts.csv 10")
+    wait(10s)
+    Peers.items.retain(item => item.sku != "b-v")
+    expect process.wait_for_exit(10m) == 0
+    expect process.stdout().contains("a-u") and not process.stdout().contains("b-v")
+  })
+}
+
+test "an offer that stays expired gives way to a dearer one" {
+  Peers.change("a-c", item => item.life = 0s)
+  with_sellers(() => {
+    run = run_command("parts.csv 10")
+    expect run.exit_code == 0 and run.stdout.contains("b-c") and not run.stdout.contains("a-c")
+    expect run.stdout.contains("Warning: A has expired offers for 1 of 5 parts")
+    expect Peers.asked_of("A") == ["R C", "U V", "J", "C", "C", "C"] and Peers.kept_to_the_rate()
+  })
+}
+
+test "if the only offer can't be refreshed, the quote isn't firm" {
+  Peers.items.retain(item => item.sku != "b-c")
+  Peers.change("a-c", item => item.life = 30s)
+  with_sellers(() => {
+    process = start_command("parts.csv 10")
+    wait(10s)
+    set_peer("A", :down)
+    expect process.wait_for_exit(1h) == 1
+    expect process.stdout().contains("indicative") and process.stdout().contains("EXPIRED")
+    expect not process.stdout().contains("firm")
+  })
+}
+
+test "an offer that expires while the other distributor is awaited isn't firm" {
+  Peers.items.retain(item => item.sku != "b-c")
+  Peers.change("a-c", item => item.life = 2s)
+  Peers.change("b-r", item => item.life = 0s)
+  with_sellers(() => {
+    set_peer("B", :slow(8s))
+    run = run_command("parts.csv 10")
+    expect run.exit_code == 1 and run.stdout.contains("indicative")
+  })
+}
+
+test "a distributor that asks for a wait gets it, and is then asked again" {
+  with_sellers(() => {
+    set_peer_behavior("A", Behavior { response: :status(429), headers: [("retry-after", "100")] })
+    start = Clock.now()
+    process = start_command("parts.csv 10")
+    wait(1s)
+    set_peer("A", :ok)
+    expect process.wait_for_exit(1h) == 0
+    expect process.stdout().contains("¥183.55") and not process.stdout().contains("Warning")
+    expect Peers.calls.all(call => call.seller == "B" or call.at >= start + 100s)
+  })
+}
+
+test "a batch that failed is asked again" {
+  with_sellers(() => {
+    set_peer("A", :status(400))
+    process = start_command("parts.csv 10")
+    wait(1s)
+    set_peer("A", :ok)
+    expect process.wait_for_exit(1h) == 0
+    expect process.stdout().contains("¥183.55") and not process.stdout().contains("Warning")
+  })
+}
+
+test "whatever fails, a firm quote has every part, on offers that are still open" {
+  life = each(45s, 3m)
+  for edit item in Peers.items { item.life = life }
+  with_sellers(() => {
+    set_peer("A", :flaky(30))
+    set_peer("B", :flaky(30))
+    run = simulate(only: [], () => run_command("parts.csv 10"))
+    expect run.exit_code is 0 | 1 | 3
+    expect (run.exit_code == 0) == run.stdout.contains("firm until")
+    if run.stdout.cut_text("firm until ") is (_, some(rest)) {
+      until = time.parse("{rest.first_bytes(19)}+08:00") else panic("a firm quote has a time")
+      used = Peers.expiries.filter((sku, _) => run.stdout.contains(sku))
+      expect used.size == 4 and until + 1s > Clock.now()
+      expect used.all((_, expiry) => until <= expiry)
+    }
   })
 }

@@ -1,4 +1,4 @@
-// Collects what the distributors offer for a list of parts.
+// Collects what the distributors offer for a list of parts, and keeps it fresh.
 import tasks
 import ./distributors { Answer, Distributor }
 import ./purchases { Listing }
@@ -35,9 +35,28 @@ fn Source.ask_in_batches(edit self, parts: [Text]) {
   }
 }
 
-// Each distributor has its own rate limit, so neither waits for the other.
-pub fn Market.ask(edit self) {
-  tasks.each(edit @sources, (_, source) => source.ask_in_batches(@parts))
+fn has_expired_offer(answer: Answer, now: Moment) -> Bool {
+  answer.offers.any(offer => offer.is_expired(now))
+}
+
+// Returns the parts that have no answer yet, or an offer that has expired.
+fn Source.due(self, parts: [Text], now: Moment) -> List<Text> {
+  parts.filter(part => {
+    answer = @answers.get(part) else return true
+    has_expired_offer(answer, now)
+  })
+}
+
+// Returns true if asking again might bring better answers.
+pub fn Market.is_stale(self, now: Moment) -> Bool {
+  @sources.any(source => not source.is_down() and not source.due(@parts, now).is_empty())
+}
+
+// Asks about the parts that are due. A new answer replaces all of a part's offers, so one that has
+// been withdrawn is forgotten. Each distributor has its own rate limit, so neither waits for the
+// other.
+pub fn Market.refresh(edit self, now: Moment) {
+  tasks.each(edit @sources, (_, source) => source.ask_in_batches(source.due(@parts, now)))
 }
 
 pub fn Market.has_answers(self) -> Bool { @sources.any(source => not source.answers.is_empty()) }
@@ -67,14 +86,23 @@ fn Source.listings(self) -> (List<Listing>, List<Text>) {
 pub fn Market.listings(self) -> List<Listing> { @sources.flat_map(source => source.listings().0) }
 
 // Returns the reasons that there may be better offers than those in `listings`.
-pub fn Market.warnings(self) -> List<Text> {
+pub fn Market.warnings(self, now: Moment) -> List<Text> {
+  all_parts = @parts.size.with_noun("part", "parts")
   var warnings = List<Text>()
   for source in @sources {
     seller = source.distributor.name
     unanswered = @parts.size - source.answers.size
     if unanswered > 0 {
       warnings.push(
-        "{seller} gave no answer for {unanswered} of {@parts.size.with_noun("part", "parts")}: {source.last_failure}"
+        "{seller} gave no answer for {unanswered} of {all_parts}: {source.last_failure}"
+      )
+    }
+
+    expired = source.answers.count((_, answer) => has_expired_offer(answer, now))
+    if expired > 0 {
+      reason = if source.failures_in_a_row > 0 { ": {source.last_failure}" } else { "" }
+      warnings.push(
+        "{seller} has expired offers for {expired} of {all_parts}, and refreshing didn't help{reason}"
       )
     }
 
