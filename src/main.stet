@@ -1,4 +1,4 @@
-// parts-quote PARTS MODULES...
+// parts-quote [--max-days N] PARTS MODULES...
 //
 // Prices a module's parts list from two distributors, for each of several production quantities.
 import cli
@@ -7,6 +7,7 @@ import system
 import ./distributors
 import ./market { Market }
 import ./money { PositiveCount }
+import ./offers { Days }
 import ./parts { Need }
 import ./plans
 import ./quotes { Quote }
@@ -16,6 +17,7 @@ import ./report
 data Options {
   parts_list: cli.File,    // the parts list, as CSV
   quantities: Quantities,  // how many modules to quote for
+  max_days: Days?,         // leave out offers that take longer than this to arrive
 }
 
 Options is cli.Cli { parts_list as "PARTS", quantities as "MODULES" }
@@ -63,7 +65,8 @@ fn work_out_quotes(runs: [ProductionRun], edit market: Market) -> (List<Quote>, 
 // Returns true if every quote is firm.
 fn run(options: Options) -> Bool {
   (names, runs) = read_runs(options)
-  var market = Market(distributors.configured() catch e { fail Failure.bad_input("{e}") }, names)
+  sellers = distributors.configured() catch e { fail Failure.bad_input("{e}") }
+  var market = Market(sellers, names, options.max_days)
   (quoted, now) = work_out_quotes(runs, edit market)
   warnings = market.warnings(now)
   if not market.has_answers() { fail Failure.no_answers(warnings.join("; ")) }

@@ -162,6 +162,17 @@ test "a quantity that's beyond the stock has no price, and the others keep their
   })
 }
 
+test "--max-days gives up a cheaper offer for a sooner one" {
+  with_sellers(() => {
+    expect run_command("parts.csv 10 500 --max-days 14").stdout == usual_report
+
+    run = run_command("parts.csv 10 --max-days 13")
+    expect run.exit_code == 0 and run.stdout.contains("¥203.55  2027-03-04  R and 3 more")
+    expect run.stdout.contains("Warning: --max-days ruled out 1 offer\n")
+    expect run_command("parts.csv 10 --max-days 2").exit_code == 1
+  })
+}
+
 test "if one distributor fails, the other's offers are quoted with a warning" {
   with_sellers(() => {
     set_peer("A", each(:down, :stall, :drop, :status(401), :status(429), :status(503)))

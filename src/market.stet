@@ -1,6 +1,7 @@
 // Collects what the distributors offer for a list of parts, and keeps it fresh.
 import tasks
 import ./distributors { Answer, Distributor }
+import ./offers { Days }
 import ./purchases { Listing }
 
 // After this many batches fail in a row, a distributor is taken to be down for the rest of the run.
@@ -13,10 +14,10 @@ type Source {
   last_failure: Text = "",
 }
 
-pub type Market { parts: List<Text>, sources: List<Source> }
+pub type Market { parts: List<Text>, max_days: Days?, sources: List<Source> }
 
-pub fn Market.new(distributors: [Distributor], parts: [Text]) -> Market {
-  Market { parts, sources: distributors.map(distributor => Source { distributor }) }
+pub fn Market.new(distributors: [Distributor], parts: [Text], max_days: Days?) -> Market {
+  Market { parts, max_days, sources: distributors.map(distributor => Source { distributor }) }
 }
 
 fn Source.is_down(self) -> Bool { @failures_in_a_row >= max_failures_in_a_row }
@@ -83,7 +84,15 @@ fn Source.listings(self) -> (List<Listing>, List<Text>) {
   (listings, warnings)
 }
 
-pub fn Market.listings(self) -> List<Listing> { @sources.flat_map(source => source.listings().0) }
+fn Market.all_listings(self) -> List<Listing> { @sources.flat_map(source => source.listings().0) }
+
+fn Market.is_too_slow(self, listing: Listing) -> Bool {
+  @max_days is some(limit) and listing.offer.lead_days > limit
+}
+
+pub fn Market.listings(self) -> List<Listing> {
+  @all_listings().filter(listing => not @is_too_slow(listing))
+}
 
 // Returns the reasons that there may be better offers than those in `listings`.
 pub fn Market.warnings(self, now: Moment) -> List<Text> {
@@ -107,6 +116,11 @@ pub fn Market.warnings(self, now: Moment) -> List<Text> {
     }
 
     warnings.append(source.listings().1)
+  }
+
+  slow = @all_listings().count(listing => @is_too_slow(listing))
+  if slow > 0 {
+    warnings.push("--max-days ruled out {slow.with_noun("offer", "offers")}")
   }
 
   warnings
