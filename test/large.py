@@ -1,0 +1,52 @@
+#!/usr/bin/env python3
+# Runs the built program, $PROGRAM, on lists that are far larger than any module's.
+import os
+import pathlib
+import subprocess
+import sys
+import time
+
+sys.dont_write_bytecode = True
+sys.path.insert(0, str(pathlib.Path(__file__).resolve().parent.parent / "demo"))
+from run import distributors, offer
+
+SIZE = 20_000
+PARTS = [f"P{n}" for n in range(SIZE)]
+LOOSE = {part: [offer(part, "loose", 1, 10**9, 2, {1: 0.05, 500: 0.04})] for part in PARTS}
+REELS = {part: [offer(part, "reel", 1000, 10**9, 9, {1000: 0.01})] for part in PARTS}
+
+
+def quote(name, rows, *quantities):
+    header = "assembly,part,quantity,waste_percent,setup_loss,alternatives"
+    pathlib.Path("parts.csv").write_text("\n".join([header, *rows]))
+    with distributors(LOOSE, REELS) as environment:
+        for seller in "AB":
+            environment[f"DISTRIBUTOR_{seller}_BATCH_SIZE"] = "500"
+            environment[f"DISTRIBUTOR_{seller}_CALLS_PER_MINUTE"] = "1000"
+        start = time.monotonic()
+        done = subprocess.run([os.environ["PROGRAM"], "parts.csv", *quantities], env=environment,
+                              stdout=subprocess.PIPE, encoding="utf-8", check=True, timeout=120)
+        print(f"{name}: {time.monotonic() - start:.1f} s")
+    return done.stdout
+
+
+def pieces_covered(report):
+    rows = [line.split() for line in report.splitlines()]
+    return sum(int(row[4].replace(",", "")) for row in rows if row[3:4] in (["loose"], ["reel"]))
+
+
+report = quote("wide", [f",{part},1,,," for part in PARTS], "100", "1000", "100000")
+assert all(total in report for total in ["¥100,000.00", "¥200,000.00", "¥20,000,000.00"])
+
+nested = [f"sub{n},sub{n + 1},1,,," for n in range(SIZE)]
+report = quote("deep", [",sub0,1,,,", *nested, f"sub{SIZE},P0,1,,,"], "100")
+assert "¥5.00" in report
+
+# Each line approves the next one's part, so no line can be settled apart from the others.
+report = quote("tangled", [f",P{n},1,,,P{n + 1}" for n in range(SIZE - 1)], "150")
+assert "there may be a better list" in report and pieces_covered(report) == 150 * (SIZE - 1)
+
+# There are many separate tangles, and each is too large to search in full.
+rows = [f",P{n},1,,,P{n // 20 * 20}|P{n // 20 * 20 + 1}" for n in range(2_000)]
+report = quote("many tangles", rows, "150")
+assert pieces_covered(report) == 150 * 2_000
