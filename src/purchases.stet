@@ -33,4 +33,9 @@ pub fn Purchase.of(listing: Listing, needs: [Need]) -> Purchase? {
   Purchase { listing, needs, needed, order: try listing.offer.cheapest_order(needed) }
 }
 
-pub fn Purchase.cost(self) -> Fen { @order.cost() }
+pub fn Purchase.cost(self) -> Fen {
+  // **Every piece that's ordered is paid for,** with less than a fen of rounding.
+  claim (result - 1) * 10_000 < @order.unit_price.units * @order.quantity <= result * 10_000
+
+  @order.cost()
+}
