@@ -19,3 +19,31 @@
 5. No quote is called firm if it rests on an expired offer, or if a part is missing from it.
 6. The cost per module never understates what I'll pay, and no part comes after the delivery date.
 7. Neither distributor is asked faster, or for more parts at once, than it allows.
+
+## Other rules
+- Amounts are in yuan, without tax or shipping. Each purchase and the cost per module are rounded up
+  to the fen, and spare pieces are charged to the run.
+- Times and dates are China's. The delivery date is today plus the longest lead time, in calendar
+  days, and leaves out assembly. Expiry goes by this computer's clock.
+- The quantities are alternatives, so each is priced as if it had all the stock.
+- Part numbers are compared exactly, apart from the spaces around them.
+- An assembly's waste uses up its parts too. An assembly that contains itself, that nothing uses, or
+  that has or is an alternative is refused.
+- Rows with the same part and alternatives are one need. Needs that are met from the same offer make
+  one purchase, and share its reels and discounts.
+- The list that's chosen leaves the fewest needs short, then rests the fewest on expired offers, then
+  costs the least, and then arrives the soonest. So a live offer beats a cheaper one that has expired.
+- An alternative doesn't win a tie, and nor does a larger quantity.
+- Where many needs compete for the same offers, the search stops after 200,000 steps. The report then
+  says that there may be a better list, which may have fewer shortages too.
+- Nothing is sold below an offer's first price break.
+- After the first round of calls, expired offers and failed batches are asked for again up to three
+  times. A new answer replaces all of that distributor's offers for the part.
+- A call is tried up to three times within five minutes, and obeys Retry-After. A distributor is
+  dropped once three batches fail in a row. The rate limit counts this run's calls alone.
+- If a distributor doesn't answer, the quote uses the other's offers, can still be firm, and has a
+  warning.
+- An offer is left out, with a warning, if it's malformed, repeats a SKU or has a price of 0. A reply
+  in another currency counts as no answer.
+- So that sums stay exact, a count is at most a trillion, a unit price at most ¥1 billion with six
+  places, and a lead time at most 36,500 days.
