@@ -2,7 +2,7 @@
 
 ## Open questions about the spec
 - **Which distributors?** The spec names none, and gives no API. Both are taken to speak the small
-  JSON API in README.md. A real one needs its own version of src/distributor.stet.
+  JSON API in README.md. A real one needs its own version of src/distributors.stet.
 - **May a need be split between offers?** The spec says that each purchase covers the need, so it
   isn't. A reel plus a few loose parts is never proposed, and a part is short if no single offer
   has enough, even when two together would.
