@@ -11,8 +11,15 @@ with scenarios
 
 // ## The fake distributors
 
-const batch_size = 2
-const calls_per_minute = 2
+data Limits { batch_size: Int, calls_per_minute: Int }
+
+// The two differ, so that neither can be held to the other's limits unnoticed.
+fn usual_limits() -> Map<Text, Limits> {
+  Map.of_pairs([
+    ("A", Limits { batch_size: 2, calls_per_minute: 2 }),
+    ("B", Limits { batch_size: 3, calls_per_minute: 4 }),
+  ])
+}
 
 // An offer of loose parts, which lasts for `life` from when it's asked for.
 data Item {
@@ -39,6 +46,7 @@ data Call { seller: Text, parts: List<Text>, at: Moment }
 // `expiries` has the end of the latest offer that was made for each SKU.
 shared type Sellers {
   items: List<Item>,
+  limits: Map<Text, Limits> = usual_limits(),
   calls: List<Call> = [],
   expiries: Map<Text, Moment> = Map(),
 }
@@ -51,7 +59,7 @@ Sellers is Peers {
 
     asked = json.try_decode<Asked>(request.body) else panic("a request lists its parts")
     @calls.push(Call { seller, parts: asked.parts, at: request.at })
-    expect 1 <= asked.parts.size <= batch_size
+    expect 1 <= asked.parts.size <= @limits[seller].batch_size
 
     for item in @items {
       if item.seller == seller and asked.parts.has(item.part) {
@@ -72,11 +80,18 @@ fn Sellers.asked_of(self, seller: Str) -> List<Text> {
   @calls.filter(call => call.seller == seller).map(call => call.parts.join(" "))
 }
 
+// Returns the largest batch that a seller got, and the most calls that it got in any minute.
+fn Sellers.peak(self, seller: Str) -> Limits {
+  calls = @calls.filter(call => call.seller == seller)
+  counts = calls.map(first => calls.count(call => first.at <= call.at < first.at + 1m))
+  Limits {
+    batch_size: calls.map(call => call.parts.size).max() else 0,
+    calls_per_minute: counts.max() else 0,
+  }
+}
+
 fn Sellers.kept_to_the_rate(self) -> Bool {
-  @calls.all(first => {
-    @calls.count(call => call.seller == first.seller and first.at <= call.at < first.at + 1m)
-      <= calls_per_minute
-  })
+  @limits.all((seller, limits) => @peak(seller).calls_per_minute <= limits.calls_per_minute)
 }
 
 fn Sellers.change(edit self, sku: Str, how: nonblocking fn(edit Item)) {
@@ -106,19 +121,23 @@ with Peers = Sellers { items: usual_items() }
 const header = "assembly,part,quantity,waste_percent,setup_loss,alternatives\n"
 const rows = ",R,4,2,10,\n,C,1,,,\n,probe,2,,,\nprobe,U,1,,,V\nprobe,J,1,,,\n"
 
-fn with_sellers(scene: fn()) {
-  variables: [Str] = [
-    "DISTRIBUTOR_A_URL={peer_address("A")}",
-    "DISTRIBUTOR_A_TOKEN=token-of-A",
-    "DISTRIBUTOR_A_BATCH_SIZE={batch_size}",
-    "DISTRIBUTOR_A_CALLS_PER_MINUTE={calls_per_minute}",
-    "DISTRIBUTOR_B_URL={peer_address("B")}",
-    "DISTRIBUTOR_B_TOKEN=token-of-B",
-    "DISTRIBUTOR_B_BATCH_SIZE={batch_size}",
-    "DISTRIBUTOR_B_CALLS_PER_MINUTE={calls_per_minute}",
+fn limit_settings(seller: Str) -> List<Text> {
+  limits = Peers.limits[seller]
+  [
+    "DISTRIBUTOR_{seller}_BATCH_SIZE={limits.batch_size}",
+    "DISTRIBUTOR_{seller}_CALLS_PER_MINUTE={limits.calls_per_minute}",
   ]
+}
+
+// The program is only told the limits of the sellers in `configured`.
+fn with_sellers(scene: fn(), configured: [Str] = ["A", "B"]) {
+  variables = configured.flat_map(limit_settings) + ["A", "B"].flat_map(seller => [
+    "DISTRIBUTOR_{seller}_URL={peer_address(seller)}",
+    "DISTRIBUTOR_{seller}_TOKEN=token-of-{seller}",
+  ])
+  settings: List<Str> = variables.map(variable => variable[..])
   list = header + rows
-  scenarios.run(main, autostart: false, settings: variables, files: [("parts.csv", list)], scene)
+  scenarios.run(main, autostart: false, settings: settings, files: [("parts.csv", list)], scene)
 }
 
 const usual_report = """
@@ -149,7 +168,7 @@ const usual_report = """
 test "it quotes several quantities from one round of calls" {
   with_sellers(() => {
     expect run_command("parts.csv 10 500") == CommandResult { stdout: usual_report }
-    expect Peers.asked_of("A") == ["R C", "U V", "J"] and Peers.asked_of("B") == Peers.asked_of("A")
+    expect Peers.asked_of("A") == ["R C", "U V", "J"] and Peers.asked_of("B") == ["R C U", "V J"]
     expect Peers.kept_to_the_rate()
   })
 }
@@ -229,6 +248,53 @@ test "output that's lost is reported" {
   })
 }
 
+// ## Batch sizes and rate limits
+
+// Makes a list of parts that nobody sells, and returns their names.
+fn write_long_list(size: Size) -> List<Text> {
+  names = List.filled_by(size, n => "P{n}")
+  write_file("long.csv", header + names.map(name => ",{name},1,,,\n").join(""))
+  names
+}
+
+test "each distributor is asked up to its own limits, and no further" {
+  (small, large) = each(("A", "B"), ("B", "A"))
+  (low, high) = each((1, 5), (5, 1))
+  Peers.limits[small] = Limits { batch_size: 2, calls_per_minute: low }
+  Peers.limits[large] = Limits { batch_size: 3, calls_per_minute: high }
+  with_sellers(() => {
+    names = write_long_list(19)
+    expect start_command("long.csv 1").wait_for_exit(1h) == 1
+    for seller in ["A", "B"] {
+      expect Peers.peak(seller) == Peers.limits[seller]
+      expect Peers.asked_of(seller).join(" ") == names.join(" ")
+    }
+  })
+}
+
+test "a distributor whose limits aren't set gets the defaults, and not the other's" {
+  (configured, other) = each(("A", "B"), ("B", "A"))
+  Peers.limits[configured] = Limits { batch_size: 50, calls_per_minute: 5 }
+  Peers.limits[other] = Limits { batch_size: 20, calls_per_minute: 30 }
+  with_sellers(configured: [configured], scene: () => {
+    _ = write_long_list(20 * 31)
+    expect start_command("long.csv 1").wait_for_exit(1h) == 1
+    for seller in ["A", "B"] { expect Peers.peak(seller) == Peers.limits[seller] }
+  })
+}
+
+test "a distributor doesn't wait for the other's rate limit" {
+  (slow, quick) = each(("A", "B"), ("B", "A"))
+  Peers.limits[slow] = Limits { batch_size: 1, calls_per_minute: 1 }
+  Peers.limits[quick] = Limits { batch_size: 1, calls_per_minute: 5 }
+  with_sellers(() => {
+    process = start_command("parts.csv 10")
+    wait(10s)
+    expect Peers.asked_of(slow).size == 1 and Peers.asked_of(quick).size == 5
+    expect process.wait_for_exit(10m) == 0
+  })
+}
+
 // ## Offers that expire
 // The rate limit makes the first round last a minute, so an offer that lasts 30 s expires in it.
 
@@ -241,7 +307,7 @@ test "an offer that expires during the run is refreshed, and its new price is us
     expect process.wait_for_exit(10m) == 0
     expect process.stdout().contains("¥184.05") and not process.stdout().contains("Warning")
     expect process.stdout().contains("firm until 2027-03-01 17:01:31")
-    expect Peers.asked_of("A") == ["R C", "U V", "J", "C"] and Peers.asked_of("B").size == 3
+    expect Peers.asked_of("A") == ["R C", "U V", "J", "C"] and Peers.asked_of("B").size == 2
   })
 }
 
