@@ -3,8 +3,8 @@
 import json { Json }
 import time
 import server/scenarios {
-  Behavior, CommandResult, FakeResponse, PeerRequest, Peers, peer_address, run_command, set_peer,
-  set_peer_behavior, start_command, wait, write_file,
+  Behavior, Checkpoint, OutgoingCall, checkpoint, CommandResult, FakeResponse, PeerRequest, Peers,
+  peer_address, set_peer, set_peer_behavior, start_command, wait, write_file,
 }
 
 with scenarios
@@ -41,6 +41,12 @@ fn Item.offer_json(self, now: Moment) -> Text {
 }
 
 data Asked is Json { parts: List<Text> }
+
+fn Asked.of(body: Str) -> Asked {
+  json.try_decode<Asked>(body) else panic("a request lists its parts")
+}
+
+// A call that a seller answered.
 data Call { seller: Text, parts: List<Text>, at: Moment }
 
 // `expiries` has the end of the latest offer that was made for each SKU.
@@ -57,7 +63,7 @@ Sellers is Peers {
     expect request.route == ["POST", "offers"]
     expect request.header("authorization") == "Bearer token-of-{seller}"
 
-    asked = json.try_decode<Asked>(request.body) else panic("a request lists its parts")
+    asked = Asked.of(request.body)
     @calls.push(Call { seller, parts: asked.parts, at: request.at })
     expect 1 <= asked.parts.size <= @limits[seller].batch_size
 
@@ -78,20 +84,6 @@ Sellers is Peers {
 
 fn Sellers.asked_of(self, seller: Str) -> List<Text> {
   @calls.filter(call => call.seller == seller).map(call => call.parts.join(" "))
-}
-
-// Returns the largest batch that a seller got, and the most calls that it got in any minute.
-fn Sellers.peak(self, seller: Str) -> Limits {
-  calls = @calls.filter(call => call.seller == seller)
-  counts = calls.map(first => calls.count(call => first.at <= call.at < first.at + 1m))
-  Limits {
-    batch_size: calls.map(call => call.parts.size).max() else 0,
-    calls_per_minute: counts.max() else 0,
-  }
-}
-
-fn Sellers.kept_to_the_rate(self) -> Bool {
-  @limits.all((seller, limits) => @peak(seller).calls_per_minute <= limits.calls_per_minute)
 }
 
 fn Sellers.change(edit self, sku: Str, how: nonblocking fn(edit Item)) {
@@ -116,6 +108,29 @@ fn usual_items() -> List<Item> {
 
 with Peers = Sellers { items: usual_items() }
 
+// Returns every call that reached a seller, including those that failed and those that were
+// retries.
+fn calls_to(seller: Str, since: Checkpoint) -> List<OutgoingCall> {
+  since.outgoing_calls("").filter(call => call.peer == seller)
+}
+
+// Returns the largest batch that a seller got, and the most calls that it got in any minute.
+fn peak(seller: Str, since: Checkpoint) -> Limits {
+  calls = calls_to(seller, since)
+  counts = calls.map(first => calls.count(call => first.at <= call.at < first.at + 60_000))
+  Limits {
+    batch_size: calls.map(call => Asked.of(call.body).parts.size).max() else 0,
+    calls_per_minute: counts.max() else 0,
+  }
+}
+
+fn expect_limits_kept(since: Checkpoint) {
+  for seller, limits in Peers.limits {
+    used = peak(seller, since)
+    expect used.batch_size <= limits.batch_size and used.calls_per_minute <= limits.calls_per_minute
+  }
+}
+
 // ## Running the tool
 
 const header = "assembly,part,quantity,waste_percent,setup_loss,alternatives\n"
@@ -138,6 +153,15 @@ fn with_sellers(scene: fn(), configured: [Str] = ["A", "B"]) {
   settings: List<Str> = variables.map(variable => variable[..])
   list = header + rows
   scenarios.run(main, autostart: false, settings: settings, files: [("parts.csv", list)], scene)
+}
+
+// Runs the program once, and checks that it kept to both sellers' limits.
+fn run_within_limits(arguments: Str) -> CommandResult {
+  start = checkpoint()
+  process = start_command(arguments)
+  exit_code = process.wait_for_exit(2h) else panic("the run ends")
+  expect_limits_kept(start)
+  CommandResult { exit_code, stdout: process.stdout(), stderr: process.stderr() }
 }
 
 const usual_report = """
@@ -167,15 +191,14 @@ const usual_report = """
 
 test "it quotes several quantities from one round of calls" {
   with_sellers(() => {
-    expect run_command("parts.csv 10 500") == CommandResult { stdout: usual_report }
+    expect run_within_limits("parts.csv 10 500") == CommandResult { stdout: usual_report }
     expect Peers.asked_of("A") == ["R C", "U V", "J"] and Peers.asked_of("B") == ["R C U", "V J"]
-    expect Peers.kept_to_the_rate()
   })
 }
 
 test "a quantity that's beyond the stock has no price, and the others keep theirs" {
   with_sellers(() => {
-    run = run_command("parts.csv 10 3000")
+    run = run_within_limits("parts.csv 10 3000")
     expect run.exit_code == 1 and run.stdout.count("firm until") == 1
     expect run.stdout.contains("Short: no offer can supply 12,250 of R\n")
   })
@@ -183,19 +206,19 @@ test "a quantity that's beyond the stock has no price, and the others keep their
 
 test "--max-days gives up a cheaper offer for a sooner one" {
   with_sellers(() => {
-    expect run_command("parts.csv 10 500 --max-days 14").stdout == usual_report
+    expect run_within_limits("parts.csv 10 500 --max-days 14").stdout == usual_report
 
-    run = run_command("parts.csv 10 --max-days 13")
+    run = run_within_limits("parts.csv 10 --max-days 13")
     expect run.exit_code == 0 and run.stdout.contains("¥203.55  2027-03-04  R and 3 more")
     expect run.stdout.contains("Warning: --max-days ruled out 1 offer\n")
-    expect run_command("parts.csv 10 --max-days 2").exit_code == 1
+    expect run_within_limits("parts.csv 10 --max-days 2").exit_code == 1
   })
 }
 
 test "if one distributor fails, the other's offers are quoted with a warning" {
   with_sellers(() => {
     set_peer("A", each(:down, :stall, :drop, :status(401), :status(429), :status(503)))
-    run = run_command("parts.csv 10")
+    run = run_within_limits("parts.csv 10")
     expect run.exit_code == 0 and run.stdout.contains("¥204.55")
     expect run.stdout.contains("Warning: A gave no answer for 5 of 5 parts: ")
     expect not (run.stdout + run.stderr).contains("token-of")
@@ -206,7 +229,7 @@ test "if both fail, there's no quote" {
   with_sellers(() => {
     set_peer("A", :down)
     set_peer_behavior("B", Behavior { body: "<html>" })
-    run = run_command("parts.csv 10")
+    run = run_within_limits("parts.csv 10")
     expect run.exit_code == 3 and run.stdout == ""
     expect run.stderr.contains("A gave no answer") and run.stderr.contains("B gave no answer")
   })
@@ -216,7 +239,7 @@ test "an offer that's flawed or repeated is left out with a warning" {
   Peers.items.push(Item { seller: "A", part: "C", sku: "a-r", price: 0.01 })
   Peers.items.push(Item { seller: "B", part: "C", sku: "b-0", price: 0.01, multiple: 0 })
   with_sellers(() => {
-    run = run_command("parts.csv 10")
+    run = run_within_limits("parts.csv 10")
     expect run.exit_code == 0 and run.stdout.contains("¥183.55")
     expect run.stdout.contains("A's offer for C was left out: it repeats the SKU a-r")
     expect run.stdout.contains("B's offer for C was left out: \"multiple\"")
@@ -235,7 +258,7 @@ test "bad input is refused before any call is made" {
       ("DISTRIBUTOR_B_URL=nowhere parts.csv 1", "DISTRIBUTOR_B_URL"),
       ("DISTRIBUTOR_A_BATCH_SIZE=0 parts.csv 1", "DISTRIBUTOR_A_BATCH_SIZE"),
     )
-    run = run_command(arguments)
+    run = run_within_limits(arguments)
     expect run.exit_code == 2 and run.stderr.contains(message) and Peers.calls.is_empty()
   })
 }
@@ -264,9 +287,10 @@ test "each distributor is asked up to its own limits, and no further" {
   Peers.limits[large] = Limits { batch_size: 3, calls_per_minute: high }
   with_sellers(() => {
     names = write_long_list(19)
-    expect start_command("long.csv 1").wait_for_exit(1h) == 1
+    start = checkpoint()
+    expect run_within_limits("long.csv 1").exit_code == 1
     for seller in ["A", "B"] {
-      expect Peers.peak(seller) == Peers.limits[seller]
+      expect peak(seller, start) == Peers.limits[seller]
       expect Peers.asked_of(seller).join(" ") == names.join(" ")
     }
   })
@@ -278,8 +302,9 @@ test "a distributor whose limits aren't set gets the defaults, and not the other
   Peers.limits[other] = Limits { batch_size: 20, calls_per_minute: 30 }
   with_sellers(configured: [configured], scene: () => {
     _ = write_long_list(20 * 31)
-    expect start_command("long.csv 1").wait_for_exit(1h) == 1
-    for seller in ["A", "B"] { expect Peers.peak(seller) == Peers.limits[seller] }
+    start = checkpoint()
+    expect run_within_limits("long.csv 1").exit_code == 1
+    for seller in ["A", "B"] { expect peak(seller, start) == Peers.limits[seller] }
   })
 }
 
@@ -292,6 +317,73 @@ test "a distributor doesn't wait for the other's rate limit" {
     wait(10s)
     expect Peers.asked_of(slow).size == 1 and Peers.asked_of(quick).size == 5
     expect process.wait_for_exit(10m) == 0
+  })
+}
+
+test "calls that fail, and their retries, count against the rate limit" {
+  (failing, other) = each(("A", "B"), ("B", "A"))
+  (response, tries) = each(
+    (scenarios.PeerResponse.status(400), 1),
+    (:status(429), 3),
+    (:status(500), 3),
+    (:status(503), 3),
+    (:drop, 3),
+    (:stall, 3),
+  )
+  Peers.limits[failing] = Limits { batch_size: 2, calls_per_minute: each(1, 2) }
+  with_sellers(() => {
+    _ = write_long_list(9)
+    set_peer(failing, response)
+    start = checkpoint()
+    expect run_within_limits("long.csv 1").exit_code == 1
+
+    // The seller is dropped after three batches, and the other one is still asked for everything.
+    expect calls_to(failing, start).size == 3 * tries
+    expect peak(failing, start) == Peers.limits[failing]
+    expect Peers.asked_of(other).join(" ").words().count() == 9
+  })
+}
+
+test "a distributor is only dropped for failures that come in a row" {
+  Peers.limits["A"] = Limits { batch_size: 1, calls_per_minute: 1 }
+  with_sellers(() => {
+    start = checkpoint()
+    process = start_command("parts.csv 10")
+    for status in [400, 400, 200, 400, 400] {
+      set_peer("A", if status == 200 { :ok } else { :status(status) })
+      wait(if calls_to("A", start).is_empty() { 30s } else { 1m })
+    }
+
+    set_peer("A", :ok)
+    expect process.wait_for_exit(1h) == 0 and not process.stdout().contains("Warning")
+    expect Peers.asked_of("A") == ["U", "R", "C", "V", "J"]
+    expect_limits_kept(start)
+  })
+}
+
+test "a wait that's longer than a call may take is obeyed by the later batches too" {
+  with_sellers(() => {
+    set_peer_behavior("A", Behavior { response: :status(429), headers: [("retry-after", "3600")] })
+    start = checkpoint()
+    run = run_within_limits("parts.csv 10")
+    expect run.exit_code == 0 and run.stdout.contains("Warning: A gave no answer for 5 of 5 parts")
+    expect calls_to("A", start).size == 1
+  })
+}
+
+test "whatever fails, first calls, retries and refreshes keep to the limits together" {
+  Peers.limits["B"] = Limits { batch_size: 1, calls_per_minute: 3 }
+  for edit item in Peers.items { item.life = 20s }
+  with_sellers(() => {
+    set_peer("A", :flaky(50))
+    set_peer("B", :flaky(50))
+    start = checkpoint()
+    _ = simulate(only: [], () => run_within_limits("parts.csv 10"))
+
+    // Each seller got more calls than one minute allows, so its limit was put to the test.
+    expect Peers.limits.all((seller, limits) => {
+      calls_to(seller, start).size > limits.calls_per_minute
+    })
   })
 }
 
@@ -325,10 +417,10 @@ test "an offer that's withdrawn when it's refreshed isn't used" {
 test "an offer that stays expired gives way to a dearer one" {
   Peers.change("a-c", item => item.life = 0s)
   with_sellers(() => {
-    run = run_command("parts.csv 10")
+    run = run_within_limits("parts.csv 10")
     expect run.exit_code == 0 and run.stdout.contains("b-c") and not run.stdout.contains("a-c")
     expect run.stdout.contains("Warning: A has expired offers for 1 of 5 parts")
-    expect Peers.asked_of("A") == ["R C", "U V", "J", "C", "C", "C"] and Peers.kept_to_the_rate()
+    expect Peers.asked_of("A") == ["R C", "U V", "J", "C", "C", "C"]
   })
 }
 
@@ -351,7 +443,7 @@ test "an offer that expires while the other distributor is awaited isn't firm" {
   Peers.change("b-r", item => item.life = 0s)
   with_sellers(() => {
     set_peer("B", :slow(8s))
-    run = run_command("parts.csv 10")
+    run = run_within_limits("parts.csv 10")
     expect run.exit_code == 1 and run.stdout.contains("indicative")
   })
 }
@@ -386,7 +478,7 @@ test "whatever fails, a firm quote has every part, on offers that are still open
   with_sellers(() => {
     set_peer("A", :flaky(30))
     set_peer("B", :flaky(30))
-    run = simulate(only: [], () => run_command("parts.csv 10"))
+    run = simulate(only: [], () => run_within_limits("parts.csv 10"))
     expect run.exit_code is 0 | 1 | 3
     expect (run.exit_code == 0) == run.stdout.contains("firm until")
     if run.stdout.cut_text("firm until ") is (_, some(rest)) {
