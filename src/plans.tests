@@ -1,3 +1,4 @@
+import random
 import ./money { Price }
 import ./offers { Offer, PriceBreak }
 import ./samples { listed, loose, need, now }
@@ -128,6 +129,42 @@ fn model_score(needs: [SmallNeed], offers: [SmallOffer], assignment: Int) -> (In
   (short, expired, yuan * 100, days)
 }
 
+// Each offer has a seller of its own, who is named after its position.
+fn listings_of(offers: [SmallOffer]) -> List<Listing> {
+  List.filled_by(offers.size, at => offers[at].listing("{at}"))
+}
+
+fn score_of(plan: Plan) -> (Int, Int, Int, Int) {
+  (
+    plan.shortages.size,
+    plan.purchases.sum(p => if p.listing.offer.expires_at < now { p.needs.size } else { 0 }),
+    plan.purchases.sum(p => Int(p.cost())),
+    plan.purchases.map(p => Int(p.listing.offer.lead_days)).max() else 0,
+  )
+}
+
+// Checks what has to hold of a plan, whether or not it's the best.
+fn expect_sound(plan: Plan, needs: [Need], offers: [SmallOffer]) {
+  // Each need is settled once.
+  settled = plan.purchases.flat_map(p => p.needs) + plan.shortages
+  expect settled.size == needs.size
+  expect needs.all(n => settled.count(other => other == n) == needs.count(other => other == n))
+
+  // No offer's stock is spent twice.
+  expect Set.of(plan.purchases.map(p => p.listing.seller)).size == plan.purchases.size
+  for at, offer in offers {
+    bought = plan.purchases.filter(p => p.listing.seller == "{at}")
+    expect bought.sum(p => p.order.quantity) <= offer.stock
+
+    // No need is left short that the rest of this offer's stock could meet.
+    for short in plan.shortages {
+      if ([short.part] + short.alternatives).has(offer.part.name) {
+        expect offer.least_yuan(bought.sum(p => p.needed) + short.pieces) is none
+      }
+    }
+  }
+}
+
 test "matches trying every assignment" (all_needs: List<SmallNeed>, all_offers: List<SmallOffer>) {
   small_needs = all_needs.first_items(4)
   small_offers = all_offers.first_items(5)
@@ -137,19 +174,57 @@ test "matches trying every assignment" (all_needs: List<SmallNeed>, all_offers: 
   }
 
   needs = small_needs.map(n => need(n.pieces, "{n.part.name}|{n.alternative.name}"))
-  listings = List.filled_by(small_offers.size, at => small_offers[at].listing("{at}"))
-  plan = best(needs, listings, now)
-  score = (
-    plan.shortages.size,
-    plan.purchases.sum(p => if p.listing.offer.expires_at < now { p.needs.size } else { 0 }),
-    plan.purchases.sum(p => Int(p.cost())),
-    plan.purchases.map(p => Int(p.listing.offer.lead_days)).max() else 0,
-  )
-  expect plan.is_best and scores.min() == score
+  plan = best(needs, listings_of(small_offers), now)
+  expect plan.is_best and scores.min() == score_of(plan)
+  expect_sound(plan, needs, small_offers)
+}
 
-  // Each need is settled once, and no offer's stock is spent twice.
-  settled = plan.purchases.flat_map(p => p.needs) + plan.shortages
-  expect settled.size == needs.size
-  expect needs.all(n => settled.count(other => other == n) == needs.count(other => other == n))
-  expect Set.of(plan.purchases.map(p => p.listing.seller)).size == plan.purchases.size
+// ## Searches that are cut short
+
+type Seed = u32
+
+// Returns more needs than the stock can meet, which all compete for a few offers.
+fn scramble(seed: Seed) -> (List<Need>, List<SmallOffer>) {
+  var rng = random.new(seed)
+  needs = List.filled_by(5 + rng.below(10), _ => {
+    need(1 + rng.below(6), "{Part.all[rng.below(3)].name}|{Part.all[rng.below(3)].name}")
+  })
+
+  offers = List.filled_by(2 + rng.below(4), _ => SmallOffer {
+    part: Part.all[rng.below(3)],
+    minimum: 1 + rng.below(6),
+    multiple: 1 + rng.below(3),
+    stock: 4 + rng.below(12),
+    yuan: 1 + rng.below(6),
+    bulk_yuan: 1 + rng.below(6),
+    days: 1 + rng.below(6),
+    is_expired: rng.below(4) == 0,
+  })
+
+  (needs, offers)
+}
+
+// Checks the plans for several limits on the steps, and returns those that were cut short.
+fn check_scramble(seed: Seed) -> List<Plan> {
+  (needs, offers) = scramble(seed)
+  plans = [0, 1, 5, 30, 300].map(steps => best(needs, listings_of(offers), now, steps))
+  for at, plan in plans {
+    expect_sound(plan, needs, offers)
+    for longer in plans[at..] {
+      expect score_of(longer) <= score_of(plan)
+      if plan.is_best { expect score_of(longer) == score_of(plan) }
+    }
+  }
+
+  plans.filter(plan => not plan.is_best)
+}
+
+test "wherever the search stops, its plan is sound, and more steps do no harm" (seed: Seed) {
+  _ = check_scramble(seed)
+}
+
+test "those searches often stop with some needs met and others short" {
+  var stopped = List<Plan>()
+  for seed in 0..40 { stopped.append(check_scramble(u32(seed))) }
+  expect stopped.count(plan => plan.purchases.size > 1 and plan.shortages.size > 1) >= 40
 }

@@ -2,6 +2,7 @@
 # Runs the built program, $PROGRAM, on lists that are far larger than any module's.
 import os
 import pathlib
+import re
 import subprocess
 import sys
 import time
@@ -16,17 +17,18 @@ LOOSE = {part: [offer(part, "loose", 1, 10**9, 2, {1: 0.05, 500: 0.04})] for par
 REELS = {part: [offer(part, "reel", 1000, 10**9, 9, {1000: 0.01})] for part in PARTS}
 
 
-def quote(name, rows, *quantities):
+def quote(name, rows, *quantities, catalogs=(LOOSE, REELS), exit_code=0):
     header = "assembly,part,quantity,waste_percent,setup_loss,alternatives"
     pathlib.Path("parts.csv").write_text("\n".join([header, *rows]))
-    with distributors(LOOSE, REELS) as environment:
+    with distributors(*catalogs) as environment:
         for seller in "AB":
             environment[f"DISTRIBUTOR_{seller}_BATCH_SIZE"] = "500"
             environment[f"DISTRIBUTOR_{seller}_CALLS_PER_MINUTE"] = "1000"
         start = time.monotonic()
         done = subprocess.run([os.environ["PROGRAM"], "parts.csv", *quantities], env=environment,
-                              stdout=subprocess.PIPE, encoding="utf-8", check=True, timeout=120)
+                              stdout=subprocess.PIPE, encoding="utf-8", timeout=120)
         print(f"{name}: {time.monotonic() - start:.1f} s")
+    assert done.returncode == exit_code, done.returncode
     return done.stdout
 
 
@@ -50,3 +52,16 @@ assert "there may be a better list" in report and pieces_covered(report) == 150 
 rows = [f",P{n},1,,,P{n // 20 * 20}|P{n // 20 * 20 + 1}" for n in range(2_000)]
 report = quote("many tangles", rows, "150")
 assert pieces_covered(report) == 150 * 2_000
+
+# The search is cut short, and the stock is enough for only half of the lines: two at every fourth
+# part. Each line needs a different number of pieces, which tells them apart in the report.
+scarce = {part: [offer(part, "loose", 1, 25_000, 2, {1: 0.05})] for part in PARTS[:2_000:4]}
+rows = [f",P{n},{10_000 + n},,,P{n // 4 * 4}|P{(n // 4 * 4 + 4) % 2_000}" for n in range(2_000)]
+report = quote("scarce", rows, "1", catalogs=(scarce, {}), exit_code=1)
+assert "there may be a better list" in report and "firm" not in report
+bought = [row for row in map(str.split, report.replace(",", "").splitlines()) if "loose" in row]
+assert len({row[2] for row in bought}) == len(bought) == len(scarce)
+assert all(int(row[4]) <= int(row[5]) <= 25_000 for row in bought)
+short = [int(pieces.replace(",", "")) for pieces in re.findall(r"can supply (\S+)", report)]
+assert len(set(short)) == len(short) == 1_000
+assert pieces_covered(report) + sum(short) == sum(range(10_000, 12_000))
