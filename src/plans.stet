@@ -9,11 +9,21 @@ import ./offers { Days }
 import ./parts { Need }
 import ./purchases { Listing, Purchase }
 
-pub data Plan {
-  purchases: List<Purchase>,
-  shortages: List<Need>,
+pub type Plan {
+  // The needs that the plan was made for.
+  pub readonly needs: ProofOnly<List<Need>>,
+  pub readonly purchases: List<Purchase>,
+  pub readonly shortages: List<Need>,
   // False if a search ran out of steps, so that there may be a better plan.
-  is_best: Bool = true,
+  pub is_best: Bool,
+}
+  // **Each need is bought once or marked short, and nothing else is.**
+  claim every need: Need {
+    times_bought(@purchases, need) + @shortages.count_of(need) == @needs.count_of(need)
+  }
+
+pub spec fn times_bought(purchases: [Purchase], need: Need) -> Int {
+  purchases.sum(purchase => purchase.needs.count_of(need))
 }
 
 // The search is exponential, so a large group gets the best plan that this many steps find.
@@ -146,24 +156,17 @@ fn independent_groups(opens: [Open]) -> List<List<Open>> {
     .values()
 }
 
-// Returns the plan that leaves the fewest needs short, then rests the fewest on expired offers,
-// then costs the least, and then arrives the soonest.
-pub fn best(
-  needs: [Need],
-  listings: [Listing],
-  now: Moment,
-  steps: Size = steps_per_group,
-) -> Plan {
-  var choices = List<Choice>.filled(needs.size, none), is_best = true
-  for group in independent_groups(open_needs(needs, listings)) {
-    var search = Search { listings, group, now, steps_left: steps }
-    search.settle_rest(Score {})
-    for at, open in group { choices[open.position] = search.best_choices[at] }
-    if search.is_cut_short { is_best = false }
-  }
+// Buys each need from its choice. The plan's claims hold whatever the search chose.
+fn Plan.of(needs: [Need], listings: [Listing], choices: [Choice], is_best: Bool) -> Plan {
+  claim result.needs == needs
 
   var by_listing = Map<Size, List<Need>>(), shortages = List<Need>()
   for position, need in needs {
+    invariant every other: Need {
+      by_listing.values().sum(met => met.count_of(other)) + shortages.count_of(other)
+        == needs[..position].count_of(other)
+    }
+
     match choices[position] {
       some(listing) => by_listing.get_or_insert(listing, []).push(need)
       none => shortages.push(need)
@@ -174,5 +177,26 @@ pub fn best(
     Purchase.of(listings[listing], met) else panic("the search only chooses offers that fit")
   })
 
-  Plan { purchases, shortages, is_best }
+  Plan { needs: proof_only(needs), purchases, shortages, is_best }
+}
+
+// Returns the plan that leaves the fewest needs short, then rests the fewest on expired offers,
+// then costs the least, and then arrives the soonest.
+pub fn best(
+  needs: [Need],
+  listings: [Listing],
+  now: Moment,
+  steps: Size = steps_per_group,
+) -> Plan {
+  claim result.needs == needs
+
+  var choices = List<Choice>.filled(needs.size, none), is_best = true
+  for group in independent_groups(open_needs(needs, listings)) {
+    var search = Search { listings, group, now, steps_left: steps }
+    search.settle_rest(Score {})
+    for at, open in group { choices[open.position] = search.best_choices[at] }
+    if search.is_cut_short { is_best = false }
+  }
+
+  Plan.of(needs, listings, choices, is_best)
 }

@@ -28,6 +28,8 @@ pub type Purchase {
 
 // Returns none unless the part is approved for all of these needs, and the offer can cover them.
 pub fn Purchase.of(listing: Listing, needs: [Need]) -> Purchase? {
+  claim if result is some(purchase) { purchase.listing == listing and purchase.needs == needs }
+
   if not needs.all(need => need.approves(listing.part)) { return none }
   needed = try Count.of(needs.sum(need => need.pieces))
   Purchase { listing, needs, needed, order: try listing.offer.cheapest_order(needed) }

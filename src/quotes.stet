@@ -9,11 +9,24 @@ pub data Quote { modules: PositiveCount, plan: Plan }
 pub type Standing = firm(until: Moment) | indicative | incomplete
 
 pub fn Quote.standing(self, now: Moment) -> Standing {
-  // **A firm quote has every part, and none of its offers expires before the time that it gives.**
+  // **A firm quote has no shortage, and none of its offers expires before the time that it gives.**
   claim if result is :firm(until) {
     @plan.shortages.is_empty()
       and now < until
       and every purchase in @plan.purchases { until <= purchase.listing.offer.expires_at }
+  }
+
+  // **No part is missing from a quote that has a price.** Each need is bought as often as it's
+  // listed, in an order that's for an approved part and is large enough.
+  claim if result is not :incomplete {
+    every need in @plan.needs {
+      plans.times_bought(@plan.purchases, need) == @plan.needs.count_of(need)
+        and any purchase in @plan.purchases {
+          purchase.needs.has(need)
+            and (purchase.listing.part == need.part or need.alternatives.has(purchase.listing.part))
+            and purchase.order.quantity >= need.pieces
+        }
+    }
   }
 
   // A quote isn't denied that name without a reason.

@@ -54,7 +54,7 @@ test "a distributor's text can't add lines or control the terminal" {
 }
 
 test "a search that was cut short is mentioned" {
-  quote = quote_for(1, loose(1))
-  cut_short = Quote { ..quote, plan: plans.Plan { ..quote.plan, is_best: false } }
+  var cut_short = quote_for(1, loose(1))
+  cut_short.plan.is_best = false
   expect write([cut_short], [], now).contains("there may be a better list")
 }
