@@ -246,6 +246,19 @@ test "an offer that's flawed or repeated is left out with a warning" {
   })
 }
 
+test "a SKU's stock is spent once, but the same SKU at the other seller has its own" {
+  Peers.items = [
+    Item { seller: "A", part: "X", sku: "same", price: 1 },
+    Item { seller: "A", part: "Y", sku: "same", price: 1 },
+    Item { seller: "B", part: "X", sku: "same", price: 2 },
+  ]
+  with_sellers(() => {
+    write_file("two.csv", header + ",X,1,,,\n,Y,1,,,X\n")
+    expect run_within_limits("two.csv 5000").stdout.contains("¥10,000.00")
+    expect run_within_limits("two.csv 5001").stdout.contains("¥15,003.00")
+  })
+}
+
 test "bad input is refused before any call is made" {
   with_sellers(() => {
     write_file("typo.csv", header + ",R,two,,,")

@@ -2,7 +2,7 @@
 import tasks
 import ./distributors { Answer, Distributor }
 import ./offers { Days }
-import ./purchases { Listing }
+import ./purchases { Listing, have_separate_stock }
 
 // After this many batches fail in a row, a distributor is taken to be down for the rest of the run.
 const max_failures_in_a_row = 3
@@ -15,8 +15,11 @@ type Source {
 }
 
 pub type Market { parts: List<Text>, max_days: Days?, sources: List<Source> }
+  claim @sources.all_distinct(source => source.distributor.name)
 
 pub fn Market.new(distributors: [Distributor], parts: [Text], max_days: Days?) -> Market {
+  proved require distributors.all_distinct(distributor => distributor.name)
+
   Market { parts, max_days, sources: distributors.map(distributor => Source { distributor }) }
 }
 
@@ -64,6 +67,9 @@ pub fn Market.has_answers(self) -> Bool { @sources.any(source => not source.answ
 
 // Returns the usable offers, and a warning for each of the others.
 fn Source.listings(self) -> (List<Listing>, List<Text>) {
+  claim have_separate_stock(result.0)
+  claim every listing in result.0 { listing.seller == @distributor.name }
+
   seller = @distributor.name
   var listings = List<Listing>(), warnings = List<Text>(), skus = Set<Text>()
   for part, answer in @answers {
@@ -84,13 +90,29 @@ fn Source.listings(self) -> (List<Listing>, List<Text>) {
   (listings, warnings)
 }
 
-fn Market.all_listings(self) -> List<Listing> { @sources.flat_map(source => source.listings().0) }
+fn Market.all_listings(self) -> List<Listing> {
+  claim have_separate_stock(result)
+
+  var listings = List<Listing>()
+  for at, source in @sources {
+    invariant have_separate_stock(listings)
+    invariant every listing in listings {
+      any earlier in @sources[..at] { listing.seller == earlier.distributor.name }
+    }
+
+    listings.append(source.listings().0)
+  }
+
+  listings
+}
 
 fn Market.is_too_slow(self, listing: Listing) -> Bool {
   @max_days is some(limit) and listing.offer.lead_days > limit
 }
 
 pub fn Market.listings(self) -> List<Listing> {
+  claim have_separate_stock(result)
+
   @all_listings().filter(listing => not @is_too_slow(listing))
 }
 

@@ -7,7 +7,7 @@ import graph
 import ./money { Count, Fen }
 import ./offers { Days }
 import ./parts { Need }
-import ./purchases { Listing, Purchase }
+import ./purchases { Listing, Purchase, have_separate_stock }
 
 pub type Plan {
   // The needs that the plan was made for.
@@ -21,6 +21,9 @@ pub type Plan {
   claim every need: Need {
     times_bought(@purchases, need) + @shortages.count_of(need) == @needs.count_of(need)
   }
+
+  // **No stock is spent twice.** Each purchase is within its SKU's stock, and no SKU has two.
+  claim have_separate_stock(@purchases.map(purchase => purchase.listing))
 
 pub spec fn times_bought(purchases: [Purchase], need: Need) -> Int {
   purchases.sum(purchase => purchase.needs.count_of(need))
@@ -158,7 +161,9 @@ fn independent_groups(opens: [Open]) -> List<List<Open>> {
 
 // Buys each need from its choice. The plan's claims hold whatever the search chose.
 fn Plan.of(needs: [Need], listings: [Listing], choices: [Choice], is_best: Bool) -> Plan {
+  proved require have_separate_stock(listings)
   claim result.needs == needs
+  claim every purchase in result.purchases { listings.has(purchase.listing) }
 
   var by_listing = Map<Size, List<Need>>(), shortages = List<Need>()
   for position, need in needs {
@@ -188,7 +193,9 @@ pub fn best(
   now: Moment,
   steps: Size = steps_per_group,
 ) -> Plan {
+  proved require have_separate_stock(listings)
   claim result.needs == needs
+  claim every purchase in result.purchases { listings.has(purchase.listing) }
 
   var choices = List<Choice>.filled(needs.size, none), is_best = true
   for group in independent_groups(open_needs(needs, listings)) {

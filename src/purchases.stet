@@ -6,6 +6,17 @@ import ./parts { Need }
 // An offer, with who makes it and for which part.
 pub data Listing { seller: Text, part: Text, offer: Offer }
 
+// Each SKU at a seller has its own stock, so two listings that agree on both would count it twice.
+pub spec fn Listing.shares_stock_with(self, other: Listing) -> Bool {
+  @seller == other.seller and @offer.sku == other.offer.sku
+}
+
+pub spec fn have_separate_stock(listings: [Listing]) -> Bool {
+  every i in 0..listings.size {
+    every j in 0..i { not listings[i].shares_stock_with(listings[j]) }
+  }
+}
+
 // Needs that are met from the same offer make one order, so they share its stock and its discounts.
 pub type Purchase {
   pub readonly listing: Listing,

@@ -19,13 +19,13 @@ test "a firm quote and an incomplete one" {
     Warning: B was slow
 
     Purchases for 100 modules
-    Part  Seller  SKU    Packaging  Need    Buy     Each       Cost  Days  Note
-    R     A       loose  loose       100  1,000  ¥0.0021      ¥2.10     3
-    V     B       loose  loose       100    100   ¥12.50  ¥1,250.00    20  replaces 100 of U
+    Part  Seller  SKU      Packaging  Need    Buy     Each       Cost  Days  Note
+    R     A       R-loose  loose       100  1,000  ¥0.0021      ¥2.10     3
+    V     B       V-loose  loose       100    100   ¥12.50  ¥1,250.00    20  replaces 100 of U
 
     Purchases for 1,000 modules
-    Part  Seller  SKU    Packaging   Need    Buy     Each   Cost  Days  Note
-    R     A       loose  loose      1,000  1,000  ¥0.0021  ¥2.10     3
+    Part  Seller  SKU      Packaging   Need    Buy     Each   Cost  Days  Note
+    R     A       R-loose  loose      1,000  1,000  ¥0.0021  ¥2.10     3
     Short: no offer can supply 1,000 of U or V
 
     """

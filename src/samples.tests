@@ -21,8 +21,9 @@ pub fn loose(unit_price: Price) -> Offer {
   }
 }
 
+// The part goes into the SKU, since no two listings may share one.
 pub fn listed(part: Str, offer: Offer, seller: Str = "A") -> Listing {
-  Listing { seller, part, offer }
+  Listing { seller, part, offer: Offer { ..offer, sku: "{part}-{offer.sku}" } }
 }
 
 // `names` is the part and then its alternatives, as in "R|S".
