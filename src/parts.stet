@@ -31,9 +31,26 @@ data Line {
 }
 
 pub type PartsList {
-  // The lines of each assembly. An assembly comes after all those that it goes into.
+  // The file's lines, as they were read.
+  lines: ProofOnly<List<Line>>,
+  // The lines of each assembly.
   assemblies: Map<Text, List<Line>>,
 }
+  // **Each line is filed once, under its assembly.**
+  claim every line in @lines { @assemblies.has(line.assembly) }
+  claim every name, filed in @assemblies {
+    identical(filed, @lines.filter(line => line.assembly == name))
+  }
+
+  // An assembly comes after all those that it goes into, and the module goes into nothing.
+  claim @assemblies.has(the_module)
+  claim every line in @lines { line.part != the_module and line.is_in_order(@assemblies) }
+
+  // An assembly is made and not bought, so it neither has an alternative nor is one.
+  claim every line in @lines {
+    (line.alternatives.is_empty() or not @assemblies.has(line.part))
+      and every name in line.alternatives { not @assemblies.has(name) }
+  }
 
 // Pieces to buy, which may all be of `part` or all be of one of its alternatives.
 pub data Need { part: Text, alternatives: List<Text>, pieces: PositiveCount }
@@ -84,7 +101,17 @@ fn Line.of(row: Row) -> Line {
   }
 }
 
+// Returns true if the line's assembly is here, and comes before its part if that's an assembly too.
+fn Line.is_in_order(self, assemblies: Map<Text, List<Line>>) -> Bool {
+  outer = assemblies.position(@assembly) else return false
+  outer < (assemblies.position(@part) else return true)
+}
+
 fn read_lines(text: Str) -> List<Line> {
+  claim if succeeds {
+    every line in result { line.part != the_module }
+  }
+
   var reader = csv.named_reader(text, ','), lines = List<Line>()
   while reader.next() {
     if reader.row.all(cell => cell.is_blank()) { continue }
@@ -96,7 +123,24 @@ fn read_lines(text: Str) -> List<Line> {
   lines
 }
 
+// Each edge is an assembly and one that it goes into.
+fn sort_assemblies(
+  assemblies: Map<Text, List<Line>>,
+  edges: [(Text, Text)],
+) -> Map<Text, List<Line>> {
+  claim if succeeds {
+    every name, lines in result { assemblies.has(name) and identical(lines, assemblies[name]) }
+  }
+
+  match graph.dependency_order(assemblies.keys(), edges) {
+    :sorted(names) => Map.of(names, name => (name, assemblies[name]))
+    :cycle(names) => fail Problem.cycle(names)
+  }
+}
+
 pub fn read(text: Str) -> PartsList {
+  claim if succeeds { result.lines == read_lines(text) }
+
   lines = read_lines(text)
   by_assembly = lines.group_by(line => line.assembly)
   if not by_assembly.has(the_module) { fail Problem.empty }
@@ -119,10 +163,11 @@ pub fn read(text: Str) -> PartsList {
     if name != the_module and not used.has(name) { fail Problem.unused_assembly(name) }
   }
 
-  match graph.dependency_order(by_assembly.keys(), edges) {
-    :sorted(names) => PartsList { assemblies: Map.of(names, name => (name, by_assembly[name])) }
-    :cycle(names) => fail Problem.cycle(names)
-  }
+  assemblies = sort_assemblies(by_assembly, edges)
+
+  // The sort has no claims, and a wrong order would leave parts uncounted.
+  if not lines.all(line => line.is_in_order(assemblies)) { panic("the assemblies are sorted") }
+  PartsList { lines: proof_only(lines), assemblies }
 }
 
 // Returns the pieces that a line uses up in making this many of its assembly.
