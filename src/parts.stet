@@ -1,4 +1,6 @@
 // Reads a module's parts list, and expands it into what a production run needs.
+part proofs/parts
+
 import csv
 import graph
 import unicode
@@ -170,8 +172,63 @@ pub fn read(text: Str) -> PartsList {
   PartsList { lines: proof_only(lines), assemblies }
 }
 
+// ## What a run needs
+// These definitions go by the file's lines, and not by how `totals` adds them up.
+
+// A part and its alternatives.
+type Approved = (Text, List<Text>)
+
+// The pieces that a line uses up in making this many of its assembly.
+spec fn Line.uses(self, assemblies: Int) -> Int {
+  (assemblies * @quantity * (10_000 + @waste_percent.units)).ceil_div(10_000) + @setup_loss
+}
+
+// How many of an assembly a run makes, which is what all the lines that name it use up.
+spec fn PartsList.made(self, assembly: Text, modules: Int) -> Int {
+  @made_for(@lines.size, assembly, modules)
+}
+
+// The same, for just the first `count` lines that may name it.
+spec fn PartsList.made_for(self, count: Int, assembly: Text, modules: Int) -> Int {
+  decreases (@assemblies.position(assembly) else @assemblies.size, count)
+
+  if assembly == the_module { return modules }
+  if not 0 < count <= @lines.size { return 0 }
+  line = @lines[count - 1]
+  earlier = @made_for(count - 1, assembly, modules)
+  if line.part != assembly { return earlier }
+  earlier + line.uses(@made_for(@lines.size, line.assembly, modules))
+}
+
+// What a line uses up in the whole run if it approves exactly these parts, and otherwise 0.
+spec fn PartsList.share(self, line: Line, key: Approved, modules: Int) -> Int {
+  if (line.part, line.alternatives) == key { line.uses(@made(line.assembly, modules)) } else { 0 }
+}
+
+spec fn PartsList.used(self, key: Approved, modules: Int) -> Int {
+  @lines.sum(line => @share(line, key, modules))
+}
+
+// Each need is the sum of its lines, and each line of a bought part is in exactly one need.
+pub spec fn PartsList.adds_up_to(self, needs: [Need], modules: Int) -> Bool {
+  needs.all_distinct(need => (need.part, need.alternatives))
+    and (every need in needs {
+      not @assemblies.has(need.part)
+        and need.pieces == @used((need.part, need.alternatives), modules)
+    })
+    and every line in @lines {
+      @assemblies.has(line.part) or any need in needs {
+        need.part == line.part and need.alternatives == line.alternatives
+      }
+    }
+}
+
+// ## Expanding the list
+
 // Returns the pieces that a line uses up in making this many of its assembly.
 fn Line.pieces(self, assemblies: Count) -> Count? {
+  claim if result is some(pieces) { pieces == @uses(assemblies) }
+
   // The waste is rounded up to a whole piece, and the setup loss comes on top.
   spec ten_thousandths = assemblies * @quantity * (10_000 + @waste_percent.units)
   claim if result is some(pieces) {
@@ -187,21 +244,80 @@ fn Line.pieces(self, assemblies: Count) -> Count? {
   Count.of(try Int.of(with_waste + @setup_loss))
 }
 
-// Returns what to buy to make this many modules. Rows that approve the same parts are added up.
-pub fn PartsList.needs(self, modules: PositiveCount) -> List<Need> {
-  var totals = Map<(Text, List<Text>), Count>()
+// Returns how many of each part and assembly a run uses.
+fn PartsList.totals(self, modules: PositiveCount) -> Map<Approved, Count> {
+  claim if succeeds {
+    every key: Approved {
+      (result.get(key) else 0) == at_start(key, modules) + @used(key, modules)
+    }
+  }
+
+  claim if succeeds {
+    every line in @lines {
+      (result.get((line.part, line.alternatives)) else 0) >= modules * line.quantity
+    }
+  }
+
+  var totals = Map<Approved, Count>()
   totals[(the_module, [])] = modules
-  for name, lines in @assemblies {
+  for at in 0..@assemblies.size {
+    invariant every _, total in totals { total >= modules }
+    invariant every i in 0..at { @made(@assemblies.key_at(i), modules) >= modules }
+    invariant every key: Approved {
+      (totals.get(key) else 0) == at_start(key, modules) + @used_before(at, key, modules)
+    }
+
+    name = @assemblies.key_at(at)
+    lines = @assemblies.value_at(at)
     built = totals.get((name, [])) else panic("an assembly comes after those that it goes into")
-    for line in lines {
+    prove built == @made(name, modules) by { is_complete_in_turn(self, at, modules) }
+    for done, line in lines {
+      invariant every _, total in totals { total >= modules }
+      invariant every key: Approved {
+        (totals.get(key) else 0)
+          == at_start(key, modules)
+            + @used_before(at, key, modules)
+            + lines[..done].sum(earlier => @share(earlier, key, modules))
+      }
+
       pieces = line.pieces(built) else fail Problem.too_many(line.part)
       edit total = totals.get_or_insert((line.part, line.alternatives), 0)
       total = Count.of(total + pieces) else fail Problem.too_many(line.part)
     }
   }
 
+  prove every key: Approved {
+    @used_before(@assemblies.size, key, modules) == @used(key, modules)
+  } by {
+    assemblies_add_up(self, key, modules)
+  }
+
+  prove every line in @lines { @made(line.assembly, modules) >= modules }
+  prove every line in @lines {
+    @used((line.part, line.alternatives), modules) >= modules * line.quantity
+  } by {
+    no_line_is_lost(self, line, modules)
+  }
+
+  totals
+}
+
+// Returns what to buy to make this many modules. Rows that approve the same parts are added up.
+pub fn PartsList.needs(self, modules: PositiveCount) -> List<Need> {
+  // **The needs add up every line, through every assembly, with all of the waste on the way.**
+  claim if succeeds { @adds_up_to(result, modules) }
+
+  // However deep a line is, no module goes without its pieces.
+  claim if succeeds {
+    every line in @lines {
+      @assemblies.has(line.part) or any need in result {
+        need.part == line.part and need.pieces >= modules * line.quantity
+      }
+    }
+  }
+
   var needs = List<Need>()
-  for (part, alternatives), pieces in totals {
+  for (part, alternatives), pieces in @totals(modules) {
     if not @assemblies.has(part) { needs.push(Need { part, alternatives, pieces }) }
   }
 
