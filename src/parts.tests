@@ -43,6 +43,13 @@ test "a list that can't be expanded is refused" {
   expect read(header + ",a,1,,,\na,R,1,,,a") fails Problem.assembly_with_alternative("a")
 }
 
+test "the check on the order refuses an assembly that's too early, or missing" {
+  line = read_lines(header + "probe,filter,1,,,")[0]
+  order = each((["probe", "filter"], true), (["filter", "probe"], false), (["filter", "x"], false))
+  assemblies = Map.of(order.0, name => ("{name}", List<Line>()))
+  expect line.is_in_order(assemblies) == order.1
+}
+
 test "a number that's out of range is refused" {
   row = each(",R,0,,,", ",R,,,,", ",R,1.5,,,", ",R,1,-1,,", ",R,1,101,,", ",R,1,,-1,")
   expect read(header + row) fails csv.RecordError { line: 2, .. }
@@ -85,4 +92,54 @@ test "matches walking the whole tree" (extra: List<Use>, modules: Few) {
   rows = uses.map(use => "{names[use.outer]},{names[use.inner]},{use.quantity},,,").join("\n")
   expected = [0, 1].map(item => "{modules * count_inside(uses, 4, item)} {names[item]}")
   expect needs_of(rows, modules).sorted() == expected.sorted()
+}
+
+type Waste = Int where 0 <= it <= 10_000  // in hundredths of a percent
+type Loss = Int where 0 <= it <= 9
+
+// An alternative is ignored if `inner` is an assembly.
+data WastefulUse { use: Use, waste: Waste, loss: Loss, has_alternative: Bool }
+
+// Returns the pieces that one row takes in the whole run.
+fn taken(row: WastefulUse, rows: [WastefulUse], modules: Int) -> Int {
+  bare = row.use.quantity
+    * if row.use.outer == 4 {
+      modules
+    } else {
+      rows
+        .filter(other => other.use.inner == row.use.outer)
+        .sum(other => taken(other, rows, modules))
+    }
+
+  var wasted = bare * row.waste / 10_000
+  if wasted * 10_000 < bare * row.waste { wasted += 1 }
+  bare + wasted + row.loss
+}
+
+test "a file with waste, losses and alternatives matches a walk from each row up to the module" (
+  extra: List<WastefulUse>,
+  modules: Few,
+) {
+  var rows: List<WastefulUse> =
+    extra.first_items(12).filter(row => row.use.outer >= 2 and row.use.inner < row.use.outer)
+  for (outer, inner) in [(2, 0), (3, 2), (4, 3)] {
+    use = Use { outer, inner, quantity: 2 }
+    rows.push(WastefulUse { use, waste: 250, loss: 1, has_alternative: false })
+  }
+
+  names = ["R", "C", "filter", "probe", ""]
+  var text = "", expected = Map<Text, Int>()
+  for row in rows {
+    Use { outer, inner, quantity } = row.use
+    alternative = if inner < 2 and row.has_alternative { "X" } else { "" }
+    percent = "{row.waste / 100}.{(row.waste % 100).zero_pad(2)}"
+    text.add("{names[outer]},{names[inner]},{quantity},{percent},{row.loss},{alternative}\n")
+    if inner < 2 {
+      approved = "{names[inner]}|{alternative}"
+      expected.get_or_insert(approved.trim_suffix("|"), 0) += taken(row, rows, modules)
+    }
+  }
+
+  expect needs_of(text, modules).sorted()
+    == expected.map((name, pieces) => "{pieces} {name}").sorted()
 }
