@@ -324,11 +324,27 @@ pub fn PartsList.needs(self, modules: PositiveCount) -> List<Need> {
   needs
 }
 
+spec fn PartsList.is_asked_about(self, line: Line, names: [Text]) -> Bool {
+  (@assemblies.has(line.part) or names.has(line.part))
+    and every name in line.alternatives { names.has(name) }
+}
+
 // Returns each part that may be bought, once.
 pub fn PartsList.purchasable(self) -> List<Text> {
+  // No part or alternative is left out of the questions.
+  claim every line in @lines { @is_asked_about(line, result) }
+
   var names = Set<Text>()
   for _, lines in @assemblies {
-    for line in lines {
+    invariant every line in @lines {
+      _rest.has(line.assembly) or @is_asked_about(line, names.keys())
+    }
+
+    spec before = names.keys()
+    for done, line in lines {
+      invariant every name in before { names.has(name) }
+      invariant every earlier in lines[..done] { @is_asked_about(earlier, names.keys()) }
+
       if not @assemblies.has(line.part) { names.add(line.part) }
       names.extend(line.alternatives)
     }
