@@ -13,6 +13,9 @@ import ./plans
 import ./quotes { Quote }
 import ./report
 
+// Every call goes through the function that keeps to a distributor's batch size and rate.
+claim never uses network except [distributors.Distributor.ask]
+
 // Prices a module's parts list from two distributors.
 data Options {
   parts_list: cli.File,    // the parts list, as CSV
@@ -31,6 +34,12 @@ data ProductionRun { modules: PositiveCount, needs: List<Need> }
 
 // Returns the parts to ask about, and what each quantity needs.
 fn read_runs(options: Options) -> (List<Text>, List<ProductionRun>) {
+  claim if succeeds {
+    result.1.map(run => run.modules) == options.quantities and any parts.read(_) returned list {
+      every run in result.1 { list.adds_up_to(run.needs, run.modules) }
+    }
+  }
+
   text = io.read_text(options.parts_list.path()) catch e { fail Failure.bad_input("{e}") }
   {
     list = parts.read(text)
@@ -44,19 +53,30 @@ fn read_runs(options: Options) -> (List<Text>, List<ProductionRun>) {
 // Offers may expire faster than the rate limit lets them be renewed, so the refreshing has to end.
 const max_refreshes = 3
 
+// The HTTP client reads the clock too, so claims name this function to tell our readings apart.
+fn read_clock() -> Moment { Clock.now() }
+
 // Returns the quotes, and the time at which the work on them ended.
 fn work_out_quotes(runs: [ProductionRun], edit market: Market) -> (List<Quote>, Moment) {
+  claim result.0.size == runs.size and every at, quote in result.0 {
+    quote.modules == runs[at].modules and quote.plan.needs == runs[at].needs
+  }
+
+  // **The time is read after the last call,** so no offer can have expired unseen during one.
+  claim last read_clock returned time and time == result.1
+  claim after Market.refresh returned _ { read_clock called }
+
   var refreshes = 0
   loop {
-    market.refresh(Clock.now())
+    market.refresh(read_clock())
     listings = market.listings()
     quoted = runs.map(run => Quote {
       modules: run.modules,
-      plan: plans.best(run.needs, listings, Clock.now()),
+      plan: plans.best(run.needs, listings, read_clock()),
     })
 
     // The clock is read last, since an offer may have expired during the calls or the planning.
-    now = Clock.now()
+    now = read_clock()
     if refreshes == max_refreshes or not market.is_stale(now) { return (quoted, now) }
     refreshes += 1
   }
@@ -64,6 +84,21 @@ fn work_out_quotes(runs: [ProductionRun], edit market: Market) -> (List<Quote>, 
 
 // Returns true if every quote is firm.
 fn run(options: Options) -> Bool {
+  // **There's a quote for each quantity, and its plan is for all that the parts list needs.**
+  claim before report.write(quoted, _, _) {
+    quoted.map(quote => quote.modules) == options.quantities and any parts.read(_) returned list {
+      every quote in quoted { list.adds_up_to(quote.plan.needs, quote.modules) }
+    }
+  }
+
+  // The report and the exit code judge the quotes at the time when the work ended.
+  claim before report.write(_, _, now) { last work_out_quotes returned work and work.1 == now }
+  claim if succeeds {
+    any report.write(quoted, _, now) returned _ {
+      result == every quote in quoted { quote.standing(now) is :firm(_) }
+    }
+  }
+
   (names, runs) = read_runs(options)
   sellers = distributors.configured() catch e { fail Failure.bad_input("{e}") }
   var market = Market(sellers, names, options.max_days)
