@@ -112,6 +112,9 @@ fn Market.is_too_slow(self, listing: Listing) -> Bool {
 
 pub fn Market.listings(self) -> List<Listing> {
   claim have_separate_stock(result)
+  claim if @max_days is some(limit) {
+    every listing in result { listing.offer.lead_days <= limit }
+  }
 
   @all_listings().filter(listing => not @is_too_slow(listing))
 }

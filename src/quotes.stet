@@ -68,3 +68,14 @@ pub fn Quote.slowest(self) -> List<Purchase> {
     purchase => purchase.listing.offer.lead_days == last.listing.offer.lead_days
   )
 }
+
+// Returns when the last part arrives, if everything is ordered now.
+pub fn Quote.delivery(self, now: Moment) -> Moment {
+  require not @plan.purchases.is_empty()
+
+  // **No part comes later, and one comes just then.**
+  claim every purchase in @plan.purchases { now + 24h * purchase.listing.offer.lead_days <= result }
+  claim any purchase in @plan.purchases { now + 24h * purchase.listing.offer.lead_days == result }
+
+  now + 24h * @slowest()[0].listing.offer.lead_days
+}

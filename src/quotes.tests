@@ -32,3 +32,8 @@ test "the cost per module includes the spares, and is rounded up" {
 test "every part that arrives on the last day limits the delivery" {
   expect quote_for(["C", "R", "U"]).slowest().map(slow => slow.listing.part) == ["R", "U"]
 }
+
+test "the delivery waits for the slowest part, wherever it is in the list" {
+  expect quote_for(["C"]).delivery(now) == now + 72h
+  expect quote_for(each(["C", "R"], ["R", "C"])).delivery(now) == now + 216h
+}

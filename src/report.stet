@@ -26,6 +26,9 @@ fn standing_text(standing: Standing) -> Text {
 }
 
 fn summary_row(quote: Quote, now: Moment) -> List<Text> {
+  // **The status says "firm" just when the quote is.**
+  claim result.size == 6 and result[5].starts_with("firm") == (quote.standing(now) is :firm(_))
+
   modules = quote.modules.with_commas()
   standing = quote.standing(now)
 
@@ -40,7 +43,7 @@ fn summary_row(quote: Quote, now: Moment) -> List<Text> {
     modules,
     amount_text(quote.cost_per_module()),
     amount_text(quote.total()),
-    "{china_date(now + 24h * limit.offer.lead_days)}",
+    "{china_date(quote.delivery(now))}",
     if slowest.size == 1 { limit.part } else { "{limit.part} and {slowest.size - 1} more" },
     standing_text(standing),
   ]
