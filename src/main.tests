@@ -339,7 +339,9 @@ test "calls that fail, and their retries, count against the rate limit" {
     (scenarios.PeerResponse.status(400), 1),
     (:status(429), 3),
     (:status(500), 3),
+    (:status(502), 3),
     (:status(503), 3),
+    (:status(504), 3),
     (:drop, 3),
     (:stall, 3),
   )
@@ -371,6 +373,22 @@ test "a distributor is only dropped for failures that come in a row" {
     expect process.wait_for_exit(1h) == 0 and not process.stdout().contains("Warning")
     expect Peers.asked_of("A") == ["U", "R", "C", "V", "J"]
     expect_limits_kept(start)
+  })
+}
+
+test "a call waits for up to five minutes, and no longer" {
+  (seconds, calls) = each((290, 2), (310, 1))
+  Peers.limits["A"] = Limits { batch_size: 5, calls_per_minute: 2 }
+  with_sellers(() => {
+    headers: List<(Text, Text)> = [("retry-after", "{seconds}")]
+    set_peer_behavior("A", Behavior { response: :status(429), headers })
+    start = checkpoint()
+    process = start_command("parts.csv 10")
+    wait(1s)
+    set_peer("A", :ok)
+    expect process.wait_for_exit(1h) == 0
+    expect calls_to("A", start).size == calls
+    expect process.stdout().contains("A gave no answer") == (calls == 1)
   })
 }
 
@@ -413,6 +431,15 @@ test "an offer that expires during the run is refreshed, and its new price is us
     expect process.stdout().contains("¥184.05") and not process.stdout().contains("Warning")
     expect process.stdout().contains("firm until 2027-03-01 17:01:31")
     expect Peers.asked_of("A") == ["R C", "U V", "J", "C"] and Peers.asked_of("B").size == 2
+  })
+}
+
+test "a part is refreshed even if only one of its offers has expired" {
+  Peers.items.push(Item { seller: "A", part: "C", sku: "a-c-brief", price: 0.05, life: 30s })
+  with_sellers(() => {
+    run = run_within_limits("parts.csv 10")
+    expect run.exit_code == 0 and run.stdout.contains("a-c-brief")
+    expect Peers.asked_of("A") == ["R C", "U V", "J", "C"]
   })
 }
 

@@ -33,6 +33,11 @@ test "a spreadsheet's export is read" {
   expect read(text).needs(1) == [Need { part: "电阻", alternatives: [], pieces: 2 }]
 }
 
+test "wide spaces around an assembly or an alternative are ignored" {
+  rows = ",探头,2,,,\n\u{3000}探头,R,1,,,S\u{3000}|\u{3000}T\n\u{3000},C,1,,,"
+  expect needs_of(rows, 1) == ["1 C", "2 R|S|T"]
+}
+
 test "a list that can't be expanded is refused" {
   expect read(header) fails Problem.empty
   expect read(header + ",R,1,,,\n, ,1,,,") fails Problem.unnamed_part(3)

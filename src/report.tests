@@ -42,6 +42,25 @@ test "a date is the one in Shenzhen" {
   expect china_time(now + 8h) == "2027-01-16 00:00:00"
 }
 
+test "the delivery date turns at midnight in Shenzhen" {
+  quote = quote_for(1, loose(1))
+  expect summary_row(quote, now + 8h - 1us)[3] == "2027-01-18"
+  expect summary_row(quote, now + 8h)[3] == "2027-01-19"
+}
+
+test "every replacement and every shortage is listed" {
+  needs = [need(1, "T|V"), need(2, "X"), need(3, "V"), need(4, "U|V"), need(5, "Y|Z")]
+  quote = Quote { modules: 1, plan: plans.best(needs, [listed("V", loose(1))], now) }
+  expect purchase_list(quote, now) == """
+    Purchases for 1 module
+    Part  Seller  SKU      Packaging  Need  Buy   Each   Cost  Days  Note
+    V     A       V-loose  loose         8    8  ¥1.00  ¥8.00     3  replaces 1 of T; replaces 4 of U
+    Short: no offer can supply 2 of X
+    Short: no offer can supply 5 of Y or Z
+
+    """
+}
+
 test "an offer that never expires has a date that can be shown" {
   never_expires = time.parse("9999-12-31T23:59:59Z") else panic("that's a time")
   expect china_time(never_expires) == "9999-12-31 23:59:59"
