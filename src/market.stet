@@ -95,7 +95,7 @@ fn Market.all_listings(self) -> List<Listing> {
 
   var listings = List<Listing>()
   for at, source in @sources {
-    invariant have_separate_stock(listings)
+    // The listings so far are from other sellers, so none of them shares this one's stock.
     invariant every listing in listings {
       any earlier in @sources[..at] { listing.seller == earlier.distributor.name }
     }

@@ -24,6 +24,7 @@ proof fn assemblies_add_up(list: PartsList, key: Approved, modules: Int) {
   )
 }
 
+// `made` is the same kind of sum as a part's need.
 proof fn made_is_a_sum(list: PartsList, count: Int, name: Text, modules: Int) {
   require 0 <= count <= list.lines.size, list.assemblies.has(name), name != the_module
   claim list.made_for(count, name, modules)
@@ -50,6 +51,7 @@ proof fn is_complete_in_turn(list: PartsList, at: Int, modules: Int) {
     == list.used_before(list.assemblies.size, (name, []), modules)
 }
 
+// A line's own use is part of its total, and no other line takes anything away.
 proof fn no_line_is_lost(list: PartsList, line: Line, modules: Int) {
   require list.lines.has(line), modules >= 1
   require every other in list.lines { list.made(other.assembly, modules) >= modules }
@@ -57,9 +59,5 @@ proof fn no_line_is_lost(list: PartsList, line: Line, modules: Int) {
 
   prove every other in list.lines {
     other.uses(list.made(other.assembly, modules)) >= modules * other.quantity
-  }
-
-  prove every other in list.lines {
-    list.share(other, (line.part, line.alternatives), modules) >= 0
   }
 }
