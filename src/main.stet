@@ -16,6 +16,10 @@ import ./report
 // Every call goes through the function that keeps to a distributor's batch size and rate.
 claim never uses network except [distributors.Distributor.ask]
 
+// No call is made outside the loop that ends by reading the clock.
+claim never uses distributors.Distributor.ask except [Market.refresh]
+claim never uses Market.refresh except [work_out_quotes]
+
 // Prices a module's parts list from two distributors.
 data Options {
   parts_list: cli.File,    // the parts list, as CSV
