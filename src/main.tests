@@ -488,6 +488,17 @@ test "an offer that expires while the other distributor is awaited isn't firm" {
   })
 }
 
+test "offers that expire while the other distributor is awaited are renewed" {
+  Peers.limits["A"] = Limits { batch_size: 20, calls_per_minute: 30 }
+  Peers.limits["B"] = Limits { batch_size: 2, calls_per_minute: 1 }
+  Peers.items.retain(item => item.sku != "b-v")
+  for edit item in Peers.items { item.life = 45s }
+  with_sellers(() => {
+    run = run_within_limits("parts.csv 500")
+    expect run.exit_code == 0 and run.stdout.contains("¥10,080.00")
+  })
+}
+
 test "a distributor that asks for a wait gets it, and is then asked again" {
   with_sellers(() => {
     set_peer_behavior("A", Behavior { response: :status(429), headers: [("retry-after", "100")] })
