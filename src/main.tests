@@ -499,6 +499,40 @@ test "offers that expire while the other distributor is awaited are renewed" {
   })
 }
 
+type Few = Int where 1 <= it <= 4
+type Lifetime = Int where 0 <= it <= 10  // in units of 20 s
+
+// Has the seller offer every part that the list needs, each for `shortest` plus its own lifetime.
+fn sell_everything(seller: Str, price: money.Price, lives: [Lifetime; 4], shortest: Duration) {
+  for at, part in ["R", "C", "U", "J"] {
+    life = shortest + 20s * lives[at]
+    Peers.items.push(Item { seller, part, sku: "{seller}-{part}", price, life })
+  }
+}
+
+test "a seller that has every part and answers at once gives a firm quote, however slow the other is" (
+  is_a_quick: Bool,
+  quick_lives: [Lifetime; 4],
+  slow_lives: [Lifetime; 4],
+  batch_size: Few,
+  calls_per_minute: Few,
+  delay: Few,
+) {
+  (quick, slow) = if is_a_quick { ("A", "B") } else { ("B", "A") }
+  Peers.limits[quick] = Limits { batch_size: 2, calls_per_minute: 30 }
+  Peers.limits[slow] = Limits { batch_size, calls_per_minute }
+  Peers.items = []
+  sell_everything(quick, 1, quick_lives, shortest: 5s)
+  sell_everything(slow, 2, slow_lives, shortest: 0s)
+  with_sellers(() => {
+    set_peer(slow, :slow(2s * delay))
+    run = run_within_limits("parts.csv 10")
+
+    // All 101 pieces are at the quick seller's price.
+    expect run.exit_code == 0 and run.stdout.contains("¥101.00")
+  })
+}
+
 test "a distributor that asks for a wait gets it, and is then asked again" {
   with_sellers(() => {
     set_peer_behavior("A", Behavior { response: :status(429), headers: [("retry-after", "100")] })
