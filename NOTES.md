@@ -39,6 +39,8 @@
 - Nothing is sold below an offer's first price break.
 - After the first round of calls, expired offers and failed batches are asked for again up to three
   times. A new answer replaces all of that distributor's offers for the part.
+- If a distributor's offers expire while the last refresh waits for the other, it gets 30 s more to
+  renew them, within its rate limit.
 - A call is tried up to three times within five minutes, and obeys Retry-After. A distributor is
   dropped once three batches fail in a row. The rate limit counts this run's calls alone.
 - If a distributor doesn't answer, the quote uses the other's offers, can still be firm, and has a

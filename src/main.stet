@@ -17,8 +17,9 @@ import ./report
 claim never uses network except [distributors.Distributor.ask]
 
 // No call is made outside the loop that ends by reading the clock.
-claim never uses distributors.Distributor.ask except [Market.refresh]
+claim never uses distributors.Distributor.ask except [Market.refresh, Market.catch_up]
 claim never uses Market.refresh except [work_out_quotes]
+claim never uses Market.catch_up except [work_out_quotes]
 
 // Prices a module's parts list from two distributors.
 data Options {
@@ -69,10 +70,12 @@ fn work_out_quotes(runs: [ProductionRun], edit market: Market) -> (List<Quote>, 
   // **The time is read after the last call,** so no offer can have expired unseen during one.
   claim last read_clock returned time and time == result.1
   claim after Market.refresh returned _ { read_clock called }
+  claim after Market.catch_up returned _ { read_clock called }
 
   var refreshes = 0
   loop {
     market.refresh(read_clock())
+    if refreshes == max_refreshes { market.catch_up(read_clock()) }
     listings = market.listings()
     quoted = runs.map(run => Quote {
       modules: run.modules,

@@ -483,8 +483,15 @@ test "an offer that expires while the other distributor is awaited isn't firm" {
   Peers.change("b-r", item => item.life = 0s)
   with_sellers(() => {
     set_peer("B", :slow(8s))
-    run = run_within_limits("parts.csv 10")
-    expect run.exit_code == 1 and run.stdout.contains("indicative")
+    start = checkpoint()
+    process = start_command("parts.csv 10")
+
+    // A's offer is live when B's last refresh begins, and A is gone before it ends.
+    while calls_to("B", start).size < 2 + max_refreshes { wait(100ms) }
+    expect Peers.expiries["a-c"] > Clock.now()
+    set_peer("A", :down)
+    expect process.wait_for_exit(1h) == 1 and process.stdout().contains("indicative")
+    expect_limits_kept(start)
   })
 }
 
@@ -496,6 +503,24 @@ test "offers that expire while the other distributor is awaited are renewed" {
   with_sellers(() => {
     run = run_within_limits("parts.csv 500")
     expect run.exit_code == 0 and run.stdout.contains("¥10,080.00")
+  })
+}
+
+test "catching up doesn't wait so long that the other distributor's offers expire" {
+  Peers.limits["A"] = Limits { batch_size: 5, calls_per_minute: 1 }
+  Peers.limits["B"] = Limits { batch_size: 5, calls_per_minute: 30 }
+
+  // B's four rounds take 32 s, and A's offer expires in the last. A's next turn is at 61 s.
+  Peers.change("a-c", item => item.life = 28s)
+  Peers.change("b-r", item => item.life = 0s)
+  Peers.change("b-c", item => item.life = 70s)
+  with_sellers(() => {
+    set_peer("B", :slow(8s))
+    process = start_command("parts.csv 10")
+    wait(1s)
+    set_peer("A", each(:stall, :status(503)))
+    expect process.wait_for_exit(63s) == 0 and process.stdout().contains("b-c")
+    expect process.stdout().contains("Warning: A has expired offers for 1 of 5 parts")
   })
 }
 

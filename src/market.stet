@@ -7,11 +7,15 @@ import ./purchases { Listing, have_separate_stock }
 // After this many batches fail in a row, a distributor is taken to be down for the rest of the run.
 const max_failures_in_a_row = 3
 
+// Catching up has to be brief, or the other distributor's offers would expire in their turn.
+const catch_up_time = 30s
+
 type Source {
   distributor: Distributor,
   answers: Map<Text, Answer> = Map(),
   failures_in_a_row: Size = 0,
   last_failure: Text = "",
+  answered_at: Moment? = none,
 }
 
 pub type Market { parts: List<Text>, max_days: Days?, sources: List<Source> }
@@ -35,6 +39,7 @@ fn Source.ask_in_batches(edit self, parts: [Text]) {
     }
 
     @failures_in_a_row = 0
+    @answered_at = Clock.now()
     for at, part in batch { @answers[part] = answers[at] }
   }
 }
@@ -61,6 +66,30 @@ pub fn Market.is_stale(self, now: Moment) -> Bool {
 // other.
 pub fn Market.refresh(edit self, now: Moment) {
   tasks.each(edit @sources, (_, source) => source.ask_in_batches(source.due(@parts, now)))
+}
+
+// Returns the parts whose offers are all live now, but won't be after this long.
+fn Source.expiring(self, parts: [Text], now: Moment, wait: Duration) -> List<Text> {
+  parts.filter(part => {
+    answer = @answers.get(part) else return false
+    not has_expired_offer(answer, now) and has_expired_offer(answer, now + wait)
+  })
+}
+
+// Returns true if an offer has expired since the distributor last answered.
+fn Source.has_fallen_behind(self, now: Moment) -> Bool {
+  answered_at = @answered_at else return false
+  @answers.any((_, answer) => answer.offers.any(offer => answered_at < offer.expires_at <= now))
+}
+
+// A refresh ends with the slower distributor's last answer. This renews the other's offers if any
+// expired in that wait, along with those that could expire during this one.
+pub fn Market.catch_up(edit self, now: Moment) {
+  tasks.each(edit @sources, (_, source) => {
+    if not source.has_fallen_behind(now) { return }
+    parts = source.due(@parts, now) + source.expiring(@parts, now, catch_up_time)
+    tasks.limit_waits(catch_up_time, () => source.ask_in_batches(parts))
+  })
 }
 
 pub fn Market.has_answers(self) -> Bool { @sources.any(source => not source.answers.is_empty()) }
