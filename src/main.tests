@@ -443,6 +443,17 @@ test "a part is refreshed even if only one of its offers has expired" {
   })
 }
 
+test "an offer that would expire while a refresh waits its turn goes in the same call" {
+  Peers.limits["A"] = Limits { batch_size: 20, calls_per_minute: 1 }
+  Peers.items.retain(item => item.seller == "A")
+  Peers.items.push(Item { seller: "A", part: "V", sku: "a-v", price: 99, life: 0s })
+  Peers.change("a-c", item => item.life = 45s)
+  with_sellers(() => {
+    run = run_within_limits("parts.csv 10")
+    expect run.exit_code == 0 and run.stdout.contains("a-c")
+  })
+}
+
 test "an offer that's withdrawn when it's refreshed isn't used" {
   Peers.change("b-v", item => item.life = 30s)
   with_sellers(() => {
