@@ -569,6 +569,25 @@ test "a seller that has every part and answers at once gives a firm quote, howev
   })
 }
 
+test "a list whose offers fit in one call gets a firm quote, whenever they expire" (
+  lives: [Lifetime; 4],
+  calls_per_minute: Few,
+  has_dead_offer: Bool,
+) {
+  // V makes the run wait, by needing a second call or by having an offer that's always expired.
+  Peers.limits["A"] = Limits { batch_size: if has_dead_offer { 5 } else { 4 }, calls_per_minute }
+  Peers.items = []
+  sell_everything("A", 1, lives, shortest: 5s)
+  if has_dead_offer {
+    Peers.items.push(Item { seller: "A", part: "V", sku: "v", price: 2, life: 0s })
+  }
+
+  with_sellers(() => {
+    run = run_within_limits("parts.csv 10")
+    expect run.exit_code == 0 and run.stdout.contains("¥101.00")
+  })
+}
+
 test "a distributor that asks for a wait gets it, and is then asked again" {
   with_sellers(() => {
     set_peer_behavior("A", Behavior { response: :status(429), headers: [("retry-after", "100")] })
