@@ -39,6 +39,7 @@
 - Nothing is sold below an offer's first price break.
 - After the first round of calls, expired offers and failed batches are asked for again up to three
   times. A new answer replaces all of that distributor's offers for the part.
+- Spare room in a refresh's last batch goes to offers that expire within five minutes.
 - If a distributor's offers expire while the last refresh waits for the other, it gets 30 s more to
   renew them, within its rate limit.
 - A call is tried up to three times within five minutes, and obeys Retry-After. A distributor is

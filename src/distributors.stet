@@ -18,14 +18,21 @@ pub type Distributor {
 const default_batch_size = 20
 const default_calls_per_minute = 30
 
+// The quote is due today, so a distributor that asks for a long wait counts as not answering.
+pub const max_call_time = 5m
+
 pub fn Distributor.new(
   name: Str,
   api: web.Client,
   batch_size: BatchSize,
   calls_per_minute: CallsPerMinute,
 ) -> Distributor {
-  // The quote is due today, so a distributor that asks for a long wait counts as not answering.
-  retry = web.Retry { max_attempts: 3, statuses: [429, 500, 502, 503, 504], time_limit: 5m }
+  retry = web.Retry {
+    max_attempts: 3,
+    statuses: [429, 500, 502, 503, 504],
+    time_limit: max_call_time,
+  }
+
   max_rate = rate_limit.WindowLimit { n: calls_per_minute, per: 1m }
   Distributor { name, batch_size, api: web.Client { ..api, retry, max_rate } }
 }

@@ -1,6 +1,6 @@
 // Collects what the distributors offer for a list of parts, and keeps it fresh.
 import tasks
-import ./distributors { Answer, Distributor }
+import ./distributors { Answer, Distributor, max_call_time }
 import ./offers { Days }
 import ./purchases { Listing, have_separate_stock }
 
@@ -56,6 +56,22 @@ fn Source.due(self, parts: [Text], now: Moment) -> List<Text> {
   })
 }
 
+// Returns the parts whose offers are all live now, but won't be after this long.
+fn Source.expiring(self, parts: [Text], now: Moment, wait: Duration) -> List<Text> {
+  parts.filter(part => {
+    answer = @answers.get(part) else return false
+    not has_expired_offer(answer, now) and has_expired_offer(answer, now + wait)
+  })
+}
+
+// Returns the parts that are due. A call may wait for its turn, so any room in the last batch goes
+// to parts that could expire meanwhile.
+fn Source.next_round(self, parts: [Text], now: Moment) -> List<Text> {
+  due = @due(parts, now)
+  room = (-due.size).floor_mod(@distributor.batch_size)
+  due + @expiring(parts, now, max_call_time).first_items(room)
+}
+
 // Returns true if asking again might bring better answers.
 pub fn Market.is_stale(self, now: Moment) -> Bool {
   @sources.any(source => not source.is_down() and not source.due(@parts, now).is_empty())
@@ -65,15 +81,7 @@ pub fn Market.is_stale(self, now: Moment) -> Bool {
 // been withdrawn is forgotten. Each distributor has its own rate limit, so neither waits for the
 // other.
 pub fn Market.refresh(edit self, now: Moment) {
-  tasks.each(edit @sources, (_, source) => source.ask_in_batches(source.due(@parts, now)))
-}
-
-// Returns the parts whose offers are all live now, but won't be after this long.
-fn Source.expiring(self, parts: [Text], now: Moment, wait: Duration) -> List<Text> {
-  parts.filter(part => {
-    answer = @answers.get(part) else return false
-    not has_expired_offer(answer, now) and has_expired_offer(answer, now + wait)
-  })
+  tasks.each(edit @sources, (_, source) => source.ask_in_batches(source.next_round(@parts, now)))
 }
 
 // Returns true if an offer has expired since the distributor last answered.
