@@ -276,6 +276,17 @@ test "bad input is refused before any call is made" {
   })
 }
 
+test "one service can't stand for both distributors" {
+  with_sellers(() => {
+    // A has 10,000 of C, and these rows need 12,000.
+    write_file("two.csv", header + ",C,1,,,\n,X,1,,,C\n")
+    settings = "DISTRIBUTOR_B_URL={peer_address("A")} DISTRIBUTOR_B_TOKEN=token-of-A"
+    run = run_within_limits("{settings} two.csv 6000")
+    expect run.stdout == "" and run.exit_code == 2 and Peers.calls.is_empty()
+    expect run.stderr.contains("DISTRIBUTOR_A_URL and DISTRIBUTOR_B_URL")
+  })
+}
+
 test "output that's lost is reported" {
   with_sellers(() => {
     process = start_command("parts.csv 10")
