@@ -287,6 +287,29 @@ test "one service can't stand for both distributors" {
   })
 }
 
+// The addresses in each list are spellings of one service's.
+const services: List<List<Text>> = [
+  ["https://parts.example", "HTTPS://PARTS.example/", "https://parts.example.:443"],
+  ["https://parts.example:8443"],
+  ["https://parts.example/b", "https://parts.example/b/"],
+  ["https://parts.example?seller=b"],
+  ["https://other.example"],
+  ["http://127.0.0.1", "http://127.0.0.1:80"],
+]
+
+test "two addresses are refused just when they're for one service, however they're spelled" {
+  with_sellers(() => {
+    addresses = services.flat_map(spellings => spellings)
+    for a in addresses {
+      for b in addresses {
+        run = run_within_limits("DISTRIBUTOR_A_URL={a} DISTRIBUTOR_B_URL={b} parts.csv 1")
+        is_same = services.any(spellings => spellings.has(a) and spellings.has(b))
+        expect run.exit_code == if is_same { 2 } else { 3 }
+      }
+    }
+  })
+}
+
 test "output that's lost is reported" {
   with_sellers(() => {
     process = start_command("parts.csv 10")
