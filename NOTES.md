@@ -44,6 +44,7 @@
   renew them, within its rate limit.
 - A call is tried up to three times within five minutes, and obeys Retry-After. A distributor is
   dropped once three batches fail in a row. The rate limit counts this run's calls alone.
+- A and B can't have the same host, port, path and query, even with different tokens.
 - If a distributor doesn't answer, the quote uses the other's offers, can still be firm, and has a
   warning.
 - An offer is left out, with a warning, if it's malformed, repeats a SKU or has a price of 0. A reply

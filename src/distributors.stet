@@ -3,6 +3,7 @@ import error
 import json { Json }
 import rate_limit
 import settings
+import url
 import web
 import ./offers { Offer }
 
@@ -37,21 +38,41 @@ pub fn Distributor.new(
   Distributor { name, batch_size, api: web.Client { ..api, retry, max_rate } }
 }
 
+// Returns where its calls go, in one spelling.
+fn Distributor.endpoint(self) -> Text {
+  address = @api.site.address_of("/offers") else panic("that's a valid path")
+  query = @api.site.own_query()
+
+  // The client takes some addresses that aren't strictly URLs, and those are compared as written.
+  parts = url.parse(address) else return "{address}?{query}"
+  port = parts.port else if parts.normalized_scheme() == "https" { 443 } else { 80 }
+  host = parts.normalized_host() else panic("a site has a host")
+  "{host}:{port}{parts.path}?{query}"
+}
+
 pub fn configured() -> List<Distributor> {
-  [
-    Distributor(
-      "A",
-      web.from_env(url: "DISTRIBUTOR_A_URL", bearer: "DISTRIBUTOR_A_TOKEN"),
-      settings.int("DISTRIBUTOR_A_BATCH_SIZE", 1) else default_batch_size,
-      settings.int("DISTRIBUTOR_A_CALLS_PER_MINUTE", 1, 0x7fff_ffff) else default_calls_per_minute,
-    ),
-    Distributor(
-      "B",
-      web.from_env(url: "DISTRIBUTOR_B_URL", bearer: "DISTRIBUTOR_B_TOKEN"),
-      settings.int("DISTRIBUTOR_B_BATCH_SIZE", 1) else default_batch_size,
-      settings.int("DISTRIBUTOR_B_CALLS_PER_MINUTE", 1, 0x7fff_ffff) else default_calls_per_minute,
-    ),
-  ]
+  // One service under two names would have its stock spent twice.
+  claim if succeeds {
+    result.size == 2 and result[0].endpoint() != result[1].endpoint()
+  }
+
+  a = Distributor(
+    "A",
+    web.from_env(url: "DISTRIBUTOR_A_URL", bearer: "DISTRIBUTOR_A_TOKEN"),
+    settings.int("DISTRIBUTOR_A_BATCH_SIZE", 1) else default_batch_size,
+    settings.int("DISTRIBUTOR_A_CALLS_PER_MINUTE", 1, 0x7fff_ffff) else default_calls_per_minute,
+  )
+  b = Distributor(
+    "B",
+    web.from_env(url: "DISTRIBUTOR_B_URL", bearer: "DISTRIBUTOR_B_TOKEN"),
+    settings.int("DISTRIBUTOR_B_BATCH_SIZE", 1) else default_batch_size,
+    settings.int("DISTRIBUTOR_B_CALLS_PER_MINUTE", 1, 0x7fff_ffff) else default_calls_per_minute,
+  )
+  if a.endpoint() == b.endpoint() {
+    fail error.other("DISTRIBUTOR_A_URL and DISTRIBUTOR_B_URL are the same service")
+  }
+
+  [a, b]
 }
 
 data Question is Json { parts: List<Text> }

@@ -293,6 +293,7 @@ const services: List<List<Text>> = [
   ["https://parts.example:8443"],
   ["https://parts.example/b", "https://parts.example/b/"],
   ["https://parts.example?seller=b"],
+  ["https://parts.example/100%"],
   ["https://other.example"],
   ["http://127.0.0.1", "http://127.0.0.1:80"],
 ]
