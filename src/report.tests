@@ -61,6 +61,13 @@ test "every replacement and every shortage is listed" {
     """
 }
 
+test "a shortage that other lines cause isn't blamed on the offers" {
+  listings = [listed("R", Offer { ..loose(1), stock: 100 })]
+  quote = Quote { modules: 1, plan: plans.best([need(60, "R"), need(60, "S|R")], listings, now) }
+  expect purchase_list(quote, now)
+    .ends_with("Short: other lines take the stock that can supply 60 of S or R\n")
+}
+
 test "an offer that never expires has a date that can be shown" {
   never_expires = time.parse("9999-12-31T23:59:59Z") else panic("that's a time")
   expect china_time(never_expires) == "9999-12-31 23:59:59"
