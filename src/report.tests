@@ -68,6 +68,23 @@ test "a shortage that other lines cause isn't blamed on the offers" {
     .ends_with("Short: other lines take the stock that can supply 60 of S or R\n")
 }
 
+type Few = Int where 1 <= it <= 9
+
+test "each shortage is given its true cause" (pieces: [Few; 5], stocks: [Few; 2], steps: Few) {
+  names = ["R", "S", "R|S", "X|R", "X|S"]
+  needs = List.filled_by(5, at => need(pieces[at], names[at]))
+  listings = List.filled_by(2, at => listed(names[at], Offer { ..loose(1), stock: stocks[at] }))
+  plan = plans.best(needs, listings, now, steps)
+  text = purchase_list(Quote { modules: 1, plan }, now)
+  lines = text.lines().filter(line => line.starts_with("Short: "))
+  expect lines.size == plan.shortages.size
+  for at, short in plan.shortages {
+    is_stocked = (short.approves("R") and stocks[0] >= short.pieces)
+      or (short.approves("S") and stocks[1] >= short.pieces)
+    expect lines[at].starts_with(if is_stocked { "Short: other lines" } else { "Short: no offer" })
+  }
+}
+
 test "an offer that never expires has a date that can be shown" {
   never_expires = time.parse("9999-12-31T23:59:59Z") else panic("that's a time")
   expect china_time(never_expires) == "9999-12-31 23:59:59"
