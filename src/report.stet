@@ -3,6 +3,7 @@ import printf
 import time
 import unicode
 import ./money { amount_text, price_text }
+import ./plans { Plan }
 import ./purchases { Purchase }
 import ./quotes { Quote, Standing }
 
@@ -95,14 +96,28 @@ fn purchase_table(purchases: [Purchase], now: Moment) -> Text {
 // Names come from a file or a distributor, so they mustn't be able to start a line of their own.
 fn safe_line(text: Str) -> Text { "{printf.replace_control_chars(text)}\n" }
 
+fn shortage_lines(plan: Plan) -> Text {
+  bought = plan.purchases.group_by(purchase => purchase.listing.part)
+  var text = ""
+  for need in plan.shortages {
+    names = [need.part] + need.alternatives
+    is_taken = names.any(name => {
+      rivals = bought.get(name) else return false
+      rivals.any(rival => rival.listing.offer.cheapest_order(need.pieces) is not none)
+    })
+
+    cause = if is_taken { "other lines take the stock that" } else { "no offer" }
+    pieces = "{need.pieces.with_commas()} of {names.join(" or ")}"
+    text.add(safe_line("Short: {cause} can supply {pieces}"))
+  }
+
+  text
+}
+
 fn purchase_list(quote: Quote, now: Moment) -> Text {
   var text = "Purchases for {quote.modules.with_commas()} {if quote.modules == 1 { "module" } else { "modules" }}\n"
   if not quote.plan.purchases.is_empty() { text.add(purchase_table(quote.plan.purchases, now)) }
-  for need in quote.plan.shortages {
-    names = ([need.part] + need.alternatives).join(" or ")
-    text.add(safe_line("Short: no offer can supply {need.pieces.with_commas()} of {names}"))
-  }
-
+  text.add(shortage_lines(quote.plan))
   if not quote.plan.is_best {
     text.add(
       "Too many lines share alternatives to try every choice, so there may be a better list.\n"
