@@ -27,6 +27,15 @@ test "a tie goes to the sooner offer, and then to the part on the list" {
   expect planned([need(5, "R|S")], [listed("S", loose(1)), listed("R", loose(1))]) == ["5 R from A"]
 }
 
+test "an alternative doesn't win a tie between whole lists" {
+  prices: List<PriceBreak> = [
+    PriceBreak { quantity: 1, unit_price: 2 },
+    PriceBreak { quantity: 20, unit_price: 1 },
+  ]
+  listings = [listed("R", Offer { ..loose(1), prices }), listed("S", loose(1))]
+  expect planned([need(10, "R|S"), need(10, "R|S|T")], listings) == ["20 R from A"]
+}
+
 test "an expired offer is used only where no live one will do" {
   expired = listed("R", Offer { ..loose(1), expires_at: now })
   live = listed("R", Offer { ..loose(9), stock: 10 }, "B")
