@@ -113,16 +113,20 @@ fn SmallOffer.least_yuan(self, pieces: Int) -> Int? {
   costs.min()
 }
 
+// The needs that are short, those on expired offers, the fen, the days and the replacements.
+type ModelScore = (Int, Int, Int, Int, Int)
+
 // Each digit of `assignment` is one need's offer, or one past the last for a shortage.
-fn model_score(needs: [SmallNeed], offers: [SmallOffer], assignment: Int) -> (Int, Int, Int, Int)? {
+fn model_score(needs: [SmallNeed], offers: [SmallOffer], assignment: Int) -> ModelScore? {
   var digits = assignment, pieces = List.filled(offers.size, 0)
-  var short = 0, expired = 0, yuan = 0, days = 0
+  var short = 0, expired = 0, yuan = 0, days = 0, replaced = 0
   for wanted in needs {
     at = digits % (offers.size + 1)
     digits /= offers.size + 1
     if offers.get(at) is some(offer) {
       if offer.part != wanted.part and offer.part != wanted.alternative { return none }
       if offer.is_expired { expired += 1 }
+      if offer.part != wanted.part { replaced += 1 }
       pieces[at] += wanted.pieces
     } else {
       short += 1
@@ -135,7 +139,7 @@ fn model_score(needs: [SmallNeed], offers: [SmallOffer], assignment: Int) -> (In
     days = max(days, offer.days)
   }
 
-  (short, expired, yuan * 100, days)
+  (short, expired, yuan * 100, days, replaced)
 }
 
 // Each offer has a seller of its own, who is named after its position.
@@ -143,12 +147,13 @@ fn listings_of(offers: [SmallOffer]) -> List<Listing> {
   List.filled_by(offers.size, at => offers[at].listing("{at}"))
 }
 
-fn score_of(plan: Plan) -> (Int, Int, Int, Int) {
+fn score_of(plan: Plan) -> ModelScore {
   (
     plan.shortages.size,
     plan.purchases.sum(p => if p.listing.offer.expires_at < now { p.needs.size } else { 0 }),
     plan.purchases.sum(p => Int(p.cost())),
     plan.purchases.map(p => Int(p.listing.offer.lead_days)).max() else 0,
+    plan.purchases.sum(p => p.needs.count(met => met.part != p.listing.part)),
   )
 }
 
@@ -177,7 +182,7 @@ fn expect_sound(plan: Plan, needs: [Need], offers: [SmallOffer]) {
 test "matches trying every assignment" (all_needs: List<SmallNeed>, all_offers: List<SmallOffer>) {
   small_needs = all_needs.first_items(4)
   small_offers = all_offers.first_items(5)
-  var scores = List<(Int, Int, Int, Int)>()
+  var scores = List<ModelScore>()
   for assignment in 0..(small_offers.size + 1).pow(small_needs.size) {
     if model_score(small_needs, small_offers, assignment) is some(score) { scores.push(score) }
   }
