@@ -32,8 +32,9 @@
 - Rows with the same part and alternatives are one need. Needs that are met from the same offer make
   one purchase, and share its reels and discounts.
 - The list that's chosen leaves the fewest needs short, then rests the fewest on expired offers, then
-  costs the least, and then arrives the soonest. So a live offer beats a cheaper one that has expired.
-- An alternative doesn't win a tie, and nor does a larger quantity.
+  costs the least, then arrives the soonest, and then meets the fewest with alternatives. So a live
+  offer beats a cheaper one that has expired.
+- A larger quantity doesn't win a tie, which is judged before rounding to the fen.
 - Where many needs compete for the same offers, the search stops after 200,000 steps. The report then
   says that there may be a better list, which may have fewer shortages too.
 - Nothing is sold below an offer's first price break.

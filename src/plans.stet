@@ -34,11 +34,18 @@ const steps_per_group = 200_000
 
 // A lower score is better, and an earlier field outweighs all the later ones. No field falls when
 // another need is settled, which is what lets the search give up on a branch.
-data Score { short: Size = 0, on_expired_offers: Size = 0, cost: Fen = 0, days: Days = 0 }
+data Score {
+  short: Size = 0,
+  on_expired_offers: Size = 0,
+  cost: Fen = 0,
+  days: Days = 0,
+  replaced: Size = 0,
+}
+
 Score is Ordered
 
 // A need, with its position in the parts list and the positions of the listings that could meet it.
-data Open { position: Size, pieces: Count, options: List<Size> }
+data Open { position: Size, part: Text, pieces: Count, options: List<Size> }
 
 // The position of the listing that meets a need, or none if it's left short.
 type Choice = Size?
@@ -80,6 +87,7 @@ fn Search.branches(self, open: Open, score: Score) -> List<Branch> {
       on_expired_offers: score.on_expired_offers + if offer.is_expired(@now) { 1 } else { 0 },
       cost: score.cost - @load(listing).cost + load.cost,
       days: max(score.days, offer.lead_days),
+      replaced: score.replaced + if @listings[listing].part == open.part { 0 } else { 1 },
     }
 
     branches.push(Branch { choice: listing, score: next })
@@ -136,7 +144,7 @@ fn open_needs(needs: [Need], listings: [Listing]) -> List<Open> {
     }
 
     options.retain(listing => listings[listing].offer.cheapest_order(need.pieces) is not none)
-    opens.push(Open { position, pieces: need.pieces, options })
+    opens.push(Open { position, part: need.part, pieces: need.pieces, options })
   }
 
   opens
@@ -186,7 +194,7 @@ fn Plan.of(needs: [Need], listings: [Listing], choices: [Choice], is_best: Bool)
 }
 
 // Returns the plan that leaves the fewest needs short, then rests the fewest on expired offers,
-// then costs the least, and then arrives the soonest.
+// then costs the least, then arrives the soonest, and then meets the fewest with alternatives.
 pub fn best(
   needs: [Need],
   listings: [Listing],

@@ -47,7 +47,7 @@ test "two needs don't both count on the same stock" {
   scarce = listed("S", Offer { ..loose(1), stock: 100 })
   needs = [need(60, "R|S"), need(60, "S")]
   expect planned(needs, [scarce, listed("R", loose(2))]) == ["60 R from A", "60 S from A"]
-  expect planned(needs, [scarce]) == ["60 S from A", "S is short"]
+  expect planned(needs, [scarce]) == ["60 S from A", "R is short"]
 }
 
 test "two needs share a reel that neither would buy alone" {
