@@ -65,3 +65,18 @@ assert all(int(row[4]) <= int(row[5]) <= 25_000 for row in bought)
 short = [int(pieces.replace(",", "")) for pieces in re.findall(r"can supply (\S+)", report)]
 assert len(set(short)) == len(short) == 1_000
 assert pieces_covered(report) + sum(short) == sum(range(10_000, 12_000))
+
+
+def seconds_to_read(offers, breaks):
+    """Returns the processor time for a part with this many offers, each with this many breaks."""
+    prices = dict.fromkeys(range(1, breaks + 1), 1)
+    catalog = {"P0": [offer(f"S{n}", "loose", 1, 10**9, 2, prices) for n in range(offers)]}
+    start = os.times().children_user
+    report = quote(f"{offers} by {breaks} breaks", [",P0,1,,,"], "7", catalogs=(catalog, {}))
+    assert "¥7.00" in report
+    return os.times().children_user - start
+
+
+# The time to read a reply depends on its size, and not on which of its lists is long.
+limit = 1 + 5 * seconds_to_read(offers=600, breaks=600)
+assert seconds_to_read(offers=1, breaks=360_000) < limit
