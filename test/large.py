@@ -80,3 +80,4 @@ def seconds_to_read(offers, breaks):
 # The time to read a reply depends on its size, and not on which of its lists is long.
 limit = 1 + 5 * seconds_to_read(offers=600, breaks=600)
 assert seconds_to_read(offers=1, breaks=360_000) < limit
+assert seconds_to_read(offers=70_000, breaks=1) < limit
