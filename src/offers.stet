@@ -19,9 +19,8 @@ pub data Offer {
   expires_at: Moment,
 }
   where not prices.is_empty(), "has no prices",
-    every i in 0..prices.size {
-      every j in 0..i { prices[j].quantity < prices[i].quantity }
-    }, "has price breaks that aren't in rising order of quantity"
+    every i in 1..prices.size { prices[i - 1].quantity < prices[i].quantity },
+    "has price breaks that aren't in rising order of quantity"
 
 pub Offer is Json
 
