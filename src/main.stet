@@ -59,12 +59,21 @@ fn read_runs(options: Options) -> (List<Text>, List<ProductionRun>) {
 const max_refreshes = 3
 
 // The HTTP client reads the clock too, so claims name this function to tell our readings apart.
-fn read_clock() -> Moment { Clock.now() }
+fn read_clock() -> Moment {
+  claim last Clock.now returned time and time == result
+
+  Clock.now()
+}
 
 // Returns the quotes, and the time at which the work on them ended.
 fn work_out_quotes(runs: [ProductionRun], edit market: Market) -> (List<Quote>, Moment) {
   claim result.0.size == runs.size and every at, quote in result.0 {
     quote.modules == runs[at].modules and quote.plan.needs == runs[at].needs
+  }
+
+  // **Each purchase is on the terms that its seller last gave for that part.**
+  claim every quote in result.0 {
+    every purchase in quote.plan.purchases { market.has_offered(purchase.listing) }
   }
 
   // **The time is read after the last call,** so no offer can have expired unseen during one.
@@ -98,8 +107,11 @@ fn run(options: Options) -> Bool {
     }
   }
 
-  // The report and the exit code judge the quotes at the time when the work ended.
-  claim before report.write(_, _, now) { last work_out_quotes returned work and work.1 == now }
+  // The report and the exit code judge just those quotes, at the time when the work ended.
+  claim before report.write(quoted, _, now) {
+    last work_out_quotes returned work and identical(work.0, quoted) and work.1 == now
+  }
+
   claim if succeeds {
     any report.write(quoted, _, now) returned _ {
       result == every quote in quoted { quote.standing(now) is :firm(_) }

@@ -102,10 +102,21 @@ pub fn Market.catch_up(edit self, now: Moment) {
 
 pub fn Market.has_answers(self) -> Bool { @sources.any(source => not source.answers.is_empty()) }
 
+// The distributor's latest answer for the listing's part has just this offer.
+spec fn Source.has_offered(self, listing: Listing) -> Bool {
+  listing.seller == @distributor.name
+    and @answers.get(listing.part) is some(answer)
+    and answer.offers.has(listing.offer)
+}
+
+pub spec fn Market.has_offered(self, listing: Listing) -> Bool {
+  any source in @sources { source.has_offered(listing) }
+}
+
 // Returns the usable offers, and a warning for each of the others.
 fn Source.listings(self) -> (List<Listing>, List<Text>) {
   claim have_separate_stock(result.0)
-  claim every listing in result.0 { listing.seller == @distributor.name }
+  claim every listing in result.0 { @has_offered(listing) }
 
   seller = @distributor.name
   var listings = List<Listing>(), warnings = List<Text>(), skus = Set<Text>()
@@ -129,6 +140,7 @@ fn Source.listings(self) -> (List<Listing>, List<Text>) {
 
 fn Market.all_listings(self) -> List<Listing> {
   claim have_separate_stock(result)
+  claim every listing in result { @has_offered(listing) }
 
   var listings = List<Listing>()
   for at, source in @sources {
@@ -149,6 +161,7 @@ fn Market.is_too_slow(self, listing: Listing) -> Bool {
 
 pub fn Market.listings(self) -> List<Listing> {
   claim have_separate_stock(result)
+  claim every listing in result { @has_offered(listing) }
   claim if @max_days is some(limit) {
     every listing in result { listing.offer.lead_days <= limit }
   }
