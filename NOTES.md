@@ -9,6 +9,15 @@
 - **Cheapest or soonest?** The cheapest offer wins, however slow. `--max-days` rules out slow ones.
 - **How long must a firm quote last?** The spec doesn't say, so it's firm if its offers are alive
   when it's written, and it says when the first of them expires. That may be soon.
+- **Is a firm quote worth more than the best price?** Every expired offer is refreshed, even one
+  that wouldn't be chosen. If a distributor's offers last less time than it takes to ask for them
+  all, the quote can end up indicative. Refreshing just the chosen ones could miss a lower price.
+- **How long should a failing distributor be waited for?** With no Retry-After, it's dropped after
+  about a second of errors, or eight of 429s, which a second run within a minute could cause.
+- **Do a dozen lines or more ever share an alternative?** Then the search can stop early, and miss a
+  shared reel or leave a part short needlessly. The report says that there may be a better list.
+- **Can one SKU be listed under two part numbers?** Only its first listing is used, even if that has
+  expired or is too slow, so the other part may be short. They could share its stock instead.
 
 ## Rules that must always hold
 1. I never run out on the line: what I buy covers every use of a part, and its waste.
@@ -45,7 +54,10 @@
   renew them, within its rate limit.
 - A call is tried up to three times within five minutes, and obeys Retry-After. A distributor is
   dropped once three batches fail in a row. The rate limit counts this run's calls alone.
-- A and B can't have the same host, port, path and query, even with different tokens.
+- A and B can't have the same host, port, path and query, even with different tokens. Two host names
+  for one service aren't noticed.
+- A shortage says whether other lines took the stock, or no offer can supply it. That counts only the
+  offers in use, and the warnings say what was left out.
 - If a distributor doesn't answer, the quote uses the other's offers, can still be firm, and has a
   warning.
 - An offer is left out, with a warning, if it's malformed, repeats a SKU or has a price of 0. A reply
