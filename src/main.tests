@@ -552,6 +552,24 @@ test "offers that expire while the other distributor is awaited are renewed" {
   })
 }
 
+test "an offer that expires during the quicker distributor's last call is renewed too" {
+  for seller in ["A", "B"] {
+    Peers.limits[seller] = Limits { batch_size: 1, calls_per_minute: 30 }
+  }
+
+  // B's rounds end at 45, 54, 63 and 72 s. A is asked for R from 63 to 65 s, and C lasts until 64
+  // s.
+  Peers.change("a-r", item => item.life = 0s)
+  Peers.change("a-c", item => item.life = 60s)
+  Peers.change("b-j", item => item.life = 0s)
+  with_sellers(() => {
+    set_peer("A", :slow(2s))
+    set_peer("B", :slow(9s))
+    run = run_within_limits("parts.csv 10")
+    expect run.exit_code == 0 and run.stdout.contains("a-c")
+  })
+}
+
 test "catching up doesn't wait so long that the other distributor's offers expire" {
   Peers.limits["A"] = Limits { batch_size: 5, calls_per_minute: 1 }
   Peers.limits["B"] = Limits { batch_size: 5, calls_per_minute: 30 }
