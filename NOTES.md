@@ -50,8 +50,8 @@
 - After the first round of calls, expired offers and failed batches are asked for again up to three
   times. A new answer replaces all of that distributor's offers for the part.
 - Spare room in a refresh's last batch goes to offers that expire within five minutes.
-- If a distributor's offers expire while the last refresh waits for the other, it gets 30 s more to
-  renew them, within its rate limit.
+- A distributor whose offers expire during the last refresh gets 30 s more to renew them, within its
+  rate limit, unless it was the slower one by over a second.
 - A call is tried up to three times within five minutes, and obeys Retry-After. A distributor is
   dropped once three batches fail in a row. The rate limit counts this run's calls alone.
 - A and B can't have the same host, port, path and query, even with different tokens. Two host names

@@ -13,9 +13,11 @@ const catch_up_time = 30s
 type Source {
   distributor: Distributor,
   answers: Map<Text, Answer> = Map(),
+  answered_at: Map<Text, Moment> = Map(),
   failures_in_a_row: Size = 0,
   last_failure: Text = "",
-  answered_at: Moment? = none,
+  // How long it took over the latest refresh.
+  round_time: Duration = 0s,
 }
 
 pub type Market { parts: List<Text>, max_days: Days?, sources: List<Source> }
@@ -39,8 +41,11 @@ fn Source.ask_in_batches(edit self, parts: [Text]) {
     }
 
     @failures_in_a_row = 0
-    @answered_at = Clock.now()
-    for at, part in batch { @answers[part] = answers[at] }
+    now = Clock.now()
+    for at, part in batch {
+      @answers[part] = answers[at]
+      @answered_at[part] = now
+    }
   }
 }
 
@@ -81,20 +86,27 @@ pub fn Market.is_stale(self, now: Moment) -> Bool {
 // been withdrawn is forgotten. Each distributor has its own rate limit, so neither waits for the
 // other.
 pub fn Market.refresh(edit self, now: Moment) {
-  tasks.each(edit @sources, (_, source) => source.ask_in_batches(source.next_round(@parts, now)))
+  start = Clock.monotonic()
+  tasks.each(edit @sources, (_, source) => {
+    source.ask_in_batches(source.next_round(@parts, now))
+    source.round_time = Clock.monotonic() - start
+  })
 }
 
-// Returns true if an offer has expired since the distributor last answered.
+// Returns true if an offer that was live when it came has expired since.
 fn Source.has_fallen_behind(self, now: Moment) -> Bool {
-  answered_at = @answered_at else return false
-  @answers.any((_, answer) => answer.offers.any(offer => answered_at < offer.expires_at <= now))
+  @answers.any((part, answer) => {
+    answer.offers.any(offer => offer.is_expired(now) and not offer.is_expired(@answered_at[part]))
+  })
 }
 
 // A refresh ends with the slower distributor's last answer. This renews the other's offers if any
-// expired in that wait, along with those that could expire during this one.
+// have expired by then, along with those that could expire while it does. If the two finished
+// within a second of each other, neither counts as slower.
 pub fn Market.catch_up(edit self, now: Moment) {
+  quickest = @sources.map(source => source.round_time).min() else return
   tasks.each(edit @sources, (_, source) => {
-    if not source.has_fallen_behind(now) { return }
+    if source.round_time > quickest + 1s or not source.has_fallen_behind(now) { return }
     parts = source.due(@parts, now) + source.expiring(@parts, now, catch_up_time)
     tasks.limit_waits(catch_up_time, () => source.ask_in_batches(parts))
   })
