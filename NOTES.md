@@ -42,7 +42,8 @@
   one purchase, and share its reels and discounts.
 - The list that's chosen leaves the fewest needs short, then rests the fewest on expired offers, then
   costs the least, then arrives the soonest, and then meets the fewest with alternatives. So a live
-  offer beats a cheaper one that has expired.
+  offer beats a cheaper one that has expired. Arrival is judged among the lines that share offers, so
+  a sooner alternative at the same price wins even if another part limits the delivery.
 - A larger quantity doesn't win a tie, which is judged before rounding to the fen.
 - Where many needs compete for the same offers, the search stops after 200,000 steps. The report then
   says that there may be a better list, which may have fewer shortages too.

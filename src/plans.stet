@@ -195,6 +195,7 @@ fn Plan.of(needs: [Need], listings: [Listing], choices: [Choice], is_best: Bool)
 
 // Returns the plan that leaves the fewest needs short, then rests the fewest on expired offers,
 // then costs the least, then arrives the soonest, and then meets the fewest with alternatives.
+// Each group's arrival is judged by itself.
 pub fn best(
   needs: [Need],
   listings: [Listing],

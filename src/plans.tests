@@ -27,6 +27,15 @@ test "a tie goes to the sooner offer, and then to the part on the list" {
   expect planned([need(5, "R|S")], [listed("S", loose(1)), listed("R", loose(1))]) == ["5 R from A"]
 }
 
+test "a sooner alternative wins even if another part limits the delivery" {
+  listings = [
+    listed("R", loose(1)),
+    listed("S", Offer { ..loose(1), lead_days: 2 }),
+    listed("T", loose(1)),
+  ]
+  expect planned([need(5, "R|S"), need(5, "T")], listings) == ["5 S from A", "5 T from A"]
+}
+
 test "an alternative doesn't win a tie between whole lists" {
   prices: List<PriceBreak> = [
     PriceBreak { quantity: 1, unit_price: 2 },
@@ -113,11 +122,12 @@ fn SmallOffer.least_yuan(self, pieces: Int) -> Int? {
   costs.min()
 }
 
-// The needs that are short, those on expired offers, the fen, the days and the replacements.
-type ModelScore = (Int, Int, Int, Int, Int)
+// The needs that are short, those on expired offers, the fen and the days.
+type ModelScore = (Int, Int, Int, Int)
 
+// Returns the score, and how many needs are met by an alternative.
 // Each digit of `assignment` is one need's offer, or one past the last for a shortage.
-fn model_score(needs: [SmallNeed], offers: [SmallOffer], assignment: Int) -> ModelScore? {
+fn model_score(needs: [SmallNeed], offers: [SmallOffer], assignment: Int) -> (ModelScore, Int)? {
   var digits = assignment, pieces = List.filled(offers.size, 0)
   var short = 0, expired = 0, yuan = 0, days = 0, replaced = 0
   for wanted in needs {
@@ -139,7 +149,7 @@ fn model_score(needs: [SmallNeed], offers: [SmallOffer], assignment: Int) -> Mod
     days = max(days, offer.days)
   }
 
-  (short, expired, yuan * 100, days, replaced)
+  ((short, expired, yuan * 100, days), replaced)
 }
 
 // Each offer has a seller of its own, who is named after its position.
@@ -153,7 +163,6 @@ fn score_of(plan: Plan) -> ModelScore {
     plan.purchases.sum(p => if p.listing.offer.expires_at < now { p.needs.size } else { 0 }),
     plan.purchases.sum(p => Int(p.cost())),
     plan.purchases.map(p => Int(p.listing.offer.lead_days)).max() else 0,
-    plan.purchases.sum(p => p.needs.count(met => met.part != p.listing.part)),
   )
 }
 
@@ -179,17 +188,30 @@ fn expect_sound(plan: Plan, needs: [Need], offers: [SmallOffer]) {
   }
 }
 
-test "matches trying every assignment" (all_needs: List<SmallNeed>, all_offers: List<SmallOffer>) {
+test "matches trying every assignment" (
+  all_needs: List<SmallNeed>,
+  all_offers: List<SmallOffer>,
+  arrive_together: Bool,
+) {
   small_needs = all_needs.first_items(4)
   small_offers = all_offers.first_items(5)
-  var scores = List<ModelScore>()
+    .map(offer => SmallOffer { ..offer, days: if arrive_together { 1 } else { offer.days } })
+  var scores = List<(ModelScore, Int)>()
   for assignment in 0..(small_offers.size + 1).pow(small_needs.size) {
     if model_score(small_needs, small_offers, assignment) is some(score) { scores.push(score) }
   }
 
   needs = small_needs.map(n => need(n.pieces, "{n.part.name}|{n.alternative.name}"))
   plan = best(needs, listings_of(small_offers), now)
-  expect plan.is_best and scores.min() == score_of(plan)
+  (least, fewest_replaced) = scores.min() else panic("every need can be left short")
+  expect plan.is_best and least == score_of(plan)
+
+  // An alternative that comes sooner may win, even if another part limits the delivery.
+  if arrive_together {
+    expect plan.purchases.sum(p => p.needs.count(met => met.part != p.listing.part))
+      == fewest_replaced
+  }
+
   expect_sound(plan, needs, small_offers)
 }
 
