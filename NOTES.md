@@ -1,17 +1,6 @@
 # Notes
 
 ## Open questions about the spec
-- **Which distributors?** The spec names none, and gives no API. Both are taken to speak the small
-  JSON API in README.md. A real one needs its own version of src/distributors.stet.
-- **May a need be split between offers?** The spec says that each purchase covers the need, so it
-  isn't. A reel plus a few loose parts is never proposed, and a part is short if no single offer
-  has enough, even when two together would.
-- **Cheapest or soonest?** The cheapest offer wins, however slow. `--max-days` rules out slow ones.
-- **How long must a firm quote last?** The spec doesn't say, so it's firm if its offers are alive
-  when it's written, and it says when the first of them expires. That may be soon.
-- **Is a firm quote worth more than the best price?** Every expired offer is refreshed, even one
-  that wouldn't be chosen. If a distributor's offers last less time than it takes to ask for them
-  all, the quote can end up indicative. Refreshing just the chosen ones could miss a lower price.
 - **How long should a failing distributor be waited for?** With no Retry-After, it's dropped after
   about a second of errors, or eight of 429s, which a second run within a minute could cause.
 - **Do a dozen lines or more ever share an alternative?** Then the search can stop early, and miss a
@@ -35,6 +24,8 @@
 - Times and dates are China's. The delivery date is today plus the longest lead time, in calendar
   days, and leaves out assembly. Expiry goes by this computer's clock.
 - The quantities are alternatives, so each is priced as if it had all the stock.
+- A need is never split between offers. A reel plus a few loose parts isn't proposed, and a part is
+  short if no single offer has enough, even when two together would.
 - Part numbers are compared exactly, apart from the spaces around them.
 - An assembly's waste uses up its parts too. An assembly that contains itself, that nothing uses, or
   that has or is an alternative is refused.
@@ -49,14 +40,14 @@
   says that there may be a better list, which may have fewer shortages too.
 - Nothing is sold below an offer's first price break.
 - After the first round of calls, expired offers and failed batches are asked for again up to three
-  times. A new answer replaces all of that distributor's offers for the part.
+  times, whether or not they'd be chosen. A new answer replaces all of that distributor's offers for
+  the part.
 - Spare room in a refresh's last batch goes to offers that expire within five minutes.
 - A distributor whose offers expire during the last refresh gets 30 s more to renew them, within its
   rate limit, unless it was the slower one by over a second.
 - A call is tried up to three times within five minutes, and obeys Retry-After. A distributor is
   dropped once three batches fail in a row. The rate limit counts this run's calls alone.
-- A and B can't have the same host, port, path and query, even with different tokens. Two host names
-  for one service aren't noticed.
+- A and B can't have the same host, port, path and query, even with different tokens.
 - A shortage says whether other lines took the stock, or no offer can supply it. That counts only the
   offers in use, and the warnings say what was left out.
 - If a distributor doesn't answer, the quote uses the other's offers, can still be firm, and has a
