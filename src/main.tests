@@ -49,9 +49,11 @@ fn Asked.of(body: Str) -> Asked {
 // A call that a seller answered.
 data Call { seller: Text, parts: List<Text>, at: Moment }
 
+// `odd_entries` has the JSON that a seller sends for a part, in place of a list of its offers.
 // `expiries` has the end of the latest offer that was made for each SKU.
 shared type Sellers {
   items: List<Item>,
+  odd_entries: Map<(Text, Text), Text> = Map(),
   limits: Map<Text, Limits> = usual_limits(),
   calls: List<Call> = [],
   expiries: Map<Text, Moment> = Map(),
@@ -74,6 +76,7 @@ Sellers is Peers {
     }
 
     members = asked.parts.map(part => {
+      if @odd_entries.get((seller, part)) is some(entry) { return "\"{part}\": {entry}" }
       items = @items.filter(item => item.seller == seller and item.part == part)
       "\"{part}\": [{items.map(item => item.offer_json(request.at)).join(",")}]"
     })
@@ -162,6 +165,35 @@ fn run_within_limits(arguments: Str) -> CommandResult {
   exit_code = process.wait_for_exit(2h) else panic("the run ends")
   expect_limits_kept(start)
   CommandResult { exit_code, stdout: process.stdout(), stderr: process.stderr() }
+}
+
+// Quotes 10 modules with these rows, at the default batch size and rate.
+fn quote_ten(list_rows: Str, options: Str = "") -> CommandResult {
+  for seller in ["A", "B"] {
+    Peers.limits[seller] = Limits { batch_size: 20, calls_per_minute: 30 }
+  }
+
+  var run = CommandResult {}
+  with_sellers(configured: [], scene: () => {
+    write_file("ten.csv", header + list_rows)
+    run = run_within_limits("ten.csv 10 {options}")
+  })
+
+  run
+}
+
+fn sold(seller: Str, part: Str, price: money.Price) -> Item {
+  Item { seller, part, sku: "{seller}-{part}", price }
+}
+
+fn expect_firm(run: CommandResult, total: Str) {
+  expect run.exit_code == 0
+  summary = run.stdout.lines()[3].words().list()
+  expect summary[2] == total and summary.has("firm")
+}
+
+fn warnings_of(run: CommandResult) -> List<Text> {
+  run.stdout.lines().filter_map(line => line.strip_prefix("Warning: ").map(rest => "{rest}"))
 }
 
 const usual_report = """
@@ -681,4 +713,16 @@ test "whatever fails, a firm quote has every part, on offers that are still open
       expect used.all((_, expiry) => until <= expiry)
     }
   })
+}
+
+// ## Untidy replies
+
+test "an odd entry for one part doesn't lose the others in its batch" {
+  (entry, warnings) =
+    each(("null", ""), (`"none"`, "A's offer for R was left out: it isn't a list of offers"))
+  Peers.items = [sold("A", "S", 1), sold("B", "R", 2), sold("B", "S", 2)]
+  Peers.odd_entries[("A", "R")] = entry
+  run = quote_ten(",R,1,,,\n,S,1,,,")
+  expect_firm(run, "¥30.00")
+  expect warnings_of(run).join("\n") == warnings
 }
