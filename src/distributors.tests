@@ -49,3 +49,33 @@ test "prices in another currency are refused" {
 test "a reply that isn't a list of offers doesn't mean that there are none" {
   expect ask_for(["R"], each("<html>", `{"currency": "CNY"}`, "")) fails error.Error { .. }
 }
+
+// What a reply might have under a part's name, and how many offers and flaws that holds.
+table Entry | text: Str          | offers: Int | flaws: Int {
+  one_offer | `[REEL]`           | 1           | 0
+  no_offers | `[]`               | 0           | 0
+  null      | ` null `           | 0           | 0
+  mixed     | `[null, REEL, []]` | 1           | 2
+  word      | `"null"`           | 0           | 1
+  number    | `1e999`            | 0           | 1
+  flag      | `false`            | 0           | 1
+  object    | `{"a": 1, "a": 2}` | 0           | 1
+  bare      | `REEL`             | 0           | 1
+  broken    | `"\ud800"`         | 0           | 1
+  deep      | `[DEEP, REEL]`     | 1           | 1
+}
+
+type Name = r | s | unasked
+
+test "whatever a reply's entries are, each part's answer comes from its own" (
+  entries: List<(Name, Entry)>,
+) {
+  members = entries.map(((name, entry)) => "\"{name.name}\": {entry.text}").join(",")
+  deep = "[".repeat(200) + "]".repeat(200)
+  answers = ask_for(["r", "s"], reply_with(members.replace("REEL", reel).replace("DEEP", deep)))
+  for at, answer in answers {
+    own = entries.filter(((name, _)) => name == Name.all[at])
+    expect answer.offers.size == own.sum(((_, entry)) => entry.offers)
+    expect answer.flaws.size == own.sum(((_, entry)) => entry.flaws)
+  }
+}
