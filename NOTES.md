@@ -53,6 +53,6 @@
 - If a distributor doesn't answer, the quote uses the other's offers, can still be firm, and has a
   warning.
 - An offer is left out, with a warning, if it's malformed, repeats a SKU or has a price of 0. A reply
-  in another currency counts as no answer.
+  in another currency counts as no answer. If a reply names a part twice, both entries are read.
 - So that sums stay exact, a count is at most a trillion, a unit price at most ¥1 billion with six
   places, and a lead time at most 36,500 days.

@@ -77,24 +77,38 @@ pub fn configured() -> List<Distributor> {
 
 data Question is Json { parts: List<Text> }
 
-// Each offer is read separately, so that a bad one doesn't spoil its batch.
-data Reply is Json { currency: Text, offers: Map<Text, List<json.RawJson>> }
+// Each entry and each offer is read separately, so that a bad one doesn't spoil its batch.
+data Reply is Json { currency: Text, offers: json.RawJson }
 
 // What a distributor said about one part. `flaws` says why each of its other offers was left out.
 pub data Answer { offers: List<Offer> = [], flaws: List<Text> = [] }
 
-fn Reply.answer_for(self, part: Str) -> Answer {
-  var answer = Answer {}
-  for raw in @offers.get(part) else return answer {
+fn Answer.add_entry(edit self, entry: json.RawJson) {
+  if entry.text() == "null" { return }
+  listed = entry.decode<List<json.RawJson>>() catch _ {
+    return @flaws.push("it isn't a list of offers")
+  }
+
+  for raw in listed {
     offer = raw.decode<Offer>() catch e {
-      answer.flaws.push("{e}")
+      @flaws.push("{e}")
       continue
     }
 
-    answer.offers.push(offer)
+    @offers.push(offer)
+  }
+}
+
+fn Reply.answers_for(self, parts: [Text]) -> List<Answer> {
+  // Decoding a Map would refuse the whole reply if it named a part twice.
+  top_level = json.Options { max_depth: 1, keep_deeper_raw: true, allow_duplicates: true }
+  entries = json.parse_with(@offers.text(), top_level)
+  var answers = Map<Text, Answer>()
+  for entry in entries.root().entries() {
+    answers.get_or_insert(entry.name, Answer {}).add_entry(entry.value.raw())
   }
 
-  answer
+  parts.map(part => answers.get(part) else Answer {})
 }
 
 // Makes one call, and returns an answer for each of these parts, in order. Offers for other parts
@@ -105,5 +119,5 @@ pub fn Distributor.ask(self, parts: [Text]) -> List<Answer> {
 
   reply = @api.post_json<Reply>("/offers", json.encode(Question { parts }), effect: :reads)
   if reply.currency != "CNY" { fail error.other("its prices aren't in CNY") }
-  parts.map(part => reply.answer_for(part))
+  reply.answers_for(parts) catch _ { fail error.other("its reply couldn't be read") }
 }

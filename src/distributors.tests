@@ -47,7 +47,8 @@ test "prices in another currency are refused" {
 }
 
 test "a reply that isn't a list of offers doesn't mean that there are none" {
-  expect ask_for(["R"], each("<html>", `{"currency": "CNY"}`, "")) fails error.Error { .. }
+  reply = each("<html>", `{"currency": "CNY"}`, `{"currency": "CNY", "offers": null}`, "")
+  expect ask_for(["R"], reply) fails error.Error { .. }
 }
 
 // What a reply might have under a part's name, and how many offers and flaws that holds.
