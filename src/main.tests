@@ -726,3 +726,11 @@ test "an odd entry for one part doesn't lose the others in its batch" {
   expect_firm(run, "¥30.00")
   expect warnings_of(run).join("\n") == warnings
 }
+
+test "an offer with a blank SKU is left out" {
+  sku = each(" ", "", "\u{3000} ", `\t`)
+  Peers.items = [Item { ..sold("A", "R", 1), sku }, sold("B", "R", 2)]
+  run = quote_ten(",R,1,,,")
+  expect_firm(run, "¥20.00")
+  expect warnings_of(run) == ["A's offer for R was left out: has a blank SKU"]
+}
