@@ -31,6 +31,7 @@ pub type Purchase {
   claim @needs.sum(need => need.pieces) == @needed <= @order.quantity
 
   // **The seller takes the order.**
+  claim not @listing.offer.sku.is_blank()
   claim @listing.offer.minimum <= @order.quantity <= @listing.offer.stock
   claim @order.quantity % @listing.offer.multiple == 0
 
