@@ -18,7 +18,8 @@ pub data Offer {
   lead_days: Days,
   expires_at: Moment,
 }
-  where not prices.is_empty(), "has no prices",
+  where not sku.is_blank(), "has a blank SKU",
+    not prices.is_empty(), "has no prices",
     every i in 1..prices.size { prices[i - 1].quantity < prices[i].quantity },
     "has price breaks that aren't in rising order of quantity"
 
