@@ -734,3 +734,14 @@ test "an offer with a blank SKU is left out" {
   expect_firm(run, "¥20.00")
   expect warnings_of(run) == ["A's offer for R was left out: has a blank SKU"]
 }
+
+test "a listing that has expired or is too slow doesn't hide a good one with its SKU" {
+  first = sold("A", "R", 1)
+  (dead, options) =
+    each((Item { ..first, life: 0s }, ""), (Item { ..first, lead_days: 30 }, "--max-days 7"))
+  Peers.items = [dead, sold("A", "R", 1.2)]
+  run = quote_ten(",R,1,,,", options)
+  expect_firm(run, "¥12.00")
+  expect warnings_of(run).has("A's offer for R was left out: it repeats the SKU A-R")
+  expect warnings_of(run).has("--max-days ruled out 1 offer") == (options != "")
+}
