@@ -745,3 +745,30 @@ test "a listing that has expired or is too slow doesn't hide a good one with its
   expect warnings_of(run).has("A's offer for R was left out: it repeats the SKU A-R")
   expect warnings_of(run).has("--max-days ruled out 1 offer") == (options != "")
 }
+
+data Repeat { is_live: Bool, is_in_time: Bool }
+
+test "of a SKU's listings that are in time, the first live one is used, or else the first" (
+  repeats: [Repeat; 4],
+  under_r: Few,
+) {
+  // The price tells them apart. Some are listed under R, and the rest under its alternative.
+  Peers.items = List.filled_by(4, at => Item {
+    seller: "A",
+    part: if at < under_r { "R" } else { "S" },
+    sku: "same",
+    price: money.Price.units((4 - at) * 1_000_000),
+    lead_days: if repeats[at].is_in_time { 7 } else { 8 },
+    life: if repeats[at].is_live { 1h } else { 0s },
+  })
+
+  run = quote_ten(",R,1,,,S", "--max-days 7")
+  expect warnings_of(run).count(warning => warning.ends_with("it repeats the SKU same")) == 3
+  if repeats.find_where(repeat => repeat.is_in_time and repeat.is_live) is some(at) {
+    expect_firm(run, "¥{4 - at}0.00")
+  } else if repeats.find_where(repeat => repeat.is_in_time) is some(at) {
+    expect run.stdout.contains("¥{4 - at}0.00") and run.stdout.contains("indicative")
+  } else {
+    expect run.stdout.contains("Short: no offer can supply 10 of R or S")
+  }
+}
