@@ -5,8 +5,6 @@
   about a second of errors, or eight of 429s, which a second run within a minute could cause.
 - **Do a dozen lines or more ever share an alternative?** Then the search can stop early, and miss a
   shared reel or leave a part short needlessly. The report says that there may be a better list.
-- **Can one SKU be listed under two part numbers?** Only its first listing is used, even if that has
-  expired or is too slow, so the other part may be short. They could share its stock instead.
 
 ## Rules that must always hold
 1. I never run out on the line: what I buy covers every use of a part, and its waste.
@@ -54,5 +52,7 @@
   warning.
 - An offer is left out, with a warning, if it's malformed, repeats a SKU or has a price of 0. A reply
   in another currency counts as no answer. If a reply names a part twice, both entries are read.
+- Of a SKU's listings within `--max-days`, the first that's live is used, or the first if none is.
+  That holds across part numbers too, so the other part may be short.
 - So that sums stay exact, a count is at most a trillion, a unit price at most ¥1 billion with six
   places, and a lead time at most 36,500 days.

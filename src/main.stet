@@ -85,7 +85,7 @@ fn work_out_quotes(runs: [ProductionRun], edit market: Market) -> (List<Quote>, 
   loop {
     market.refresh(read_clock())
     if refreshes == max_refreshes { market.catch_up(read_clock()) }
-    listings = market.listings()
+    listings = market.listings(read_clock())
     quoted = runs.map(run => Quote {
       modules: run.modules,
       plan: plans.best(run.needs, listings, read_clock()),

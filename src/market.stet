@@ -1,7 +1,7 @@
 // Collects what the distributors offer for a list of parts, and keeps it fresh.
 import tasks
 import ./distributors { Answer, Distributor, max_call_time }
-import ./offers { Days }
+import ./offers { Days, Offer }
 import ./purchases { Listing, have_separate_stock }
 
 // After this many batches fail in a row, a distributor is taken to be down for the rest of the run.
@@ -125,32 +125,48 @@ pub spec fn Market.has_offered(self, listing: Listing) -> Bool {
   any source in @sources { source.has_offered(listing) }
 }
 
-// Returns the usable offers, and a warning for each of the others.
-fn Source.listings(self) -> (List<Listing>, List<Text>) {
+fn is_too_slow(offer: Offer, max_days: Days?) -> Bool {
+  max_days is some(limit) and offer.lead_days > limit
+}
+
+// Of a SKU's listings, the first with the lowest rank is used.
+fn rank(offer: Offer, max_days: Days?, now: Moment) -> (Bool, Bool) {
+  (is_too_slow(offer, max_days), offer.is_expired(now))
+}
+
+// Returns one listing for each SKU, and a warning for each offer that's left out.
+fn Source.listings(self, max_days: Days?, now: Moment) -> (List<Listing>, List<Text>) {
   claim have_separate_stock(result.0)
   claim every listing in result.0 { @has_offered(listing) }
 
   seller = @distributor.name
-  var listings = List<Listing>(), warnings = List<Text>(), skus = Set<Text>()
+  var by_sku = Map<Text, Listing>(), warnings = List<Text>()
   for part, answer in @answers {
+    invariant every sku, listing in by_sku { listing.offer.sku == sku and @has_offered(listing) }
+
     for flaw in answer.flaws {
       warnings.push("{seller}'s offer for {part} was left out: {flaw}")
     }
 
     for offer in answer.offers {
+      invariant every sku, listing in by_sku { listing.offer.sku == sku and @has_offered(listing) }
+
       // If a SKU were listed twice, its stock could be spent twice.
-      if skus.add(offer.sku) {
-        listings.push(Listing { seller, part, offer })
-      } else {
-        warnings.push("{seller}'s offer for {part} was left out: it repeats the SKU {offer.sku}")
+      if by_sku.get(offer.sku) is some(earlier) {
+        is_better = rank(offer, max_days, now) < rank(earlier.offer, max_days, now)
+        loser = if is_better { earlier.part } else { part }
+        warnings.push("{seller}'s offer for {loser} was left out: it repeats the SKU {offer.sku}")
+        if not is_better { continue }
       }
+
+      by_sku[offer.sku] = Listing { seller, part, offer }
     }
   }
 
-  (listings, warnings)
+  (by_sku.values(), warnings)
 }
 
-fn Market.all_listings(self) -> List<Listing> {
+fn Market.all_listings(self, max_days: Days?, now: Moment) -> List<Listing> {
   claim have_separate_stock(result)
   claim every listing in result { @has_offered(listing) }
 
@@ -161,24 +177,20 @@ fn Market.all_listings(self) -> List<Listing> {
       any earlier in @sources[..at] { listing.seller == earlier.distributor.name }
     }
 
-    listings.append(source.listings().0)
+    listings.append(source.listings(max_days, now).0)
   }
 
   listings
 }
 
-fn Market.is_too_slow(self, listing: Listing) -> Bool {
-  @max_days is some(limit) and listing.offer.lead_days > limit
-}
-
-pub fn Market.listings(self) -> List<Listing> {
+pub fn Market.listings(self, now: Moment) -> List<Listing> {
   claim have_separate_stock(result)
   claim every listing in result { @has_offered(listing) }
   claim if @max_days is some(limit) {
     every listing in result { listing.offer.lead_days <= limit }
   }
 
-  @all_listings().filter(listing => not @is_too_slow(listing))
+  @all_listings(@max_days, now).filter(listing => not is_too_slow(listing.offer, @max_days))
 }
 
 // Returns the reasons that there may be better offers than those in `listings`.
@@ -202,10 +214,11 @@ pub fn Market.warnings(self, now: Moment) -> List<Text> {
       )
     }
 
-    warnings.append(source.listings().1)
+    warnings.append(source.listings(@max_days, now).1)
   }
 
-  slow = @all_listings().count(listing => @is_too_slow(listing))
+  // This counts the listings that would be in use if there were no limit.
+  slow = @all_listings(none, now).count(listing => is_too_slow(listing.offer, @max_days))
   if slow > 0 {
     warnings.push("--max-days ruled out {slow.with_noun("offer", "offers")}")
   }
