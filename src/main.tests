@@ -308,6 +308,27 @@ test "bad input is refused before any call is made" {
   })
 }
 
+fn expect_refused(modules: Str, row: Str, message: Str) {
+  write_file("one.csv", header + row)
+  run = run_within_limits("one.csv {modules}")
+  expect run.exit_code == 2 and run.stdout == "" and run.stderr.contains(message)
+}
+
+test "a number that's out of range is refused with its true range" {
+  (modules, row, message) = each(
+    ("-5", ",R,1,,,", "MODULES must be 1 to 1000000000000"),
+    ("10 0", ",R,1,,,", "MODULES must be 1 to 1000000000000"),
+    ("1000000000001", ",R,1,,,", "MODULES must be 1 to 1000000000000"),
+    ("10", ",R,-1,,,", "quantity: must be 1 to 1000000000000"),
+    ("10", ",R,0,,,", "quantity: must be 1 to 1000000000000"),
+    ("10", ",R,1,,-1,", "setup_loss: must be 0 to 1000000000000"),
+    ("1.5", ",R,1,,,", "MODULES has to be an integer"),
+    ("10", ",R,1.5,,,", "quantity: must be a whole number"),
+    ("10", ",R,-,,,", "quantity: must be a whole number"),
+  )
+  with_sellers(() => expect_refused(modules, row, message))
+}
+
 test "one service can't stand for both distributors" {
   with_sellers(() => {
     // A has 10,000 of C, and these rows need 12,000.
