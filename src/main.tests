@@ -329,6 +329,19 @@ test "a number that's out of range is refused with its true range" {
   with_sellers(() => expect_refused(modules, row, message))
 }
 
+test "a whole number gets the same refusal however far out of range it is" {
+  with_sellers(() => {
+    for sign in ["", "+", "-"] {
+      for digits in [13, 18, 19, 20, 40, 400] {
+        number = sign + "9".repeat(digits)
+        expect_refused(number, ",R,1,,,", "MODULES must be 1 to 1000000000000 (see --help)")
+        expect_refused("1", ",R, {number} ,,,", "quantity: must be 1 to 1000000000000, on line 2")
+        expect_refused("1", ",R,1,,{number},", "setup_loss: must be 0 to 1000000000000, on line 2")
+      }
+    }
+  })
+}
+
 test "one service can't stand for both distributors" {
   with_sellers(() => {
     // A has 10,000 of C, and these rows need 12,000.
