@@ -6,7 +6,7 @@ import io
 import system
 import ./distributors
 import ./market { Market }
-import ./money { PositiveCount }
+import ./money { PositiveCount, max_count }
 import ./offers { Days }
 import ./parts { Need }
 import ./plans
@@ -137,8 +137,15 @@ fn report_error(exit_code: u8, message: Str) -> u8 {
   io.report(exit_code, "parts-quote: {system.unquoted_line(message)}")
 }
 
+// std/cli doesn't give the range for a number that's too long for an Int.
+fn with_range(e: cli.Error) -> cli.Error {
+  at = e.position else return e
+  if "{e.name}" != "MODULES" or not money.is_whole_number(Env.args()[at]) { return e }
+  cli.invalid("parts-quote", "MODULES must be 1 to {max_count}")
+}
+
 fn main() -> u8 {
-  options = cli.read<Options>("parts-quote") catch e { return cli.report(e) }
+  options = cli.read<Options>("parts-quote") catch e { return cli.report(with_range(e)) }
   is_firm = run(options) catch failure {
     return match failure {
       :bad_input(message) => report_error(2, message)

@@ -322,6 +322,7 @@ test "a number that's out of range is refused with its true range" {
     ("10", ",R,-1,,,", "quantity: must be 1 to 1000000000000"),
     ("10", ",R,0,,,", "quantity: must be 1 to 1000000000000"),
     ("10", ",R,1,,-1,", "setup_loss: must be 0 to 1000000000000"),
+    ("--max-days 7 1 -- 99999999999999999999", ",R,1,,,", "MODULES must be 1 to 1000000000000"),
     ("1.5", ",R,1,,,", "MODULES has to be an integer"),
     ("10", ",R,1.5,,,", "quantity: must be a whole number"),
     ("10", ",R,-,,,", "quantity: must be a whole number"),

@@ -7,8 +7,17 @@ pub type Yuan = Decimal(6)
 pub type Price = Yuan where 0 < it <= 1_000_000_000
 
 // A number of pieces, whose limit has the same purpose.
-pub type Count = Int where 0 <= it <= 1_000_000_000_000
-pub type PositiveCount = Count where it >= 1
+pub const max_count = 1_000_000_000_000
+pub type Count = Int where 0 <= it <= max_count
+
+// This has both of its limits, so that a refusal names both.
+pub type PositiveCount = Int where 1 <= it <= max_count
+
+// Unlike `to_int`, this takes any number of digits.
+pub fn is_whole_number(text: Str) -> Bool {
+  digits = text.strip_prefix("-") else text.trim_prefix("+")
+  not digits.is_empty() and digits.bytes.all(byte => byte.is_digit())
+}
 
 // An amount to pay, in hundredths of a yuan.
 pub type Fen = i128 where it >= 0

@@ -4,7 +4,7 @@ part proofs/parts
 import csv
 import graph
 import unicode
-import ./money { Count, PositiveCount }
+import ./money { Count, PositiveCount, max_count }
 
 type Hundredths = Decimal(2)
 type Percent = Hundredths where 0 <= it <= 100
@@ -109,6 +109,21 @@ fn Line.is_in_order(self, assemblies: Map<Text, List<Line>>) -> Bool {
   outer < (assemblies.position(@part) else return true)
 }
 
+fn read_row(reader: csv.Reader) -> Row {
+  reader.decode<Row>(csv.RecordOptions { trim_cells: true }) catch e {
+    // lib/csv says that a number isn't whole if it's too long for an Int.
+    least = match e.column {
+      "quantity" => 1
+      "setup_loss" => 0
+      else => fail e
+    }
+
+    cell = reader.get(e.column) else fail e
+    if not money.is_whole_number(cell.trim()) { fail e }
+    fail csv.RecordError { ..e, message: "must be {least} to {max_count}" }
+  }
+}
+
 fn read_lines(text: Str) -> List<Line> {
   claim if succeeds {
     every line in result { line.part != the_module }
@@ -117,7 +132,7 @@ fn read_lines(text: Str) -> List<Line> {
   var reader = csv.named_reader(text, ','), lines = List<Line>()
   while reader.next() {
     if reader.row.all(cell => cell.is_blank()) { continue }
-    line = Line.of(reader.decode<Row>(csv.RecordOptions { trim_cells: true }))
+    line = Line.of(read_row(reader))
     if line.part.is_empty() { fail Problem.unnamed_part(reader.line) }
     lines.push(line)
   }
