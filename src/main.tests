@@ -168,13 +168,14 @@ fn run_within_limits(arguments: Str) -> CommandResult {
 }
 
 // Quotes 10 modules with these rows, at the default batch size and rate.
-fn quote_ten(list_rows: Str, options: Str = "") -> CommandResult {
+fn quote_ten(list_rows: Str, options: Str = "", a: Behavior = Behavior {}) -> CommandResult {
   for seller in ["A", "B"] {
     Peers.limits[seller] = Limits { batch_size: 20, calls_per_minute: 30 }
   }
 
   var run = CommandResult {}
   with_sellers(configured: [], scene: () => {
+    set_peer_behavior("A", a)
     write_file("ten.csv", header + list_rows)
     run = run_within_limits("ten.csv 10 {options}")
   })
@@ -806,4 +807,29 @@ test "of a SKU's listings that are in time, the first live one is used, or else 
   } else {
     expect run.stdout.contains("Short: no offer can supply 10 of R or S")
   }
+}
+
+// ## What the warnings say
+
+// Has A sell R at ¥1 and B at ¥2, and checks that A's behavior loses its offer with this reason.
+fn expect_reason(behavior: Behavior, reason: Str) {
+  Peers.items = [sold("A", "R", 1), sold("B", "R", 2)]
+  run = quote_ten(",R,1,,,", a: behavior)
+  expect_firm(run, "¥20.00")
+  expect warnings_of(run) == ["A gave no answer for 1 of 1 part: {reason}"] and run.stderr == ""
+}
+
+test "a redirect is explained in a buyer's words" {
+  expect_reason(
+    Behavior { response: :status(302), headers: [("location", "/elsewhere")] },
+    "it redirected the call (302), so check its address",
+  )
+}
+
+test "a wait that's too long is refused at once, and explained in a buyer's words" {
+  expect_reason(
+    Behavior { response: :status(429), headers: [("retry-after", "600")] },
+    "it was busy (429) and asked for too long a wait",
+  )
+  expect Clock.now() < Peers.calls[0].at + 1s
 }
