@@ -833,3 +833,38 @@ test "a wait that's too long is refused at once, and explained in a buyer's word
   )
   expect Clock.now() < Peers.calls[0].at + 1s
 }
+
+test "whatever status a distributor fails with, its warning gives that and what it means" {
+  meanings: List<(List<Int>, Text)> = [
+    ([301, 302, 303, 307, 308], "it redirected the call (#), so check its address"),
+    ([401, 403], "it refused access (#), so check its token"),
+    ([404, 405, 410], "it doesn't take such calls (#), so check its address"),
+    ([400, 408, 409, 413, 422], "it refused the call (#)"),
+    ([429, 503], "it was busy (#)"),
+    ([500, 501, 502, 504, 507, 599], "it had a fault (#)"),
+  ]
+  (statuses, reason) = each(meanings)
+  status = each(statuses)
+  expect_reason(Behavior { response: :status(status) }, reason.replace("#", "{status}"))
+}
+
+fn asking_to_wait(status: Int, seconds: Int) -> Behavior {
+  Behavior { response: :status(status), headers: [("retry-after", "{seconds}")] }
+}
+
+test "however else a distributor fails, its warning says what it did" {
+  (behavior, reason) = each(
+    (Behavior { response: :down }, "it couldn't be reached, so check its address"),
+    (Behavior { response: :stall }, "it didn't reply in time"),
+    (Behavior { response: :drop }, "it broke off the call"),
+    (Behavior { send_duration: 1m }, "it didn't finish its reply"),
+    (Behavior { body: "<html>" }, "its reply couldn't be read as offers"),
+    (Behavior { body: `{"currency": "CNY", "offers": 1}` }, "its reply couldn't be read as offers"),
+    (Behavior { body: `{"currency": "USD", "offers": {}}` }, "its prices aren't in CNY"),
+    (asking_to_wait(429, 1), "it was busy (429)"),
+    (asking_to_wait(429, 200), "it was busy (429) and asked for too long a wait"),
+    (asking_to_wait(503, 600), "it was busy (503) and asked for too long a wait"),
+    (asking_to_wait(500, 600), "it had a fault (500) and asked for too long a wait"),
+  )
+  expect_reason(behavior, reason)
+}
