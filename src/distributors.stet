@@ -3,9 +3,11 @@ import error
 import json { Json }
 import rate_limit
 import settings
+import tasks
 import url
 import web
 import ./offers { Offer }
+import ./troubles { Trouble }
 
 pub type BatchSize = Int where it >= 1
 type CallsPerMinute = Int where 1 <= it <= 0x7fff_ffff  // The most that the limiter can count.
@@ -28,12 +30,7 @@ pub fn Distributor.new(
   batch_size: BatchSize,
   calls_per_minute: CallsPerMinute,
 ) -> Distributor {
-  retry = web.Retry {
-    max_attempts: 3,
-    statuses: [429, 500, 502, 503, 504],
-    time_limit: max_call_time,
-  }
-
+  retry = web.Retry { max_attempts: 3, statuses: [429, 500, 502, 503, 504] }
   max_rate = rate_limit.WindowLimit { n: calls_per_minute, per: 1m }
   Distributor { name, batch_size, api: web.Client { ..api, retry, max_rate } }
 }
@@ -111,13 +108,33 @@ fn Reply.answers_for(self, parts: [Text]) -> List<Answer> {
   parts.map(part => answers.get(part) else Answer {})
 }
 
+fn Distributor.call(self, question: Question) -> web.Response {
+  body = json.encode(question)
+  request = web.Request {
+    method: "POST",
+    headers: [("accept", "application/json")],
+    body: :json(body),
+    effect: :reads,
+    decompress: true,
+    allow_close_delimited: true,
+  }
+
+  match @api.send("/offers", request) {
+    :response(response) if response.ok() => response
+    :response(response) if 1s * response.retry_after_s() > tasks.deadline_left() =>
+      fail Trouble.long_wait(response.status)
+    failed => fail Trouble.of(failed)
+  }
+}
+
 // Makes one call, and returns an answer for each of these parts, in order. Offers for other parts
 // are ignored, since nobody has approved them.
-pub fn Distributor.ask(self, parts: [Text]) -> List<Answer> {
+pub fn Distributor.ask(self, parts: [Text]) -> List<Answer> fails Trouble {
   proved require parts.size <= @batch_size
   claim if succeeds { result.size == parts.size }
 
-  reply = @api.post_json<Reply>("/offers", json.encode(Question { parts }), effect: :reads)
-  if reply.currency != "CNY" { fail error.other("its prices aren't in CNY") }
-  reply.answers_for(parts) catch _ { fail error.other("its reply couldn't be read") }
+  response = tasks.limit_waits(max_call_time, () => @call(Question { parts }))
+  reply = response.parse_json<Reply>() catch _ { fail Trouble.unreadable }
+  if reply.currency != "CNY" { fail Trouble.other_currency }
+  reply.answers_for(parts) catch _ { fail Trouble.unreadable }
 }

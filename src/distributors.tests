@@ -43,12 +43,12 @@ test "an offer that makes no sense is left out, and the others are kept" {
 }
 
 test "prices in another currency are refused" {
-  expect ask_for(["R"], reply_with("\"R\": [{reel}]", "USD")) fails error.Error { .. }
+  expect ask_for(["R"], reply_with("\"R\": [{reel}]", "USD")) fails Trouble.other_currency
 }
 
 test "a reply that isn't a list of offers doesn't mean that there are none" {
   reply = each("<html>", `{"currency": "CNY"}`, `{"currency": "CNY", "offers": null}`, "")
-  expect ask_for(["R"], reply) fails error.Error { .. }
+  expect ask_for(["R"], reply) fails Trouble.unreadable
 }
 
 // What a reply might have under a part's name, and how many offers and flaws that holds.

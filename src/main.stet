@@ -2,6 +2,7 @@
 //
 // Prices a module's parts list from two distributors, for each of several production quantities.
 import cli
+import client
 import io
 import system
 import ./distributors
@@ -146,7 +147,9 @@ fn with_range(e: cli.Error) -> cli.Error {
 
 fn main() -> u8 {
   options = cli.read<Options>("parts-quote") catch e { return cli.report(with_range(e)) }
-  is_firm = run(options) catch failure {
+
+  // The report's warnings say what went wrong with a call, so the HTTP client needn't log it too.
+  is_firm = with Http = client.new_pool(quiet: true) { run(options) } catch failure {
     return match failure {
       :bad_input(message) => report_error(2, message)
       :no_answers(message) => report_error(3, message)

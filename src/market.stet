@@ -35,8 +35,9 @@ fn Source.ask_in_batches(edit self, parts: [Text]) {
   for batch in parts.chunks(@distributor.batch_size) {
     if @is_down() { return }
     answers = @distributor.ask(batch) catch e {
+      // If it got no turn just after a failure, that failure is the better explanation.
+      if e is not :no_turn or @failures_in_a_row == 0 { @last_failure = "{e}" }
       @failures_in_a_row += 1
-      @last_failure = e.operator_message()
       continue
     }
 
