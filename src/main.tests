@@ -49,10 +49,35 @@ fn Asked.of(body: Str) -> Asked {
 // A call that a seller answered.
 data Call { seller: Text, parts: List<Text>, at: Moment }
 
+// Once a seller has answered `after` calls, it responds with each of these statuses for so long,
+// and with no Retry-After. A status of 0 hangs up, and `stall` never responds.
+data Fault {
+  phases: List<(Int, Duration)>,
+  after: Int = 0,
+  delay: Duration = 0s,
+  start: Moment? = none,
+}
+
+const stall = -1
+
+fn Fault.response(edit self, now: Moment) -> FakeResponse? {
+  var end = @start else now
+  @start = end
+  for (status, length) in @phases {
+    end += length
+    if now >= end { continue }
+    if status == stall { return FakeResponse { status: 0, delay_ms: 60_000 } }
+    return FakeResponse { status, delay_ms: @delay.ms() }
+  }
+
+  none
+}
+
 // `odd_entries` has the JSON that a seller sends for a part, in place of a list of its offers.
 // `expiries` has the end of the latest offer that was made for each SKU.
 shared type Sellers {
   items: List<Item>,
+  faults: Map<Text, Fault> = Map(),
   odd_entries: Map<(Text, Text), Text> = Map(),
   limits: Map<Text, Limits> = usual_limits(),
   calls: List<Call> = [],
@@ -64,6 +89,11 @@ Sellers is Peers {
     seller = request.peer
     expect request.route == ["POST", "offers"]
     expect request.header("authorization") == "Bearer token-of-{seller}"
+
+    answered = @calls.count(call => call.seller == seller)
+    if edit @faults.get(seller) is some(fault) and answered >= fault.after {
+      if fault.response(request.at) is some(response) { return response }
+    }
 
     asked = Asked.of(request.body)
     @calls.push(Call { seller, parts: asked.parts, at: request.at })
@@ -749,6 +779,18 @@ test "whatever fails, a firm quote has every part, on offers that are still open
       expect used.all((_, expiry) => until <= expiry)
     }
   })
+}
+
+// ## Busy distributors
+
+test "a distributor that's busy for a while is waited for" {
+  phase = each((429, 60s), (503, 5s))
+  Peers.items = [sold("A", "R", 1), sold("B", "R", 2)]
+  Peers.faults["A"] = Fault { phases: [phase] }
+  if each(false, true) { Peers.faults["B"] = Fault { phases: [phase] } }
+  run = quote_ten(",R,1,,,")
+  expect_firm(run, "¥10.00")
+  expect warnings_of(run).is_empty() and run.stderr == ""
 }
 
 // ## Untidy replies
