@@ -793,6 +793,131 @@ test "a distributor that's busy for a while is waited for" {
   expect warnings_of(run).is_empty() and run.stderr == ""
 }
 
+type Tenths = Int where 1 <= it <= 10
+type Calls = Int where 0 <= it <= 9
+
+table ServerFault | status: Int {
+  broken          | 500
+  bad_gateway     | 502
+  unavailable     | 503
+  gateway_timeout | 504
+}
+
+type Pattern = limited | failing | limited_then_failing | failing_then_limited | restarting
+
+// A fault that lasts for some tenths of the time that has to be allowed for it.
+data PassingFault { pattern: Pattern, server: ServerFault, tenths: Tenths, after: Calls }
+
+fn PassingFault.fault(self) -> Fault {
+  limited = (429, 6.5s * @tenths)
+  failing = (@server.status, 1.5s * @tenths)
+  phases: List<(Int, Duration)> = match @pattern {
+    :limited => [limited]
+    :failing => [failing]
+    :limited_then_failing => [limited, failing]
+    :failing_then_limited => [failing, limited]
+    :restarting => [(@server.status, 0.5s * @tenths), (0, 1s * @tenths)]
+  }
+
+  Fault { phases, after: @after }
+}
+
+test "a passing fault costs nothing, at any call and any rate" (
+  faults: [PassingFault; 2],
+  calls_per_minute: Few?,
+  delay: Tenths,
+) {
+  for at, seller in ["A", "B"] {
+    Peers.limits[seller] = Limits { batch_size: 1, calls_per_minute: calls_per_minute else 30 }
+    Peers.faults[seller] = Fault {
+      ..faults[at].fault(),
+      after: faults[at].after % 5,
+      delay: 1s * (delay - 1),
+    }
+  }
+
+  with_sellers(() => {
+    run = run_within_limits("parts.csv 10")
+    expect_firm(run, "¥183.55")
+    expect warnings_of(run).is_empty() and Peers.faults.all((_, fault) => fault.start is not none)
+  })
+}
+
+// B's dead offer keeps the refreshing going to its end, so a fault can come in any round, or in
+// catching up.
+fn sell_brief_offers(lives: [Lifetime; 4]) {
+  Peers.limits["A"] = Limits { batch_size: 3, calls_per_minute: 30 }
+  Peers.items = [Item { ..sold("B", "V", 9), life: 0s }]
+  sell_everything("A", 1, lives, shortest: 5s)
+}
+
+test "a passing fault costs nothing while offers are being refreshed either" (
+  passing: PassingFault,
+  lives: [Lifetime; 4],
+  b_lives: [Lifetime; 4],
+  batch_size: Few,
+  calls_per_minute: Few,
+) {
+  sell_brief_offers(lives)
+  sell_everything("B", 2, b_lives, shortest: 0s)
+  Peers.limits["B"] = Limits { batch_size, calls_per_minute }
+  Peers.faults["A"] = passing.fault()
+  with_sellers(() => {
+    set_peer("B", :slow(8s))
+    expect_firm(run_within_limits("parts.csv 10"), "¥101.00")
+  })
+}
+
+test "whenever a fault begins, the quote is firm, at A's prices if it passes and B's if not" {
+  (phase, total) = each(
+    ((429, 65s), "¥101.00"),
+    ((503, 15s), "¥101.00"),
+    ((429, 24h), "¥202.00"),
+    ((503, 24h), "¥202.00"),
+  )
+
+  // A gets two calls in each of four rounds, and two in catching up.
+  Peers.faults["A"] = Fault { phases: [phase], after: each(0..10) }
+  sell_brief_offers([0; 4])
+  sell_everything("B", 2, [0; 4], shortest: 45s)
+  Peers.limits["B"] = Limits { batch_size: 5, calls_per_minute: 30 }
+  with_sellers(() => {
+    set_peer("B", :slow(8s))
+    expect_firm(run_within_limits("parts.csv 10"), total)
+    expect Peers.faults["A"].start is not none
+  })
+}
+
+table Misstep | status: Int {
+  limited     | 429
+  broken      | 500
+  unavailable | 503
+  hanging_up  | 0
+  stalling    | stall
+}
+
+test "at the default rate, a distributor that never recovers costs two minutes at most" (
+  first: ServerFault?,
+  later: [Misstep; 2],
+  lengths: [Tenths; 2],
+  is_steady: Bool,
+  delay: Tenths,
+  batches: Tenths,
+) {
+  status = first?.status else 429
+  phases: List<(Int, Duration)> = [
+    (status, if is_steady { 24h } else { 7s * lengths[0] }),
+    (later[0].status, 7s * lengths[1]),
+    (later[1].status, 24h),
+  ]
+  Peers.faults["A"] = Fault { phases, delay: 1s * (delay - 1) }
+  Peers.items = [sold("A", "R", 1), sold("B", "R", 2)]
+  unsold = List.filled_by(20 * batches - 1, n => "P{n}")
+  run = quote_ten(",R,1,,,{unsold.join("|")}")
+  expect_firm(run, "¥20.00")
+  expect warnings_of(run).size == 1 and Clock.now() <= Peers.calls[0].at + 2m
+}
+
 // ## Untidy replies
 
 test "an odd entry for one part doesn't lose the others in its batch" {
