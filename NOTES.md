@@ -1,8 +1,8 @@
 # Notes
 
 ## Open questions about the spec
-- **How long should a failing distributor be waited for?** With no Retry-After, it's dropped after
-  about a second of errors, or eight of 429s, which a second run within a minute could cause.
+- **Should a short Retry-After get the 65 s too?** The ticket keeps Retry-After as it was, so a
+  distributor that says "wait 1 s" nine times running is dropped after 8 s, even if it would recover.
 - **Do a dozen lines or more ever share an alternative?** Then the search can stop early, and miss a
   shared reel or leave a part short needlessly. The report says that there may be a better list.
 
@@ -44,7 +44,14 @@
 - A distributor whose offers expire during the last refresh gets 30 s more to renew them, within its
   rate limit, unless it was the slower one by over a second.
 - A call is tried up to three times within five minutes, and obeys Retry-After. A distributor is
-  dropped once three batches fail in a row. The rate limit counts this run's calls alone.
+  dropped once three batches fail in a row. The rate limit counts every try, in this run alone.
+- With no Retry-After, or one of 0, a distributor gets extra tries until 65 s after its first 429, or
+  15 s after its first 500, 502, 503 or 504. If it sends both kinds, that's 80 s. Calls that get no
+  response in that time are tried again too.
+- At the default rate, one that stays busy is dropped within two minutes. Below nine calls a minute it
+  takes longer, since each try waits its turn.
+- If a busy distributor holds up the last refresh or the catching up, it's still waited for. If it
+  recovers, both are done again, up to four more times.
 - A and B can't have the same host, port, path and query, even with different tokens.
 - A shortage says whether other lines took the stock, or no offer can supply it. That counts only the
   offers in use, and the warnings say what was left out.

@@ -7,6 +7,7 @@ import tasks
 import url
 import web
 import ./offers { Offer }
+import ./spells { Spell, grace_for }
 import ./troubles { Trouble }
 
 pub type BatchSize = Int where it >= 1
@@ -15,7 +16,11 @@ type CallsPerMinute = Int where 1 <= it <= 0x7fff_ffff  // The most that the lim
 pub type Distributor {
   pub readonly name: Text,
   pub readonly batch_size: BatchSize,
+  calls_per_minute: CallsPerMinute,
   api: web.Client,
+  spell: Spell? = none,
+  // How many of its busy spells have ended.
+  pub readonly recoveries: Size = 0,
 }
 
 const default_batch_size = 20
@@ -24,15 +29,19 @@ const default_calls_per_minute = 30
 // The quote is due today, so a distributor that asks for a long wait counts as not answering.
 pub const max_call_time = 5m
 
+// The tries of one call, apart from those that are owed in a busy spell.
+const max_tries = 3
+
 pub fn Distributor.new(
   name: Str,
   api: web.Client,
   batch_size: BatchSize,
   calls_per_minute: CallsPerMinute,
 ) -> Distributor {
-  retry = web.Retry { max_attempts: 3, statuses: [429, 500, 502, 503, 504] }
+  // The client retries a call that gets no whole response, and `call` deals with the statuses.
+  retry = web.Retry { max_attempts: max_tries, statuses: [] }
   max_rate = rate_limit.WindowLimit { n: calls_per_minute, per: 1m }
-  Distributor { name, batch_size, api: web.Client { ..api, retry, max_rate } }
+  Distributor { name, batch_size, calls_per_minute, api: web.Client { ..api, retry, max_rate } }
 }
 
 // Returns where its calls go, in one spelling.
@@ -108,7 +117,39 @@ fn Reply.answers_for(self, parts: [Text]) -> List<Answer> {
   parts.map(part => answers.get(part) else Answer {})
 }
 
-fn Distributor.call(self, question: Question) -> web.Response {
+// Returns true if it's busy, and hasn't yet had its time to recover.
+pub fn Distributor.is_owed_a_try(self) -> Bool { @spell is some(spell) and spell.is_owed_a_try() }
+
+// However slowly a busy distributor responds, this ends the wait within two minutes. Only a low
+// rate limit extends it, to the time that the tries of three calls take.
+pub fn Distributor.has_been_busy_too_long(self) -> Bool {
+  @spell is some(spell) and spell.has_outlasted(max(1m, 3m * max_tries / @calls_per_minute))
+}
+
+// Returns the Retry-After of a status that's worth another try, and otherwise 0s.
+fn asked_wait(sent: web.SendResult) -> Duration {
+  :response(response) = sent else return 0s
+  if response.status is 429 | 500 | 502..=504 | 507 { 1s * response.retry_after_s() } else { 0s }
+}
+
+fn Distributor.update_spell(edit self, sent: web.SendResult, tried_at: MonotonicTime) {
+  status = sent.status() else {
+    // A try that our own time limit cut off says nothing about the distributor.
+    if sent is :not_sent(:no_turn(_)) or tasks.is_canceled() { return }
+    if edit @spell is some(spell) { spell.add_failure(tried_at, none) }
+    return
+  }
+
+  if grace_for(status) is some(grace) and asked_wait(sent) == 0s {
+    var spell = @spell.take() else Spell(Clock.monotonic())
+    spell.add_failure(tried_at, grace)
+    @spell = spell
+  } else if @spell.take() is not none {
+    @recoveries += 1
+  }
+}
+
+fn Distributor.send(edit self, question: Question) -> web.SendResult {
   body = json.encode(question)
   request = web.Request {
     method: "POST",
@@ -119,17 +160,39 @@ fn Distributor.call(self, question: Question) -> web.Response {
     allow_close_delimited: true,
   }
 
-  match @api.send("/offers", request) {
-    :response(response) if response.ok() => response
-    :response(response) if 1s * response.retry_after_s() > tasks.deadline_left() =>
-      fail Trouble.long_wait(response.status)
-    failed => fail Trouble.of(failed)
+  // In a busy spell, `call` times every try.
+  api = if @spell is none { @api } else { web.Client { ..@api, retry: none } }
+  tried_at = Clock.monotonic()
+  sent = api.send("/offers", request)
+  @update_spell(sent, tried_at)
+  sent
+}
+
+fn Distributor.call(edit self, question: Question) -> web.Response {
+  var tries = 0
+  loop {
+    sent = @send(question)
+    if sent is :response(response) and response.ok() { return response }
+    trouble = Trouble.of(sent)
+    wait = asked_wait(sent)
+    pause = if @spell is some(spell) {
+      if trouble is :no_turn or @has_been_busy_too_long() { fail trouble }
+      spell.pause(Clock.monotonic())
+    } else if wait > 0s and trouble is :status(status) {
+      if wait > tasks.deadline_left() { fail Trouble.long_wait(status) }
+      wait
+    } else {
+      fail trouble
+    }
+
+    if not @is_owed_a_try() { tries += 1 }
+    if tries == max_tries or tasks.sleep(pause) is not :woke { fail trouble }
   }
 }
 
 // Makes one call, and returns an answer for each of these parts, in order. Offers for other parts
 // are ignored, since nobody has approved them.
-pub fn Distributor.ask(self, parts: [Text]) -> List<Answer> fails Trouble {
+pub fn Distributor.ask(edit self, parts: [Text]) -> List<Answer> fails Trouble {
   proved require parts.size <= @batch_size
   claim if succeeds { result.size == parts.size }
 

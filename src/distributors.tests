@@ -11,7 +11,8 @@ fn reply_with(offers: Str, currency: Str = "CNY") -> Text {
 fn ask_for(parts: [Text], reply: Str) -> List<Answer> {
   api = web.Client { site: web.site("https://parts.example") }
   with Http = web.FakeHttp { replies: [web.reply(200, reply)] } {
-    Distributor("A", api, 20, 30).ask(parts)
+    var distributor = Distributor("A", api, 20, 30)
+    distributor.ask(parts)
   }
 }
 

@@ -59,6 +59,10 @@ fn read_runs(options: Options) -> (List<Text>, List<ProductionRun>) {
 // Offers may expire faster than the rate limit lets them be renewed, so the refreshing has to end.
 const max_refreshes = 3
 
+// Offers expire while a busy distributor is awaited, so a last refresh that's held up is done
+// again.
+const max_repeats = 4
+
 // The HTTP client reads the clock too, so claims name this function to tell our readings apart.
 fn read_clock() -> Moment {
   claim last Clock.now returned time and time == result
@@ -85,7 +89,7 @@ fn work_out_quotes(runs: [ProductionRun], edit market: Market) -> (List<Quote>, 
   var refreshes = 0
   loop {
     market.refresh(read_clock())
-    if refreshes == max_refreshes { market.catch_up(read_clock()) }
+    if refreshes >= max_refreshes { market.catch_up(read_clock()) }
     listings = market.listings(read_clock())
     quoted = runs.map(run => Quote {
       modules: run.modules,
@@ -94,7 +98,8 @@ fn work_out_quotes(runs: [ProductionRun], edit market: Market) -> (List<Quote>, 
 
     // The clock is read last, since an offer may have expired during the calls or the planning.
     now = read_clock()
-    if refreshes == max_refreshes or not market.is_stale(now) { return (quoted, now) }
+    limit = max_refreshes + if market.was_held_up() { max_repeats } else { 0 }
+    if refreshes >= limit or not market.is_stale(now) { return (quoted, now) }
     refreshes += 1
   }
 }

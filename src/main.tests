@@ -468,17 +468,20 @@ test "a distributor doesn't wait for the other's rate limit" {
 
 test "calls that fail, and their retries, count against the rate limit" {
   (failing, other) = each(("A", "B"), ("B", "A"))
-  (response, tries) = each(
-    (scenarios.PeerResponse.status(400), 1),
-    (:status(429), 3),
-    (:status(500), 3),
-    (:status(502), 3),
-    (:status(503), 3),
-    (:status(504), 3),
-    (:drop, 3),
-    (:stall, 3),
+
+  // A busy seller is also owed the tries that are begun while it has time to recover.
+  (calls_per_minute, owed) = each((1, 2), (2, 3))
+  (response, calls) = each<(scenarios.PeerResponse, Int)>(
+    (:status(400), 3),
+    (:status(429), 9 + owed),
+    (:status(500), 9 + owed),
+    (:status(502), 9 + owed),
+    (:status(503), 9 + owed),
+    (:status(504), 9 + owed),
+    (:drop, 9),
+    (:stall, 9),
   )
-  Peers.limits[failing] = Limits { batch_size: 2, calls_per_minute: each(1, 2) }
+  Peers.limits[failing] = Limits { batch_size: 2, calls_per_minute }
   with_sellers(() => {
     _ = write_long_list(9)
     set_peer(failing, response)
@@ -486,7 +489,7 @@ test "calls that fail, and their retries, count against the rate limit" {
     expect run_within_limits("long.csv 1").exit_code == 1
 
     // The seller is dropped after three batches, and the other one is still asked for everything.
-    expect calls_to(failing, start).size == 3 * tries
+    expect calls_to(failing, start).size == calls
     expect peak(failing, start) == Peers.limits[failing]
     expect Peers.asked_of(other).join(" ").words().count() == 9
   })
@@ -680,8 +683,12 @@ test "catching up doesn't wait so long that the other distributor's offers expir
     set_peer("B", :slow(8s))
     process = start_command("parts.csv 10")
     wait(1s)
-    set_peer("A", each(:stall, :status(503)))
-    expect process.wait_for_exit(63s) == 0 and process.stdout().contains("b-c")
+
+    // A 503 may pass, so A then gets four more turns, and B catches up after those.
+    (response, limit) =
+      each<(scenarios.PeerResponse, Duration)>((:stall, 63s), (:status(503), 315s))
+    set_peer("A", response)
+    expect process.wait_for_exit(limit) == 0 and process.stdout().contains("b-c")
     expect process.stdout().contains("Warning: A has expired offers for 1 of 5 parts")
   })
 }
@@ -916,6 +923,41 @@ test "at the default rate, a distributor that never recovers costs two minutes a
   run = quote_ten(",R,1,,,{unsold.join("|")}")
   expect_firm(run, "¥20.00")
   expect warnings_of(run).size == 1 and Clock.now() <= Peers.calls[0].at + 2m
+}
+
+test "other failures, and those with a Retry-After, get no extra tries or time" {
+  (behavior, calls, limit) = each(
+    (Behavior { response: :status(401) }, 3, 100ms),
+    (Behavior { response: :status(501) }, 3, 100ms),
+    (Behavior { response: :drop }, 9, 1s),
+    (Behavior { response: :stall }, 9, 91s),
+    (asking_to_wait(401, 2), 3, 100ms),
+    (asking_to_wait(429, 2), 9, 17s),
+    (asking_to_wait(500, 2), 9, 13s),
+  )
+  for _, edit limits in Peers.limits { limits = Limits { batch_size: 20, calls_per_minute: 30 } }
+  with_sellers(() => {
+    set_peer_behavior("A", behavior)
+    start = checkpoint()
+    expect start_command("parts.csv 10").wait_for_exit(limit) == 0
+    expect calls_to("A", start).size == calls
+  })
+}
+
+test "a Retry-After is obeyed in the middle of a busy spell" {
+  Peers.limits["A"] = Limits { batch_size: 20, calls_per_minute: 30 }
+  with_sellers(() => {
+    set_peer("A", :status(429))
+    process = start_command("parts.csv 10")
+    wait(20s)
+    set_peer_behavior("A", asking_to_wait(each(429, 500, 503), 100))
+    start = checkpoint()
+    wait(20s)
+    set_peer("A", :ok)
+    expect process.wait_for_exit(100s) == 0 and not process.stdout().contains("Warning")
+    calls = calls_to("A", start)
+    expect calls.size == 2 and calls[1].at >= calls[0].at + 100_000
+  })
 }
 
 // ## Untidy replies

@@ -18,6 +18,8 @@ type Source {
   last_failure: Text = "",
   // How long it took over the latest refresh.
   round_time: Duration = 0s,
+  // How many busy spells it had come out of before that refresh.
+  earlier_recoveries: Size = 0,
 }
 
 pub type Market { parts: List<Text>, max_days: Days?, sources: List<Source> }
@@ -29,7 +31,10 @@ pub fn Market.new(distributors: [Distributor], parts: [Text], max_days: Days?) -
   Market { parts, max_days, sources: distributors.map(distributor => Source { distributor }) }
 }
 
-fn Source.is_down(self) -> Bool { @failures_in_a_row >= max_failures_in_a_row }
+fn Source.is_down(self) -> Bool {
+  if @distributor.is_owed_a_try() { return false }
+  @failures_in_a_row >= max_failures_in_a_row or @distributor.has_been_busy_too_long()
+}
 
 fn Source.ask_in_batches(edit self, parts: [Text]) {
   for batch in parts.chunks(@distributor.batch_size) {
@@ -83,13 +88,29 @@ pub fn Market.is_stale(self, now: Moment) -> Bool {
   @sources.any(source => not source.is_down() and not source.due(@parts, now).is_empty())
 }
 
+// Returns true if the latest refresh, or the catching up, met a distributor that was busy and has
+// recovered, or still may.
+pub fn Market.was_held_up(self) -> Bool {
+  @sources.any(source => {
+    source.distributor.recoveries > source.earlier_recoveries or source.distributor.is_owed_a_try()
+  })
+}
+
 // Asks about the parts that are due. A new answer replaces all of a part's offers, so one that has
 // been withdrawn is forgotten. Each distributor has its own rate limit, so neither waits for the
 // other.
 pub fn Market.refresh(edit self, now: Moment) {
   start = Clock.monotonic()
+
+  // If the wait for a busy distributor was cut off, this round just finishes it. A slow round of
+  // the other's is only worth its time if that one recovers.
+  is_resuming = @sources.any(source => source.distributor.is_owed_a_try())
   tasks.each(edit @sources, (_, source) => {
-    source.ask_in_batches(source.next_round(@parts, now))
+    source.earlier_recoveries = source.distributor.recoveries
+    if source.distributor.is_owed_a_try() or not is_resuming {
+      source.ask_in_batches(source.next_round(@parts, now))
+    }
+
     source.round_time = Clock.monotonic() - start
   })
 }
@@ -109,7 +130,11 @@ pub fn Market.catch_up(edit self, now: Moment) {
   tasks.each(edit @sources, (_, source) => {
     if source.round_time > quickest + 1s or not source.has_fallen_behind(now) { return }
     parts = source.due(@parts, now) + source.expiring(@parts, now, catch_up_time)
+    failures = source.failures_in_a_row
     tasks.limit_waits(catch_up_time, () => source.ask_in_batches(parts))
+
+    // Running out of time fails every batch that's left, which doesn't mean that it's down.
+    source.failures_in_a_row = min(source.failures_in_a_row, failures + 1)
   })
 }
 
