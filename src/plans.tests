@@ -73,6 +73,34 @@ test "a search that runs out of steps still covers the needs, and says so" {
   expect summary(plan) == ["100 R from A", "100 S from A"] and not plan.is_best
 }
 
+test "many lines share a reel, though the search can't try every choice" {
+  (lines, price, fen) = each<(Size, Price, Int)>((12, 0.09, 9_000), (40, 0.3, 30_000))
+  needs = List.filled_by(lines, n => need(10, "P{n}|X"))
+  reel = Offer { ..loose(price), minimum: 1_000, multiple: 1_000, stock: 1_000 }
+  var listings: List<Listing> = [listed("X", reel)]
+  for seller in ["A", "B"] {
+    for line in needs {
+      listings.push(listed(line.part, loose(1), seller))
+      listings.push(listed(line.part, Offer { ..loose(1.1), sku: "dear" }, seller))
+    }
+  }
+
+  plan = best(needs, listings, now)
+  expect summary(plan) == ["1000 X from A"] and plan.purchases[0].cost() == fen
+}
+
+test "a line gives up scarce stock to one that would be short, however many others there are" {
+  (others, fen) = each((15, 35_000), (40, 85_000))
+  needs = [need(10, "W"), need(10, "Z|W|Y"), need(30, "Q|Y"), need(10, "L|X|Y")]
+    + List.filled_by(others, n => need(20, "P{n}|X"))
+  listings = ["Q", "L", "X"].map(part => listed(part, loose(1)))
+    + [listed("W", Offer { ..loose(1), stock: 10 }), listed("Y", Offer { ..loose(0.5), stock: 30 })]
+    + List.filled_by(others, n => listed("P{n}", loose(1)))
+  plan = best(needs, listings, now)
+  expect plan.shortages.is_empty() and summary(plan).has("20 Y from A")
+  expect plan.purchases.sum(p => p.cost()) == fen
+}
+
 // ## A model that tries every assignment and every quantity
 
 type Few = Int where 1 <= it <= 6
