@@ -109,6 +109,8 @@ type Part = r | s | t
 
 data SmallNeed { part: Part, alternative: Part, pieces: Few }
 
+fn SmallNeed.need(self) -> Need { need(@pieces, "{@part.name}|{@alternative.name}") }
+
 data SmallOffer {
   part: Part,
   minimum: Few,
@@ -229,7 +231,7 @@ test "matches trying every assignment" (
     if model_score(small_needs, small_offers, assignment) is some(score) { scores.push(score) }
   }
 
-  needs = small_needs.map(n => need(n.pieces, "{n.part.name}|{n.alternative.name}"))
+  needs = small_needs.map(n => n.need())
   plan = best(needs, listings_of(small_offers), now)
   (least, fewest_replaced) = scores.min() else panic("every need can be left short")
   expect plan.is_best and least == score_of(plan)
@@ -248,10 +250,12 @@ test "matches trying every assignment" (
 type Seed = u32
 
 // Returns more needs than the stock can meet, which all compete for a few offers.
-fn scramble(seed: Seed) -> (List<Need>, List<SmallOffer>) {
+fn scramble(seed: Seed) -> (List<SmallNeed>, List<SmallOffer>) {
   var rng = random.new(seed)
-  needs = List.filled_by(5 + rng.below(10), _ => {
-    need(1 + rng.below(6), "{Part.all[rng.below(3)].name}|{Part.all[rng.below(3)].name}")
+  needs = List.filled_by(5 + rng.below(10), _ => SmallNeed {
+    pieces: 1 + rng.below(6),
+    part: Part.all[rng.below(3)],
+    alternative: Part.all[rng.below(3)],
   })
 
   offers = List.filled_by(2 + rng.below(4), _ => SmallOffer {
@@ -270,7 +274,8 @@ fn scramble(seed: Seed) -> (List<Need>, List<SmallOffer>) {
 
 // Checks the plans for several limits on the steps, and returns those that were cut short.
 fn check_scramble(seed: Seed) -> List<Plan> {
-  (needs, offers) = scramble(seed)
+  (small_needs, offers) = scramble(seed)
+  needs = small_needs.map(n => n.need())
   plans = [0, 1, 5, 30, 300].map(steps => best(needs, listings_of(offers), now, steps))
   for at, plan in plans {
     expect_sound(plan, needs, offers)
@@ -291,4 +296,67 @@ test "those searches often stop with some needs met and others short" {
   var stopped = List<Plan>()
   for seed in 0..40 { stopped.append(check_scramble(u32(seed))) }
   expect stopped.count(plan => plan.purchases.size > 1 and plan.shortages.size > 1) >= 40
+}
+
+// ## The moves that a buyer can see
+
+// Returns the position of each need's offer, or one past the last for a shortage.
+fn offers_chosen(plan: Plan, needs: [SmallNeed], offers: [SmallOffer]) -> List<Int> {
+  var unmatched = plan.shortages.map(short => (short, Int(offers.size)))
+  for purchase in plan.purchases {
+    at = purchase.listing.seller.to_int() else panic("a seller is named after its position")
+    for met in purchase.needs { unmatched.push((met, at)) }
+  }
+
+  needs.map(wanted => {
+    at = unmatched.find_where(pair => pair.0 == wanted.need()) else panic("each need is settled")
+    unmatched.remove(at).1
+  })
+}
+
+// Returns every list that one of the ticket's two moves leads to, even those that can't be bought.
+fn after_one_move(chosen: [Int], needs: [SmallNeed], offers: [SmallOffer]) -> List<List<Int>> {
+  var lists = List<List<Int>>()
+  for target, offer in offers {
+    lists.push(List.filled_by(needs.size, line => {
+      if needs[line].need().approves(offer.part.name) { target } else { chosen[line] }
+    }))
+
+    for line, freed in chosen {
+      for short in 0..needs.size {
+        if chosen[short] != offers.size { continue }
+        var list = copy chosen
+        list[line] = target
+        list[short] = freed
+        lists.push(list)
+      }
+    }
+  }
+
+  lists
+}
+
+test "wherever the search stops, neither move gives a better list" (
+  seed: Seed,
+  lines: Few?,
+  arrive_together: Bool,
+) {
+  (all_needs, all_offers) = scramble(seed)
+  needs = all_needs.first_items(lines else all_needs.size)
+  offers = all_offers.map(offer => SmallOffer {
+    ..offer,
+    days: if arrive_together { 1 } else { offer.days },
+  })
+
+  for steps in [0, 5, 300] {
+    plan = best(needs.map(n => n.need()), listings_of(offers), now, steps)
+    replaced = plan.purchases.sum(p => p.needs.count(met => met.part != p.listing.part))
+    for list in after_one_move(offers_chosen(plan, needs, offers), needs, offers) {
+      var assignment = 0
+      for at in reverse list { assignment = assignment * (offers.size + 1) + at }
+      moved = model_score(needs, offers, assignment) else continue
+      expect moved.0 >= score_of(plan)
+      if arrive_together { expect moved >= (score_of(plan), replaced) }
+    }
+  }
 }
