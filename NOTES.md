@@ -3,8 +3,6 @@
 ## Open questions about the spec
 - **Should a short Retry-After get the 65 s too?** The ticket keeps Retry-After as it was, so a
   distributor that says "wait 1 s" nine times running is dropped after 8 s, even if it would recover.
-- **Do a dozen lines or more ever share an alternative?** Then the search can stop early, and miss a
-  shared reel or leave a part short needlessly. The report says that there may be a better list.
 
 ## Rules that must always hold
 1. I never run out on the line: what I buy covers every use of a part, and its waste.
@@ -15,6 +13,9 @@
 5. No quote is called firm if it rests on an expired offer, or if a part is missing from it.
 6. The cost per module never understates what I'll pay, and no part comes after the delivery date.
 7. Neither distributor is asked faster, or for more parts at once, than it allows.
+8. A passing fault at a distributor, or one bad entry in its reply, never costs me its good offers.
+9. My list can't be improved by putting all the lines that approve one offer's part onto that offer,
+   or by moving one line to another offer and giving the stock that it frees to a short line.
 
 ## Other rules
 - Amounts are in yuan, without tax or shipping. Each purchase and the cost per module are rounded up
@@ -35,7 +36,8 @@
   a sooner alternative at the same price wins even if another part limits the delivery.
 - A larger quantity doesn't win a tie, which is judged before rounding to the fen.
 - Where many needs compete for the same offers, the search stops after 200,000 steps. The report then
-  says that there may be a better list, which may have fewer shortages too.
+  says that there may be a better list, which may have fewer shortages too. Moving a single line
+  won't give one, and nor will the moves in rule 9.
 - Nothing is sold below an offer's first price break.
 - After the first round of calls, expired offers and failed batches are asked for again up to three
   times, whether or not they'd be chosen. A new answer replaces all of that distributor's offers for

@@ -3,9 +3,13 @@
 // Most needs can be settled alone. But where two approve the same part, one may take the stock that
 // the other needs, or both may fit on one reel. Such needs form a group, and a branch-and-bound
 // search settles them together.
+part moves
+
 import graph
+import hint
+import sorted { SortedMap }
 import ./money { Count, Fen }
-import ./offers { Days }
+import ./offers { Days, Offer }
 import ./parts { Need }
 import ./purchases { Listing, Purchase, have_separate_stock }
 
@@ -55,6 +59,14 @@ data Branch { choice: Choice, score: Score }
 // What a search has put on one listing so far.
 data Load { pieces: Count = 0, cost: Fen = 0 }
 
+// Returns none if the offer can't cover this many pieces.
+fn Load.of(offer: Offer, pieces: Int) -> Load? {
+  if pieces == 0 { return Load {} }
+  total = try Count.of(pieces)
+  order = try offer.cheapest_order(total)
+  Load { pieces: total, cost: order.cost() }
+}
+
 type Search {
   listings: [Listing],
   group: [Open],
@@ -64,6 +76,8 @@ type Search {
   choices: List<Choice> = [],
   best_choices: List<Choice> = [],
   best_score: Score? = none,
+  // True if it took moves to reach the best plan.
+  is_best_from_moves: Bool = false,
   is_cut_short: Bool = false,
 }
 
@@ -71,9 +85,7 @@ fn Search.load(self, listing: Size) -> Load { @loads.get(listing) else Load {} }
 
 // Returns a listing's load with these pieces added, or none if its offer can't cover that.
 fn Search.load_with(self, listing: Size, pieces: Count) -> Load? {
-  total = try Count.of(@load(listing).pieces + pieces)
-  order = try @listings[listing].offer.cheapest_order(total)
-  Load { pieces: total, cost: order.cost() }
+  Load.of(@listings[listing].offer, @load(listing).pieces + pieces)
 }
 
 // Returns the ways to settle one more need, best first.
@@ -97,18 +109,27 @@ fn Search.branches(self, open: Open, score: Score) -> List<Branch> {
   branches.sorted_by(branch => branch.score)
 }
 
+// Each plan is improved as it's found, so no move improves the best one, wherever the search stops.
+fn Search.keep_plan(edit self, score: Score) {
+  // Inlined, the draft would take stack at every level of the search, which has one for each line.
+  hint.no_inline()
+
+  var draft = Draft(@listings, @group, @now, @choices)
+  draft.improve()
+  @best_choices = draft.choices
+  @best_score = draft.score
+  @is_best_from_moves = draft.score < score
+}
+
 fn Search.settle_rest(edit self, score: Score) {
-  if @choices.size == @group.size {
-    @best_choices = @choices
-    @best_score = score
-    return
-  }
+  if @choices.size == @group.size { return @keep_plan(score) }
 
   open = @group[@choices.size]
   for branch in @branches(open, score) {
     // Until there's a whole plan, there's nothing to beat and no step is counted.
     if @best_score is some(best) {
-      if branch.score >= best { return }
+      // A plan from moves loses a tie, so that the search's own order settles those.
+      if branch.score > best or (branch.score == best and not @is_best_from_moves) { return }
       if @steps_left == 0 {
         @is_cut_short = true
         return
@@ -139,7 +160,7 @@ fn open_needs(needs: [Need], listings: [Listing]) -> List<Open> {
   var opens = List<Open>()
   for position, need in needs {
     var options = List<Size>()
-    for part in [need.part] + need.alternatives {
+    for part in Set.of([need.part] + need.alternatives) {
       if by_part.get(part) is some(found) { options.extend(found) }
     }
 

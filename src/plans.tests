@@ -21,6 +21,10 @@ test "a cheaper part is bought only if it's approved" {
   expect planned([need(5, "R|S")], listings) == ["5 S from A"]
 }
 
+test "a part that's approved twice for a need is bought once" {
+  expect planned([need(5, "R|R")], [listed("R", loose(1))]) == ["5 R from A"]
+}
+
 test "a tie goes to the sooner offer, and then to the part on the list" {
   sooner = listed("S", Offer { ..loose(1), lead_days: 2 })
   expect planned([need(5, "R|S")], [listed("R", loose(1)), sooner]) == ["5 S from A"]
@@ -70,7 +74,7 @@ test "a search that runs out of steps still covers the needs, and says so" {
   reel = listed("T", Offer { ..loose(0.015), multiple: 1_000 })
   listings = [listed("R", loose(0.1)), listed("S", loose(0.1)), reel]
   plan = best([need(100, "R|T"), need(100, "S|T")], listings, now, steps: 0)
-  expect summary(plan) == ["100 R from A", "100 S from A"] and not plan.is_best
+  expect summary(plan) == ["1000 T from A"] and not plan.is_best
 }
 
 test "many lines share a reel, though the search can't try every choice" {

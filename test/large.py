@@ -48,6 +48,16 @@ assert "¥5.00" in report
 report = quote("tangled", [f",P{n},1,,,P{n + 1}" for n in range(SIZE - 1)], "150")
 assert "there may be a better list" in report and pieces_covered(report) == 150 * (SIZE - 1)
 
+# README.md says that a chain of this length fits the stack.
+chain = {f"P{n}": [offer(f"P{n}", "loose", 1, 10**9, 2, {1: 0.05})] for n in range(200_001)}
+report = quote("chain", [f",P{n},1,,,P{n + 1}" for n in range(200_000)], "1", catalogs=(chain, {}))
+assert "¥10,000.00" in report
+
+# One reel is cheaper than the loose parts, but only if nearly all of the lines share it.
+shared = {"X": [offer("X", "reel", 10**6, 10**6, 9, {10**6: 0.009})]}
+report = quote("one reel", [f",{part},1,,,X" for part in PARTS], "10", catalogs=(LOOSE, shared))
+assert "¥9,000.00" in report
+
 # There are many separate tangles, and each is too large to search in full.
 rows = [f",P{n},1,,,P{n // 20 * 20}|P{n // 20 * 20 + 1}" for n in range(2_000)]
 report = quote("many tangles", rows, "150")
