@@ -158,6 +158,7 @@ fn Distributor.send(edit self, question: Question) -> web.SendResult {
     effect: :reads,
     decompress: true,
     allow_close_delimited: true,
+    truncate_body: true,  // This keeps the Retry-After of an error whose body breaks off.
   }
 
   // In a busy spell, `call` times every try.
@@ -172,7 +173,7 @@ fn Distributor.call(edit self, question: Question) -> web.Response {
   var tries = 0
   loop {
     sent = @send(question)
-    if sent is :response(response) and response.ok() { return response }
+    if sent is :response(response) and response.ok() and not response.truncated { return response }
     trouble = Trouble.of(sent)
     wait = asked_wait(sent)
     pause = if @spell is some(spell) {

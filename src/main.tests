@@ -1077,3 +1077,10 @@ test "however else a distributor fails, its warning says what it did" {
   )
   expect_reason(behavior, reason)
 }
+
+test "a Retry-After counts even if the rest of its response never comes" {
+  expect_reason(
+    Behavior { ..asking_to_wait(429, 600), body: "busy ".repeat(1_000), send_duration: 1m },
+    "it was busy (429) and asked for too long a wait",
+  )
+}

@@ -48,8 +48,8 @@ pub Trouble is Shown {
 pub fn Trouble.of(failed: web.SendResult) -> Trouble {
   if failed.status() is some(status) and status is not 200..=299 { return :status(status) }
   match failed {
-    :response(_) | :truncated(_, _) => :unfinished
-    :too_large(_, _) => :too_large
+    :truncated(_, _) => :unfinished
+    :response(_) | :too_large(_, _) => :too_large
     :not_sent(:no_turn(_)) => :no_turn
     :not_sent(:untrusted(_) | :tls_mismatch | :needs_client_certificate) => :insecure
     :not_sent(_) | :invalid(_) => :unreachable

@@ -76,6 +76,11 @@ short = [int(pieces.replace(",", "")) for pieces in re.findall(r"can supply (\S+
 assert len(set(short)) == len(short) == 1_000
 assert pieces_covered(report) + sum(short) == sum(range(10_000, 12_000))
 
+# A reply that's over the client's limit of 16 MB is refused, and not read in part.
+huge = {"P0": [offer("S" * (17 << 20), "loose", 1, 10**9, 2, {1: 0.01})]}
+report = quote("huge reply", [",P0,1,,,"], "100", catalogs=(huge, LOOSE))
+assert "¥5.00" in report and "A gave no answer for 1 of 1 part: its reply was too large" in report
+
 
 def seconds_to_read(offers, breaks):
     """Returns the processor time for a part with this many offers, each with this many breaks."""
