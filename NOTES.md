@@ -58,7 +58,7 @@
 - A shortage says whether other lines took the stock, or no offer can supply it. That counts only the
   offers in use, and the warnings say what was left out.
 - If a distributor doesn't answer, the quote uses the other's offers, can still be firm, and has a
-  warning.
+  warning. Nothing is logged about single calls.
 - An offer is left out, with a warning, if it's malformed, repeats a SKU or has a price of 0. A reply
   in another currency counts as no answer. If a reply names a part twice, both entries are read.
 - Of a SKU's listings within `--max-days`, the first that's live is used, or the first if none is.
