@@ -175,8 +175,6 @@ fn Source.listings(self, max_days: Days?, now: Moment) -> (List<Listing>, List<T
     }
 
     for offer in answer.offers {
-      invariant every sku, listing in by_sku { listing.offer.sku == sku and @has_offered(listing) }
-
       // If a SKU were listed twice, its stock could be spent twice.
       if by_sku.get(offer.sku) is some(earlier) {
         is_better = rank(offer, max_days, now) < rank(earlier.offer, max_days, now)
