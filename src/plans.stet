@@ -6,7 +6,6 @@
 part moves
 
 import graph
-import hint
 import sorted { SortedMap }
 import ./money { Count, Fen }
 import ./offers { Days, Offer }
@@ -74,6 +73,8 @@ type Search {
   steps_left: Int,
   loads: Map<Size, Load> = Map(),
   choices: List<Choice> = [],
+  // What each chosen listing's load was before that choice.
+  earlier_loads: List<Load> = [],
   best_choices: List<Choice> = [],
   best_score: Score? = none,
   // True if it took moves to reach the best plan.
@@ -88,7 +89,7 @@ fn Search.load_with(self, listing: Size, pieces: Count) -> Load? {
   Load.of(@listings[listing].offer, @load(listing).pieces + pieces)
 }
 
-// Returns the ways to settle one more need, best first.
+// Returns the ways to settle one more need, best last.
 fn Search.branches(self, open: Open, score: Score) -> List<Branch> {
   var branches = List<Branch>()
   for listing in open.options {
@@ -106,14 +107,13 @@ fn Search.branches(self, open: Open, score: Score) -> List<Branch> {
   }
 
   branches.push(Branch { choice: none, score: Score { ..score, short: score.short + 1 } })
-  branches.sorted_by(branch => branch.score)
+  branches.sort_by(branch => branch.score)
+  branches.reverse()
+  branches
 }
 
 // Each plan is improved as it's found, so no move improves the best one, wherever the search stops.
 fn Search.keep_plan(edit self, score: Score) {
-  // Inlined, the draft would take stack at every level of the search, which has one for each line.
-  hint.no_inline()
-
   var draft = Draft(@listings, @group, @now, @choices)
   draft.improve()
   @best_choices = draft.choices
@@ -121,34 +121,54 @@ fn Search.keep_plan(edit self, score: Score) {
   @is_best_from_moves = draft.score < score
 }
 
-fn Search.settle_rest(edit self, score: Score) {
-  if @choices.size == @group.size { return @keep_plan(score) }
+// A plan from moves loses a tie, so that the search's own order settles those.
+fn Search.may_win(self, score: Score) -> Bool {
+  best = @best_score else return true
+  score < best or (score == best and @is_best_from_moves)
+}
 
-  open = @group[@choices.size]
-  for branch in @branches(open, score) {
-    // Until there's a whole plan, there's nothing to beat and no step is counted.
-    if @best_score is some(best) {
-      // A plan from moves loses a tie, so that the search's own order settles those.
-      if branch.score > best or (branch.score == best and not @is_best_from_moves) { return }
-      if @steps_left == 0 {
-        @is_cut_short = true
-        return
+// Settles the next need.
+fn Search.choose(edit self, choice: Choice) {
+  if choice is some(listing) {
+    pieces = @group[@choices.size].pieces
+    @earlier_loads.push(@load(listing))
+    @loads[listing] = @load_with(listing, pieces) else panic("a branch fits its listing")
+  }
+
+  @choices.push(choice)
+}
+
+// Takes back the latest choice, if there is one.
+fn Search.back_up(edit self) {
+  some(some(listing)) = @choices.pop() else return
+  @loads[listing] = @earlier_loads.pop() else panic("each choice of a listing saves its load")
+}
+
+// This doesn't recurse, since a group can have more needs than the stack has room for.
+fn Search.run(edit self) {
+  // The branches that are left for each need so far.
+  var untried: List<List<Branch>> = [@branches(@group[0], Score {})]
+  while not untried.is_empty() {
+    if untried[untried.size - 1].pop() is some(branch) and @may_win(branch.score) {
+      // No step is counted until there's a whole plan.
+      if @best_score is not none {
+        @is_cut_short = @steps_left == 0
+        if @is_cut_short { return }
+        @steps_left -= 1
       }
 
-      @steps_left -= 1
-    }
+      @choose(branch.choice)
+      if @group.get(@choices.size) is some(next) {
+        untried.push(@branches(next, branch.score))
+        continue
+      }
 
-    @choices.push(branch.choice)
-    if branch.choice is some(listing) {
-      before = @load(listing)
-      @loads[listing] = @load_with(listing, open.pieces) else panic("a branch fits its listing")
-      @settle_rest(branch.score)
-      @loads[listing] = before
+      @keep_plan(branch.score)
     } else {
-      @settle_rest(branch.score)
+      _ = untried.pop()
     }
 
-    _ = @choices.pop()
+    @back_up()
   }
 }
 
@@ -230,7 +250,7 @@ pub fn best(
   var choices = List<Choice>.filled(needs.size, none), is_best = true
   for group in independent_groups(open_needs(needs, listings)) {
     var search = Search { listings, group, now, steps_left: steps }
-    search.settle_rest(Score {})
+    search.run()
     for at, open in group { choices[open.position] = search.best_choices[at] }
     if search.is_cut_short { is_best = false }
   }

@@ -48,7 +48,7 @@ assert "¥5.00" in report
 report = quote("tangled", [f",P{n},1,,,P{n + 1}" for n in range(SIZE - 1)], "150")
 assert "there may be a better list" in report and pieces_covered(report) == 150 * (SIZE - 1)
 
-# README.md says that a chain of this length fits the stack.
+# This is the longest list that README.md speaks for, and all of it is one group.
 chain = {f"P{n}": [offer(f"P{n}", "loose", 1, 10**9, 2, {1: 0.05})] for n in range(200_001)}
 report = quote("chain", [f",P{n},1,,,P{n + 1}" for n in range(200_000)], "1", catalogs=(chain, {}))
 assert "¥10,000.00" in report
