@@ -1,8 +1,10 @@
 # Notes
 
 ## Open questions about the spec
-- **Should a short Retry-After get the 65 s too?** The ticket keeps Retry-After as it was, so a
-  distributor that says "wait 1 s" nine times running is dropped after 8 s, even if it would recover.
+- **How short is a short Retry-After?** I took it as under the 65 s or 15 s that its status gets.
+  No wait gets less time than it did, so one of 15 s or more can still hold a run for over two minutes.
+- **Does a line that's partly met by an alternative count as replaced?** In the last tie-break I count
+  it once, however many of its pieces or shares that is.
 
 ## Rules that must always hold
 1. I never run out on the line: what I buy covers every use of a part, and its waste.
@@ -10,12 +12,18 @@
    stock, even when several lines of my list want the same stock.
 3. I never pay more at an offer than I would by buying a larger quantity of it.
 4. I'm only told to buy a part that's on my list, or approved for the line that it's bought for.
-5. No quote is called firm if it rests on an expired offer, or if a part is missing from it.
+5. No quote is called firm if any share rests on an expired offer, or if a part is missing from it.
 6. The cost per module never understates what I'll pay, and no part comes after the delivery date.
 7. Neither distributor is asked faster, or for more parts at once, than it allows.
 8. A passing fault at a distributor, or one bad entry in its reply, never costs me its good offers.
 9. My list can't be improved by putting all the lines that approve one offer's part onto that offer,
    or by moving one line to another offer and giving the stock that it frees to a short line.
+10. A line is short, or its shares add up to its need and its repeated setup loss. A line that's
+    marked `one_offer` is never split.
+11. No line is short that the remaining stock could cover.
+12. My list is never worse, by the ranking below, than with every row marked `one_offer`.
+13. A line of up to 100,000 pieces, with up to eight offers that no other line can use, gets its best
+    split, give or take rounding to the fen.
 
 ## Other rules
 - Amounts are in yuan, without tax or shipping. Each purchase and the cost per module are rounded up
@@ -23,21 +31,25 @@
 - Times and dates are China's. The delivery date is today plus the longest lead time, in calendar
   days, and leaves out assembly. Expiry goes by this computer's clock.
 - The quantities are alternatives, so each is priced as if it had all the stock.
-- A need is never split between offers. A reel plus a few loose parts isn't proposed, and a part is
-  short if no single offer has enough, even when two together would.
+- A line may be met by shares from any number of offers. Each offer after its first adds the setup
+  loss of the line's own rows again, and not that of its assemblies.
+- A line is never split if any of its rows has `yes` under `one_offer`. Any value but `yes`, `no` or
+  nothing is refused, and so is `yes` for an assembly.
 - Part numbers are compared exactly, apart from the spaces around them.
 - An assembly's waste uses up its parts too. An assembly that contains itself, that nothing uses, or
   that has or is an alternative is refused.
-- Rows with the same part and alternatives are one need. Needs that are met from the same offer make
+- Rows with the same part and alternatives are one line. Lines that use the same offer make
   one purchase, and share its reels and discounts.
-- The list that's chosen leaves the fewest needs short, then rests the fewest on expired offers, then
-  costs the least, then arrives the soonest, and then meets the fewest with alternatives. So a live
-  offer beats a cheaper one that has expired. Arrival is judged among the lines that share offers, so
-  a sooner alternative at the same price wins even if another part limits the delivery.
+- The list that's chosen leaves the fewest lines short, then has the fewest with any share on an
+  expired offer, then costs the least, then has the fewest extra offers, then arrives the soonest, and
+  then meets the fewest lines with alternatives. So a live offer beats a cheaper one that has expired.
+  Arrival is judged among the lines that share offers, so a sooner alternative at the same price wins
+  even if another part limits the delivery.
+- In that ranking, each offer after a line's first costs `--min-saving` more. No printed amount has it.
 - A larger quantity doesn't win a tie, which is judged before rounding to the fen.
-- Where many needs compete for the same offers, the search stops after 200,000 steps. The report then
-  says that there may be a better list, which may have fewer shortages too. Moving a single line
-  won't give one, and nor will the moves in rule 9.
+- Where many lines compete for the same offers, or a line is beyond rule 13, the search may stop
+  early. The report then says that there may be a better list, which may have fewer shortages too.
+  Moving a single line whole won't give one, and nor will the moves in rule 9.
 - Nothing is sold below an offer's first price break.
 - After the first round of calls, expired offers and failed batches are asked for again up to three
   times, whether or not they'd be chosen. A new answer replaces all of that distributor's offers for
@@ -47,16 +59,19 @@
   rate limit, unless it was the slower one by over a second.
 - A call is tried up to three times within five minutes, and obeys Retry-After. A distributor is
   dropped once three batches fail in a row. The rate limit counts every try, in this run alone.
-- With no Retry-After, or one of 0, a distributor gets extra tries until 65 s after its first 429, or
-  15 s after its first 500, 502, 503 or 504. If it sends both kinds, that's 80 s. Calls that get no
+- With no Retry-After, or a short one, a distributor gets extra tries until 65 s after its first 429,
+  or 15 s after its first 500, 502, 503 or 504. If it sends both kinds, that's 80 s. Calls that get no
   response in that time are tried again too.
 - At the default rate, one that stays busy is dropped within two minutes. Below nine calls a minute it
-  takes longer, since each try waits its turn.
+  takes longer, since each try waits its turn. One that asks for waits gets at least eight of them.
 - If a busy distributor holds up the last refresh or the catching up, it's still waited for. If it
   recovers, both are done again, up to four more times.
 - A and B can't have the same host, port, path and query, even with different tokens.
-- A shortage says whether other lines took the stock, or no offer can supply it. That counts only the
-  offers in use, and the warnings say what was left out.
+- Nothing is bought for a short line. It gives the largest need that could be met after the other
+  lines' shares, and blames them if it could be met alone. That counts only the offers in use, expired
+  ones too, and the warnings say what was left out.
+- A split line's note gives its share and its total, with the repeated setup loss. Spare pieces may
+  fall on any share. "Limited by" counts each part number once.
 - If a distributor doesn't answer, the quote uses the other's offers, can still be firm, and has a
   warning. Nothing is logged about single calls.
 - An offer is left out, with a warning, if it's malformed, repeats a SKU or has a price of 0. A reply
