@@ -121,9 +121,11 @@ fn Reply.answers_for(self, parts: [Text]) -> List<Answer> {
 pub fn Distributor.is_owed_a_try(self) -> Bool { @spell is some(spell) and spell.is_owed_a_try() }
 
 // However slowly a busy distributor responds, this ends the wait within two minutes. Only a low
-// rate limit extends it, to the time that the tries of three calls take.
+// rate limit or its own waits extend it, to the time that the tries of three calls take.
 pub fn Distributor.has_been_busy_too_long(self) -> Bool {
-  @spell is some(spell) and spell.has_outlasted(max(1m, 3m * max_tries / @calls_per_minute))
+  spell = @spell else return false
+  tries = 3 * max_tries
+  spell.has_outlasted(max(1m, max(1m * tries / @calls_per_minute, spell.wait * (tries - 1))))
 }
 
 // Returns the Retry-After of a status that's worth another try, and otherwise 0s.
@@ -140,9 +142,10 @@ fn Distributor.update_spell(edit self, sent: web.SendResult, tried_at: Monotonic
     return
   }
 
-  if grace_for(status) is some(grace) and asked_wait(sent) == 0s {
+  if grace_for(status) is some(grace) and asked_wait(sent) < grace {
     var spell = @spell.take() else Spell(Clock.monotonic())
     spell.add_failure(tried_at, grace)
+    spell.set_wait(Clock.monotonic(), asked_wait(sent))
     @spell = spell
   } else if @spell.take() is not none {
     @recoveries += 1
@@ -170,6 +173,11 @@ fn Distributor.send(edit self, question: Question) -> web.SendResult {
 }
 
 fn Distributor.call(edit self, question: Question) -> web.Response {
+  // The call before this one may have ended with a Retry-After.
+  if @spell is some(spell) and spell.wait_end > Clock.monotonic() {
+    if tasks.sleep(spell.wait_end - Clock.monotonic()) is not :woke { fail Trouble.no_turn }
+  }
+
   var tries = 0
   loop {
     sent = @send(question)
@@ -178,7 +186,7 @@ fn Distributor.call(edit self, question: Question) -> web.Response {
     wait = asked_wait(sent)
     pause = if @spell is some(spell) {
       if trouble is :no_turn or @has_been_busy_too_long() { fail trouble }
-      spell.pause(Clock.monotonic())
+      max(wait, spell.pause(Clock.monotonic()))
     } else if wait > 0s and trouble is :status(status) {
       if wait > tasks.deadline_left() { fail Trouble.long_wait(status) }
       wait

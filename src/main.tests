@@ -50,11 +50,12 @@ fn Asked.of(body: Str) -> Asked {
 data Call { seller: Text, parts: List<Text>, at: Moment }
 
 // Once a seller has answered `after` calls, it responds with each of these statuses for so long,
-// and with no Retry-After. A status of 0 hangs up, and `stall` never responds.
+// and with `retry_after` if it has one. A status of 0 hangs up, and `stall` never responds.
 data Fault {
   phases: List<(Int, Duration)>,
   after: Int = 0,
   delay: Duration = 0s,
+  retry_after: Int? = none,
   start: Moment? = none,
 }
 
@@ -67,7 +68,9 @@ fn Fault.response(edit self, now: Moment) -> FakeResponse? {
     end += length
     if now >= end { continue }
     if status == stall { return FakeResponse { status: 0, delay_ms: 60_000 } }
-    return FakeResponse { status, delay_ms: @delay.ms() }
+    var headers = List<(Text, Text)>()
+    if @retry_after is some(seconds) { headers.push(("retry-after", "{seconds}")) }
+    return FakeResponse { status, headers, delay_ms: @delay.ms() }
   }
 
   none
@@ -813,7 +816,13 @@ table ServerFault | status: Int {
 type Pattern = limited | failing | limited_then_failing | failing_then_limited | restarting
 
 // A fault that lasts for some tenths of the time that has to be allowed for it.
-data PassingFault { pattern: Pattern, server: ServerFault, tenths: Tenths, after: Calls }
+data PassingFault {
+  pattern: Pattern,
+  server: ServerFault,
+  tenths: Tenths,
+  after: Calls,
+  retry_after: Tenths?,
+}
 
 fn PassingFault.fault(self) -> Fault {
   limited = (429, 6.5s * @tenths)
@@ -826,7 +835,7 @@ fn PassingFault.fault(self) -> Fault {
     :restarting => [(@server.status, 0.5s * @tenths), (0, 1s * @tenths)]
   }
 
-  Fault { phases, after: @after }
+  Fault { phases, after: @after, retry_after: @retry_after }
 }
 
 test "a passing fault costs nothing, at any call and any rate" (
@@ -884,7 +893,7 @@ test "whenever a fault begins, the quote is firm, at A's prices if it passes and
   )
 
   // A gets two calls in each of four rounds, and two in catching up.
-  Peers.faults["A"] = Fault { phases: [phase], after: each(0..10) }
+  Peers.faults["A"] = Fault { phases: [phase], after: each(0..10), retry_after: each(none, 1) }
   sell_brief_offers([0; 4])
   sell_everything("B", 2, [0; 4], shortest: 45s)
   Peers.limits["B"] = Limits { batch_size: 5, calls_per_minute: 30 }
@@ -910,6 +919,7 @@ test "at the default rate, a distributor that never recovers costs two minutes a
   is_steady: Bool,
   delay: Tenths,
   batches: Tenths,
+  retry_after: Tenths?,
 ) {
   status = first?.status else 429
   phases: List<(Int, Duration)> = [
@@ -917,7 +927,7 @@ test "at the default rate, a distributor that never recovers costs two minutes a
     (later[0].status, 7s * lengths[1]),
     (later[1].status, 24h),
   ]
-  Peers.faults["A"] = Fault { phases, delay: 1s * (delay - 1) }
+  Peers.faults["A"] = Fault { phases, delay: 1s * (delay - 1), retry_after }
   Peers.items = [sold("A", "R", 1), sold("B", "R", 2)]
   unsold = List.filled_by(20 * batches - 1, n => "P{n}")
   run = quote_ten(",R,1,,,{unsold.join("|")}")
@@ -925,15 +935,16 @@ test "at the default rate, a distributor that never recovers costs two minutes a
   expect warnings_of(run).size == 1 and Clock.now() <= Peers.calls[0].at + 2m
 }
 
-test "other failures, and those with a Retry-After, get no extra tries or time" {
+test "other failures, and those with a long Retry-After, get no extra tries or time" {
   (behavior, calls, limit) = each(
     (Behavior { response: :status(401) }, 3, 100ms),
     (Behavior { response: :status(501) }, 3, 100ms),
     (Behavior { response: :drop }, 9, 1s),
     (Behavior { response: :stall }, 9, 91s),
     (asking_to_wait(401, 2), 3, 100ms),
-    (asking_to_wait(429, 2), 9, 17s),
-    (asking_to_wait(500, 2), 9, 13s),
+    (asking_to_wait(507, 2), 9, 17s),
+    (asking_to_wait(429, 65), 9, 521s),
+    (asking_to_wait(500, 15), 9, 91s),
   )
   for _, edit limits in Peers.limits { limits = Limits { batch_size: 20, calls_per_minute: 30 } }
   with_sellers(() => {
@@ -941,6 +952,29 @@ test "other failures, and those with a Retry-After, get no extra tries or time" 
     start = checkpoint()
     expect start_command("parts.csv 10").wait_for_exit(limit) == 0
     expect calls_to("A", start).size == calls
+  })
+}
+
+test "case H: a distributor that asks for short waits has the same time to recover" {
+  (length, total, warnings) = each((20s, "¥10.00", 0), (65s, "¥10.00", 0), (24h, "¥20.00", 1))
+  Peers.items = [sold("A", "R", 1), sold("B", "R", 2)]
+  Peers.faults["A"] = Fault { phases: [(429, length)], retry_after: 1 }
+  run = quote_ten(",R,1,,,")
+  expect_firm(run, total)
+  expect warnings_of(run).size == warnings and Clock.now() <= Peers.calls[0].at + 2m
+}
+
+test "every short wait is obeyed, for the time to recover and for at least eight waits" {
+  (status, grace) = each((429, 65), (500, 15), (503, 15))
+  seconds = each(1, 2, 8, 14, grace - 1)
+  for _, edit limits in Peers.limits { limits = Limits { batch_size: 2, calls_per_minute: 30 } }
+  with_sellers(() => {
+    set_peer_behavior("A", asking_to_wait(status, seconds))
+    start = checkpoint()
+    expect run_within_limits("parts.csv 10").exit_code == 0
+    times = calls_to("A", start).map(call => call.at)
+    for at in 1..times.size { expect times[at] >= times[at - 1] + 1_000 * seconds }
+    expect times[times.size - 1] >= times[0] + 1_000 * max(grace, 8 * seconds)
   })
 }
 

@@ -1,4 +1,4 @@
-// How long to keep trying a distributor that's busy, and doesn't say when to come back.
+// How long to keep trying a distributor that's busy, and asks for a short wait or none.
 
 // The time that a distributor gets to recover from each status. A 429 usually comes from a limit
 // for the minute.
@@ -18,14 +18,22 @@ pub type Spell {
   last_try: MonotonicTime,
   // One kind of fault may follow the other, so their graces add up.
   graces: List<Duration> = [],
+  // The wait that the latest response asked for, and when that ends.
+  pub readonly wait: Duration = 0s,
+  pub readonly wait_end: MonotonicTime,
 }
 
-pub fn Spell.new(now: MonotonicTime) -> Spell { Spell { start: now, last_try: now } }
+pub fn Spell.new(now: MonotonicTime) -> Spell { Spell { start: now, last_try: now, wait_end: now } }
 
 // `grace` is none if the try got no response.
 pub fn Spell.add_failure(edit self, tried_at: MonotonicTime, grace: Duration?) {
   @last_try = tried_at
   if grace is some(time) { @graces.push_unique(time) }
+}
+
+pub fn Spell.set_wait(edit self, now: MonotonicTime, wait: Duration) {
+  @wait = wait
+  @wait_end = now + wait
 }
 
 fn Spell.grace_end(self) -> MonotonicTime {
