@@ -170,6 +170,7 @@ fn expect_limits_kept(since: Checkpoint) {
 // ## Running the tool
 
 const header = "assembly,part,quantity,waste_percent,setup_loss,alternatives\n"
+const full_header = "assembly,part,quantity,waste_percent,setup_loss,alternatives,one_offer\n"
 const rows = ",R,4,2,10,\n,C,1,,,\n,probe,2,,,\nprobe,U,1,,,V\nprobe,J,1,,,\n"
 
 fn limit_settings(seller: Str) -> List<Text> {
@@ -374,6 +375,15 @@ test "a whole number gets the same refusal however far out of range it is" {
         expect_refused("1", ",R,1,,{number},", "setup_loss: must be 0 to 1000000000000, on line 2")
       }
     }
+  })
+}
+
+test "a one_offer that makes no sense is refused by name" {
+  list = each(",R,1,,,,maybe\n", ",probe,2,,,,yes\nprobe,R,1,,,,\n")
+  with_sellers(() => {
+    write_file("one.csv", full_header + list)
+    run = run_within_limits("one.csv 10")
+    expect run.exit_code == 2 and run.stdout == "" and run.stderr.contains("one_offer")
   })
 }
 

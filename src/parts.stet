@@ -17,6 +17,7 @@ data Row {
   waste_percent: Percent?,
   setup_loss: Count?,
   alternatives: Text,
+  one_offer: Text = "",
 }
 
 Row is csv.Csv
@@ -30,13 +31,19 @@ data Line {
   waste_percent: Percent,
   setup_loss: Count,
   alternatives: List<Text>,
+  one_offer: Bool,
 }
+
+// What the rows of one need say about splitting it between offers.
+data Handling { setup_loss: Count = 0, one_offer: Bool = false }
 
 pub type PartsList {
   // The file's lines, as they were read.
   lines: ProofOnly<List<Line>>,
   // The lines of each assembly.
   assemblies: Map<Text, List<Line>>,
+  // This leaves out the needs whose rows say nothing about it.
+  handling: Map<Approved, Handling>,
 }
   // **Each line is filed once, under its assembly.**
   claim every line in @lines { @assemblies.has(line.assembly) }
@@ -54,8 +61,17 @@ pub type PartsList {
       and every name in line.alternatives { not @assemblies.has(name) }
   }
 
-// Pieces to buy, which may all be of `part` or all be of one of its alternatives.
-pub data Need { part: Text, alternatives: List<Text>, pieces: PositiveCount }
+  claim every key: Approved { (@handling.get(key) else Handling {}).is_for(key, @lines) }
+
+// Pieces to buy, of `part` or its alternatives. They include `setup_loss` once, and each offer
+// after the first adds it again.
+pub data Need {
+  part: Text,
+  alternatives: List<Text>,
+  pieces: PositiveCount,
+  setup_loss: Count = 0,
+  one_offer: Bool = false,
+}
 
 pub fn Need.approves(self, part: Str) -> Bool { part == @part or @alternatives.has(part) }
 
@@ -65,6 +81,8 @@ pub type Problem =
   | unused_assembly(Text)
   | cycle(List<Text>)
   | assembly_with_alternative(Text)
+  | unclear_one_offer(line: Int)
+  | assembly_with_one_offer(Text)
   | too_many(Text)
 
 pub Problem is Shown {
@@ -76,6 +94,8 @@ pub Problem is Shown {
       :cycle(names) => "an assembly contains itself, by way of {names.join(", ")}"
       :assembly_with_alternative(name) =>
         "{name} is an assembly, so it can't have or be an alternative"
+      :unclear_one_offer(line) => "line {line}: one_offer must be yes, no or empty"
+      :assembly_with_one_offer(name) => "{name} is an assembly, so its one_offer can't be yes"
       :too_many(name) => "the run needs more than a trillion of {name}"
     }
   }
@@ -83,7 +103,15 @@ pub Problem is Shown {
 
 const the_module = ""
 
-fn Line.of(row: Row) -> Line {
+table is_yes(word: Str) -> Bool? {
+  "yes"      => true
+  "no" or "" => false
+  else       => none
+}
+
+fn Line.of(row: Row, line_number: Int) -> Line {
+  one_offer = is_yes(unicode.trim(row.one_offer).lower_ascii())
+    else fail Problem.unclear_one_offer(line_number)
   part: Text = unicode.trim(row.part)
   var alternatives = List<Text>()
   for cell in row.alternatives.split('|') {
@@ -100,6 +128,7 @@ fn Line.of(row: Row) -> Line {
     waste_percent: row.waste_percent else 0,
     setup_loss: row.setup_loss else 0,
     alternatives,
+    one_offer,
   }
 }
 
@@ -110,7 +139,7 @@ fn Line.is_in_order(self, assemblies: Map<Text, List<Line>>) -> Bool {
 }
 
 fn read_row(reader: csv.Reader) -> Row {
-  reader.decode<Row>(csv.RecordOptions { trim_cells: true }) catch e {
+  reader.decode<Row>(csv.RecordOptions { trim_cells: true, allow_missing: ["one_offer"] }) catch e {
     // lib/csv says that a number isn't whole if it's too long for an Int.
     least = match e.column {
       "quantity" => 1
@@ -132,7 +161,7 @@ fn read_lines(text: Str) -> List<Line> {
   var reader = csv.named_reader(text, ','), lines = List<Line>()
   while reader.next() {
     if reader.row.all(cell => cell.is_blank()) { continue }
-    line = Line.of(read_row(reader))
+    line = Line.of(read_row(reader), reader.line)
     if line.part.is_empty() { fail Problem.unnamed_part(reader.line) }
     lines.push(line)
   }
@@ -155,6 +184,27 @@ fn sort_assemblies(
   }
 }
 
+fn handling_of(lines: [Line]) -> Map<Approved, Handling> {
+  claim if succeeds {
+    every key: Approved { (result.get(key) else Handling {}).is_for(key, lines) }
+  }
+
+  var by_need = Map<Approved, Handling>()
+  for done, line in lines {
+    invariant every key: Approved {
+      (by_need.get(key) else Handling {}).is_for(key, lines[..done])
+    }
+
+    if line.setup_loss == 0 and not line.one_offer { continue }
+    edit handling = by_need.get_or_insert((line.part, line.alternatives), Handling {})
+    handling.setup_loss =
+      Count.of(handling.setup_loss + line.setup_loss) else fail Problem.too_many(line.part)
+    if line.one_offer { handling.one_offer = true }
+  }
+
+  by_need
+}
+
 pub fn read(text: Str) -> PartsList {
   claim if succeeds { result.lines == read_lines(text) }
 
@@ -166,6 +216,7 @@ pub fn read(text: Str) -> PartsList {
   for line in lines {
     if by_assembly.has(line.part) {
       if not line.alternatives.is_empty() { fail Problem.assembly_with_alternative(line.part) }
+      if line.one_offer { fail Problem.assembly_with_one_offer(line.part) }
       edges.push((line.part, line.assembly))
     }
 
@@ -184,7 +235,7 @@ pub fn read(text: Str) -> PartsList {
 
   // The sort has no claims, and a wrong order would leave parts uncounted.
   if not lines.all(line => line.is_in_order(assemblies)) { panic("the assemblies are sorted") }
-  PartsList { lines: proof_only(lines), assemblies }
+  PartsList { lines: proof_only(lines), assemblies, handling: handling_of(lines) }
 }
 
 // ## What a run needs
@@ -224,12 +275,23 @@ spec fn PartsList.used(self, key: Approved, modules: Int) -> Int {
   @lines.sum(line => @share(line, key, modules))
 }
 
+// The setup loss is that of the need's own lines, and any one of them can forbid a split.
+spec fn Handling.is_for(self, key: Approved, lines: [Line]) -> Bool {
+  @setup_loss
+      == lines.sum(line => if (line.part, line.alternatives) == key { line.setup_loss } else { 0 })
+    and @one_offer == lines.any(line => (line.part, line.alternatives) == key and line.one_offer)
+}
+
 // Each need is the sum of its lines, and each line of a bought part is in exactly one need.
 pub spec fn PartsList.adds_up_to(self, needs: [Need], modules: Int) -> Bool {
   needs.all_distinct(need => (need.part, need.alternatives))
     and (every need in needs {
       not @assemblies.has(need.part)
         and need.pieces == @used((need.part, need.alternatives), modules)
+        and Handling { setup_loss: need.setup_loss, one_offer: need.one_offer }.is_for(
+          (need.part, need.alternatives),
+          @lines,
+        )
     })
     and every line in @lines {
       @assemblies.has(line.part) or any need in needs {
@@ -333,7 +395,10 @@ pub fn PartsList.needs(self, modules: PositiveCount) -> List<Need> {
 
   var needs = List<Need>()
   for (part, alternatives), pieces in @totals(modules) {
-    if not @assemblies.has(part) { needs.push(Need { part, alternatives, pieces }) }
+    if @assemblies.has(part) { continue }
+    handling = @handling.get((part, alternatives)) else Handling {}
+    Handling { setup_loss, one_offer } = handling
+    needs.push(Need { part, alternatives, pieces, setup_loss, one_offer })
   }
 
   needs

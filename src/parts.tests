@@ -64,11 +64,34 @@ test "a misspelled column isn't taken to mean no waste" {
   expect read(header.replace("waste_percent", "waste") + ",R,1,5,,") fails csv.RecordError { .. }
 }
 
+test "a need's setup loss is that of its own rows, and not its assemblies'" {
+  rows = ",R,1,,10,\n,probe,2,,7,\nprobe,R,1,,5,\n,R,1,,3,S\n,C,1,,,"
+  needs = read(header + rows).needs(100)
+  expect needs.map(need => (need.pieces, need.setup_loss)) == [(322, 15), (103, 3), (100, 0)]
+}
+
+const full_header = "assembly,part,quantity,waste_percent,setup_loss,alternatives,one_offer\n"
+
+test "one row's yes is enough to keep a need on one offer" {
+  yes = each("yes", "YES", " Yes\u{3000}")
+  no = each("no", "No", "")
+  rows = ",R,1,,,,{no}\n,probe,1,,,,{no}\nprobe,R,1,,,,{yes}\nprobe,R,1,,,,{no}\n,R,1,,,S,{no}"
+  needs = read(full_header + rows).needs(1)
+  expect needs.map(need => (need.pieces, need.one_offer)) == [(3, true), (1, false)]
+}
+
+test "one_offer is refused if it's unclear, or yes for an assembly" {
+  word = each("maybe", "y", "1", "true", "yes no")
+  expect read(full_header + ",R,1,,,,{word}") fails Problem.unclear_one_offer(2)
+  expect read(full_header + ",a,1,,,,Yes\na,R,1,,,,") fails Problem.assembly_with_one_offer("a")
+}
+
 test "a run that's too large is refused" {
   trillion = 1_000_000_000_000
   expect needs_of(",R,1,,,", trillion) == ["1000000000000 R"]
   expect needs_of(",R,{trillion},100,,", trillion) fails Problem.too_many("R")
   expect needs_of(",R,1,,,\n,R,1,,,", trillion) fails Problem.too_many("R")
+  expect needs_of(",R,1,,{trillion},\n,R,1,,1,", 1) fails Problem.too_many("R")
 }
 
 type Few = Int where 1 <= it <= 3
