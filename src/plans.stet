@@ -7,29 +7,64 @@ part moves
 
 import graph
 import sorted { SortedMap }
-import ./money { Count, Fen }
+import ./money { Count, Fen, PositiveCount }
 import ./offers { Days, Offer }
 import ./parts { Need }
-import ./purchases { Listing, Purchase, have_separate_stock }
+import ./purchases { Listing, Purchase, Share, have_separate_stock }
+
+// A line that nothing is bought for. `line` is its need's position in the list.
+pub data Shortage { line: Size, need: Need }
 
 pub type Plan {
   // The needs that the plan was made for.
   pub readonly needs: ProofOnly<List<Need>>,
   pub readonly purchases: List<Purchase>,
-  pub readonly shortages: List<Need>,
+  pub readonly shortages: List<Shortage>,
   // False if a search ran out of steps, so that there may be a better plan.
   pub is_best: Bool,
 }
-  // **Each need is bought once or marked short, and nothing else is.**
-  claim every need: Need {
-    times_bought(@purchases, need) + @shortages.count_of(need) == @needs.count_of(need)
+  // **A line is short, and nothing is bought for it, or its shares add up to its need and its
+  // repeated setup loss. A line that mustn't be mixed has one share.**
+  claim every line, need in @needs {
+    if offers_used(@purchases, line) == 0 {
+      @shortages.count(short => short.line == line) == 1
+    } else {
+      @shortages.count(short => short.line == line) == 0
+        and is_met(need, offers_used(@purchases, line), pieces_bought(@purchases, line))
+    }
+  }
+
+  // **Nothing else is bought or marked short.**
+  claim every purchase in @purchases {
+    every share in purchase.shares {
+      share.line < @needs.size and share.need == @needs[share.line]
+    }
+  }
+  claim every short in @shortages {
+    short.line < @needs.size and short.need == @needs[short.line]
   }
 
   // **No stock is spent twice.** Each purchase is within its SKU's stock, and no SKU has two.
   claim have_separate_stock(@purchases.map(purchase => purchase.listing))
 
-pub spec fn times_bought(purchases: [Purchase], need: Need) -> Int {
-  purchases.sum(purchase => purchase.needs.count_of(need))
+spec fn count_for(shares: [Share], line: Int) -> Int { shares.count(share => share.line == line) }
+
+spec fn pieces_for(shares: [Share], line: Int) -> Int {
+  shares.sum(share => if share.line == line { share.pieces } else { 0 })
+}
+
+pub spec fn offers_used(purchases: [Purchase], line: Int) -> Int {
+  purchases.sum(purchase => count_for(purchase.shares, line))
+}
+
+pub spec fn pieces_bought(purchases: [Purchase], line: Int) -> Int {
+  purchases.sum(purchase => pieces_for(purchase.shares, line))
+}
+
+spec fn is_met(need: Need, offers: Int, pieces: Int) -> Bool {
+  offers >= 1
+    and pieces == need.pieces + (offers - 1) * need.setup_loss
+    and (offers == 1 or not need.one_offer)
 }
 
 // The search is exponential, so a large group gets the best plan that this many steps find.
@@ -48,10 +83,17 @@ data Score {
 Score is Ordered
 
 // A need, with its position in the parts list and the positions of the listings that could meet it.
-data Open { position: Size, part: Text, pieces: Count, options: List<Size> }
+data Open { position: Size, part: Text, pieces: PositiveCount, options: List<Size> }
 
 // The position of the listing that meets a need, or none if it's left short.
 type Choice = Size?
+
+// The pieces that a line takes from the listing at this position. A short line has no portions.
+data Portion { listing: Size, pieces: PositiveCount }
+
+fn Open.whole(self, choice: Choice) -> List<Portion> {
+  if choice is some(listing) { [Portion { listing, pieces: @pieces }] } else { [] }
+}
 
 data Branch { choice: Choice, score: Score }
 
@@ -208,27 +250,34 @@ fn independent_groups(opens: [Open]) -> List<List<Open>> {
     .values()
 }
 
-// Buys each need from its choice. The plan's claims hold whatever the search chose.
-fn Plan.of(needs: [Need], listings: [Listing], choices: [Choice], is_best: Bool) -> Plan {
+// Buys each need's portions. The plan's claims hold whatever the search chose.
+fn Plan.of(needs: [Need], listings: [Listing], portions: [List<Portion>], is_best: Bool) -> Plan {
   proved require have_separate_stock(listings)
   claim result.needs == needs
   claim every purchase in result.purchases { listings.has(purchase.listing) }
 
-  var by_listing = Map<Size, List<Need>>(), shortages = List<Need>()
-  for position, need in needs {
-    invariant every other: Need {
-      by_listing.values().sum(met => met.count_of(other)) + shortages.count_of(other)
-        == needs[..position].count_of(other)
+  var by_listing = Map<Size, List<Share>>(), shortages = List<Shortage>()
+  for line, need in needs {
+    chosen = portions[line]
+    if chosen.is_empty() {
+      shortages.push(Shortage { line, need })
+      continue
     }
 
-    match choices[position] {
-      some(listing) => by_listing.get_or_insert(listing, []).push(need)
-      none => shortages.push(need)
+    total = chosen.sum(portion => portion.pieces)
+    if total != need.pieces + (chosen.size - 1) * need.setup_loss
+        or (need.one_offer and chosen.size > 1) {
+      panic("the search only chooses portions that meet their line")
+    }
+
+    for portion in chosen {
+      share = Share { line, need, pieces: portion.pieces, total }
+      by_listing.get_or_insert(portion.listing, []).push(share)
     }
   }
 
-  purchases = by_listing.map((listing, met) => {
-    Purchase.of(listings[listing], met) else panic("the search only chooses offers that fit")
+  purchases = by_listing.map((listing, shares) => {
+    Purchase.of(listings[listing], shares) else panic("the search only chooses offers that fit")
   })
 
   Plan { needs: proof_only(needs), purchases, shortages, is_best }
@@ -247,13 +296,16 @@ pub fn best(
   claim result.needs == needs
   claim every purchase in result.purchases { listings.has(purchase.listing) }
 
-  var choices = List<Choice>.filled(needs.size, none), is_best = true
+  var portions = List<List<Portion>>.filled(needs.size, []), is_best = true
   for group in independent_groups(open_needs(needs, listings)) {
     var search = Search { listings, group, now, steps_left: steps }
     search.run()
-    for at, open in group { choices[open.position] = search.best_choices[at] }
+    for at, open in group {
+      portions[open.position] = open.whole(search.best_choices[at])
+    }
+
     if search.is_cut_short { is_best = false }
   }
 
-  Plan.of(needs, listings, choices, is_best)
+  Plan.of(needs, listings, portions, is_best)
 }

@@ -5,7 +5,7 @@ import ./samples { listed, loose, need, now }
 
 fn summary(plan: Plan) -> List<Text> {
   plan.purchases.map(p => "{p.order.quantity} {p.listing.part} from {p.listing.seller}")
-    + plan.shortages.map(short => "{short.part} is short")
+    + plan.shortages.map(short => "{short.need.part} is short")
 }
 
 fn planned(needs: [Need], listings: [Listing]) -> List<Text> { summary(best(needs, listings, now)) }
@@ -105,6 +105,18 @@ test "a line gives up scarce stock to one that would be short, however many othe
   expect plan.purchases.sum(p => p.cost()) == fen
 }
 
+test "a line's portions become shares, which include its repeated setup loss" {
+  needs = [Need { ..need(100, "R|S"), setup_loss: 10 }, need(5, "S"), need(1, "T")]
+  portions: List<List<Portion>> = [
+    [Portion { listing: 0, pieces: 60 }, Portion { listing: 1, pieces: 50 }],
+    [Portion { listing: 1, pieces: 5 }],
+    [],
+  ]
+  plan = Plan.of(needs, [listed("R", loose(1)), listed("S", loose(1))], portions, true)
+  expect summary(plan) == ["60 R from A", "55 S from A", "T is short"]
+  expect plan.purchases[1].shares.map(share => (share.pieces, share.total)) == [(50, 110), (5, 5)]
+}
+
 // ## A model that tries every assignment and every quantity
 
 type Few = Int where 1 <= it <= 6
@@ -194,7 +206,7 @@ fn listings_of(offers: [SmallOffer]) -> List<Listing> {
 fn score_of(plan: Plan) -> ModelScore {
   (
     plan.shortages.size,
-    plan.purchases.sum(p => if p.listing.offer.expires_at < now { p.needs.size } else { 0 }),
+    plan.purchases.sum(p => if p.listing.offer.expires_at < now { p.shares.size } else { 0 }),
     plan.purchases.sum(p => Int(p.cost())),
     plan.purchases.map(p => Int(p.listing.offer.lead_days)).max() else 0,
   )
@@ -203,7 +215,8 @@ fn score_of(plan: Plan) -> ModelScore {
 // Checks what has to hold of a plan, whether or not it's the best.
 fn expect_sound(plan: Plan, needs: [Need], offers: [SmallOffer]) {
   // Each need is settled once.
-  settled = plan.purchases.flat_map(p => p.needs) + plan.shortages
+  settled = plan.purchases.flat_map(p => p.shares.map(share => share.need))
+    + plan.shortages.map(short => short.need)
   expect settled.size == needs.size
   expect needs.all(n => settled.count(other => other == n) == needs.count(other => other == n))
 
@@ -215,8 +228,8 @@ fn expect_sound(plan: Plan, needs: [Need], offers: [SmallOffer]) {
 
     // No need is left short that the rest of this offer's stock could meet.
     for short in plan.shortages {
-      if ([short.part] + short.alternatives).has(offer.part.name) {
-        expect offer.least_yuan(bought.sum(p => p.needed) + short.pieces) is none
+      if ([short.need.part] + short.need.alternatives).has(offer.part.name) {
+        expect offer.least_yuan(bought.sum(p => p.needed) + short.need.pieces) is none
       }
     }
   }
@@ -242,7 +255,7 @@ test "matches trying every assignment" (
 
   // An alternative that comes sooner may win, even if another part limits the delivery.
   if arrive_together {
-    expect plan.purchases.sum(p => p.needs.count(met => met.part != p.listing.part))
+    expect plan.purchases.sum(p => p.shares.count(met => met.need.part != p.listing.part))
       == fewest_replaced
   }
 
@@ -306,10 +319,10 @@ test "those searches often stop with some needs met and others short" {
 
 // Returns the position of each need's offer, or one past the last for a shortage.
 fn offers_chosen(plan: Plan, needs: [SmallNeed], offers: [SmallOffer]) -> List<Int> {
-  var unmatched = plan.shortages.map(short => (short, Int(offers.size)))
+  var unmatched = plan.shortages.map(short => (short.need, Int(offers.size)))
   for purchase in plan.purchases {
     at = purchase.listing.seller.to_int() else panic("a seller is named after its position")
-    for met in purchase.needs { unmatched.push((met, at)) }
+    for met in purchase.shares { unmatched.push((met.need, at)) }
   }
 
   needs.map(wanted => {
@@ -354,7 +367,7 @@ test "wherever the search stops, neither move gives a better list" (
 
   for steps in [0, 5, 300] {
     plan = best(needs.map(n => n.need()), listings_of(offers), now, steps)
-    replaced = plan.purchases.sum(p => p.needs.count(met => met.part != p.listing.part))
+    replaced = plan.purchases.sum(p => p.shares.count(met => met.need.part != p.listing.part))
     for list in after_one_move(offers_chosen(plan, needs, offers), needs, offers) {
       var assignment = 0
       for at in reverse list { assignment = assignment * (offers.size + 1) + at }

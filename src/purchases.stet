@@ -1,5 +1,5 @@
 // One line of a purchase list. Only this module can make one, so its claims hold for them all.
-import ./money { Count, Fen }
+import ./money { Count, Fen, PositiveCount }
 import ./offers { Offer, Order }
 import ./parts { Need }
 
@@ -17,18 +17,25 @@ pub spec fn have_separate_stock(listings: [Listing]) -> Bool {
   }
 }
 
-// Needs that are met from the same offer make one order, so they share its stock and its discounts.
+// What one offer supplies of a need. `line` is the need's position in the list, and `total` is what
+// all of its shares come to.
+pub data Share { line: Size, need: Need, pieces: PositiveCount, total: Int }
+
+pub fn Share.is_split(self) -> Bool { @pieces < @total }
+
+// Shares that are met from the same offer make one order, so they share its stock and its
+// discounts.
 pub type Purchase {
   pub readonly listing: Listing,
-  pub readonly needs: List<Need>,
+  pub readonly shares: List<Share>,
   pub readonly needed: Count,
   pub readonly order: Order,
 }
-  // **The part is approved for each need, and there's enough for them all.**
-  claim every need in @needs {
-    @listing.part == need.part or need.alternatives.has(@listing.part)
+  // **The part is approved for each share, and there's enough for them all.**
+  claim every share in @shares {
+    @listing.part == share.need.part or share.need.alternatives.has(@listing.part)
   }
-  claim @needs.sum(need => need.pieces) == @needed <= @order.quantity
+  claim @shares.sum(share => share.pieces) == @needed <= @order.quantity
 
   // **The seller takes the order.**
   claim not @listing.offer.sku.is_blank()
@@ -38,13 +45,13 @@ pub type Purchase {
   // **It's the cheapest order that this offer allows.**
   claim @listing.offer.cheapest_order(@needed) == some(@order)
 
-// Returns none unless the part is approved for all of these needs, and the offer can cover them.
-pub fn Purchase.of(listing: Listing, needs: [Need]) -> Purchase? {
-  claim if result is some(purchase) { purchase.listing == listing and purchase.needs == needs }
+// Returns none unless the part is approved for all of these shares, and the offer can cover them.
+pub fn Purchase.of(listing: Listing, shares: [Share]) -> Purchase? {
+  claim if result is some(purchase) { purchase.listing == listing and purchase.shares == shares }
 
-  if not needs.all(need => need.approves(listing.part)) { return none }
-  needed = try Count.of(needs.sum(need => need.pieces))
-  Purchase { listing, needs, needed, order: try listing.offer.cheapest_order(needed) }
+  if not shares.all(share => share.need.approves(listing.part)) { return none }
+  needed = try Count.of(shares.sum(share => share.pieces))
+  Purchase { listing, shares, needed, order: try listing.offer.cheapest_order(needed) }
 }
 
 pub fn Purchase.cost(self) -> Fen {

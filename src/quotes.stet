@@ -16,17 +16,21 @@ pub fn Quote.standing(self, now: Moment) -> Standing {
       and every purchase in @plan.purchases { until <= purchase.listing.offer.expires_at }
   }
 
-  // **No part is missing from a quote that has a price.** Each need is bought as often as it's
-  // listed, in an order that's for an approved part and is large enough.
+  // **No part is missing from a quote that has a price.** Each line's shares cover its need and its
+  // repeated setup loss, in orders that are for approved parts and are large enough.
   claim if result is not :incomplete {
-    every need in @plan.needs {
-      plans.times_bought(@plan.purchases, need) == @plan.needs.count_of(need)
-        and any purchase in @plan.purchases {
-          purchase.needs.has(need)
-            and (purchase.listing.part == need.part or need.alternatives.has(purchase.listing.part))
-            and purchase.order.quantity >= need.pieces
-        }
-    }
+    (every line, need in @plan.needs {
+      plans.offers_used(@plan.purchases, line) >= 1
+        and plans.pieces_bought(@plan.purchases, line)
+          == need.pieces + (plans.offers_used(@plan.purchases, line) - 1) * need.setup_loss
+    })
+      and every purchase in @plan.purchases {
+        purchase.order.quantity >= purchase.shares.sum(share => share.pieces)
+          and every share in purchase.shares {
+            purchase.listing.part == @plan.needs[share.line].part
+              or @plan.needs[share.line].alternatives.has(purchase.listing.part)
+          }
+      }
   }
 
   // A quote isn't denied that name without a reason.

@@ -60,10 +60,14 @@ fn summary(quotes: [Quote], now: Moment) -> Text {
 
 fn remarks(purchase: Purchase, now: Moment) -> Text {
   var notes = List<Text>()
-  for need in purchase.needs {
-    if need.part != purchase.listing.part {
-      notes.push("replaces {need.pieces.with_commas()} of {need.part}")
+  for share in purchase.shares {
+    pieces = share.pieces.with_commas()
+    part = share.need.part
+    if share.is_split() {
+      notes.push("split: {pieces} of {share.total.with_commas()} {part}")
     }
+
+    if part != purchase.listing.part { notes.push("replaces {pieces} of {part}") }
   }
 
   if purchase.listing.offer.is_expired(now) { notes.push("EXPIRED") }
@@ -99,7 +103,8 @@ fn safe_line(text: Str) -> Text { "{printf.replace_control_chars(text)}\n" }
 fn shortage_lines(plan: Plan) -> Text {
   bought = plan.purchases.group_by(purchase => purchase.listing.part)
   var text = ""
-  for need in plan.shortages {
+  for short in plan.shortages {
+    need = short.need
     names = [need.part] + need.alternatives
     is_taken = names.any(name => {
       rivals = bought.get(name) else return false

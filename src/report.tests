@@ -78,7 +78,8 @@ test "each shortage is given its true cause" (pieces: [Few; 5], stocks: [Few; 2]
   text = purchase_list(Quote { modules: 1, plan }, now)
   lines = text.lines().filter(line => line.starts_with("Short: "))
   expect lines.size == plan.shortages.size
-  for at, short in plan.shortages {
+  for at, shortage in plan.shortages {
+    short = shortage.need
     is_stocked = (short.approves("R") and stocks[0] >= short.pieces)
       or (short.approves("S") and stocks[1] >= short.pieces)
     expect lines[at].starts_with(if is_stocked { "Short: other lines" } else { "Short: no offer" })
