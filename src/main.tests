@@ -28,14 +28,21 @@ data Item {
   sku: Text,
   price: money.Price,
   multiple: Int = 1,
+  stock: Int = 10_000,
+  // A second price, and the quantity from which it applies.
+  discount: (Int, money.Price)? = none,
   lead_days: Int = 3,
   life: Duration = 1h,
 }
 
 fn Item.offer_json(self, now: Moment) -> Text {
+  var prices: List<(Int, money.Price)> = [(1, @price)]
+  if @discount is some(discount) { prices.push(discount) }
+  breaks =
+    prices.map(((quantity, price)) => "\{\"quantity\": {quantity}, \"unit_price\": {price}\}")
   """
-    \{"sku": "{@sku}", "packaging": "bag", "minimum": 1, "multiple": {@multiple}, "stock": 10000,
-     "prices": [\{"quantity": 1, "unit_price": {@price}\}],
+    \{"sku": "{@sku}", "packaging": "bag", "minimum": 1, "multiple": {@multiple}, "stock": {@stock},
+     "prices": [{breaks.join(",")}],
      "lead_days": {@lead_days}, "expires_at": "{now + @life}"\}
     """
 }
@@ -265,9 +272,9 @@ test "it quotes several quantities from one round of calls" {
 
 test "a quantity that's beyond the stock has no price, and the others keep theirs" {
   with_sellers(() => {
-    run = run_within_limits("parts.csv 10 3000")
+    run = run_within_limits("parts.csv 10 5000")
     expect run.exit_code == 1 and run.stdout.count("firm until") == 1
-    expect run.stdout.contains("Short: no offer can supply 12,250 of R\n")
+    expect run.stdout.contains("Short: no offer can supply 20,410 of R\n")
   })
 }
 
@@ -428,6 +435,83 @@ test "output that's lost is reported" {
     process.close_output()
     expect process.wait_for_exit(10m) == 4
   })
+}
+
+// ## Splitting a line
+
+fn stocked(seller: Str, part: Str, price: money.Price, stock: Int) -> Item {
+  Item { ..sold(seller, part, price), stock }
+}
+
+// These rows have a one_offer column. `arguments` begins with the number of modules.
+fn quote_rows(list_rows: Str, arguments: Str) -> CommandResult {
+  var run = CommandResult {}
+  with_sellers(() => {
+    write_file("rows.csv", full_header + list_rows)
+    run = run_within_limits("rows.csv {arguments}")
+  })
+
+  run
+}
+
+// Returns the summary's first row, and then the lines under the purchase list's header, unpadded.
+fn results(run: CommandResult) -> List<Text> {
+  lines = run.stdout.lines().map(line => line.words().list().join(" "))
+  start = lines.find_where(line => line.starts_with("Purchases for")) else panic("there's a list")
+  [lines[3]] + lines[start + 1..].filter(line => not line.starts_with("Part Seller"))
+}
+
+fn sell_600_each(b_days: Int) {
+  Peers.items = [
+    stocked("A", "R", 1, 600),
+    Item { ..stocked("B", "R", 1.2, 600), lead_days: b_days },
+  ]
+}
+
+test "case A: two offers cover a line that neither could" {
+  (days, date) = each((9, "2027-03-10"), (3, "2027-03-04"))
+  sell_600_each(days)
+  run = quote_rows(",R,1,,,,", "1000")
+  expect run.exit_code == 0
+    and results(run) == [
+      "1,000 ¥1.08 ¥1,080.00 {date} R firm until 2027-03-01 18:00:00",
+      "R A A-R bag 600 600 ¥1.00 ¥600.00 3 split: 600 of 1,000 R",
+      "R B B-R bag 400 400 ¥1.20 ¥480.00 {days} split: 400 of 1,000 R",
+    ]
+}
+
+fn sell_r_and_x(x_stock: Int) {
+  Peers.items = [
+    stocked("A", "R", 1, 400),
+    stocked("B", "R", 1.1, 400),
+    stocked("B", "X", 2, x_stock),
+  ]
+}
+
+test "case D: each extra offer adds the setup loss again" {
+  sell_r_and_x(220)
+  run = quote_rows(",R,1,,10,X,", "990")
+  expect_firm(run, "¥1,280.00")
+  expect results(run)[1..] == [
+    "R A A-R bag 400 400 ¥1.00 ¥400.00 3 split: 400 of 1,020 R",
+    "R B B-R bag 400 400 ¥1.10 ¥440.00 3 split: 400 of 1,020 R",
+    "X B B-X bag 220 220 ¥2.00 ¥440.00 3 split: 220 of 1,020 R; replaces 220 of R",
+  ]
+}
+
+test "case G: one share on an expired offer is enough to stop a quote being firm" {
+  sell_600_each(9)
+  Peers.change("B-R", item => item.life = 0s)
+  run = quote_rows(",R,1,,,,", "1000")
+  expect run.exit_code == 1 and results(run)[0].contains("¥1,080.00 2027-03-10 R indicative")
+  expect results(run)[2].ends_with("split: 400 of 1,000 R; EXPIRED")
+}
+
+test "case G: a dearer share that's live beats one that has expired" {
+  sell_600_each(9)
+  Peers.change("B-R", item => item.life = 0s)
+  Peers.items.push(Item { ..stocked("B", "R", 3, 400), sku: "live" })
+  expect_firm(quote_rows(",R,1,,,,", "1000"), "¥1,800.00")
 }
 
 // ## Batch sizes and rate limits

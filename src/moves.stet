@@ -2,88 +2,131 @@
 // in a large group it runs out of steps before it gets back to its early choices.
 part of plans
 
-// A choice for each of a group's lines, with totals that make a move quick to score.
+// The portions of each of a group's lines, with totals that make a move quick to score.
 type Draft {
   listings: [Listing],
   group: [Open],
   now: Moment,
-  choices: List<Choice>,
+  min_saving: MinSaving,
+  portions: List<List<Portion>>,
   score: Score,
   loads: Map<Size, Load> = Map(),
-  lines_by_days: SortedMap<Days, Size> = SortedMap(),
+  portions_by_days: SortedMap<Days, Size> = SortedMap(),
 }
 
-fn Draft.new(listings: [Listing], group: [Open], now: Moment, choices: [Choice]) -> Draft {
-  all_short = List<Choice>.filled(group.size, none)
-  var draft = Draft { listings, group, now, choices: all_short, score: Score { short: group.size } }
-  for line, choice in choices {
-    if not draft.place(line, choice) { panic("the search only chooses offers that fit") }
+fn Draft.new(
+  listings: [Listing],
+  group: [Open],
+  now: Moment,
+  portions: [List<Portion>],
+  min_saving: MinSaving = default_min_saving,
+) -> Draft {
+  all_short = List<List<Portion>>.filled(group.size, [])
+  score = Score { short: group.size }
+  var draft = Draft { listings, group, now, min_saving, portions: all_short, score }
+  for line, chosen in portions {
+    if not draft.place(line, chosen) { panic("the search only chooses offers that fit") }
   }
 
   draft
 }
 
-// Adds a line to a listing's totals, or takes it off if `sign` is -1. Returns false, and changes
-// nothing, if the offer can't cover the result.
-fn Draft.tally(edit self, line: Size, listing: Size, sign: Int) -> Bool {
-  open = @group[line]
-  offer = @listings[listing].offer
-  before = @loads.get(listing) else Load {}
-  after = Load.of(offer, before.pieces + sign * open.pieces) else return false
-  @loads[listing] = after
+fn Draft.load(self, listing: Size) -> Load { @loads.get(listing) else Load {} }
 
-  edit arriving = @lines_by_days.get_or_insert(offer.lead_days, 0)
-  arriving += sign
-  if arriving == 0 { _ = @lines_by_days.remove(offer.lead_days) }
+// Returns how many more pieces the listing's seller would take an order for.
+fn Draft.room(self, listing: Size) -> Int {
+  @listings[listing].offer.largest_order() - @load(listing).pieces
+}
+
+// What this many extra offers count as when lists are compared.
+fn Draft.handling_cost(self, extra_offers: Size) -> Fen { i128(extra_offers) * @min_saving * 100 }
+
+// Adds a line's portions to the totals, or takes them off if `sign` is -1.
+fn Draft.tally(edit self, line: Size, portions: [Portion], sign: Int) {
+  if portions.is_empty() { return }
+  var is_expired = false, is_replaced = false
+  for portion in portions {
+    offer = @listings[portion.listing].offer
+    before = @load(portion.listing)
+    after = Load.of(offer, before.pieces + sign * portion.pieces) else panic("the portion fits")
+    @loads[portion.listing] = after
+    @score.cost += after.cost - before.cost
+
+    edit arriving = @portions_by_days.get_or_insert(offer.lead_days, 0)
+    arriving += sign
+    if arriving == 0 { _ = @portions_by_days.remove(offer.lead_days) }
+
+    if offer.is_expired(@now) { is_expired = true }
+    if @listings[portion.listing].part != @group[line].part { is_replaced = true }
+  }
 
   @score.short -= sign
-  if offer.is_expired(@now) { @score.on_expired_offers += sign }
-  @score.cost += after.cost - before.cost
-  @score.days = @lines_by_days.last()?.key else 0
-  if @listings[listing].part != open.part { @score.replaced += sign }
+  if is_expired { @score.on_expired_offers += sign }
+  @score.cost += sign * @handling_cost(portions.size - 1)
+  @score.extra_offers += sign * (portions.size - 1)
+  @score.days = @portions_by_days.last()?.key else 0
+  if is_replaced { @score.replaced += sign }
+}
+
+// Settles a line that's short. Returns false, and changes nothing, if it doesn't fit.
+fn Draft.place(edit self, line: Size, portions: [Portion]) -> Bool {
+  if portions.any(portion => portion.pieces > @room(portion.listing)) { return false }
+  @tally(line, portions, 1)
+  @portions[line] = portions
   true
 }
 
-// Settles a line that's short, and returns false if it doesn't fit.
-fn Draft.place(edit self, line: Size, choice: Choice) -> Bool {
-  if choice is some(listing) and not @tally(line, listing, 1) { return false }
-  @choices[line] = choice
-  true
+// Returns the portions that the line had.
+fn Draft.make_short(edit self, line: Size) -> List<Portion> {
+  portions = replace(edit @portions[line], [])
+  @tally(line, portions, -1)
+  portions
 }
 
-fn Draft.make_short(edit self, line: Size) {
-  listing = @choices[line].take() else return
-  if not @tally(line, listing, -1) { panic("an offer that covers a need covers a smaller one") }
+// A line, and the portions to give it.
+type Change = (Size, List<Portion>)
+
+// Makes these lines short, and returns the changes that would undo that.
+fn Draft.lift(edit self, changes: [Change]) -> List<Change> {
+  changes.map(((line, _)) => (line, @make_short(line)))
 }
 
-// Gives each of these lines its new choice, and returns false if one of them doesn't fit.
-fn Draft.apply(edit self, changes: [(Size, Choice)]) -> Bool {
-  for (line, _) in changes { @make_short(line) }
-  for (line, choice) in changes {
-    if not @place(line, choice) { return false }
+// Settles lines that are short, and returns false if one of them doesn't fit.
+fn Draft.place_all(edit self, changes: [Change]) -> Bool {
+  for (line, portions) in changes {
+    if not @place(line, portions) { return false }
   }
 
   true
 }
 
 // Keeps the changes, and returns true, only if together they give a better list.
-fn Draft.try_move(edit self, changes: [(Size, Choice)]) -> Bool {
+fn Draft.try_move(edit self, changes: [Change]) -> Bool {
   before = @score
-  undo = changes.map(((line, _)) => (line, @choices[line]))
-  if @apply(changes) and @score < before { return true }
-  if not @apply(undo) { panic("the lines fit where they were") }
+  undo = @lift(changes)
+  if @place_all(changes) and @score < before { return true }
+  for (line, _) in changes { _ = @make_short(line) }
+  if not @place_all(undo) { panic("the lines fit where they were") }
   false
 }
 
+fn Draft.onto(self, line: Size, listing: Size) -> Change { (line, @group[line].whole(listing)) }
+
+fn Draft.is_short(self, line: Size) -> Bool { @portions[line].is_empty() }
+
+fn Draft.draws_on(self, line: Size, listing: Size) -> Bool {
+  @portions[line].any(portion => portion.listing == listing)
+}
+
 // Moves lines from this listing to other offers, wherever that frees its stock for a short line.
-fn Draft.make_room(edit self, listing: Size, users: [Size]) {
+fn Draft.make_room(edit self, listing: Size, users: [Size], holders: [Size]) {
   // If the smallest short line doesn't fit, none does.
-  var waiting = users.filter(line => @choices[line] is none).sorted_by(line => -@group[line].pieces)
-  for line in users {
-    if @choices[line] != listing { continue }
+  var waiting = users.filter(line => @is_short(line)).sorted_by(line => -@group[line].pieces)
+  for line in holders {
+    if not @draws_on(line, listing) { continue }
     short = waiting.last() else return
     for other in @group[line].options {
-      if other != listing and @try_move([(line, other), (short, listing)]) {
+      if other != listing and @try_move([@onto(line, other), @onto(short, listing)]) {
         _ = waiting.pop()
         break
       }
@@ -98,15 +141,28 @@ fn Draft.improve(edit self) {
     for listing in open.options { users_of.get_or_insert(listing, []).push(line) }
   }
 
+  // A split line may also hold stock at a listing that couldn't meet it whole.
+  var holders_of = copy users_of
+  for line, portions in @portions {
+    if portions.size < 2 { continue }
+    for portion in portions {
+      if not @group[line].options.has(portion.listing) {
+        holders_of.get_or_insert(portion.listing, []).push(line)
+      }
+    }
+  }
+
   loop {
     before = @score
     for listing, users in users_of {
-      _ = @try_move(users.map(line => (line, some(listing))))
-      @make_room(listing, users)
+      _ = @try_move(users.map(line => @onto(line, listing)))
+      @make_room(listing, users, holders_of[listing])
 
       // Those two moves can leave stock that a single line is better off with.
       for line in users {
-        if @choices[line] != listing { _ = @try_move([(line, listing)]) }
+        if @portions[line].size > 1 or not @draws_on(line, listing) {
+          _ = @try_move([@onto(line, listing)])
+        }
       }
     }
 

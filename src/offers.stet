@@ -92,5 +92,18 @@ pub fn Offer.cheapest_order(self, need: Count) -> Order? {
   best
 }
 
+// Returns the most pieces that the seller takes an order for, or 0 if it takes none.
+pub fn Offer.largest_order(self) -> Count {
+  claim result == 0 or any tier in 0..@prices.size { @sells(result, tier) }
+  claim every tier in 0..@prices.size {
+    every quantity: Int {
+      if @sells(quantity, tier) { quantity <= result }
+    }
+  }
+
+  quantity = @stock - @stock % @multiple
+  if quantity < max(@minimum, @prices[0].quantity) { 0 } else { quantity }
+}
+
 // An offer is already expired at the moment that it names.
 pub fn Offer.is_expired(self, now: Moment) -> Bool { @expires_at <= now }

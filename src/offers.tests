@@ -68,4 +68,6 @@ test "matches trying every quantity" (
   offer = Offer { ..priced(prices), minimum, multiple, stock }
   expect offer.cheapest_order(need)
     == orders.min_by(order => order.unit_price.units * order.quantity)
+  expect (offer.largest_order() >= need) == not orders.is_empty()
+  if orders.last() is some(last) { expect offer.largest_order() == last.quantity }
 }

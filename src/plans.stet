@@ -1,9 +1,10 @@
-// Chooses an offer for each need.
+// Chooses the offers for each need.
 //
 // Most needs can be settled alone. But where two approve the same part, one may take the stock that
 // the other needs, or both may fit on one reel. Such needs form a group, and a branch-and-bound
-// search settles them together.
-part moves
+// search settles them together. That search keeps each line whole, and a line is then split only
+// where that gives a better list.
+part moves, splits
 
 import graph
 import sorted { SortedMap }
@@ -70,20 +71,35 @@ spec fn is_met(need: Need, offers: Int, pieces: Int) -> Bool {
 // The search is exponential, so a large group gets the best plan that this many steps find.
 const steps_per_group = 200_000
 
+// What a split has to save for each offer after a line's first, in yuan.
+pub type MinSaving = Int where 0 <= it <= 1_000_000
+pub const default_min_saving = 10
+
 // A lower score is better, and an earlier field outweighs all the later ones. No field falls when
 // another need is settled, which is what lets the search give up on a branch.
 data Score {
   short: Size = 0,
   on_expired_offers: Size = 0,
+  // This includes the saving that each extra offer has to make.
   cost: Fen = 0,
+  extra_offers: Size = 0,
   days: Days = 0,
   replaced: Size = 0,
 }
 
 Score is Ordered
 
-// A need, with its position in the parts list and the positions of the listings that could meet it.
-data Open { position: Size, part: Text, pieces: PositiveCount, options: List<Size> }
+// A need, with its position in the parts list. `options` has the positions of the listings that
+// could meet it whole, and `sources` of those that could supply any of it.
+data Open {
+  position: Size,
+  part: Text,
+  pieces: PositiveCount,
+  setup_loss: Count,
+  one_offer: Bool,
+  options: List<Size>,
+  sources: List<Size>,
+}
 
 // The position of the listing that meets a need, or none if it's left short.
 type Choice = Size?
@@ -117,7 +133,7 @@ type Search {
   choices: List<Choice> = [],
   // What each chosen listing's load was before that choice.
   earlier_loads: List<Load> = [],
-  best_choices: List<Choice> = [],
+  best_portions: List<List<Portion>> = [],
   best_score: Score? = none,
   // True if it took moves to reach the best plan.
   is_best_from_moves: Bool = false,
@@ -138,7 +154,7 @@ fn Search.branches(self, open: Open, score: Score) -> List<Branch> {
     load = @load_with(listing, open.pieces) else continue
     offer = @listings[listing].offer
     next = Score {
-      short: score.short,
+      ..score,
       on_expired_offers: score.on_expired_offers + if offer.is_expired(@now) { 1 } else { 0 },
       cost: score.cost - @load(listing).cost + load.cost,
       days: max(score.days, offer.lead_days),
@@ -156,9 +172,10 @@ fn Search.branches(self, open: Open, score: Score) -> List<Branch> {
 
 // Each plan is improved as it's found, so no move improves the best one, wherever the search stops.
 fn Search.keep_plan(edit self, score: Score) {
-  var draft = Draft(@listings, @group, @now, @choices)
+  portions = List.filled_by(@group.size, line => @group[line].whole(@choices[line]))
+  var draft = Draft(@listings, @group, @now, portions)
   draft.improve()
-  @best_choices = draft.choices
+  @best_portions = draft.portions
   @best_score = draft.score
   @is_best_from_moves = draft.score < score
 }
@@ -214,6 +231,13 @@ fn Search.run(edit self) {
   }
 }
 
+// Returns the most that a line could need and still be met, if its offers had this much room.
+fn largest_need(need: Need, rooms: [Count]) -> i128 {
+  most = rooms.max() else 0
+  if need.one_offer or most <= need.setup_loss { return most }
+  need.setup_loss + rooms.sum(room => i128(max(room - need.setup_loss, 0)))
+}
+
 // Lists each need's options with its own part first, so that an alternative doesn't win a tie.
 fn open_needs(needs: [Need], listings: [Listing]) -> List<Open> {
   var by_part = Map<Text, List<Size>>()
@@ -221,24 +245,32 @@ fn open_needs(needs: [Need], listings: [Listing]) -> List<Open> {
 
   var opens = List<Open>()
   for position, need in needs {
-    var options = List<Size>()
+    var approved = List<Size>()
     for part in Set.of([need.part] + need.alternatives) {
-      if by_part.get(part) is some(found) { options.extend(found) }
+      if by_part.get(part) is some(found) { approved.extend(found) }
     }
 
-    options.retain(listing => listings[listing].offer.cheapest_order(need.pieces) is not none)
-    opens.push(Open { position, part: need.part, pieces: need.pieces, options })
+    rooms = approved.map(listing => listings[listing].offer.largest_order())
+    options = approved.filter(listing => listings[listing].offer.largest_order() >= need.pieces)
+    sources = if need.one_offer or largest_need(need, rooms) < need.pieces {
+      copy options
+    } else {
+      approved.filter(listing => listings[listing].offer.largest_order() > need.setup_loss)
+    }
+
+    Need { part, pieces, setup_loss, one_offer, .. } = need
+    opens.push(Open { position, part, pieces, setup_loss, one_offer, options, sources })
   }
 
   opens
 }
 
-// Splits the needs so that no two groups have an option in common. Those with the fewest options
+// Splits the needs so that no two groups have a listing in common. Those with the fewest options
 // come first in a group, which makes the search's first plan a good one.
-fn independent_groups(opens: [Open]) -> List<List<Open>> {
+fn independent_groups(opens: [Open], listings_of: fn(Open) -> List<Size>) -> List<List<Open>> {
   var linked = graph.UnionFind.new(), first_user = Map<Size, Size>()
   for open in opens {
-    for listing in open.options {
+    for listing in listings_of(open) {
       _ = linked.union(first_user.get_or_insert(listing, open.position), open.position)
     }
   }
@@ -283,28 +315,36 @@ fn Plan.of(needs: [Need], listings: [Listing], portions: [List<Portion>], is_bes
   Plan { needs: proof_only(needs), purchases, shortages, is_best }
 }
 
-// Returns the plan that leaves the fewest needs short, then rests the fewest on expired offers,
-// then costs the least, then arrives the soonest, and then meets the fewest with alternatives.
-// Each group's arrival is judged by itself.
+// Returns the plan that leaves the fewest lines short, then has the fewest with a share on an
+// expired offer, then costs the least with `min_saving` for each extra offer, then has the fewest
+// extra offers, then arrives the soonest, and then meets the fewest lines with alternatives. Each
+// group's arrival is judged by itself.
 pub fn best(
   needs: [Need],
   listings: [Listing],
   now: Moment,
   steps: Size = steps_per_group,
+  min_saving: MinSaving = default_min_saving,
 ) -> Plan {
   proved require have_separate_stock(listings)
   claim result.needs == needs
   claim every purchase in result.purchases { listings.has(purchase.listing) }
 
   var portions = List<List<Portion>>.filled(needs.size, []), is_best = true
-  for group in independent_groups(open_needs(needs, listings)) {
+  opens = open_needs(needs, listings)
+  for group in independent_groups(opens, open => open.options) {
     var search = Search { listings, group, now, steps_left: steps }
     search.run()
-    for at, open in group {
-      portions[open.position] = open.whole(search.best_choices[at])
-    }
+    for at, open in group { portions[open.position] = search.best_portions[at] }
 
     if search.is_cut_short { is_best = false }
+  }
+
+  for group in independent_groups(opens, open => open.sources) {
+    if not group.any(open => open.can_split()) { continue }
+    var draft = Draft(listings, group, now, group.map(open => portions[open.position]), min_saving)
+    draft.split_lines()
+    for at, open in group { portions[open.position] = draft.portions[at] }
   }
 
   Plan.of(needs, listings, portions, is_best)

@@ -125,7 +125,10 @@ type Part = r | s | t
 
 data SmallNeed { part: Part, alternative: Part, pieces: Few }
 
-fn SmallNeed.need(self) -> Need { need(@pieces, "{@part.name}|{@alternative.name}") }
+// This model keeps every line whole. splits.tests has one that doesn't.
+fn SmallNeed.need(self) -> Need {
+  Need { ..need(@pieces, "{@part.name}|{@alternative.name}"), one_offer: true }
+}
 
 data SmallOffer {
   part: Part,

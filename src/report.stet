@@ -38,14 +38,13 @@ fn summary_row(quote: Quote, now: Moment) -> List<Text> {
     return [modules, "-", "-", "-", "-", standing_text(standing)]
   }
 
-  slowest = quote.slowest()
-  limit = slowest[0].listing
+  slowest = Set.of(quote.slowest().map(purchase => purchase.listing.part)).keys()
   [
     modules,
     amount_text(quote.cost_per_module()),
     amount_text(quote.total()),
     "{china_date(quote.delivery(now))}",
-    if slowest.size == 1 { limit.part } else { "{limit.part} and {slowest.size - 1} more" },
+    if slowest.size == 1 { slowest[0] } else { "{slowest[0]} and {slowest.size - 1} more" },
     standing_text(standing),
   ]
 }
