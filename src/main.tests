@@ -274,7 +274,7 @@ test "a quantity that's beyond the stock has no price, and the others keep their
   with_sellers(() => {
     run = run_within_limits("parts.csv 10 5000")
     expect run.exit_code == 1 and run.stdout.count("firm until") == 1
-    expect run.stdout.contains("Short: no offer can supply 20,410 of R\n")
+    expect run.stdout.contains("Short: need 20,410 of R, and 19,990 can be had\n")
   })
 }
 
@@ -480,6 +480,17 @@ test "case A: two offers cover a line that neither could" {
     ]
 }
 
+test "case A: a short line says how many can be had" {
+  sell_600_each(9)
+  (row, arguments, line) = each(
+    (",R,1,,,,", "1000 --max-days 7", "Short: need 1,000 of R, and 600 can be had"),
+    (",R,1,,,,yes", "1000", "Short: need 1,000 of R, and 600 can be had"),
+    (",R,1,,,,", "1300", "Short: need 1,300 of R, and 1,200 can be had"),
+  )
+  run = quote_rows(row, arguments)
+  expect run.exit_code == 1 and results(run)[1..] == [line]
+}
+
 fn sell_r_and_x(x_stock: Int) {
   Peers.items = [
     stocked("A", "R", 1, 400),
@@ -497,6 +508,38 @@ test "case D: each extra offer adds the setup loss again" {
     "R B B-R bag 400 400 ¥1.10 ¥440.00 3 split: 400 of 1,020 R",
     "X B B-X bag 220 220 ¥2.00 ¥440.00 3 split: 220 of 1,020 R; replaces 220 of R",
   ]
+}
+
+test "case D: what can be had is less the repeated setup loss" {
+  sell_r_and_x(219)
+  expect results(quote_rows(",R,1,,10,X,", "990"))[1..]
+    == ["Short: need 1,000 of R or X, and 999 can be had"]
+}
+
+fn quote_p_and_q(x_stock: Int) -> CommandResult {
+  Peers.items = [stocked("A", "P", 1, 60), stocked("A", "Q", 1, 60), stocked("A", "X", 2, x_stock)]
+  quote_rows(",P,1,,,X,\n,Q,1,,,X,", "100")
+}
+
+test "case F: two split lines make one purchase of their alternative" {
+  run = quote_p_and_q(80)
+  expect_firm(run, "¥280.00")
+  expect results(run)[1..] == [
+    "P A A-P bag 60 60 ¥1.00 ¥60.00 3 split: 60 of 100 P",
+    "X A A-X bag 80 80 ¥2.00 ¥160.00 3 split: 40 of 100 P; replaces 40 of P; "
+      + "split: 40 of 100 Q; replaces 40 of Q",
+    "Q A A-Q bag 60 60 ¥1.00 ¥60.00 3 split: 60 of 100 Q",
+  ]
+}
+
+test "case F: a line is short because the other takes the stock" {
+  run = quote_p_and_q(79)
+  expect run.exit_code == 1
+    and results(run)[1..] == [
+      "P A A-P bag 60 60 ¥1.00 ¥60.00 3 split: 60 of 100 P",
+      "X A A-X bag 40 40 ¥2.00 ¥80.00 3 split: 40 of 100 P; replaces 40 of P",
+      "Short: need 100 of Q or X, and 99 can be had, as other lines take the stock",
+    ]
 }
 
 test "case G: one share on an expired offer is enough to stop a quote being firm" {
@@ -1142,7 +1185,7 @@ test "of a SKU's listings that are in time, the first live one is used, or else 
   } else if repeats.find_where(repeat => repeat.is_in_time) is some(at) {
     expect run.stdout.contains("¥{4 - at}0.00") and run.stdout.contains("indicative")
   } else {
-    expect run.stdout.contains("Short: no offer can supply 10 of R or S")
+    expect run.stdout.contains("Short: need 10 of R or S, and 0 can be had")
   }
 }
 

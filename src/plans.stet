@@ -14,7 +14,14 @@ import ./parts { Need }
 import ./purchases { Listing, Purchase, Share, have_separate_stock }
 
 // A line that nothing is bought for. `line` is its need's position in the list.
-pub data Shortage { line: Size, need: Need }
+pub data Shortage {
+  line: Size,
+  need: Need,
+  // The largest need that it could meet after the other lines' shares.
+  available: i128,
+  // True if it could be met were it the only line.
+  is_crowded_out: Bool,
+}
 
 pub type Plan {
   // The needs that the plan was made for.
@@ -238,18 +245,27 @@ fn largest_need(need: Need, rooms: [Count]) -> i128 {
   need.setup_loss + rooms.sum(room => i128(max(room - need.setup_loss, 0)))
 }
 
-// Lists each need's options with its own part first, so that an alternative doesn't win a tie.
-fn open_needs(needs: [Need], listings: [Listing]) -> List<Open> {
+fn positions_by_part(listings: [Listing]) -> Map<Text, List<Size>> {
   var by_part = Map<Text, List<Size>>()
   for position, listing in listings { by_part.get_or_insert(listing.part, []).push(position) }
+  by_part
+}
 
+// The need's own part comes first, so that an alternative doesn't win a tie.
+fn approved_listings(need: Need, by_part: Map<Text, List<Size>>) -> List<Size> {
+  var approved = List<Size>()
+  for part in Set.of([need.part] + need.alternatives) {
+    if by_part.get(part) is some(found) { approved.extend(found) }
+  }
+
+  approved
+}
+
+fn open_needs(needs: [Need], listings: [Listing]) -> List<Open> {
+  by_part = positions_by_part(listings)
   var opens = List<Open>()
   for position, need in needs {
-    var approved = List<Size>()
-    for part in Set.of([need.part] + need.alternatives) {
-      if by_part.get(part) is some(found) { approved.extend(found) }
-    }
-
+    approved = approved_listings(need, by_part)
     rooms = approved.map(listing => listings[listing].offer.largest_order())
     options = approved.filter(listing => listings[listing].offer.largest_order() >= need.pieces)
     sources = if need.one_offer or largest_need(need, rooms) < need.pieces {
@@ -282,20 +298,41 @@ fn independent_groups(opens: [Open], listings_of: fn(Open) -> List<Size>) -> Lis
     .values()
 }
 
+// Works out what could be had for each line that has no portions.
+fn shortages_of(needs: [Need], listings: [Listing], portions: [List<Portion>]) -> List<Shortage> {
+  claim every short in result { short.line < needs.size and short.need == needs[short.line] }
+  claim every line in 0..needs.size {
+    result.count(short => short.line == line) == if portions[line].is_empty() { 1 } else { 0 }
+  }
+
+  var rooms = listings.map(listing => listing.offer.largest_order())
+  for chosen in portions {
+    for portion in chosen { rooms[portion.listing] -= portion.pieces }
+  }
+
+  by_part = positions_by_part(listings)
+  var shortages = List<Shortage>()
+  for line, need in needs {
+    if not portions[line].is_empty() { continue }
+    approved = approved_listings(need, by_part)
+    available = largest_need(need, approved.map(listing => rooms[listing]))
+    alone = largest_need(need, approved.map(listing => listings[listing].offer.largest_order()))
+    shortages.push(Shortage { line, need, available, is_crowded_out: alone >= need.pieces })
+  }
+
+  shortages
+}
+
 // Buys each need's portions. The plan's claims hold whatever the search chose.
 fn Plan.of(needs: [Need], listings: [Listing], portions: [List<Portion>], is_best: Bool) -> Plan {
   proved require have_separate_stock(listings)
   claim result.needs == needs
   claim every purchase in result.purchases { listings.has(purchase.listing) }
 
-  var by_listing = Map<Size, List<Share>>(), shortages = List<Shortage>()
+  var by_listing = Map<Size, List<Share>>()
   for line, need in needs {
     chosen = portions[line]
-    if chosen.is_empty() {
-      shortages.push(Shortage { line, need })
-      continue
-    }
-
+    if chosen.is_empty() { continue }
     total = chosen.sum(portion => portion.pieces)
     if total != need.pieces + (chosen.size - 1) * need.setup_loss
         or (need.one_offer and chosen.size > 1) {
@@ -312,6 +349,7 @@ fn Plan.of(needs: [Need], listings: [Listing], portions: [List<Portion>], is_bes
     Purchase.of(listings[listing], shares) else panic("the search only chooses offers that fit")
   })
 
+  shortages = shortages_of(needs, listings, portions)
   Plan { needs: proof_only(needs), purchases, shortages, is_best }
 }
 

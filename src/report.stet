@@ -3,7 +3,7 @@ import printf
 import time
 import unicode
 import ./money { amount_text, price_text }
-import ./plans { Plan }
+import ./plans { Shortage }
 import ./purchases { Purchase }
 import ./quotes { Quote, Standing }
 
@@ -99,29 +99,19 @@ fn purchase_table(purchases: [Purchase], now: Moment) -> Text {
 // Names come from a file or a distributor, so they mustn't be able to start a line of their own.
 fn safe_line(text: Str) -> Text { "{printf.replace_control_chars(text)}\n" }
 
-fn shortage_lines(plan: Plan) -> Text {
-  bought = plan.purchases.group_by(purchase => purchase.listing.part)
-  var text = ""
-  for short in plan.shortages {
-    need = short.need
-    names = [need.part] + need.alternatives
-    is_taken = names.any(name => {
-      rivals = bought.get(name) else return false
-      rivals.any(rival => rival.listing.offer.cheapest_order(need.pieces) is not none)
-    })
-
-    cause = if is_taken { "other lines take the stock that" } else { "no offer" }
-    pieces = "{need.pieces.with_commas()} of {names.join(" or ")}"
-    text.add(safe_line("Short: {cause} can supply {pieces}"))
-  }
-
-  text
+fn shortage_line(short: Shortage) -> Text {
+  names = ([short.need.part] + short.need.alternatives).join(" or ")
+  available = short.available.text().with_commas()
+  cause = if short.is_crowded_out { ", as other lines take the stock" } else { "" }
+  safe_line(
+    "Short: need {short.need.pieces.with_commas()} of {names}, and {available} can be had{cause}"
+  )
 }
 
 fn purchase_list(quote: Quote, now: Moment) -> Text {
   var text = "Purchases for {quote.modules.with_commas()} {if quote.modules == 1 { "module" } else { "modules" }}\n"
   if not quote.plan.purchases.is_empty() { text.add(purchase_table(quote.plan.purchases, now)) }
-  text.add(shortage_lines(quote.plan))
+  for short in quote.plan.shortages { text.add(shortage_line(short)) }
   if not quote.plan.is_best {
     text.add(
       "Too many lines share alternatives to try every choice, so there may be a better list.\n"

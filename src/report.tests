@@ -1,4 +1,5 @@
 import ./offers { Offer }
+import ./parts
 import ./plans
 import ./samples { listed, loose, need, now }
 
@@ -26,7 +27,7 @@ test "a firm quote and an incomplete one" {
     Purchases for 1,000 modules
     Part  Seller  SKU      Packaging   Need    Buy     Each   Cost  Days  Note
     R     A       R-loose  loose      1,000  1,000  ¥0.0021  ¥2.10     3
-    Short: no offer can supply 1,000 of U or V
+    Short: need 1,000 of U or V, and 500 can be had
 
     """
 }
@@ -55,8 +56,8 @@ test "every replacement and every shortage is listed" {
     Purchases for 1 module
     Part  Seller  SKU      Packaging  Need  Buy   Each   Cost  Days  Note
     V     A       V-loose  loose         8    8  ¥1.00  ¥8.00     3  replaces 1 of T; replaces 4 of U
-    Short: no offer can supply 2 of X
-    Short: no offer can supply 5 of Y or Z
+    Short: need 2 of X, and 0 can be had
+    Short: need 5 of Y or Z, and 0 can be had
 
     """
 }
@@ -65,7 +66,22 @@ test "a shortage that other lines cause isn't blamed on the offers" {
   listings = [listed("R", Offer { ..loose(1), stock: 100 })]
   quote = Quote { modules: 1, plan: plans.best([need(60, "R"), need(60, "S|R")], listings, now) }
   expect purchase_list(quote, now)
-    .ends_with("Short: other lines take the stock that can supply 60 of S or R\n")
+    .ends_with("Short: need 60 of S or R, and 40 can be had, as other lines take the stock\n")
+}
+
+test "what can be had counts only orders that a seller would take, less the repeated setup loss" {
+  listings = [
+    listed("R", Offer { ..loose(1), multiple: 100, stock: 299 }),
+    listed("R", Offer { ..loose(1), minimum: 60, stock: 59 }, "B"),
+    listed("S", Offer { ..loose(1), stock: 50 }),
+    listed("S", Offer { ..loose(1), stock: 8 }, "B"),
+  ]
+  (setup_loss, one_offer, available) =
+    each((0, false, 258), (10, false, 240), (60, false, 200), (300, false, 200), (0, true, 200))
+  plan = plans.best([parts.Need { ..need(900, "R|S"), setup_loss, one_offer }], listings, now)
+  expect plan.purchases.is_empty()
+  expect shortage_line(plan.shortages[0])
+    == "Short: need 900 of R or S, and {available} can be had\n"
 }
 
 type Few = Int where 1 <= it <= 9
@@ -80,9 +96,12 @@ test "each shortage is given its true cause" (pieces: [Few; 5], stocks: [Few; 2]
   expect lines.size == plan.shortages.size
   for at, shortage in plan.shortages {
     short = shortage.need
-    is_stocked = (short.approves("R") and stocks[0] >= short.pieces)
-      or (short.approves("S") and stocks[1] >= short.pieces)
-    expect lines[at].starts_with(if is_stocked { "Short: other lines" } else { "Short: no offer" })
+    approved = listings.filter(listing => short.approves(listing.part))
+    stock = approved.sum(listing => listing.offer.stock)
+    left =
+      stock - plan.purchases.sum(p => if short.approves(p.listing.part) { p.needed } else { 0 })
+    cause = if stock >= short.pieces { ", as other lines take the stock" } else { "" }
+    expect left < short.pieces and lines[at].ends_with(", and {left} can be had{cause}")
   }
 }
 

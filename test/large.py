@@ -19,6 +19,8 @@ REELS = {part: [offer(part, "reel", 1000, 10**9, 9, {1000: 0.01})] for part in P
 
 def quote(name, rows, *quantities, catalogs=(LOOSE, REELS), exit_code=0):
     header = "assembly,part,quantity,waste_percent,setup_loss,alternatives"
+    if rows[0].count(",") == 6:
+        header += ",one_offer"
     pathlib.Path("parts.csv").write_text("\n".join([header, *rows]))
     with distributors(*catalogs) as environment:
         for seller in "AB":
@@ -63,18 +65,31 @@ rows = [f",P{n},1,,,P{n // 20 * 20}|P{n // 20 * 20 + 1}" for n in range(2_000)]
 report = quote("many tangles", rows, "150")
 assert pieces_covered(report) == 150 * 2_000
 
-# The search is cut short, and the stock is enough for only half of the lines: two at every fourth
-# part. Each line needs a different number of pieces, which tells them apart in the report.
+# The search is cut short, and the stock is enough for only half of the lines whole: two at every
+# fourth part. Each line needs a different number of pieces, which tells them apart.
 scarce = {part: [offer(part, "loose", 1, 25_000, 2, {1: 0.05})] for part in PARTS[:2_000:4]}
 rows = [f",P{n},{10_000 + n},,,P{n // 4 * 4}|P{(n // 4 * 4 + 4) % 2_000}" for n in range(2_000)]
-report = quote("scarce", rows, "1", catalogs=(scarce, {}), exit_code=1)
+report = quote("scarce", [f"{row},yes" for row in rows], "1", catalogs=(scarce, {}), exit_code=1)
 assert "there may be a better list" in report and "firm" not in report
 bought = [row for row in map(str.split, report.replace(",", "").splitlines()) if "loose" in row]
 assert len({row[2] for row in bought}) == len(bought) == len(scarce)
 assert all(int(row[4]) <= int(row[5]) <= 25_000 for row in bought)
-short = [int(pieces.replace(",", "")) for pieces in re.findall(r"can supply (\S+)", report)]
+short = [int(pieces.replace(",", "")) for pieces in re.findall(r"Short: need (\S+)", report)]
 assert len(set(short)) == len(short) == 1_000
 assert pieces_covered(report) + sum(short) == sum(range(10_000, 12_000))
+
+# An offer still has room for only two whole lines, but what's left of two can meet a split one. No
+# line is short that the remaining stock could cover.
+scarce = {part: [offer(part, "loose", 1, 29_000, 2, {1: 0.05})] for part in scarce}
+report = quote("scarce and split", rows, "1", catalogs=(scarce, {}), exit_code=1).replace(",", "")
+left = dict.fromkeys(scarce, 29_000)
+for row in (row for row in map(str.split, report.splitlines()) if "loose" in row):
+    left[row[0]] -= int(row[5])
+short = re.findall(r"Short: need (\d+) of (.*) and (\d+) can be had", report)
+assert min(left.values()) >= 0 and len(short) < 1_000
+for pieces, names, available in short:
+    assert int(pieces) > int(available) == sum(left.get(name, 0) for name in names.split(" or "))
+assert pieces_covered(report) + sum(int(row[0]) for row in short) == sum(range(10_000, 12_000))
 
 # A reply that's over the client's limit of 16 MB is refused, and not read in part.
 huge = {"P0": [offer("S" * (17 << 20), "loose", 1, 10**9, 2, {1: 0.01})]}

@@ -26,7 +26,7 @@ with distributors() as environment:
     assert "AMS1117-3.3 A A-102 loose 101 150 ¥0.38 ¥57.00 2" in lines, lines
 
     code, lines = quote(environment, DEMO / "sensor.csv", "20000")
-    assert code == 1 and "Short: no offer can supply 40,602 of SHT40-AD1B" in lines, lines
+    assert code == 1 and "Short: need 40,602 of SHT40-AD1B, and 25,900 can be had" in lines, lines
 
     assert quote(environment, "missing.csv", "1") == (2, [])
     assert "usage" in quote(environment, "--help")[1][0]
