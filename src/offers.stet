@@ -92,6 +92,26 @@ pub fn Offer.cheapest_order(self, need: Count) -> Order? {
   best
 }
 
+// The orders at one price: every whole number of packs from `least` pieces to `most`.
+pub data OrderRange { least: Count, most: Count, unit_price: Price }
+
+// Returns all the orders that the seller takes between these quantities, in rising order.
+pub fn Offer.ranges(self, low: Count, high: Count) -> List<OrderRange> {
+  var ranges = List<OrderRange>()
+  for tier in 0..@prices.size {
+    if @prices[tier].quantity > high { break }
+    order = @smallest_order(low, tier) else continue
+    var most = min(high, @stock)
+    if @prices.get(tier + 1) is some(next) { most = min(most, next.quantity - 1) }
+    most -= most % @multiple
+    if order.quantity <= most {
+      ranges.push(OrderRange { least: order.quantity, most, unit_price: order.unit_price })
+    }
+  }
+
+  ranges
+}
+
 // Returns the most pieces that the seller takes an order for, or 0 if it takes none.
 pub fn Offer.largest_order(self) -> Count {
   claim result == 0 or any tier in 0..@prices.size { @sells(result, tier) }

@@ -68,6 +68,14 @@ test "matches trying every quantity" (
   offer = Offer { ..priced(prices), minimum, multiple, stock }
   expect offer.cheapest_order(need)
     == orders.min_by(order => order.unit_price.units * order.quantity)
+  var in_ranges = List<Order>()
+  for range in offer.ranges(need, 40) {
+    for quantity in range.least..=range.most by multiple {
+      in_ranges.push(Order { quantity, unit_price: range.unit_price })
+    }
+  }
+
+  expect in_ranges == orders.filter(order => order.quantity <= 40)
   expect (offer.largest_order() >= need) == not orders.is_empty()
   if orders.last() is some(last) { expect offer.largest_order() == last.quantity }
 }
