@@ -329,7 +329,7 @@ test "a SKU's stock is spent once, but the same SKU at the other seller has its 
   with_sellers(() => {
     write_file("two.csv", header + ",X,1,,,\n,Y,1,,,X\n")
     expect run_within_limits("two.csv 5000").stdout.contains("¥10,000.00")
-    expect run_within_limits("two.csv 5001").stdout.contains("¥15,003.00")
+    expect run_within_limits("two.csv 5001").stdout.contains("¥10,004.00")
   })
 }
 
@@ -491,6 +491,21 @@ test "case A: a short line says how many can be had" {
   expect run.exit_code == 1 and results(run)[1..] == [line]
 }
 
+test "case B: whole reels, and the rest loose" {
+  Peers.items = [
+    Item { ..stocked("A", "U", 2.75, 10_000_000_000), multiple: 2_500 },
+    stocked("B", "U", 4.6, 10_000_000_000),
+  ]
+  (loss, modules, total, bought) = each(
+    ("", "2513", "¥6,934.80", "2,500 13"),
+    ("20", "2513", "¥7,118.80", "2,500 53"),
+    ("", "1000000013", "¥2,750,000,059.80", "1,000,000,000 13"),
+  )
+  run = quote_rows(",U,1,,{loss},,", modules)
+  expect_firm(run, total)
+  expect results(run)[1..].map(row => "{row.words().list()[5]}").join(" ") == bought
+}
+
 fn sell_r_and_x(x_stock: Int) {
   Peers.items = [
     stocked("A", "R", 1, 400),
@@ -500,7 +515,7 @@ fn sell_r_and_x(x_stock: Int) {
 }
 
 test "case D: each extra offer adds the setup loss again" {
-  sell_r_and_x(220)
+  sell_r_and_x(each(220, 10_000))
   run = quote_rows(",R,1,,10,X,", "990")
   expect_firm(run, "¥1,280.00")
   expect results(run)[1..] == [
@@ -514,6 +529,13 @@ test "case D: what can be had is less the repeated setup loss" {
   sell_r_and_x(219)
   expect results(quote_rows(",R,1,,10,X,", "990"))[1..]
     == ["Short: need 1,000 of R or X, and 999 can be had"]
+}
+
+test "case E: the cheaper offer gives up pieces, so that the other reaches its discount" {
+  Peers.items = [stocked("A", "R", 1, 600), Item { ..sold("B", "R", 2), discount: (500, 1.1) }]
+  run = quote_rows(",R,1,,,,", "1000")
+  expect_firm(run, "¥1,050.00")
+  expect results(run)[1..].all(row => row.ends_with("split: 500 of 1,000 R"))
 }
 
 fn quote_p_and_q(x_stock: Int) -> CommandResult {

@@ -22,16 +22,21 @@ pub fn is_whole_number(text: Str) -> Bool {
 // An amount to pay, in hundredths of a yuan.
 pub type Fen = i128 where it >= 0
 
-const millionths_per_fen = 10_000
+pub const millionths_per_fen = 10_000
 
 // Returns what these pieces cost, in millionths of a yuan.
 pub fn exact_cost(price: Price, pieces: Count) -> i128 { i128(price.units) * pieces }
+
+// Rounds up an exact cost.
+pub fn to_fen(millionths: i128) -> Fen {
+  (millionths + millionths_per_fen - 1) / millionths_per_fen
+}
 
 // Returns what one line of an order costs.
 pub fn line_cost(price: Price, pieces: Count) -> Fen {
   claim (result - 1) * 10_000 < price.units * pieces <= result * 10_000
 
-  (exact_cost(price, pieces) + millionths_per_fen - 1) / millionths_per_fen
+  to_fen(exact_cost(price, pieces))
 }
 
 // Returns one module's share of a total.

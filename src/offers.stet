@@ -29,7 +29,7 @@ pub data Order { quantity: Count, unit_price: Price }
 
 pub fn Order.cost(self) -> Fen { money.line_cost(@unit_price, @quantity) }
 
-fn Order.exact_cost(self) -> i128 { money.exact_cost(@unit_price, @quantity) }
+pub fn Order.exact_cost(self) -> i128 { money.exact_cost(@unit_price, @quantity) }
 
 // The seller takes an order for this quantity, and charges the price at this break for it.
 pub spec fn Offer.sells(self, quantity: Int, tier: Int) -> Bool {

@@ -4,14 +4,16 @@
 // the other needs, or both may fit on one reel. Such needs form a group, and a branch-and-bound
 // search settles them together. That search keeps each line whole, and a line is then split only
 // where that gives a better list.
-part moves, splits
+part mixes, moves, splits
 
 import graph
 import sorted { SortedMap }
+import ./flows { Flow, Link }
 import ./money { Count, Fen, PositiveCount }
 import ./offers { Days, Offer }
 import ./parts { Need }
 import ./purchases { Listing, Purchase, Share, have_separate_stock }
+import ./spans { Span }
 
 // A line that nothing is bought for. `line` is its need's position in the list.
 pub data Shortage {
@@ -381,7 +383,7 @@ pub fn best(
   for group in independent_groups(opens, open => open.sources) {
     if not group.any(open => open.can_split()) { continue }
     var draft = Draft(listings, group, now, group.map(open => portions[open.position]), min_saving)
-    draft.split_lines()
+    if not draft.split_lines(steps) { is_best = false }
     for at, open in group { portions[open.position] = draft.portions[at] }
   }
 

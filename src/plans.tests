@@ -59,7 +59,7 @@ test "an expired offer is used only where no live one will do" {
 test "two needs don't both count on the same stock" {
   scarce = listed("S", Offer { ..loose(1), stock: 100 })
   needs = [need(60, "R|S"), need(60, "S")]
-  expect planned(needs, [scarce, listed("R", loose(2))]) == ["60 R from A", "60 S from A"]
+  expect planned(needs, [scarce, listed("R", loose(2))]) == ["20 R from A", "100 S from A"]
   expect planned(needs, [scarce]) == ["60 S from A", "R is short"]
 }
 

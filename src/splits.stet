@@ -45,8 +45,27 @@ fn Draft.settle(edit self) {
   }
 }
 
-fn Draft.split_lines(edit self) {
+// A step of the search for a mix looks at one link, which is far less work than settling a line.
+const mix_steps_per_step = 10
+
+// In a group, each line first gets this fraction of the steps for itself.
+const lines_per_budget = 500
+
+// Returns false if a search ran out of steps, so that there may be a better list.
+fn Draft.split_lines(edit self, steps: Size) -> Bool {
   unsplit = @score
+  mix_steps = mix_steps_per_step * steps
+  lines: List<Size> = List.filled_by(@group.size, line => line)
   @cover_short_lines()
+
+  // This gives the search of the whole group a good list to beat, or to fall back on.
+  if lines.size > 1 {
+    for line in lines {
+      if @group[line].can_split() { _ = @remix([line], mix_steps / lines_per_budget) }
+    }
+  }
+
+  is_best = @remix(lines, mix_steps)
   if @score < unsplit { @settle() }
+  is_best
 }

@@ -1,0 +1,267 @@
+// A branch-and-bound search for the best mix of offers for some of a draft's lines, while the
+// others stay as they are.
+//
+// A branch says which offers a line has to use or mustn't, and limits each order to a span. Its
+// bound is the cheapest flow of pieces at the spans' bounds. Wherever that flow is too hopeful, the
+// branch is divided. So the work depends on how close the prices are, and not on the number of
+// pieces.
+part of plans
+
+// Whether a line has a share of an offer.
+type Use = undecided | used | barred
+
+// How to divide a branch: on the use of a link, or on the order that a supply's pieces need.
+type Question = link(Size) | order(supply: Size, pieces: Count)
+
+// `question` is none if the branch's flow is as good as its bound.
+data Mix { uses: List<Use>, spans: List<Span>, bound: Score, question: Question? }
+
+// A listing, and the pieces that the other lines take from it.
+data Supply { listing: Size, taken: Count }
+
+// What one line has of the links that are used, or that carry pieces.
+data Usage { offers: Size = 0, is_expired: Bool = false, is_replaced: Bool = false }
+
+type Mixer {
+  // The positions of its lines in the draft. Links number them from 0.
+  lines: List<Size>,
+  supplies: List<Supply>,
+  links: List<Link>,
+  flow: Flow,
+  // The score of the other lines, less what they pay for these supplies.
+  others: Score,
+  // The lines that are left short in the branches that it's trying now.
+  short: List<Size> = [],
+  // The steps that it has taken, apart from its flow's.
+  steps: Int = 0,
+}
+
+// Returns the mixer, and the whole span of each of its supplies.
+fn Draft.mixer(edit self, lines: [Size]) -> (Mixer, List<Span>) {
+  undo = lines.map(line => (line, @make_short(line)))
+  var others = Score { ..@score, short: @score.short - lines.size }
+  var wanted = Map<Size, Count>(), links = List<Link>()
+  for at, line in lines {
+    for listing in @group[line].sources {
+      edit useful = wanted.get_or_insert(listing, @load(listing).pieces)
+      useful = min(useful + @group[line].pieces, @listings[listing].offer.stock)
+      links.push(Link {
+        line: at,
+        supply: wanted.position(listing) else panic("it was just added"),
+      })
+    }
+  }
+
+  var supplies = List<Supply>(), spans = List<Span>()
+  for listing, useful in wanted {
+    offer = @listings[listing].offer
+    load = @load(listing)
+    others.cost -= load.cost
+    supplies.push(Supply { listing, taken: load.pieces })
+    spans.push(Span.of(offer, load.pieces, offer.stock, useful) else panic("the other lines fit"))
+  }
+
+  if not @place_all(undo) { panic("the lines fit where they were") }
+  flow = Flow(links, lines.size, supplies.size)
+  (Mixer { lines, supplies, links, flow, others }, spans)
+}
+
+fn Mixer.open_at(self, draft: Draft, link: Size) -> read Open {
+  draft.group[@lines[@links[link].line]]
+}
+
+fn Mixer.listing_at(self, draft: Draft, link: Size) -> read Listing {
+  draft.listings[@supplies[@links[link].supply].listing]
+}
+
+// Finds the cheapest flow, and returns each supply's load, or none if the lines can't all be met.
+// A link that's used takes the setup loss and one piece, on top of what it carries.
+fn Mixer.send(edit self, draft: Draft, uses: [Use], spans: [Span]) -> List<Int>? {
+  var loads = @supplies.map(supply => Int(supply.taken))
+  var wanted = @lines.map(line => draft.group[line].net_pieces())
+  for line in @short { wanted[line] = 0 }
+  for at, link in @links {
+    if uses[at] is not :used { continue }
+    loads[link.supply] += @open_at(draft, at).setup_loss + 1
+    wanted[link.line] -= 1
+    if wanted[link.line] < 0 or loads[link.supply] > spans[link.supply].capacity { return none }
+  }
+
+  @flow.restart(wanted, uses.map(use => use is not :barred))
+  for at, span in spans { loads[at] += @flow.fill(at, span.included - loads[at]) }
+  for at in List.filled_by(spans.size, at => at).sorted_by(at => spans[at].slope) {
+    loads[at] += @flow.fill(at, spans[at].capacity - loads[at])
+  }
+
+  if @flow.unmet > 0 { none } else { loads }
+}
+
+// Returns the score of a list that has just the used links, and whose orders have this exact cost.
+fn Mixer.score(self, draft: Draft, uses: [Use], exact_cost: i128) -> Score {
+  var score = Score { ..@others, short: @others.short + @short.size }
+  var usages = List.filled(@lines.size, Usage {})
+  for at, link in @links {
+    if uses[at] is not :used { continue }
+    listing = @listing_at(draft, at)
+    edit usage = usages[link.line]
+    usage.offers += 1
+    if listing.offer.is_expired(draft.now) { usage.is_expired = true }
+    if listing.part != @open_at(draft, at).part { usage.is_replaced = true }
+    score.days = max(score.days, listing.offer.lead_days)
+  }
+
+  // Lists of whole lines have been tried already, so only one with a split can be better.
+  extra_offers = max(1, usages.sum(usage => max(usage.offers - 1, 0)))
+  score.on_expired_offers += usages.count(usage => usage.is_expired)
+  score.cost += money.to_fen(exact_cost) + draft.handling_cost(extra_offers)
+  score.extra_offers += extra_offers
+  score.replaced += usages.count(usage => usage.is_replaced)
+  score
+}
+
+// Offers the draft the list that the latest flow describes. Its setup losses may not fit.
+fn Mixer.propose(self, edit draft: Draft, uses: [Use]) {
+  var changes = @lines.map(line => (line, List<Portion>()))
+  for at, link in @links {
+    net = @flow.carried[at] + if uses[at] is :used { 1 } else { 0 }
+    if net == 0 { continue }
+    open = @open_at(draft, at)
+    edit portions = changes[link.line].1
+    if open.one_offer and not portions.is_empty() { return }
+    portions.push(Portion {
+      listing: @supplies[link.supply].listing,
+      pieces: net + open.setup_loss,
+    })
+  }
+
+  _ = draft.try_move(changes)
+}
+
+// Returns the undecided link whose pieces the bound makes too little of, and what deciding it may
+// add to the cost.
+fn Mixer.doubtful_link(self, draft: Draft, uses: [Use], spans: [Span]) -> (Size, i128)? {
+  var offers = List.filled(@lines.size, 0)
+  for at, link in @links {
+    if uses[at] is :used or @flow.carried[at] > 0 { offers[link.line] += 1 }
+  }
+
+  var most: (i128, Int, Size)? = none
+  for at, link in @links {
+    if uses[at] is not :undecided or @flow.carried[at] == 0 { continue }
+    open = @open_at(draft, at)
+    is_split = offers[link.line] > 1
+    gap = if @listing_at(draft, at).offer.is_expired(draft.now) or (is_split and open.one_offer) {
+      i128.max_value()
+    } else {
+      handling = draft.handling_cost(if is_split { 1 } else { 0 })
+      handling * money.millionths_per_fen + spans[link.supply].slope * open.setup_loss
+    }
+
+    doubt = (gap, @flow.carried[at], at)
+    most = max(most else doubt, doubt)
+  }
+
+  most.map(((gap, _, at)) => (at, gap))
+}
+
+// Works out a branch's bound and how to divide it, and offers its flow to the draft. Returns none
+// if the branch has no list that's better than the draft.
+fn Mixer.explore(
+  edit self,
+  edit draft: Draft,
+  take uses: List<Use>,
+  take spans: List<Span>,
+) -> Mix? {
+  @steps += @links.size
+  loads = try @send(draft, uses, spans)
+  var exact_cost: i128 = 0
+  for at, span in spans { exact_cost += span.bound(loads[at]) }
+  bound = @score(draft, uses, exact_cost)
+  if bound >= draft.score { return none }
+
+  var question: Question? = none, widest: i128 = 0, all_gaps: i128 = 0
+  for at, supply in @supplies {
+    if loads[at] == 0 { continue }
+    offer = draft.listings[supply.listing].offer
+    @steps += offer.prices.size
+    order = offer.cheapest_order(loads[at]) else panic("a load is within its span")
+    gap = order.exact_cost() - spans[at].bound(loads[at])
+    all_gaps += gap
+    if gap > widest { (question, widest) = (some(:order(at, loads[at])), gap) }
+  }
+
+  if @score(draft, uses, exact_cost + all_gaps) < draft.score { @propose(edit draft, uses) }
+
+  // While a branch may meet more lines, or more on live offers, its cost can't rule it out.
+  may_meet_more =
+    (bound.short, bound.on_expired_offers) < (draft.score.short, draft.score.on_expired_offers)
+  if @doubtful_link(draft, uses, spans) is some((link, gap)) and (may_meet_more or gap >= widest) {
+    question = :link(link)
+  }
+
+  Mix { uses, spans, bound, question }
+}
+
+// Returns the branches that this one divides into, best last.
+fn Mixer.divide(edit self, edit draft: Draft, mix: Mix) -> List<Mix> {
+  var mixes = List<Mix>()
+  match mix.question else return [] {
+    :link(link) => for use in [Use.barred, Use.used] {
+      var uses = copy mix.uses
+      if use is :used and @open_at(draft, link).one_offer {
+        for at, other in @links {
+          if other.line == @links[link].line { uses[at] = :barred }
+        }
+      }
+
+      uses[link] = use
+      if @explore(edit draft, uses, mix.spans) is some(part) { mixes.push(part) }
+    }
+    :order(supply, pieces) => {
+      offer = draft.listings[@supplies[supply].listing].offer
+      for span in mix.spans[supply].divide(offer, pieces) {
+        var spans = copy mix.spans
+        spans[supply] = span
+        if @explore(edit draft, mix.uses, spans) is some(part) { mixes.push(part) }
+      }
+    }
+  }
+
+  mixes.sort_by(part => part.bound)
+  mixes.reverse()
+  mixes
+}
+
+fn Mixer.has_passed(self, steps: Int) -> Bool { @steps + @flow.steps > steps }
+
+// Gives these lines their best mix of offers, and returns false if the steps ran out first.
+fn Draft.remix(edit self, lines: [Size], steps: Int) -> Bool {
+  // One flow can look at every link once for each line.
+  if lines.size * lines.sum(line => @group[line].sources.size) > steps { return false }
+  (fresh, spans) = @mixer(lines)
+  var mixer = fresh
+
+  // Each set of lines to leave short is tried, with the smaller sets first.
+  var sets = Deque<List<Size>>()
+  sets.push_back([])
+  while sets.pop_front() is some(short) and mixer.others.short + short.size <= @score.short {
+    mixer.short = short
+    var untried = List<Mix>()
+    undecided = List.filled(mixer.links.size, Use.undecided)
+    if mixer.explore(edit self, undecided, spans) is some(mix) { untried.push(mix) }
+    while untried.pop() is some(mix) {
+      if mix.bound >= @score { continue }
+      if mixer.has_passed(steps) { return false }
+      untried.append(mixer.divide(edit self, mix))
+    }
+
+    if mixer.others.short + short.size == @score.short { continue }
+    for line in (short.last() else -1) + 1..lines.size {
+      mixer.steps += lines.size
+      if mixer.has_passed(steps) { return false }
+      sets.push_back(short + [line])
+    }
+  }
+
+  true
+}

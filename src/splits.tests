@@ -1,0 +1,230 @@
+import random
+import ./money { Price }
+import ./offers { PriceBreak }
+import ./samples { listed, loose, need, now }
+
+// ## A model that tries every way to share out every line
+
+// The lines that are short, those with an expired share, the fen, the extra offers, the days, and
+// the lines with an alternative.
+type Rank = (Int, Int, Int, Int, Int, Int)
+
+data Case { needs: List<Need>, listings: List<Listing>, min_saving: MinSaving }
+
+// The pieces that each line takes from each listing.
+type Grid = List<List<Int>>
+
+// Returns the fen for the cheapest order that has this many pieces, by trying every quantity.
+fn model_fen(offer: Offer, pieces: Int) -> Int? {
+  if pieces == 0 { return 0 }
+  var costs = List<Int>()
+  for quantity in max(pieces, offer.minimum)..=offer.stock {
+    price = offer.prices.last_where(price => price.quantity <= quantity) else continue
+    if quantity % offer.multiple == 0 {
+      costs.push((quantity * price.unit_price.units).ceil_div(10_000))
+    }
+  }
+
+  costs.min()
+}
+
+// Returns none if the ticket's rules don't allow this list.
+fn Case.rank(self, grid: Grid) -> Rank? {
+  var short = 0, expired = 0, fen = 0, extra = 0, days = 0, replaced = 0
+  for line, wanted in @needs {
+    used = List.filled_by(@listings.size, at => at).filter(at => grid[line][at] > 0)
+    if used.is_empty() {
+      short += 1
+      continue
+    }
+
+    if grid[line].sum() != wanted.pieces + (used.size - 1) * wanted.setup_loss { return none }
+    if wanted.one_offer and used.size > 1 { return none }
+    if not used.all(at => wanted.approves(@listings[at].part)) { return none }
+    if used.any(at => @listings[at].offer.expires_at <= now) { expired += 1 }
+    if used.any(at => @listings[at].part != wanted.part) { replaced += 1 }
+    extra += used.size - 1
+    for at in used { days = max(days, @listings[at].offer.lead_days) }
+  }
+
+  for at, listing in @listings {
+    fen += try model_fen(listing.offer, grid.sum(row => row[at]))
+  }
+
+  (short, expired, fen + 100 * @min_saving * extra, extra, days, replaced)
+}
+
+// Returns each way to meet a line from offers that have the stock, and one way to leave it short.
+fn Case.rows(self, wanted: Need) -> Grid {
+  var rows: Grid = [[]]
+  for listing in @listings {
+    most = if wanted.approves(listing.part) { min(wanted.pieces, listing.offer.stock) } else { 0 }
+    rows = rows.flat_map(row => List.filled_by(most + 1, pieces => row + [Int(pieces)]))
+  }
+
+  rows.filter(row => {
+    offers = row.count(pieces => pieces > 0)
+    offers == 0 or row.sum() == wanted.pieces + (offers - 1) * wanted.setup_loss
+  })
+}
+
+fn Case.best_rank(self) -> Rank {
+  var grids: List<Grid> = [[]]
+  for wanted in @needs {
+    rows = @rows(wanted)
+    grids = grids.flat_map(grid => rows.map(row => grid + [copy row]))
+  }
+
+  grids.filter_map(grid => @rank(grid)).min() else panic("every line can be left short")
+}
+
+fn Case.plan(self, steps: Size = steps_per_group) -> Plan {
+  best(@needs, @listings, now, steps, @min_saving)
+}
+
+fn Case.grid(self, plan: Plan) -> Grid {
+  var grid: Grid = List.filled(@needs.size, List.filled(@listings.size, 0))
+  for purchase in plan.purchases {
+    at = @listings.find(purchase.listing) else panic("a purchase is of a listing")
+    for share in purchase.shares {
+      expect grid[share.line][at] == 0
+      grid[share.line][at] = share.pieces
+    }
+  }
+
+  grid
+}
+
+fn Case.rank_of(self, plan: Plan) -> Rank { @rank(@grid(plan)) else panic("the rules allow it") }
+
+// `size` is about the most pieces that a line needs.
+fn draw_case(seed: u32, lines: Size, offers: Size, size: Int) -> Case {
+  var rng = random.new(seed)
+  names = ["R", "S", "T"]
+  needs = List.filled_by(lines, _ => {
+    setup_loss = if rng.below(2) == 0 { 0 } else { rng.below(1 + size / 3) }
+    pieces = setup_loss + 1 + rng.below(size - setup_loss)
+    approved = "{names[rng.below(3)]}|{names[rng.below(3)]}"
+    Need { ..need(pieces, approved), setup_loss, one_offer: rng.below(6) == 0 }
+  })
+
+  lead_times = 1 + rng.below(2)
+  listings = List.filled_by(offers, at => {
+    var prices = List<PriceBreak>(), quantity = 1
+    for _ in 0..=rng.below(3) {
+      prices.push(PriceBreak { quantity, unit_price: Price.units((1 + rng.below(6)) * 1_000_000) })
+      quantity += 1 + rng.below(size / 2)
+    }
+
+    offer = Offer {
+      ..loose(1),
+      minimum: if rng.below(2) == 0 { 1 } else { 1 + rng.below(size / 2) },
+      multiple: if rng.below(2) == 0 { 1 } else { 1 + rng.below(size / 2) },
+      stock: 1 + rng.below(size + size / 2),
+      prices,
+      lead_days: 1 + rng.below(lead_times),
+      expires_at: if rng.below(6) == 0 { now } else { now + 1h },
+    }
+
+    listed(names[rng.below(3)], offer, "{at}")
+  })
+
+  Case { needs, listings, min_saving: [0, 0, 1, 4][rng.below(4)] }
+}
+
+// Each group's arrival is judged by itself. So where there are several lines and lead times, an
+// alternative that comes sooner may win though another line limits the delivery.
+fn Case.judged(self, rank: Rank) -> Rank {
+  lead_times = Set.of(@listings.map(listing => listing.offer.lead_days))
+  if @needs.size == 1 or lead_times.size == 1 { return rank }
+  (rank.0, rank.1, rank.2, rank.3, rank.4, 0)
+}
+
+// Returns true if the best list has a split.
+fn check_against_model(case: Case) -> Bool {
+  plan = case.plan()
+  found = case.rank_of(plan)
+  least = case.best_rank()
+  expect plan.is_best
+  expect case.judged(found) == case.judged(least)
+  least.3 > 0
+}
+
+test "the best list is found, for one line or several" (seed: u32) {
+  (lines, offers, size) = each<(Size, Size, Int)>((1, 6, 9), (2, 5, 7), (3, 4, 6), (4, 4, 4))
+  _ = check_against_model(draw_case(seed, lines, offers, size))
+}
+
+test "those lists often have a split" {
+  cases = List.filled_by(100, seed => draw_case(u32(seed), 2, 5, 7))
+  expect cases.count(check_against_model) >= 25
+}
+
+// ## Searches that are cut short
+
+// Returns every list that one of the two moves of whole lines leads to.
+fn Case.moves(self, grid: Grid) -> List<Grid> {
+  whole = @needs.map(wanted => List.filled_by(@listings.size, target => {
+    List.filled_by(@listings.size, at => if at == target { Int(wanted.pieces) } else { 0 })
+  }))
+
+  var grids = List<Grid>()
+  for target, listing in @listings {
+    grids.push(List.filled_by(@needs.size, line => {
+      if @needs[line].approves(listing.part) { whole[line][target] } else { grid[line] }
+    }))
+
+    for line, row in grid {
+      var moved = copy grid
+      moved[line] = whole[line][target]
+      grids.push(moved)
+      for short in 0..@needs.size {
+        for freed in 0..@listings.size {
+          if grid[short].sum() > 0 or row[freed] == 0 { continue }
+          var both = copy moved
+          both[short] = whole[short][freed]
+          grids.push(both)
+        }
+      }
+    }
+  }
+
+  grids
+}
+
+test "wherever the search stops, its list keeps the ticket's promises" (seed: u32) {
+  case = draw_case(seed, 3 + seed % 8, 5, 6)
+  unmixed = Case { ..case, needs: case.needs.map(wanted => Need { ..wanted, one_offer: true }) }
+  for steps in [0, 10, 1_000] {
+    plan = case.plan(steps)
+    grid = case.grid(plan)
+    found = case.judged(case.rank_of(plan))
+    expect found <= unmixed.rank_of(unmixed.plan(steps))
+    for moved in case.moves(grid) { expect (case.rank(moved) else found) >= found }
+    for shortage in plan.shortages {
+      expect case.largest_met(grid, shortage.line) == shortage.available < shortage.need.pieces
+    }
+  }
+}
+
+// Returns the largest need that a short line could meet beside the others.
+fn Case.largest_met(self, grid: Grid, line: Size) -> i128 {
+  wanted = @needs[line]
+  var most = 0
+  for chosen in 1..(1 << @listings.size) {
+    var rooms = List<Int>()
+    for at, listing in @listings {
+      if ((chosen >> at) & 1) == 0 or not wanted.approves(listing.part) { continue }
+      taken = grid.sum(row => row[at])
+      var room = 0
+      while model_fen(listing.offer, taken + room + 1) is not none { room += 1 }
+      rooms.push(room)
+    }
+
+    if rooms.size == 1 or (rooms.size > 1 and not wanted.one_offer) {
+      most = max(most, rooms.sum() - (rooms.size - 1) * wanted.setup_loss)
+    }
+  }
+
+  most
+}
