@@ -1,4 +1,4 @@
-// parts-quote [--max-days N] PARTS MODULES...
+// parts-quote [--max-days N] [--min-saving YUAN] PARTS MODULES...
 //
 // Prices a module's parts list from two distributors, for each of several production quantities.
 import cli
@@ -10,7 +10,7 @@ import ./market { Market }
 import ./money { PositiveCount, max_count }
 import ./offers { Days }
 import ./parts { Need }
-import ./plans
+import ./plans { MinSaving, default_min_saving, max_min_saving }
 import ./quotes { Quote }
 import ./report
 
@@ -24,12 +24,15 @@ claim never uses Market.catch_up except [work_out_quotes]
 
 // Prices a module's parts list from two distributors.
 data Options {
-  parts_list: cli.File,    // the parts list, as CSV
+  parts_list: cli.File,  // the parts list, as CSV
   quantities: Quantities,  // how many modules to quote for
-  max_days: Days?,         // leave out offers that take longer than this to arrive
+  max_days: Days?,  // leave out offers that take longer than this to arrive
+  min_saving: MinSaving = default_min_saving,  // split a line only to save more than this per offer
 }
 
-Options is cli.Cli { parts_list as "PARTS", quantities as "MODULES" }
+Options is cli.Cli {
+  parts_list as "PARTS", quantities as "MODULES", min_saving as "--min-saving YUAN"
+}
 
 type Quantities = List<PositiveCount> where it.size > 0
 
@@ -71,7 +74,11 @@ fn read_clock() -> Moment {
 }
 
 // Returns the quotes, and the time at which the work on them ended.
-fn work_out_quotes(runs: [ProductionRun], edit market: Market) -> (List<Quote>, Moment) {
+fn work_out_quotes(
+  runs: [ProductionRun],
+  min_saving: MinSaving,
+  edit market: Market,
+) -> (List<Quote>, Moment) {
   claim result.0.size == runs.size and every at, quote in result.0 {
     quote.modules == runs[at].modules and quote.plan.needs == runs[at].needs
   }
@@ -93,7 +100,7 @@ fn work_out_quotes(runs: [ProductionRun], edit market: Market) -> (List<Quote>, 
     listings = market.listings(read_clock())
     quoted = runs.map(run => Quote {
       modules: run.modules,
-      plan: plans.best(run.needs, listings, read_clock()),
+      plan: plans.best(run.needs, listings, read_clock(), min_saving: min_saving),
     })
 
     // The clock is read last, since an offer may have expired during the calls or the planning.
@@ -127,7 +134,7 @@ fn run(options: Options) -> Bool {
   (names, runs) = read_runs(options)
   sellers = distributors.configured() catch e { fail Failure.bad_input("{e}") }
   var market = Market(sellers, names, options.max_days)
-  (quoted, now) = work_out_quotes(runs, edit market)
+  (quoted, now) = work_out_quotes(runs, options.min_saving, edit market)
   warnings = market.warnings(now)
   if not market.has_answers() { fail Failure.no_answers(warnings.join("; ")) }
 
@@ -146,8 +153,13 @@ fn report_error(exit_code: u8, message: Str) -> u8 {
 // std/cli doesn't give the range for a number that's too long for an Int.
 fn with_range(e: cli.Error) -> cli.Error {
   at = e.position else return e
-  if "{e.name}" != "MODULES" or not money.is_whole_number(Env.args()[at]) { return e }
-  cli.invalid("parts-quote", "MODULES must be 1 to {max_count}")
+  (name, value) = ("{e.name}", Env.args()[at].trim_prefix("--min-saving="))
+  if not money.is_whole_number(value) { return e }
+  match name {
+    "MODULES" => cli.invalid("parts-quote", "MODULES must be 1 to {max_count}")
+    "--min-saving" => cli.invalid("parts-quote", "--min-saving must be 0 to {max_min_saving}")
+    else => e
+  }
 }
 
 fn main() -> u8 {

@@ -365,6 +365,9 @@ test "a number that's out of range is refused with its true range" {
     ("10", ",R,0,,,", "quantity: must be 1 to 1000000000000"),
     ("10", ",R,1,,-1,", "setup_loss: must be 0 to 1000000000000"),
     ("--max-days 7 1 -- 99999999999999999999", ",R,1,,,", "MODULES must be 1 to 1000000000000"),
+    ("10 --min-saving -1", ",R,1,,,", "must be 0 to 1000000"),
+    ("10 --min-saving 1000001", ",R,1,,,", "must be 0 to 1000000"),
+    ("10 --min-saving 0.5", ",R,1,,,", "--min-saving has to be an integer"),
     ("1.5", ",R,1,,,", "MODULES has to be an integer"),
     ("10", ",R,1.5,,,", "quantity: must be a whole number"),
     ("10", ",R,-,,,", "quantity: must be a whole number"),
@@ -378,6 +381,10 @@ test "a whole number gets the same refusal however far out of range it is" {
       for digits in [13, 18, 19, 20, 40, 400] {
         number = sign + "9".repeat(digits)
         expect_refused(number, ",R,1,,,", "MODULES must be 1 to 1000000000000 (see --help)")
+        for option in ["--min-saving {number}", "--min-saving={number}"] {
+          expect_refused("1 {option}", ",R,1,,,", "--min-saving must be 0 to 1000000 (see --help)")
+        }
+
         expect_refused("1", ",R, {number} ,,,", "quantity: must be 1 to 1000000000000, on line 2")
         expect_refused("1", ",R,1,,{number},", "setup_loss: must be 0 to 1000000000000, on line 2")
       }
@@ -391,6 +398,17 @@ test "a one_offer that makes no sense is refused by name" {
     write_file("one.csv", full_header + list)
     run = run_within_limits("one.csv 10")
     expect run.exit_code == 2 and run.stdout == "" and run.stderr.contains("one_offer")
+  })
+}
+
+test "the ends of --min-saving's range, and one_offer's words, are accepted" {
+  (list, saving) = each(
+    (full_header + ",probe,2,,,,no\nprobe,R,1,,,,Yes\n,S,1,,,,\n", 0),
+    (header + ",R,1,,,\n", 1_000_000),
+  )
+  scenarios.run(main, autostart: false, files: [("parts.csv", list)], () => {
+    run = run_within_limits("parts.csv 10 --min-saving {saving}")
+    expect run.exit_code == 2 and run.stdout == "" and run.stderr.contains("DISTRIBUTOR_A_URL")
   })
 }
 
@@ -504,6 +522,18 @@ test "case B: whole reels, and the rest loose" {
   run = quote_rows(",U,1,,{loss},,", modules)
   expect_firm(run, total)
   expect results(run)[1..].map(row => "{row.words().list()[5]}").join(" ") == bought
+}
+
+test "case C: a split has to save more than its handling" {
+  Peers.items = [Item { ..sold("A", "R", 0.01), multiple: 1_000 }, sold("B", "R", 0.1)]
+  (option, total) = each(("", "¥20.00"), ("--min-saving 9", "¥20.00"), ("--min-saving 8", "¥11.00"))
+  expect_firm(quote_rows(",R,1,,,,", "1010 {option}"), total)
+}
+
+test "by default, a split has to save more than ¥10" {
+  (price, total) = each<(money.Price, Str)>((1, "¥40.00"), (0.999, "¥29.99"))
+  Peers.items = [Item { ..sold("A", "R", 0.02), multiple: 1_000 }, sold("B", "R", price)]
+  expect_firm(quote_rows(",R,1,,,,", "1010"), total)
 }
 
 fn sell_r_and_x(x_stock: Int) {

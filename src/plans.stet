@@ -81,7 +81,8 @@ spec fn is_met(need: Need, offers: Int, pieces: Int) -> Bool {
 const steps_per_group = 200_000
 
 // What a split has to save for each offer after a line's first, in yuan.
-pub type MinSaving = Int where 0 <= it <= 1_000_000
+pub type MinSaving = Int where 0 <= it <= max_min_saving
+pub const max_min_saving = 1_000_000
 pub const default_min_saving = 10
 
 // A lower score is better, and an earlier field outweighs all the later ones. No field falls when
