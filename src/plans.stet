@@ -9,6 +9,7 @@ part mixes, moves, splits
 import graph
 import sorted { SortedMap }
 import ./flows { Flow, Link }
+import ./knapsack
 import ./money { Count, Fen, PositiveCount }
 import ./offers { Days, Offer }
 import ./parts { Need }

@@ -45,6 +45,27 @@ fn Draft.settle(edit self) {
   }
 }
 
+// This is enough for 100,000 pieces and eight offers.
+const max_table_cells = 800_000
+
+// Gives a line that shares no offer its best split, however close the prices are.
+fn Draft.split_by_table(edit self, line: Size) {
+  open = @group[line]
+  handling = @handling_cost(1) * money.millionths_per_fen
+  live = open.sources.filter(listing => not @listings[listing].offer.is_expired(@now))
+  for sources in [live, copy open.sources] {
+    offers = sources.map(listing => @listings[listing].offer)
+    shares = knapsack.best_shares(offers, open.pieces, open.setup_loss, handling) else continue
+    var portions = List<Portion>()
+    for at, pieces in shares {
+      if pieces > 0 { portions.push(Portion { listing: sources[at], pieces }) }
+    }
+
+    _ = @try_move([(line, portions)])
+    return
+  }
+}
+
 // A step of the search for a mix looks at one link, which is far less work than settling a line.
 const mix_steps_per_step = 10
 
@@ -65,7 +86,10 @@ fn Draft.split_lines(edit self, steps: Size) -> Bool {
     }
   }
 
-  is_best = @remix(lines, mix_steps)
+  // The search usually ends in a few steps, so it goes first even where the table is sure to.
+  has_table = @group is [open] and i128(open.net_pieces()) * open.sources.size <= max_table_cells
+  is_complete = @remix(lines, if has_table { steps } else { mix_steps })
+  if has_table and not is_complete { @split_by_table(0) }
   if @score < unsplit { @settle() }
-  is_best
+  is_complete or has_table
 }

@@ -160,6 +160,33 @@ test "those lists often have a split" {
   expect cases.count(check_against_model) >= 25
 }
 
+test "a line that shares no offer gets its best split, even with no steps to search" (seed: u32) {
+  case = draw_case(seed, 1, 6, 9)
+  plan = case.plan(steps: 0)
+  expect plan.is_best and case.rank_of(plan) == case.best_rank()
+}
+
+test "the table and the search agree on larger lines" (seed: u32) {
+  case = draw_case(seed, 1, 12, 600)
+  expect case.rank_of(case.plan(steps: 0)) == case.rank_of(case.plan())
+}
+
+test "the largest line that's promised its best split gets it, though every price is the same" {
+  // Only the last offer has odd packs, and an odd need can't be met exactly without one.
+  multiples = [14, 22, 26, 34, 38, 46, 58, 9_973]
+  listings = multiples.map(multiple => {
+    listed(
+      "R",
+      Offer { ..loose(1), multiple, stock: if multiple == 9_973 { 9_973 } else { 16_000 } },
+      "{multiple}",
+    )
+  })
+
+  plan = best([need(99_999, "R")], listings, now)
+  expect plan.is_best and plan.purchases.size == 7
+  expect plan.purchases.sum(purchase => purchase.cost()) == 9_999_900
+}
+
 // ## Searches that are cut short
 
 // Returns every list that one of the two moves of whole lines leads to.
