@@ -72,6 +72,27 @@ const mix_steps_per_step = 10
 // In a group, each line first gets this fraction of the steps for itself.
 const lines_per_budget = 500
 
+// Remixes each short line with one line after another that holds stock it could use, until it's met
+// or this many pairs have been tried in all.
+fn Draft.rescue_short_lines(edit self, pairs: Size, steps: Int) {
+  var holders_of = Map<Size, List<Size>>(), pairs_left = pairs
+  for line, portions in @portions {
+    for portion in portions { holders_of.get_or_insert(portion.listing, []).push(line) }
+  }
+
+  for line, open in @group {
+    for listing in open.sources {
+      holders = holders_of.get(listing) else continue
+      for holder in holders {
+        if pairs_left == 0 { return }
+        if not @is_short(line) or holder == line { break }
+        pairs_left -= 1
+        _ = @remix([holder, line], steps)
+      }
+    }
+  }
+}
+
 // Returns false if a search ran out of steps, so that there may be a better list.
 fn Draft.split_lines(edit self, steps: Size) -> Bool {
   unsplit = @score
@@ -84,6 +105,8 @@ fn Draft.split_lines(edit self, steps: Size) -> Bool {
     for line in lines {
       if @group[line].can_split() { _ = @remix([line], mix_steps / lines_per_budget) }
     }
+
+    @rescue_short_lines(lines_per_budget, mix_steps / lines_per_budget)
   }
 
   // The search usually ends in a few steps, so it goes first even where the table is sure to.

@@ -189,6 +189,15 @@ test "the largest line that's promised its best split gets it, though every pric
 
 // ## Searches that are cut short
 
+test "a line splits to leave stock for a short one, in a group that's too large to search" {
+  others = List.filled_by(600, n => need(1, "F{n}|X"))
+  listings = others.map(other => listed(other.part, loose(0.5)))
+    + [listed("X", Offer { ..loose(1), stock: 100 })]
+    + ["P", "Q"].map(part => listed(part, Offer { ..loose(2), stock: 60 }))
+  plan = best(others + [need(100, "P|X"), need(100, "Q|X")], listings, now, steps: 50_000)
+  expect plan.shortages.is_empty() and plan.purchases.sum(purchase => purchase.cost()) == 60_000
+}
+
 // Returns every list that one of the two moves of whole lines leads to.
 fn Case.moves(self, grid: Grid) -> List<Grid> {
   whole = @needs.map(wanted => List.filled_by(@listings.size, target => {
