@@ -18,13 +18,14 @@ pub type Flow {
   pub readonly unmet: i128 = 0,
   // How many links it has looked at, over all of its runs.
   pub readonly steps: Int = 0,
+  pub readonly max_steps: Int,
   // The path search that last reached each supply.
   reached_in: List<Int>,
   searches: Int = 0,
   hops: List<Hop> = [],
 }
 
-pub fn Flow.new(links: [Link], lines: Size, supplies: Size) -> Flow {
+pub fn Flow.new(links: [Link], lines: Size, supplies: Size, max_steps: Int) -> Flow {
   var links_of_line = List<List<Size>>.filled(lines, [])
   var links_of_supply = List<List<Size>>.filled(supplies, [])
   for at, link in links {
@@ -32,7 +33,7 @@ pub fn Flow.new(links: [Link], lines: Size, supplies: Size) -> Flow {
     links_of_supply[link.supply].push(at)
   }
 
-  Flow { links, links_of_line, links_of_supply, reached_in: List.filled(supplies, 0) }
+  Flow { links, links_of_line, links_of_supply, max_steps, reached_in: List.filled(supplies, 0) }
 }
 
 // Starts a run in which each line wants this many pieces, and only the open links carry any.
@@ -74,10 +75,10 @@ fn Flow.find_path(edit self, start: Size) -> (Size, Size)? {
 
 // Sends up to `limit` more pieces from this supply, and returns how many it could. Lines may change
 // places to take them, but what each other supply sends stays the same. So filling the cheapest
-// supplies first gives the cheapest flow.
+// supplies first gives the cheapest flow. It sends no more once it's out of steps.
 pub fn Flow.fill(edit self, supply: Size, limit: Int) -> Int {
   var sent = 0
-  while sent < limit and @unmet > 0 {
+  while sent < limit and @unmet > 0 and @steps <= @max_steps {
     (last_hop, last_link) = @find_path(supply) else break
     line = @links[last_link].line
     var pieces = min(limit - sent, @wanted[line]), at = last_hop

@@ -1,9 +1,15 @@
 test "a line changes supply, so that one with no choice can be met" {
   links = [Link { line: 0, supply: 0 }, Link { line: 0, supply: 1 }, Link { line: 1, supply: 0 }]
-  var flow = Flow(links, 2, 2)
+  var flow = Flow(links, 2, 2, 100)
   flow.restart([5, 3], [true, true, true])
   expect flow.fill(0, 5) == 5 and flow.fill(1, 9) == 3
   expect flow.carried == [2, 3, 3] and flow.unmet == 0
+}
+
+test "a flow that's out of steps sends no more" {
+  var flow = Flow(List.filled_by(9, line => Link { line, supply: 0 }), 9, 1, 0)
+  flow.restart(List.filled(9, 1), List.filled(9, true))
+  expect flow.fill(0, 9) == 1 and flow.unmet == 8
 }
 
 type Few = Int where 0 <= it <= 9
@@ -35,7 +41,7 @@ test "each supply in turn sends all that it can" (
   stocks: [Few; 4],
   is_open: [Bool; 16],
 ) {
-  var flow = Flow(List.filled_by(16, at => Link { line: at / 4, supply: at % 4 }), 4, 4)
+  var flow = Flow(List.filled_by(16, at => Link { line: at / 4, supply: at % 4 }), 4, 4, 10_000)
   flow.restart(wanted.map(pieces => Int(pieces)), is_open.map(open => open))
   var sent = List<Int>()
   for supply, stock in stocks {

@@ -37,7 +37,7 @@ type Mixer {
 }
 
 // Returns the mixer, and the whole span of each of its supplies.
-fn Draft.mixer(edit self, lines: [Size]) -> (Mixer, List<Span>) {
+fn Draft.mixer(edit self, lines: [Size], steps: Int) -> (Mixer, List<Span>) {
   undo = lines.map(line => (line, @make_short(line)))
   var others = Score { ..@score, short: @score.short - lines.size }
   var wanted = Map<Size, Count>(), links = List<Link>()
@@ -62,7 +62,7 @@ fn Draft.mixer(edit self, lines: [Size]) -> (Mixer, List<Span>) {
   }
 
   if not @place_all(undo) { panic("the lines fit where they were") }
-  flow = Flow(links, lines.size, supplies.size)
+  flow = Flow(links, lines.size, supplies.size, steps)
   (Mixer { lines, supplies, links, flow, others }, spans)
 }
 
@@ -232,13 +232,11 @@ fn Mixer.divide(edit self, edit draft: Draft, mix: Mix) -> List<Mix> {
   mixes
 }
 
-fn Mixer.has_passed(self, steps: Int) -> Bool { @steps + @flow.steps > steps }
+fn Mixer.is_out_of_steps(self) -> Bool { @steps + @flow.steps > @flow.max_steps }
 
 // Gives these lines their best mix of offers, and returns false if the steps ran out first.
 fn Draft.remix(edit self, lines: [Size], steps: Int) -> Bool {
-  // One flow can look at every link once for each line.
-  if lines.size * lines.sum(line => @group[line].sources.size) > steps { return false }
-  (fresh, spans) = @mixer(lines)
+  (fresh, spans) = @mixer(lines, steps)
   var mixer = fresh
 
   // Each set of lines to leave short is tried, with the smaller sets first.
@@ -251,14 +249,16 @@ fn Draft.remix(edit self, lines: [Size], steps: Int) -> Bool {
     if mixer.explore(edit self, undecided, spans) is some(mix) { untried.push(mix) }
     while untried.pop() is some(mix) {
       if mix.bound >= @score { continue }
-      if mixer.has_passed(steps) { return false }
+      if mixer.is_out_of_steps() { return false }
       untried.append(mixer.divide(edit self, mix))
     }
 
+    // A flow that ran out of steps may have ruled out a good branch.
+    if mixer.is_out_of_steps() { return false }
     if mixer.others.short + short.size == @score.short { continue }
     for line in (short.last() else -1) + 1..lines.size {
       mixer.steps += lines.size
-      if mixer.has_passed(steps) { return false }
+      if mixer.is_out_of_steps() { return false }
       sets.push_back(short + [line])
     }
   }

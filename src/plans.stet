@@ -32,7 +32,9 @@ pub type Plan {
   pub readonly purchases: List<Purchase>,
   pub readonly shortages: List<Shortage>,
   // False if a search ran out of steps, so that there may be a better plan.
-  pub is_best: Bool,
+  pub is_best: Bool = true,
+  // True if such a search had several lines.
+  pub is_tangled: Bool = false,
 }
   // **A line is short, and nothing is bought for it, or its shares add up to its need and its
   // repeated setup loss. A line that mustn't be mixed has one share.**
@@ -328,7 +330,7 @@ fn shortages_of(needs: [Need], listings: [Listing], portions: [List<Portion>]) -
 }
 
 // Buys each need's portions. The plan's claims hold whatever the search chose.
-fn Plan.of(needs: [Need], listings: [Listing], portions: [List<Portion>], is_best: Bool) -> Plan {
+fn Plan.of(needs: [Need], listings: [Listing], portions: [List<Portion>]) -> Plan {
   proved require have_separate_stock(listings)
   claim result.needs == needs
   claim every purchase in result.purchases { listings.has(purchase.listing) }
@@ -354,7 +356,7 @@ fn Plan.of(needs: [Need], listings: [Listing], portions: [List<Portion>], is_bes
   })
 
   shortages = shortages_of(needs, listings, portions)
-  Plan { needs: proof_only(needs), purchases, shortages, is_best }
+  Plan { needs: proof_only(needs), purchases, shortages }
 }
 
 // Returns the plan that leaves the fewest lines short, then has the fewest with a share on an
@@ -372,22 +374,27 @@ pub fn best(
   claim result.needs == needs
   claim every purchase in result.purchases { listings.has(purchase.listing) }
 
-  var portions = List<List<Portion>>.filled(needs.size, []), is_best = true
+  var portions = List<List<Portion>>.filled(needs.size, [])
+
+  // The size of each group whose search ran out of steps.
+  var cut_short = List<Size>()
   opens = open_needs(needs, listings)
   for group in independent_groups(opens, open => open.options) {
     var search = Search { listings, group, now, steps_left: steps }
     search.run()
     for at, open in group { portions[open.position] = search.best_portions[at] }
-
-    if search.is_cut_short { is_best = false }
+    if search.is_cut_short { cut_short.push(group.size) }
   }
 
   for group in independent_groups(opens, open => open.sources) {
     if not group.any(open => open.can_split()) { continue }
     var draft = Draft(listings, group, now, group.map(open => portions[open.position]), min_saving)
-    if not draft.split_lines(steps) { is_best = false }
+    if not draft.split_lines(steps) { cut_short.push(group.size) }
     for at, open in group { portions[open.position] = draft.portions[at] }
   }
 
-  Plan.of(needs, listings, portions, is_best)
+  var plan = Plan.of(needs, listings, portions)
+  plan.is_best = cut_short.is_empty()
+  plan.is_tangled = cut_short.any(lines => lines > 1)
+  plan
 }

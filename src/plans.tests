@@ -74,7 +74,7 @@ test "a search that runs out of steps still covers the needs, and says so" {
   reel = listed("T", Offer { ..loose(0.015), multiple: 1_000 })
   listings = [listed("R", loose(0.1)), listed("S", loose(0.1)), reel]
   plan = best([need(100, "R|T"), need(100, "S|T")], listings, now, steps: 0)
-  expect summary(plan) == ["1000 T from A"] and not plan.is_best
+  expect summary(plan) == ["1000 T from A"] and not plan.is_best and plan.is_tangled
 }
 
 test "many lines share a reel, though the search can't try every choice" {
@@ -112,7 +112,7 @@ test "a line's portions become shares, which include its repeated setup loss" {
     [Portion { listing: 1, pieces: 5 }],
     [],
   ]
-  plan = Plan.of(needs, [listed("R", loose(1)), listed("S", loose(1))], portions, true)
+  plan = Plan.of(needs, [listed("R", loose(1)), listed("S", loose(1))], portions)
   expect summary(plan) == ["60 R from A", "55 S from A", "T is short"]
   expect plan.purchases[1].shares.map(share => (share.pieces, share.total)) == [(50, 110), (5, 5)]
 }

@@ -113,9 +113,13 @@ fn purchase_list(quote: Quote, now: Moment) -> Text {
   if not quote.plan.purchases.is_empty() { text.add(purchase_table(quote.plan.purchases, now)) }
   for short in quote.plan.shortages { text.add(shortage_line(short)) }
   if not quote.plan.is_best {
-    text.add(
-      "Too many lines share alternatives to try every choice, so there may be a better list.\n"
-    )
+    cause = if quote.plan.is_tangled {
+      "Too many lines share alternatives"
+    } else {
+      "A line can be split in too many ways"
+    }
+
+    text.add("{cause} to try every choice, so there may be a better list.\n")
   }
 
   text

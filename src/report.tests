@@ -119,5 +119,11 @@ test "a distributor's text can't add lines or control the terminal" {
 test "a search that was cut short is mentioned" {
   var cut_short = quote_for(1, loose(1))
   cut_short.plan.is_best = false
-  expect write([cut_short], [], now).contains("there may be a better list")
+  (is_tangled, cause) = each(
+    (true, "Too many lines share alternatives"),
+    (false, "A line can be split in too many ways"),
+  )
+  cut_short.plan.is_tangled = is_tangled
+  expect write([cut_short], [], now)
+    .ends_with("{cause} to try every choice, so there may be a better list.\n")
 }

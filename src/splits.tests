@@ -182,12 +182,18 @@ test "the largest line that's promised its best split gets it, though every pric
     )
   })
 
-  plan = best([need(99_999, "R")], listings, now)
+  plan = best([need(99_999, "R")], listings, now, each(0, steps_per_group))
   expect plan.is_best and plan.purchases.size == 7
   expect plan.purchases.sum(purchase => purchase.cost()) == 9_999_900
 }
 
 // ## Searches that are cut short
+
+test "a line that's too large for the table is still met, and the plan says that it's not sure" {
+  listings = ["A", "B"].map(seller => listed("R", loose(1), seller))
+  plan = best([need(1_500_000, "R")], listings, now, steps: 0)
+  expect plan.shortages.is_empty() and not plan.is_best and not plan.is_tangled
+}
 
 test "a line splits to leave stock for a short one, in a group that's too large to search" {
   others = List.filled_by(600, n => need(1, "F{n}|X"))
@@ -237,6 +243,7 @@ test "wherever the search stops, its list keeps the ticket's promises" (seed: u3
     found = case.judged(case.rank_of(plan))
     expect found <= unmixed.rank_of(unmixed.plan(steps))
     for moved in case.moves(grid) { expect (case.rank(moved) else found) >= found }
+    if plan.is_best { expect found == case.judged(case.rank_of(case.plan())) }
     for shortage in plan.shortages {
       expect case.largest_met(grid, shortage.line) == shortage.available < shortage.need.pieces
     }

@@ -91,6 +91,24 @@ for pieces, names, available in short:
     assert int(pieces) > int(available) == sum(left.get(name, 0) for name in names.split(" or "))
 assert pieces_covered(report) + sum(int(row[0]) for row in short) == sum(range(10_000, 12_000))
 
+# Every line is split between a reel and loose parts.
+report = quote("wide and split", [f",{part},1,,," for part in PARTS], "1010", "1000000010", "--min-saving", "0")
+assert "¥210,000.00" in report and "¥200,000,010,000.00" in report and "better list" not in report
+
+# These lines are the largest that are promised their best split, and equal prices tell the search
+# nothing. Only one offer has odd packs, so each line's exact need takes some finding.
+packs = {14: 16_000, 22: 16_000, 26: 16_000, 34: 16_000, 38: 16_000, 46: 16_000, 58: 16_000, 9_973: 9_973}
+prices = {1: 1.4, 10: 1.3, 100: 1.2, 1_000: 1.1, 5_000: 1}
+awkward = {part: [offer(f"{part}-{pack}", "loose", pack, stock, 2, prices) for pack, stock in packs.items()]
+           for part in PARTS[:50]}
+report = quote("awkward packs", [f",{part},1,,," for part in awkward], "99999", catalogs=(awkward, {}))
+assert "¥4,999,950.00" in report and "better list" not in report
+
+# Two lines need nearly every one of a great many offers.
+crumbs = {"X": [offer(f"S{n}", "loose", 1, 3, 2, {1: 1}) for n in range(70_000)]}
+report = quote("crumbs", [",P0,1,,1,X", ",P1,1,,1,X"], "69000", catalogs=(crumbs, {}))
+assert "¥207,000.00" in report
+
 # A reply that's over the client's limit of 16 MB is refused, and not read in part.
 huge = {"P0": [offer("S" * (17 << 20), "loose", 1, 10**9, 2, {1: 0.01})]}
 report = quote("huge reply", [",P0,1,,,"], "100", catalogs=(huge, LOOSE))
