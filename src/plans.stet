@@ -329,31 +329,99 @@ fn shortages_of(needs: [Need], listings: [Listing], portions: [List<Portion>]) -
   shortages
 }
 
+spec fn count_filed(by_listing: Map<Size, List<Share>>, line: Int) -> Int {
+  by_listing.values().sum(shares => count_for(shares, line))
+}
+
+spec fn pieces_filed(by_listing: Map<Size, List<Share>>, line: Int) -> Int {
+  by_listing.values().sum(shares => pieces_for(shares, line))
+}
+
+spec fn are_of(shares: [Share], needs: [Need]) -> Bool {
+  every share in shares { share.line < needs.size and share.need == needs[share.line] }
+}
+
+// Files a line's portions as shares, under their listings.
+fn file_shares(
+  edit by_listing: Map<Size, List<Share>>,
+  needs: [Need],
+  line: Size,
+  portions: [Portion],
+) {
+  proved require line < needs.size, every _, shares in by_listing { are_of(shares, needs) }
+  claim every _, shares in by_listing { are_of(shares, needs) }
+  claim portions.is_empty()
+    or is_met(needs[line], portions.size, portions.sum(portion => portion.pieces))
+  claim every other: Int {
+    count_filed(by_listing, other)
+      == count_filed(old by_listing, other) + if other == line { portions.size } else { 0 }
+  }
+
+  claim every other: Int {
+    pieces_filed(by_listing, other)
+      == pieces_filed(old by_listing, other)
+        + if other == line { portions.sum(portion => portion.pieces) } else { 0 }
+  }
+
+  if portions.is_empty() { return }
+  need = needs[line]
+  total = portions.sum(portion => portion.pieces)
+  extra_offers = portions.size - 1
+  if total != need.pieces + extra_offers * need.setup_loss
+      or (need.one_offer and extra_offers > 0) {
+    panic("the search only chooses portions that meet their line")
+  }
+
+  for done, portion in portions {
+    invariant every _, shares in by_listing { are_of(shares, needs) }
+    invariant every other: Int {
+      count_filed(by_listing, other)
+        == count_filed(old by_listing, other) + if other == line { done } else { 0 }
+    }
+
+    invariant every other: Int {
+      pieces_filed(by_listing, other)
+        == pieces_filed(old by_listing, other)
+          + if other == line { portions[..done].sum(earlier => earlier.pieces) } else { 0 }
+    }
+
+    share = Share { line, need, pieces: portion.pieces, total }
+    by_listing.get_or_insert(portion.listing, []).push(share)
+  }
+}
+
 // Buys each need's portions. The plan's claims hold whatever the search chose.
 fn Plan.of(needs: [Need], listings: [Listing], portions: [List<Portion>]) -> Plan {
   proved require have_separate_stock(listings)
+  require portions.size == needs.size
   claim result.needs == needs
   claim every purchase in result.purchases { listings.has(purchase.listing) }
 
   var by_listing = Map<Size, List<Share>>()
-  for line, need in needs {
-    chosen = portions[line]
-    if chosen.is_empty() { continue }
-    total = chosen.sum(portion => portion.pieces)
-    if total != need.pieces + (chosen.size - 1) * need.setup_loss
-        or (need.one_offer and chosen.size > 1) {
-      panic("the search only chooses portions that meet their line")
+  for line in 0..needs.size {
+    invariant every _, shares in by_listing { are_of(shares, needs) }
+    invariant every other in 0..needs.size {
+      if other < line and not portions[other].is_empty() {
+        is_met(needs[other], count_filed(by_listing, other), pieces_filed(by_listing, other))
+      } else {
+        count_filed(by_listing, other) == 0 and pieces_filed(by_listing, other) == 0
+      }
     }
 
-    for portion in chosen {
-      share = Share { line, need, pieces: portion.pieces, total }
-      by_listing.get_or_insert(portion.listing, []).push(share)
-    }
+    file_shares(edit by_listing, needs, line, portions[line])
   }
 
   purchases = by_listing.map((listing, shares) => {
     Purchase.of(listings[listing], shares) else panic("the search only chooses offers that fit")
   })
+
+  prove every line: Int {
+    offers_used(purchases, line) == count_filed(by_listing, line)
+  }
+
+  prove every line: Int {
+    pieces_bought(purchases, line) == pieces_filed(by_listing, line)
+  }
 
   shortages = shortages_of(needs, listings, portions)
   Plan { needs: proof_only(needs), purchases, shortages }
