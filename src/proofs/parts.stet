@@ -56,8 +56,4 @@ proof fn no_line_is_lost(list: PartsList, line: Line, modules: Int) {
   require list.lines.has(line), modules >= 1
   require every other in list.lines { list.made(other.assembly, modules) >= modules }
   claim list.used((line.part, line.alternatives), modules) >= modules * line.quantity
-
-  prove every other in list.lines {
-    other.uses(list.made(other.assembly, modules)) >= modules * other.quantity
-  }
 }
