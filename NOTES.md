@@ -63,7 +63,8 @@
   or 15 s after its first 500, 502, 503 or 504. If it sends both kinds, that's 80 s. Calls that get no
   response in that time are tried again too.
 - At the default rate, one that stays busy is dropped within two minutes. Below nine calls a minute it
-  takes longer, since each try waits its turn. One that asks for waits gets at least eight of them.
+  takes longer, since each try waits its turn. So it may if it asks for waits of over 10 s,
+  since it gets at least eight short ones.
 - If a busy distributor holds up the last refresh or the catching up, it's still waited for. If it
   recovers, both are done again, up to four more times.
 - A and B can't have the same host, port, path and query, even with different tokens.

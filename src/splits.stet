@@ -69,8 +69,8 @@ fn Draft.split_by_table(edit self, line: Size) {
 // A step of the search for a mix looks at one link, which is far less work than settling a line.
 const mix_steps_per_step = 10
 
-// In a group, each line first gets this fraction of the steps for itself.
-const lines_per_budget = 500
+// A search of one or two of a group's lines gets the group's steps divided by this.
+const small_searches_per_group = 500
 
 // Remixes each short line with one line after another that holds stock it could use, until it's met
 // or this many pairs have been tried in all.
@@ -103,10 +103,10 @@ fn Draft.split_lines(edit self, steps: Size) -> Bool {
   // This gives the search of the whole group a good list to beat, or to fall back on.
   if lines.size > 1 {
     for line in lines {
-      if @group[line].can_split() { _ = @remix([line], mix_steps / lines_per_budget) }
+      if @group[line].can_split() { _ = @remix([line], mix_steps / small_searches_per_group) }
     }
 
-    @rescue_short_lines(lines_per_budget, mix_steps / lines_per_budget)
+    @rescue_short_lines(small_searches_per_group, mix_steps / small_searches_per_group)
   }
 
   // The search usually ends in a few steps, so it goes first even where the table is sure to.
