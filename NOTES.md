@@ -1,36 +1,47 @@
 # Notes
 
 ## Open questions about the spec
-- **How short is a short Retry-After?** I took it as under the 65 s or 15 s that its status gets.
-  No wait gets less time than it did, so one of 15 s or more can still hold a run for over two minutes.
-- **Does a line that's partly met by an alternative count as replaced?** In the last tie-break I count
-  it once, however many of its pieces or shares that is.
+- **Which line gets shelf pieces that several may use?** The ticket doesn't say. I serve first the lines
+  that one part number covers, smallest first, since the list's own order would break rule 12. That's
+  before pricing, so a line that nobody sells may be short while one that could be bought has the pieces.
+- **Should a run that needs nothing bought fail if neither distributor answers?** They're "asked as
+  today", so it still exits with 3 and gives no quote.
 
 ## Rules that must always hold
-1. I never run out on the line: what I buy covers every use of a part, and its waste.
+1. I never run out on the line: what I buy and what I take from the shelf cover every use of a part,
+   and its waste. No piece on the shelf is counted twice in a quote.
 2. The seller will take every order: it meets the minimum, is a whole number of packs, and is in
    stock, even when several lines of my list want the same stock.
 3. I never pay more at an offer than I would by buying a larger quantity of it.
-4. I'm only told to buy a part that's on my list, or approved for the line that it's bought for.
+4. I'm only told to buy or take a part that's on my list, or approved for the line that it's for.
 5. No quote is called firm if any share rests on an expired offer, or if a part is missing from it.
 6. The cost per module never understates what I'll pay, and no part comes after the delivery date.
 7. Neither distributor is asked faster, or for more parts at once, than it allows.
 8. A passing fault at a distributor, or one bad entry in its reply, never costs me its good offers.
 9. My list can't be improved by putting all the lines that approve one offer's part onto that offer,
    or by moving one line to another offer and giving the stock that it frees to a short line.
-10. A line is short, or its shares add up to its need and its repeated setup loss. A line that's
-    marked `one_offer` is never split.
+10. A line is short, or its shares and its shelf pieces add up to its need and its repeated setup
+    loss. A line that's marked `one_offer` is never split.
 11. No line is short that the remaining stock could cover.
 12. My list is never worse, by the ranking below, than with every row marked `one_offer`.
 13. A line of up to 100,000 pieces, with up to eight offers that no other line can use, gets its best
     split, give or take rounding to the fen.
+14. I'm never told to buy for a line while pieces that it may use stay on the shelf. A `one_offer` line
+    may use them only where one part number covers all of it.
 
 ## Other rules
 - Amounts are in yuan, without tax or shipping. Each purchase and the cost per module are rounded up
   to the fen, and spare pieces are charged to the run.
 - Times and dates are China's. The delivery date is today plus the longest lead time, in calendar
   days, and leaves out assembly. Expiry goes by this computer's clock.
-- The quantities are alternatives, so each is priced as if it had all the stock.
+- The quantities are alternatives, so each is priced as if it had all the stock and the whole shelf.
+- The shelf comes off a line's need before anything is priced: its own part first, and then its
+  alternatives in order of part number, character by character. The rules for buying, the ranking and
+  the shortages see only the rest. A short line keeps what it takes.
+- The lines go to the shelf in four rounds: those that their own part covers, those that any one part
+  number covers, the others for their own part, and then for their alternatives. In each round the
+  smallest need goes first, and equal ones go in the list's order.
+- A `--have` count is digits alone, with no sign, spaces or commas.
 - A line may be met by shares from any number of offers. Each offer after its first adds the setup
   loss of the line's own rows again, and not that of its assemblies.
 - A line is never split if any of its rows has `yes` under `one_offer`. Any value but `yes`, `no` or
@@ -43,6 +54,7 @@
 - The list that's chosen leaves the fewest lines short, then has the fewest with any share on an
   expired offer, then costs the least, then has the fewest extra offers, then arrives the soonest, and
   then meets the fewest lines with alternatives. So a live offer beats a cheaper one that has expired.
+  A line with any share on an alternative counts once.
   Arrival is judged among the lines that share offers, so a sooner alternative at the same price wins
   even if another part limits the delivery.
 - In that ranking, each offer after a line's first costs `--min-saving` more. No printed amount has it.
@@ -61,7 +73,7 @@
   dropped once three batches fail in a row. The rate limit counts every try, in this run alone.
 - With no Retry-After, or a short one, a distributor gets extra tries until 65 s after its first 429,
   or 15 s after its first 500, 502, 503 or 504. If it sends both kinds, that's 80 s. Calls that get no
-  response in that time are tried again too.
+  response in that time are tried again too. A Retry-After is short if it's under those 65 s or 15 s.
 - At the default rate, one that stays busy is dropped within two minutes. Below nine calls a minute it
   takes longer, since each try waits its turn. So it may if it asks for waits of over 10 s,
   since it gets at least eight short ones.
