@@ -64,7 +64,7 @@ pub type PartsList {
   claim every key: Approved { (@handling.get(key) else Handling {}).is_for(key, @lines) }
 
 // Pieces to buy, of `part` or its alternatives. They include `setup_loss` once, and each offer
-// after the first adds it again.
+// after the first adds it again. Once the shelf has come off, they may be fewer than `setup_loss`.
 pub data Need {
   part: Text,
   alternatives: List<Text>,

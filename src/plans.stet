@@ -271,16 +271,19 @@ fn open_needs(needs: [Need], listings: [Listing]) -> List<Open> {
   by_part = positions_by_part(listings)
   var opens = List<Open>()
   for position, need in needs {
+    // The shelf may leave no more than the setup loss, and then some share of any split could meet
+    // the line alone. The search keeps a line whole if it has just one piece beyond its loss.
+    setup_loss: Count = min(need.setup_loss, need.pieces - 1)
     approved = approved_listings(need, by_part)
     rooms = approved.map(listing => listings[listing].offer.largest_order())
     options = approved.filter(listing => listings[listing].offer.largest_order() >= need.pieces)
     sources = if need.one_offer or largest_need(need, rooms) < need.pieces {
       copy options
     } else {
-      approved.filter(listing => listings[listing].offer.largest_order() > need.setup_loss)
+      approved.filter(listing => listings[listing].offer.largest_order() > setup_loss)
     }
 
-    Need { part, pieces, setup_loss, one_offer, .. } = need
+    Need { part, pieces, one_offer, .. } = need
     opens.push(Open { position, part, pieces, setup_loss, one_offer, options, sources })
   }
 

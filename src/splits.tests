@@ -155,6 +155,25 @@ test "the best list is found, for one line or several" (seed: u32) {
   _ = check_against_model(draw_case(seed, lines, offers, size))
 }
 
+// The shelf can leave a line needing fewer pieces than its setup loss.
+test "the best list is found where a need is no more than its setup loss" (seed: u32) {
+  (lines, offers, size) = each<(Size, Size, Int)>((1, 6, 6), (2, 5, 7), (3, 4, 6))
+  var case = draw_case(seed, lines, offers, size)
+  case.needs[0].setup_loss = case.needs[0].pieces + each(0, 3)
+  _ = check_against_model(case)
+  plan = case.plan()
+  for shortage in plan.shortages {
+    expect case.largest_met(case.grid(plan), shortage.line) == shortage.available
+  }
+}
+
+test "a line that needs less than its setup loss keeps its stock from a split line" {
+  needs = [Need { ..need(20, "R"), setup_loss: 50 }, need(100, "S|R")]
+  listings = [listed("R", Offer { ..loose(1), stock: 40 }), listed("S", loose(9))]
+  plan = best(needs, listings, now)
+  expect plan.shortages.is_empty() and plan.purchases.map(purchase => purchase.needed) == [40, 80]
+}
+
 test "those lists often have a split" {
   cases = List.filled_by(100, seed => draw_case(u32(seed), 2, 5, 7))
   expect cases.count(check_against_model) >= 25
