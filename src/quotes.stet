@@ -5,16 +5,19 @@ import ./purchases { Purchase }
 
 pub data Quote { modules: PositiveCount, plan: Plan }
 
-// `indicative` means that every part has a price, but some of those prices have expired.
-pub type Standing = firm(until: Moment) | indicative | incomplete
+// `indicative` means that every part has a price, but some of those prices have expired. A firm
+// quote has no end if there's nothing to buy.
+pub type Standing = firm(until: Moment?) | indicative | incomplete
 
 pub fn Quote.standing(self, now: Moment) -> Standing {
   // **A firm quote has no shortage, and none of its offers expires before the time that it gives.**
-  claim if result is :firm(until) {
+  claim if result is :firm(some(until)) {
     @plan.shortages.is_empty()
       and now < until
       and every purchase in @plan.purchases { until <= purchase.listing.offer.expires_at }
   }
+
+  claim (result is :firm(none)) == (@plan.shortages.is_empty() and @plan.purchases.is_empty())
 
   // **No part is missing from a quote that has a price.** Each line's shares cover its need and its
   // repeated setup loss, in orders that are for approved parts and are large enough.
@@ -34,14 +37,14 @@ pub fn Quote.standing(self, now: Moment) -> Standing {
   }
 
   // A quote isn't denied that name without a reason.
-  claim (result is :incomplete) == (@plan.shortages.size > 0 or @plan.purchases.size == 0)
+  claim (result is :incomplete) == (@plan.shortages.size > 0)
   claim if result is :indicative {
     any purchase in @plan.purchases { purchase.listing.offer.expires_at <= now }
   }
 
   if not @plan.shortages.is_empty() { return :incomplete }
   first =
-    @plan.purchases.min_by(purchase => purchase.listing.offer.expires_at) else return :incomplete
+    @plan.purchases.min_by(purchase => purchase.listing.offer.expires_at) else return :firm(none)
   offer = first.listing.offer
   if offer.is_expired(now) { :indicative } else { :firm(offer.expires_at) }
 }
@@ -75,11 +78,14 @@ pub fn Quote.slowest(self) -> List<Purchase> {
 
 // Returns when the last part arrives, if everything is ordered now.
 pub fn Quote.delivery(self, now: Moment) -> Moment {
-  require not @plan.purchases.is_empty()
-
-  // **No part comes later, and one comes just then.**
+  // **No part comes later, and one comes just then,** unless there's nothing to wait for.
   claim every purchase in @plan.purchases { now + 24h * purchase.listing.offer.lead_days <= result }
-  claim any purchase in @plan.purchases { now + 24h * purchase.listing.offer.lead_days == result }
+  claim if @plan.purchases.is_empty() {
+    result == now
+  } else {
+    any purchase in @plan.purchases { now + 24h * purchase.listing.offer.lead_days == result }
+  }
 
+  if @plan.purchases.is_empty() { return now }
   now + 24h * @slowest()[0].listing.offer.lead_days
 }

@@ -20,9 +20,19 @@ fn china_time(moment: Moment) -> Text {
 
 fn standing_text(standing: Standing) -> Text {
   match standing {
-    :firm(until) => "firm until {china_time(until)}"
+    :firm(none) => "firm"
+    :firm(some(until)) => "firm until {china_time(until)}"
     :indicative => "indicative: an offer has expired"
     :incomplete => "incomplete: a part is short"
+  }
+}
+
+fn limiting_parts(quote: Quote) -> Text {
+  slowest = Set.of(quote.slowest().map(purchase => purchase.listing.part)).keys()
+  match slowest {
+    [] => "-"
+    [part] => part
+    [part, ..] => "{part} and {slowest.size - 1} more"
   }
 }
 
@@ -38,13 +48,12 @@ fn summary_row(quote: Quote, now: Moment) -> List<Text> {
     return [modules, "-", "-", "-", "-", standing_text(standing)]
   }
 
-  slowest = Set.of(quote.slowest().map(purchase => purchase.listing.part)).keys()
   [
     modules,
     amount_text(quote.cost_per_module()),
     amount_text(quote.total()),
     "{china_date(quote.delivery(now))}",
-    if slowest.size == 1 { slowest[0] } else { "{slowest[0]} and {slowest.size - 1} more" },
+    limiting_parts(quote),
     standing_text(standing),
   ]
 }

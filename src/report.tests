@@ -38,6 +38,11 @@ test "an expired offer is marked, and the word firm doesn't appear" {
   expect not text.contains("firm")
 }
 
+test "a quote with nothing to buy is free, ready today and firm with no end" {
+  quote = Quote { modules: 5, plan: plans.best([], [listed("R", loose(1))], now) }
+  expect summary_row(quote, now + 2h) == ["5", "¥0.00", "¥0.00", "2027-01-15", "-", "firm"]
+}
+
 test "a date is the one in Shenzhen" {
   expect china_time(now + 8h - 1us) == "2027-01-15 23:59:59"
   expect china_time(now + 8h) == "2027-01-16 00:00:00"
