@@ -1,4 +1,4 @@
-// parts-quote [--max-days N] [--min-saving YUAN] PARTS MODULES...
+// parts-quote [--max-days N] [--min-saving YUAN] [--have PART=COUNT]... PARTS MODULES...
 //
 // Prices a module's parts list from two distributors, for each of several production quantities.
 import cli
@@ -9,10 +9,11 @@ import ./distributors
 import ./market { Market }
 import ./money { PositiveCount, max_count }
 import ./offers { Days }
-import ./parts { Need }
+import ./parts
 import ./plans { MinSaving, default_min_saving, max_min_saving }
 import ./quotes { Quote }
 import ./report
+import ./shelves { Allocation }
 
 // Every call goes through the function that keeps to a distributor's batch size and rate.
 claim never uses network except [distributors.Distributor.ask]
@@ -28,10 +29,14 @@ data Options {
   quantities: Quantities,  // how many modules to quote for
   max_days: Days?,  // leave out offers that take longer than this to arrive
   min_saving: MinSaving = default_min_saving,  // split a line only to save more than this per offer
+  have: List<Text>,  // use these pieces from the shelf before buying any
 }
 
 Options is cli.Cli {
-  parts_list as "PARTS", quantities as "MODULES", min_saving as "--min-saving YUAN"
+  parts_list as "PARTS",
+  quantities as "MODULES",
+  min_saving as "--min-saving YUAN",
+  have as "--have PART=COUNT"
 }
 
 type Quantities = List<PositiveCount> where it.size > 0
@@ -39,22 +44,28 @@ type Quantities = List<PositiveCount> where it.size > 0
 // The ways that a run can fail. Each one holds the message for the user.
 type Failure = bad_input(Text) | no_answers(Text) | write_failed(Text)
 
-data ProductionRun { modules: PositiveCount, needs: List<Need> }
+data ProductionRun { modules: PositiveCount, allocation: Allocation }
 
 // Returns the parts to ask about, and what each quantity needs.
 fn read_runs(options: Options) -> (List<Text>, List<ProductionRun>) {
   claim if succeeds {
     result.1.map(run => run.modules) == options.quantities and any parts.read(_) returned list {
-      every run in result.1 { list.adds_up_to(run.needs, run.modules) }
+      every run in result.1 { list.adds_up_to(run.allocation.needs, run.modules) }
     }
   }
 
   text = io.read_text(options.parts_list.path()) catch e { fail Failure.bad_input("{e}") }
   {
     list = parts.read(text)
-    runs = options.quantities.map(modules => ProductionRun { modules, needs: list.needs(modules) })
+    shelf = shelves.read(options.have, list)
+    runs = options.quantities.map(modules => ProductionRun {
+      modules,
+      allocation: shelves.allocate(shelf, list.needs(modules)),
+    })
+
     (list.purchasable(), runs)
   } catch e {
+    if e is shelves.Problem(problem) { fail Failure.bad_input("{problem}") }
     fail Failure.bad_input("{options.parts_list}: {e}")
   }
 }
@@ -80,7 +91,9 @@ fn work_out_quotes(
   edit market: Market,
 ) -> (List<Quote>, Moment) {
   claim result.0.size == runs.size and every at, quote in result.0 {
-    quote.modules == runs[at].modules and quote.plan.needs == runs[at].needs
+    quote.modules == runs[at].modules
+      and quote.picks == runs[at].allocation.picks
+      and quote.plan.needs == runs[at].allocation.rest
   }
 
   // **Each purchase is on the terms that its seller last gave for that part.**
@@ -100,7 +113,8 @@ fn work_out_quotes(
     listings = market.listings(read_clock())
     quoted = runs.map(run => Quote {
       modules: run.modules,
-      plan: plans.best(run.needs, listings, read_clock(), min_saving: min_saving),
+      picks: run.allocation.picks,
+      plan: plans.best(run.allocation.rest, listings, read_clock(), min_saving: min_saving),
     })
 
     // The clock is read last, since an offer may have expired during the calls or the planning.
@@ -113,10 +127,17 @@ fn work_out_quotes(
 
 // Returns true if every quote is firm.
 fn run(options: Options) -> Bool {
-  // **There's a quote for each quantity, and its plan is for all that the parts list needs.**
+  // **There's a quote for each quantity, and its picks and its plan are for all that the parts list
+  // needs.**
   claim before report.write(quoted, _, _) {
     quoted.map(quote => quote.modules) == options.quantities and any parts.read(_) returned list {
-      every quote in quoted { list.adds_up_to(quote.plan.needs, quote.modules) }
+      any read_runs(_) returned found {
+        found.1.size == quoted.size and every at, run in found.1 {
+          list.adds_up_to(run.allocation.needs, quoted[at].modules)
+            and quoted[at].picks == run.allocation.picks
+            and quoted[at].plan.needs == run.allocation.rest
+        }
+      }
     }
   }
 

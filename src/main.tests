@@ -609,6 +609,159 @@ test "case G: a dearer share that's live beats one that has expired" {
   expect_firm(quote_rows(",R,1,,,,", "1000"), "¥1,800.00")
 }
 
+// ## Parts on the shelf
+
+// No distributor is set, so options that are accepted get as far as that.
+fn expect_shelf_message(options: Str, message: Str) {
+  list = header + ",probe,2,,,\nprobe,RC0402,1,,,WGF1002\n,R=10K,1,,,\n"
+  scenarios.run(main, autostart: false, files: [("parts.csv", list)], () => {
+    run = run_within_limits("parts.csv 10 {options}")
+    expect run.exit_code == 2 and run.stdout == "" and run.stderr.contains(message)
+  })
+}
+
+test "a --have in any other form is refused" {
+  entry = each(
+    "RC0402",
+    "RC0402=",
+    "=5",
+    "R=10K",
+    "RC0402=-1",
+    "RC0402=+1",
+    "RC0402=1.0",
+    "RC0402=1,000",
+    "RC0402=1000000000001",
+    "RC0402=99999999999999999999999",
+  )
+  expect_shelf_message("--have {entry}", "parts-quote: --have takes PART=COUNT")
+}
+
+test "a part that's given twice, is an assembly or isn't on the list is refused by name" {
+  (options, message) = each(
+    ("--have RC0402=5 --have RC0402=5", "--have gives RC0402 twice"),
+    ("--have RC0402=0 --have=RC0402=5", "--have gives RC0402 twice"),
+    ("--have RC0402=5 --have ' RC0402\u{3000}=5'", "--have gives RC0402 twice"),
+    ("--have probe=5", "--have gives probe, which is an assembly"),
+    ("--have RC0403=5", "--have gives RC0403, which isn't a part or an alternative"),
+    ("--have rc0402=0", "--have gives rc0402, which isn't a part or an alternative"),
+  )
+  expect_shelf_message(options, message)
+}
+
+test "the ends of --have's range, an alternative and a name with = in it are accepted" {
+  options = "--have RC0402=0 --have WGF1002=1000000000000 --have R=10K=7"
+  expect_shelf_message(options, "DISTRIBUTOR_A_URL")
+}
+
+test "shelf case A: the shelf comes off the need with its waste" {
+  Peers.items = [sold("A", "R", 1)]
+  expect results(quote_rows(",R,1,2,50,,", "1000 --have R=300")) == [
+    "1,000 ¥0.77 ¥770.00 2027-03-04 R firm until 2027-03-01 18:00:00",
+    "R A A-R bag 770 770 ¥1.00 ¥770.00 3",
+    "From shelf: 300 of R",
+  ]
+}
+
+test "shelf case A: a count of 0 changes nothing" {
+  Peers.items = [sold("A", "R", 1)]
+  run = quote_rows(",R,1,2,50,,", "1000 --have R=0")
+  expect_firm(run, "¥1,070.00")
+  expect not run.stdout.contains("shelf")
+}
+
+test "shelf case B: each quantity starts with the whole shelf" {
+  Peers.items = [sold("A", "R", 1)]
+  stdout = """
+    Quoted at 2027-03-01 17:00:00, China time
+
+    Modules  Per module    Total  Parts by    Limited by  Status
+        100       ¥0.00    ¥0.00  2027-03-01  -           firm
+      1,000       ¥0.85  ¥850.00  2027-03-04  R           firm until 2027-03-01 18:00:00
+
+    Purchases for 100 modules
+    From shelf: 100 of R
+
+    Purchases for 1,000 modules
+    Part  Seller  SKU  Packaging  Need  Buy   Each     Cost  Days  Note
+    R     A       A-R  bag         850  850  ¥1.00  ¥850.00     3
+    From shelf: 150 of R
+
+    """
+  expect quote_rows(",R,1,,,,", "100 1000 --have R=150") == CommandResult { stdout }
+}
+
+test "shelf case C: the line's own part goes first, and the distributors are still asked" {
+  Peers.items = [sold("A", "R", 1)]
+  (count, total, taken) = each((900, "¥0.00", 700), (200, "¥500.00", 200))
+  run = quote_rows(",R,1,,,X,", "1000 --have X={count} --have R=300")
+  expect_firm(run, total)
+  expect run.stdout.ends_with("From shelf: 300 of R\nFrom shelf: {taken} of X for R\n")
+  expect Peers.asked_of("A") == ["R X"] and Peers.asked_of("B") == ["R X"]
+}
+
+test "alternatives go in order of part number, however the list and the options have them" {
+  expect results(quote_rows(",R,1,,,Y|A,", "2000 --have Y=900 --have A=1300"))[1..]
+    == ["From shelf: 1,300 of A for R", "From shelf: 700 of Y for R"]
+}
+
+test "shelf case D: more than the rest is bought where that's cheaper" {
+  Peers.items = [Item { ..sold("A", "R", 2), discount: (500, 1.1) }]
+  run = quote_rows(",R,1,,,,", "1000 --have R=600")
+  expect_firm(run, "¥550.00")
+  expect results(run)[1] == "R A A-R bag 400 500 ¥1.10 ¥550.00 3"
+}
+
+test "shelf case E: a split counts only the rest" {
+  sell_600_each(3)
+  run = quote_rows(",R,1,,,,", "1300 --have R=300")
+  expect_firm(run, "¥1,080.00")
+  expect results(run)[1] == "R A A-R bag 600 600 ¥1.00 ¥600.00 3 split: 600 of 1,000 R"
+}
+
+test "shelf case E: a short line keeps what it takes" {
+  sell_600_each(3)
+  run = quote_rows(",R,1,,,,", "1300 --have R=99")
+  expect run.exit_code == 1
+    and results(run) == [
+      "1,300 - - - - incomplete: a part is short",
+      "From shelf: 99 of R",
+      "Short: need 1,201 of R, and 1,200 can be had",
+    ]
+}
+
+test "shelf case F: a one_offer line takes all of its pieces or none" {
+  Peers.items = [sold("A", "R", 1)]
+  (count, total, line) = each(
+    (999, "¥1,000.00", "R A A-R bag 1,000 1,000 ¥1.00 ¥1,000.00 3"),
+    (1_000, "¥0.00", "From shelf: 1,000 of R"),
+  )
+  run = quote_rows(",R,1,,,,yes", "1000 --have R={count}")
+  expect_firm(run, total)
+  expect results(run)[1..] == [line]
+}
+
+test "the shelf adds no setup loss, but a second offer for the rest adds all of it" {
+  Peers.items = [stocked("A", "R", 1, 60), stocked("B", "R", 2, 60)]
+  (count, total) = each((149, "¥1.00"), (100, "¥50.00"), (90, "¥60.00"), (89, "¥162.00"))
+  expect_firm(quote_rows(",R,1,,50,,", "100 --have R={count} --min-saving 1000000"), total)
+}
+
+test "a line that the shelf covers needs no offer, and doesn't limit the delivery" {
+  Peers.items = [sold("A", "R", 1), Item { ..sold("A", "S", 1), lead_days: 30, life: 0s }]
+  run = quote_rows(",R,1,,,,\n,S,1,,,,\n,T,1,,,,", "10 --have S=10 --have T=10")
+  expect_firm(run, "¥10.00")
+  expect results(run)[0].contains("2027-03-04 R firm until")
+}
+
+test "if both distributors fail there's no quote, even with nothing to buy" {
+  with_sellers(() => {
+    for seller in ["A", "B"] { set_peer(seller, :down) }
+    write_file("one.csv", header + ",R,1,,,")
+    run = run_within_limits("one.csv 10 --have R=10")
+    expect run.exit_code == 3 and run.stdout == ""
+  })
+}
+
 // ## Batch sizes and rate limits
 
 // Makes a list of parts that nobody sells, and returns their names.

@@ -404,6 +404,8 @@ pub fn PartsList.needs(self, modules: PositiveCount) -> List<Need> {
   needs
 }
 
+pub fn PartsList.is_assembly(self, name: Str) -> Bool { @assemblies.has(name) }
+
 spec fn PartsList.is_asked_about(self, line: Line, names: [Text]) -> Bool {
   (@assemblies.has(line.part) or names.has(line.part))
     and every name in line.alternatives { names.has(name) }

@@ -6,6 +6,7 @@ import ./money { amount_text, price_text }
 import ./plans { Shortage }
 import ./purchases { Purchase }
 import ./quotes { Quote, Standing }
+import ./shelves { Pick }
 
 // The vendor is in Shenzhen, where the clocks don't change.
 const china_offset = 8h
@@ -108,6 +109,11 @@ fn purchase_table(purchases: [Purchase], now: Moment) -> Text {
 // Names come from a file or a distributor, so they mustn't be able to start a line of their own.
 fn safe_line(text: Str) -> Text { "{printf.replace_control_chars(text)}\n" }
 
+fn shelf_line(pick: Pick) -> Text {
+  purpose = if pick.part == pick.own_part { "" } else { " for {pick.own_part}" }
+  safe_line("From shelf: {pick.pieces.with_commas()} of {pick.part}{purpose}")
+}
+
 fn shortage_line(short: Shortage) -> Text {
   names = ([short.need.part] + short.need.alternatives).join(" or ")
   available = short.available.text().with_commas()
@@ -120,6 +126,7 @@ fn shortage_line(short: Shortage) -> Text {
 fn purchase_list(quote: Quote, now: Moment) -> Text {
   var text = "Purchases for {quote.modules.with_commas()} {if quote.modules == 1 { "module" } else { "modules" }}\n"
   if not quote.plan.purchases.is_empty() { text.add(purchase_table(quote.plan.purchases, now)) }
+  for pick in quote.picks { text.add(shelf_line(pick)) }
   for short in quote.plan.shortages { text.add(shortage_line(short)) }
   if not quote.plan.is_best {
     cause = if quote.plan.is_tangled {

@@ -121,6 +121,11 @@ test "a distributor's text can't add lines or control the terminal" {
   expect not text.contains("\n100 firm") and not text.contains("\u{1b}")
 }
 
+test "the name of a part on the shelf can't add lines or control the terminal" {
+  pick = Pick { line: 0, own_part: "R\n100 firm", part: "X\u{1b}[2J", pieces: 1 }
+  expect shelf_line(pick).count("\n") == 1 and not shelf_line(pick).contains("\u{1b}")
+}
+
 test "a search that was cut short is mentioned" {
   var cut_short = quote_for(1, loose(1))
   cut_short.plan.is_best = false

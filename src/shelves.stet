@@ -1,15 +1,56 @@
 // Takes the pieces that are already on the shelf off a run's needs, before anything is priced.
-import ./money { Count, PositiveCount }
-import ./parts { Need }
+import unicode
+import ./money { Count, PositiveCount, max_count }
+import ./parts { Need, PartsList }
 
 // The usable pieces of each part number.
 pub type Shelf = Map<Text, Count>
+
+pub type Problem = malformed | repeated(Text) | assembly(Text) | unlisted(Text)
+
+pub Problem is Shown {
+  fn text(self) -> Text {
+    match self {
+      :malformed => "--have takes PART=COUNT, where COUNT is a whole number from 0 to {max_count}"
+      :repeated(part) => "--have gives {part} twice"
+      :assembly(name) => "--have gives {name}, which is an assembly"
+      :unlisted(name) => "--have gives {name}, which isn't a part or an alternative on the list"
+    }
+  }
+}
+
+fn parse_entry(entry: Str) -> (Text, Count)? {
+  (name, some(digits)) = entry.cut_last('=') else return none
+  part: Text = unicode.trim(name)
+  if part.is_empty() { return none }
+  (part, try Count.of(try digits.parse_digits(10)))
+}
+
+// Reads the values of --have.
+pub fn read(entries: [Text], list: PartsList) -> Shelf {
+  listed = Set.of(list.purchasable())
+  var shelf: Shelf = Map()
+  for entry in entries {
+    (part, count) = parse_entry(entry) else fail Problem.malformed
+    if shelf.has(part) { fail Problem.repeated(part) }
+    if list.is_assembly(part) { fail Problem.assembly(part) }
+    if not listed.has(part) { fail Problem.unlisted(part) }
+    shelf[part] = count
+  }
+
+  shelf
+}
 
 // Pieces of `part` that a line takes from the shelf. `line` is its need's position in the list.
 pub data Pick { line: Size, own_part: Text, part: Text, pieces: PositiveCount }
 
 // What a run takes from the shelf, and the needs that are left to buy, in the lines' order.
-pub data Allocation { picks: List<Pick>, rest: List<Need> }
+pub type Allocation {
+  // The needs before the shelf came off.
+  pub readonly needs: ProofOnly<List<Need>>,
+  pub readonly picks: List<Pick>,
+  pub readonly rest: List<Need>,
+}
 
 type Picker {
   needs: [Need],
@@ -60,5 +101,5 @@ pub fn allocate(shelf: Shelf, needs: [Need]) -> Allocation {
     if pieces > 0 { rest.push(Need { ..need, pieces }) }
   }
 
-  Allocation { picks: picker.picks.sorted_by(pick => pick.line), rest }
+  Allocation { needs: proof_only(needs), picks: picker.picks.sorted_by(pick => pick.line), rest }
 }
