@@ -82,6 +82,10 @@ fn Picker.pick_all(edit self, line: Size) {
 // cover if all were marked `one_offer` is still covered: where a line takes only some of its need
 // from a part, too little of that part was left to cover any later line.
 pub fn allocate(shelf: Shelf, needs: [Need]) -> Allocation {
+  if shelf.is_empty() {
+    return Allocation { needs: proof_only(needs), picks: [], rest: needs }
+  }
+
   var picker = Picker { needs, left: shelf, wanted: needs.map(need => need.pieces) }
   lines = List.filled_by(needs.size, line => line).sorted_by(line => needs[line].pieces)
   for line in lines {

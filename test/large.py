@@ -55,6 +55,16 @@ chain = {f"P{n}": [offer(f"P{n}", "loose", 1, 10**9, 2, {1: 0.05})] for n in ran
 report = quote("chain", [f",P{n},1,,,P{n + 1}" for n in range(200_000)], "1", catalogs=(chain, {}))
 assert "¥10,000.00" in report
 
+# As many lines compete for one part on the shelf, which covers all but a line and a half.
+rows = [f",P{n},1,,,X" for n in range(200_000)]
+report = quote("one shelf", rows, "10", "--have", "X=1999985", catalogs=(chain, {}))
+assert "¥0.75" in report and report.count("From shelf: 10 of X for") == 199_998
+
+# Every part is on the shelf, at the largest count.
+shelf = [f"--have={part}={10**12}" for part in PARTS]
+report = quote("full shelf", [f",{part},1,,," for part in PARTS], "1", str(10**12), *shelf)
+assert pieces_covered(report) == 0 and report.count("From shelf: 1,000,000,000,000 of") == SIZE
+
 # One reel is cheaper than the loose parts, but only if nearly all of the lines share it.
 shared = {"X": [offer("X", "reel", 10**6, 10**6, 9, {10**6: 0.009})]}
 report = quote("one reel", [f",{part},1,,,X" for part in PARTS], "10", catalogs=(LOOSE, shared))
