@@ -54,14 +54,25 @@ fn read_runs(options: Options) -> (List<Text>, List<ProductionRun>) {
     }
   }
 
+  // **Each quantity starts with the whole shelf.**
+  claim if succeeds {
+    any shelves.read(entries, _) returned shelf {
+      entries == options.have and every run in result.1 { identical(run.allocation.shelf, shelf) }
+    }
+  }
+
   text = io.read_text(options.parts_list.path()) catch e { fail Failure.bad_input("{e}") }
   {
     list = parts.read(text)
     shelf = shelves.read(options.have, list)
-    runs = options.quantities.map(modules => ProductionRun {
-      modules,
-      allocation: shelves.allocate(shelf, list.needs(modules)),
-    })
+    var runs = List<ProductionRun>()
+    for done, modules in options.quantities {
+      invariant runs.map(run => run.modules) == options.quantities[..done]
+      invariant every run in runs { list.adds_up_to(run.allocation.needs, run.modules) }
+      invariant every run in runs { identical(run.allocation.shelf, shelf) }
+
+      runs.push(ProductionRun { modules, allocation: shelves.allocate(shelf, list.needs(modules)) })
+    }
 
     (list.purchasable(), runs)
   } catch e {

@@ -28,6 +28,8 @@ fn parse_entry(entry: Str) -> (Text, Count)? {
 
 // Reads the values of --have.
 pub fn read(entries: [Text], list: PartsList) -> Shelf {
+  claim if succeeds { result.size == entries.size }
+
   listed = Set.of(list.purchasable())
   var shelf: Shelf = Map()
   for entry in entries {
@@ -46,24 +48,107 @@ pub data Pick { line: Size, own_part: Text, part: Text, pieces: PositiveCount }
 
 // What a run takes from the shelf, and the needs that are left to buy, in the lines' order.
 pub type Allocation {
-  // The needs before the shelf came off.
+  // The shelf and the needs, before anything was taken.
+  pub readonly shelf: ProofOnly<Shelf>,
   pub readonly needs: ProofOnly<List<Need>>,
   pub readonly picks: List<Pick>,
   pub readonly rest: List<Need>,
+  rest_lines: ProofOnly<List<Int>>,
+}
+  // **No piece is taken twice.**
+  claim every part: Text { taken_of(@picks, part) <= (@shelf.get(part) else 0) }
+
+  // **A line takes only parts that it approves, and a `one_offer` line takes its need in one
+  // pick.**
+  claim every pick in @picks { pick.suits(@needs) }
+
+  // **Each line's picks and its rest add up to its need,** and nothing else about it changes.
+  claim every line, need in @needs { taken_by(@picks, line) <= need.pieces }
+  claim is_rest(@rest, @rest_lines, @needs, @picks)
+
+  // **Nothing is left to buy for a line while pieces that it may use stay on the shelf.**
+  claim every need in @rest {
+    every part, count in @shelf {
+      if part == need.part or need.alternatives.has(part) {
+        count - taken_of(@picks, part) < if need.one_offer { need.pieces } else { 1 }
+      }
+    }
+  }
+
+spec fn taken_of(picks: [Pick], part: Text) -> Int {
+  picks.sum(pick => if pick.part == part { pick.pieces } else { 0 })
+}
+
+spec fn taken_by(picks: [Pick], line: Int) -> Int {
+  picks.sum(pick => if pick.line == line { pick.pieces } else { 0 })
+}
+
+spec fn Pick.suits(self, needs: [Need]) -> Bool {
+  needs.get(@line) is some(need)
+    and @own_part == need.part
+    and (@part == need.part or need.alternatives.has(@part))
+    and (@pieces == need.pieces or not need.one_offer)
+}
+
+// `rest` has one need for each line that the picks don't cover, and `lines` has their positions.
+spec fn is_rest(rest: [Need], lines: [Int], needs: [Need], picks: [Pick]) -> Bool {
+  lines.size == rest.size
+    and (every at in 1..lines.size { lines[at - 1] < lines[at] })
+    and (every line, need in needs { taken_by(picks, line) == need.pieces or lines.has(line) })
+    and every at, line in lines {
+      needs.get(line) is some(need)
+        and rest[at].pieces + taken_by(picks, line) == need.pieces
+        and Need { ..rest[at], pieces: need.pieces } == need
+    }
 }
 
 type Picker {
   needs: [Need],
+  shelf: ProofOnly<Shelf>,
   left: Shelf,
   // The pieces that each line still needs.
   wanted: List<Count>,
   picks: List<Pick> = [],
+}
+  claim @wanted.size == @needs.size
+  claim every pick in @picks { pick.suits(@needs) }
+  claim every part: Text {
+    (@left.get(part) else 0) + taken_of(@picks, part) == (@shelf.get(part) else 0)
+  }
+  claim every line, need in @needs {
+    @wanted[line] + taken_by(@picks, line) == need.pieces
+      and (not need.one_offer or @wanted[line] == 0 or @wanted[line] == need.pieces)
+  }
+
+// The line is covered, or too little of this part is left for it to use.
+spec fn Picker.is_done_with(self, line: Int, part: Text) -> Bool {
+  0 <= line < @needs.size
+    and (@wanted[line] == 0
+      or (@left.get(part) else 0) < if @needs[line].one_offer { @needs[line].pieces } else { 1 })
+}
+
+spec fn Picker.is_done(self, line: Int) -> Bool {
+  @needs.get(line) is some(need)
+    and @is_done_with(line, need.part)
+    and every part in need.alternatives { @is_done_with(line, part) }
+}
+
+// Nothing has been put back since then.
+spec fn Picker.follows(self, earlier: Picker) -> Bool {
+  @needs == earlier.needs
+    and identical(@shelf, earlier.shelf)
+    and (every line in 0..@needs.size { @wanted[line] <= earlier.wanted[line] })
+    and every part: Text { (@left.get(part) else 0) <= (earlier.left.get(part) else 0) }
 }
 
 fn Picker.covers(self, line: Size, part: Str) -> Bool { (@left.get(part) else 0) >= @wanted[line] }
 
 // Gives the line as much of this part as it may use.
 fn Picker.pick(edit self, line: Size, part: Str) {
+  require line < @needs.size
+  proved require @needs[line].approves(part)
+  claim @follows(old self) and @is_done_with(line, part)
+
   need = @needs[line]
   pieces = min(@left.get(part) else 0, @wanted[line])
   if pieces == 0 or (need.one_offer and pieces < need.pieces) { return }
@@ -73,21 +158,66 @@ fn Picker.pick(edit self, line: Size, part: Str) {
 }
 
 fn Picker.pick_all(edit self, line: Size) {
+  require line < @needs.size
+  claim @follows(old self) and @is_done(line)
+
   need = @needs[line]
   @pick(line, need.part)
   for part in need.alternatives { @pick(line, part) }
+}
+
+fn Picker.finish(self) -> Allocation {
+  proved require every line in 0..@needs.size { @is_done(line) }
+  claim result.needs == @needs and identical(result.shelf, @shelf)
+  claim if @picks.is_empty() { result.picks.is_empty() and result.rest == @needs }
+
+  var rest = List<Need>()
+  spec var lines: List<Int> = []
+  for line, need in @needs {
+    invariant is_rest(rest, lines, @needs[..line], @picks)
+    invariant if @picks.is_empty() { rest == @needs[..line] }
+
+    pieces = @wanted[line]
+    if pieces == 0 { continue }
+    rest.push(Need { ..need, pieces })
+    spec lines = lines + [line]
+  }
+
+  picks = @picks.sorted_by(pick => pick.line)
+  prove every part: Text { taken_of(picks, part) == taken_of(@picks, part) }
+  prove every line: Int { taken_by(picks, line) == taken_by(@picks, line) }
+  Allocation {
+    shelf: @shelf,
+    needs: proof_only(@needs),
+    picks,
+    rest,
+    rest_lines: proof_only(lines),
+  }
+}
+
+// Returns the position of every need.
+fn smallest_first(needs: [Need]) -> List<Int> {
+  claim every line in 0..needs.size { result.has(line) }
+
+  lines = List.filled_by(needs.size, line => line)
+  prove every line in 0..needs.size { lines[line] == line and lines.has(line) }
+  lines.sorted_by(line => needs[line].pieces)
 }
 
 // Lines that one part number covers go first, smallest first. So every line that the shelf would
 // cover if all were marked `one_offer` is still covered: where a line takes only some of its need
 // from a part, too little of that part was left to cover any later line.
 pub fn allocate(shelf: Shelf, needs: [Need]) -> Allocation {
-  if shelf.is_empty() {
-    return Allocation { needs: proof_only(needs), picks: [], rest: needs }
-  }
+  claim result.needs == needs and identical(result.shelf, shelf)
 
-  var picker = Picker { needs, left: shelf, wanted: needs.map(need => need.pieces) }
-  lines = List.filled_by(needs.size, line => line).sorted_by(line => needs[line].pieces)
+  // **With no shelf, the needs are bought just as they are.**
+  claim if shelf.is_empty() { result.picks.is_empty() and result.rest == needs }
+
+  wanted: List<Count> = needs.map(need => need.pieces)
+  var picker = Picker { needs, shelf: proof_only(shelf), left: shelf, wanted }
+  if shelf.is_empty() { return picker.finish() }
+
+  lines = smallest_first(needs)
   for line in lines {
     if picker.covers(line, needs[line].part) { picker.pick(line, needs[line].part) }
   }
@@ -97,13 +227,11 @@ pub fn allocate(shelf: Shelf, needs: [Need]) -> Allocation {
   }
 
   for line in lines { picker.pick(line, needs[line].part) }
-  for line in lines { picker.pick_all(line) }
+  for done, line in lines {
+    invariant every earlier in lines[..done] { picker.is_done(earlier) }
 
-  var rest = List<Need>()
-  for line, need in needs {
-    pieces = picker.wanted[line]
-    if pieces > 0 { rest.push(Need { ..need, pieces }) }
+    picker.pick_all(line)
   }
 
-  Allocation { needs: proof_only(needs), picks: picker.picks.sorted_by(pick => pick.line), rest }
+  picker.finish()
 }
