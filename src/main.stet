@@ -69,7 +69,6 @@ fn read_runs(options: Options) -> (List<Text>, List<ProductionRun>) {
     for done, modules in options.quantities {
       invariant runs.map(run => run.modules) == options.quantities[..done]
       invariant every run in runs { list.adds_up_to(run.allocation.needs, run.modules) }
-      invariant every run in runs { identical(run.allocation.shelf, shelf) }
 
       runs.push(ProductionRun { modules, allocation: shelves.allocate(shelf, list.needs(modules)) })
     }

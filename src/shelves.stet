@@ -199,9 +199,7 @@ fn Picker.finish(self) -> Allocation {
 fn smallest_first(needs: [Need]) -> List<Int> {
   claim every line in 0..needs.size { result.has(line) }
 
-  lines = List.filled_by(needs.size, line => line)
-  prove every line in 0..needs.size { lines[line] == line and lines.has(line) }
-  lines.sorted_by(line => needs[line].pieces)
+  List.filled_by(needs.size, line => line).sorted_by(line => needs[line].pieces)
 }
 
 // Lines that one part number covers go first, smallest first. So every line that the shelf would
