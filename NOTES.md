@@ -4,6 +4,9 @@
 - **Which line gets shelf pieces that several may use?** The ticket doesn't say. I serve first the lines
   that one part number covers, smallest first, since the list's own order would break rule 12. That's
   before pricing, so a line that nobody sells may be short while one that could be bought has the pieces.
+- **Does rule 12 cover the shelf too, or only how the rest is bought?** It always holds for the rest.
+  It holds for both if the search finishes. If that stops early, nothing ensures it, since marking the
+  rows `one_offer` would give the search other needs.
 - **Should a run that needs nothing bought fail if neither distributor answers?** They're "asked as
   today", so it still exits with 3 and gives no quote.
 
