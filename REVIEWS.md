@@ -85,3 +85,67 @@ All of it ran the built program against local distributors.
 - Busy, silent and slow distributors, Retry-After as a date, and offers that expire during the run.
 - 200,000 lines with 20,000 `--have`s, 100,000 nested assemblies, 10,000 lines that share alternatives,
   many tied offers, and a trillion modules. None took over 4 s, with the rate limits raised.
+
+## 2027-01-08, at a763288 (a second look at the same code)
+Two bugs, both where refreshing meets the rate limit. They were seen only with long lists, and offers
+that last a minute or less. Unless a case says otherwise, the list is P1, P2 and so on, one of each,
+for 10 modules, with the default settings. A sells every part at ¥1 and B at ¥2, on the terms above,
+and both answer at once. Each bug's case gave the same wrong total in three runs out of three.
+
+### Bugs
+**1. A passing 429 can cost most of a distributor's good offers.** The list has 600 parts, and A's offers
+last 30 s from each reply. A answers 429, with no Retry-After, for 30 s from its first call.
+- Right: ¥6,000.00, firm, with no warning, as it is without the fault. Rule 8 says that a passing fault
+  never costs good offers, and an earlier ticket that one which recovers within 65 s "is used in full,
+  with no warning". The list fits in one minute's 30 calls.
+- Got: **¥10,600.00**, firm, after 148 s, with the warning that A has expired offers for 460 parts "and
+  refreshing didn't help". If B sells nothing, it's indicative, and exits with 1.
+- With 429s for 55 s from the fifth call, it's ¥11,400.00. With 400 parts, offers that last 20 s, and 429s
+  for 30 s from the twelfth call, it's ¥6,600.00 in place of ¥4,000.00.
+
+**2. One dead offer, which would never be chosen, can cost nearly all the live ones.** The list has 560
+parts, and A's offers last 30 s from each reply. A also always lists P1 at ¥3, under another SKU, in an
+offer that expired yesterday.
+- Right: ¥5,600.00, firm, as it is at once without that offer. A answers every call with live ¥1 offers,
+  and the list fits its rate. Rule 8 says that one bad entry never costs a distributor's good offers, and
+  README.md that refreshing ends in a firm quote "where a distributor has every part and answers at once".
+- Got: **¥11,000.00**, firm, after 61 s, with the warning that A has expired offers for 541 parts. A got
+  just one call in the second minute. If B sells nothing, it's indicative, and exits with 1.
+- With such an offer for every part, 160 parts cost ¥2,800.00 in place of ¥1,600.00, while 200 parts
+  cost the right ¥2,000.00.
+
+### For the owner to decide
+Each of these was seen. They follow the written rules, or the input is at fault, but they could hurt.
+1. **Two ditto marks drop a part from a firm quote, with no warning.** In a list typed by hand with a
+   `description` column, the rows `,S,1,,,,"` and `,T,1,,,,"` are read as one, and T is never bought.
+   That's valid CSV, for a cell with two lines. Should a cell that holds what looks like a row get a warning?
+2. **One part past a minute's calls can double the price.** If A's offers last 30 s, 600 parts cost
+   ¥6,000.00 at once. 601 take four minutes and cost ¥11,820.00, with a warning, as only 20 come from A.
+   One minute's calls would get 600 from A, for ¥6,020.00. If B sells nothing, it's indicative, and
+   README.md's sentence on firm quotes gives no such limit.
+3. **One entry that isn't valid JSON loses its whole batch.** The list is R and S, and A's price for S is
+   a bare `NaN`, as Python writes it. It's ¥40.00, with a warning, where `null` there gives ¥30.00. So it
+   is with a raw tab or GBK text in a field that the program doesn't use. Does rule 8 cover these?
+4. **`"offers": null` or `[]` counts as a failure.** If A answers so for the first 60 of 100 parts, since it
+   sells none of them, it's never asked for the other 40. That's ¥2,000.00, with a warning, and `{}` gives
+   ¥1,600.00.
+5. **A bad entry is never asked for again.** If A answers `"P1": "try again"` just once, the quote is
+   ¥20.00 in place of ¥10.00, with a warning. In a refresh, that entry also wipes out P1's live offer.
+6. **SKUs that differ by a trailing space count as two stocks.** If A lists 6 of R as `A-R` and as `A-R `,
+   the quote is firm, with no warning, and has orders of 6 and 4 for what prints as one SKU.
+
+### Tried, with no bug found
+All of it ran the built program against local distributors.
+- Rule 13, on 38,600 lone lines of up to 100,000 pieces and eight offers, with close prices, packs, price
+  breaks and setup losses, against a separate exact solver.
+- 5,279 lists of up to seven lines that share alternatives, half of them full of ties. Each was run again
+  shuffled with A and B swapped, less one offer, with `--max-days`, and with a `one_offer` row. None of
+  those beat a list whose search had finished. In one whose search hadn't, shuffling saved 4%.
+- Lists of 120 lines with reels, cut tape and five price breaks, for five quantities. None took over 2 s.
+- The default rate limit, in real time, on up to 1,900 parts. No minute had over 30 calls. Also a stricter
+  quota at the distributor, random 503s and hang-ups, a reply that never ends, and a Retry-After of 64,
+  65, 299 and 300 s.
+- Replies that are gzipped, chunked, deeply nested or 30 MB long, and expiry dates from year 1 to 9999.
+  Odd addresses, tokens and batch sizes. No message showed a token.
+- Lists through a link or a pipe, in UTF-16 or GBK, or with bare CRs. Chinese and other odd part numbers,
+  odd forms of numbers, an assembly used by two others, and the largest price with the largest quantity.
