@@ -412,6 +412,43 @@ test "the ends of --min-saving's range, and one_offer's words, are accepted" {
   })
 }
 
+const described_header =
+  "assembly,part,quantity,waste_percent,setup_loss,alternatives,description\n"
+
+// No distributor is set, so a list that's accepted gets as far as that.
+fn expect_list_message(list: Str, phrases: [Str]) {
+  scenarios.run(main, autostart: false, files: [("parts.csv", list)], () => {
+    run = run_within_limits("parts.csv 10")
+    expect run.exit_code == 2 and run.stdout == ""
+    for phrase in phrases { expect run.stderr.contains(phrase) }
+  })
+}
+
+test "ditto marks that join two rows are refused, with the line of the first" {
+  reordered = "assembly,part,description,quantity,waste_percent,setup_loss,alternatives\n"
+  wide = described_header.replace("description", "maker,package,description")
+  (list, line) = each(
+    (described_header + ",R,1,,,,resistor\n,S,1,,,,\"\n,T,1,,,,\"\n", 3),
+    (
+      reordered + ",Q,sensor,1,,,\n,R,resistor,1,,,\n,S,\",1,,,\n,C,capacitor,2,,,\n,T,\",5,,,\n",
+      4,
+    ),
+    (wide + ",R,1,,,,Yageo,0402,resistor\n,S,1,,,,\",\",\"\n,T,1,,,,\",\",\"\n", 3),
+    ((header + ",R,1,,,X\n,S,1,,,\"\n,T,1,,,\"\n").replace("\n", "\r\n"), 3),
+    (described_header + ",R,8,,,,\"R1\nR2,R3,R4,R5,R6,R7,R8\"\n", 2),
+  )
+  expect_list_message(list, ["line {line}:", "stray quote"])
+}
+
+test "a cell may have several lines, if only one line of its row has the header's commas" {
+  list_rows = each(
+    ",R,1,,,,\"resistor, 10K\nfit by hand\"\n,S,1,,,,\n",
+    ",R,7,,,,\"R1\nR2,R3,R4,R5,R6,R7\"\n",
+    ",R,8,,,,\"R1,R2,R3,R4,R5,R6,R7,R8\nfit by hand\"\n",
+  )
+  expect_list_message(described_header + list_rows, ["DISTRIBUTOR_A_URL"])
+}
+
 test "one service can't stand for both distributors" {
   with_sellers(() => {
     // A has 10,000 of C, and these rows need 12,000.
