@@ -171,3 +171,34 @@ test "a file with waste, losses and alternatives matches a walk from each row up
   expect needs_of(text, modules).sorted()
     == expected.map((name, pieces) => "{pieces} {name}").sorted()
 }
+
+// What someone might type in a column that the program ignores.
+table Remark | text: Str {
+  nothing    | ""
+  ditto      | "\""
+  quoted     | "\"10K, 1%\""
+  two_lines  | "\"10K\nfit by hand\""
+}
+
+// The header is one of the rows that have a remark.
+test "whatever quotes a list's remarks have, it's refused or every row is read" {
+  before = each(0, 2, 6)
+  line_end = each("\n", "\r\n", "\n\n")
+  rows: List<Str> = [header.trim(), ",R,1,,,", ",S,1,,,", ",T,1,,,"]
+  var text = "", has_ditto = false
+  for row in rows {
+    remark = each(Remark.all)
+    if remark is :ditto { has_ditto = true }
+    var cells = row.split(',').list()
+    cells.insert(before, remark.text)
+    text.add(cells.join(",") + line_end)
+  }
+
+  found: List<Text> = read(text).purchasable() catch _ { [] }
+  expect found.join(" ") == if has_ditto { "" } else { "R S T" }
+}
+
+test "rows that a stray quote joins are named as such, even if that leaves too few cells" {
+  text = header.replace("\n", ",maker,note\n") + "\n,R,1,,,,\",a\n,S,1,,,,b,\"\n"
+  expect (read(text).purchasable().join(" ") catch e { "{e}" }).starts_with("line 3: this row runs")
+}
