@@ -9,6 +9,8 @@
   rows `one_offer` would give the search other needs.
 - **Should a run that needs nothing bought fail if neither distributor answers?** They're "asked as
   today", so it still exits with 3 and gives no quote.
+- **Does a comma inside a quoted heading count as one of the header's?** I count only those between its
+  columns. Otherwise a heading such as `"value, size"` would let two ditto marks hide a row.
 
 ## Rules that must always hold
 1. I never run out on the line: what I buy and what I take from the shelf cover every use of a part,
@@ -17,7 +19,8 @@
    stock, even when several lines of my list want the same stock.
 3. I never pay more at an offer than I would by buying a larger quantity of it.
 4. I'm only told to buy or take a part that's on my list, or approved for the line that it's for.
-5. No quote is called firm if any share rests on an expired offer, or if a part is missing from it.
+5. No quote is called firm if any share rests on an expired offer, or if a part or a row of my list is
+   missing from it.
 6. The cost per module never understates what I'll pay, and no part comes after the delivery date.
 7. Neither distributor is asked faster, or for more parts at once, than it allows.
 8. A passing fault at a distributor, or one bad entry in its reply, never costs me its good offers.

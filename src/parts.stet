@@ -77,6 +77,7 @@ pub fn Need.approves(self, part: Str) -> Bool { part == @part or @alternatives.h
 
 pub type Problem =
   | empty
+  | joined_rows(line: Int)
   | unnamed_part(line: Int)
   | unused_assembly(Text)
   | cycle(List<Text>)
@@ -89,6 +90,8 @@ pub Problem is Shown {
   fn text(self) -> Text {
     match self {
       :empty => "no row has an empty assembly, so the module has no parts"
+      :joined_rows(line) =>
+        "line {line}: this row runs over lines that look like rows, so look for a stray quote"
       :unnamed_part(line) => "line {line}: the part has no name"
       :unused_assembly(name) => "the assembly {name} doesn't go into the module"
       :cycle(names) => "an assembly contains itself, by way of {names.join(", ")}"
@@ -153,11 +156,30 @@ fn read_row(reader: csv.Reader) -> Row {
   }
 }
 
+// Two stray quotes, such as ditto marks, make one cell of all that's between them.
+fn looks_like_several_rows(cells: [Text], columns: Size) -> Bool {
+  cells.join(",").lines().count(line => line.count(",") >= columns - 1) >= 2
+}
+
+// This reads the header as a row, and allows any number of cells, since a stray quote can spoil
+// both.
+fn refuse_joined_rows(text: Str) {
+  if not text.has('"') { return }
+  var reader = csv.reader(text, ','), columns: Size = 0
+
+  // Text that isn't CSV is reported when the rows are read, so that the first mistake comes first.
+  while (reader.next() catch _ { false }) {
+    if columns == 0 { columns = reader.row.size }
+    if looks_like_several_rows(reader.row, columns) { fail Problem.joined_rows(reader.line) }
+  }
+}
+
 fn read_lines(text: Str) -> List<Line> {
   claim if succeeds {
     every line in result { line.part != the_module }
   }
 
+  refuse_joined_rows(text)
   var reader = csv.named_reader(text, ','), lines = List<Line>()
   while reader.next() {
     if reader.row.all(cell => cell.is_blank()) { continue }
