@@ -1404,6 +1404,14 @@ test "a listing that has expired or is too slow doesn't hide a good one with its
   expect warnings_of(run).has("--max-days ruled out 1 offer") == (options != "")
 }
 
+test "a SKU that's listed again with a trailing space has just one stock" {
+  first = stocked("A", "R", 1, 6)
+  Peers.items = [first, Item { ..first, sku: "A-R " }]
+  run = quote_ten(",R,1,,,")
+  expect results(run)[1..] == ["Short: need 10 of R, and 6 can be had"] and run.exit_code == 1
+  expect warnings_of(run) == ["A's offer for R was left out: it repeats the SKU A-R"]
+}
+
 data Repeat { is_live: Bool, is_in_time: Bool }
 
 test "of a SKU's listings that are in time, the first live one is used, or else the first" (
