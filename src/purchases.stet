@@ -1,4 +1,5 @@
 // One line of a purchase list. Only this module can make one, so its claims hold for them all.
+import unicode
 import ./money { Count, Fen, PositiveCount }
 import ./offers { Offer, Order }
 import ./parts { Need }
@@ -7,8 +8,9 @@ import ./parts { Need }
 pub data Listing { seller: Text, part: Text, offer: Offer }
 
 // Each SKU at a seller has its own stock, so two listings that agree on both would count it twice.
+// The spaces around a SKU are no part of it.
 pub spec fn Listing.shares_stock_with(self, other: Listing) -> Bool {
-  @seller == other.seller and @offer.sku == other.offer.sku
+  @seller == other.seller and unicode.trim(@offer.sku) == unicode.trim(other.offer.sku)
 }
 
 pub spec fn have_separate_stock(listings: [Listing]) -> Bool {
