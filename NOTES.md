@@ -52,7 +52,7 @@
   loss of the line's own rows again, and not that of its assemblies.
 - A line is never split if any of its rows has `yes` under `one_offer`. Any value but `yes`, `no` or
   nothing is refused, and so is `yes` for an assembly.
-- Part numbers are compared exactly, apart from the spaces around them.
+- Part numbers and SKUs are compared exactly, apart from the spaces around them.
 - An assembly's waste uses up its parts too. An assembly that contains itself, that nothing uses, or
   that has or is an alternative is refused.
 - Rows with the same part and alternatives are one line. Lines that use the same offer make

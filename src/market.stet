@@ -1,5 +1,6 @@
 // Collects what the distributors offer for a list of parts, and keeps it fresh.
 import tasks
+import unicode
 import ./distributors { Answer, Distributor, max_call_time }
 import ./offers { Days, Offer }
 import ./purchases { Listing, have_separate_stock }
@@ -168,7 +169,9 @@ fn Source.listings(self, max_days: Days?, now: Moment) -> (List<Listing>, List<T
   seller = @distributor.name
   var by_sku = Map<Text, Listing>(), warnings = List<Text>()
   for part, answer in @answers {
-    invariant every sku, listing in by_sku { listing.offer.sku == sku and @has_offered(listing) }
+    invariant every sku, listing in by_sku {
+      unicode.trim(listing.offer.sku) == sku and @has_offered(listing)
+    }
 
     for flaw in answer.flaws {
       warnings.push("{seller}'s offer for {part} was left out: {flaw}")
@@ -176,14 +179,15 @@ fn Source.listings(self, max_days: Days?, now: Moment) -> (List<Listing>, List<T
 
     for offer in answer.offers {
       // If a SKU were listed twice, its stock could be spent twice.
-      if by_sku.get(offer.sku) is some(earlier) {
+      sku: Text = unicode.trim(offer.sku)
+      if by_sku.get(sku) is some(earlier) {
         is_better = rank(offer, max_days, now) < rank(earlier.offer, max_days, now)
         loser = if is_better { earlier.part } else { part }
-        warnings.push("{seller}'s offer for {loser} was left out: it repeats the SKU {offer.sku}")
+        warnings.push("{seller}'s offer for {loser} was left out: it repeats the SKU {sku}")
         if not is_better { continue }
       }
 
-      by_sku[offer.sku] = Listing { seller, part, offer }
+      by_sku[sku] = Listing { seller, part, offer }
     }
   }
 
