@@ -799,6 +799,53 @@ test "if both distributors fail there's no quote, even with nothing to buy" {
   })
 }
 
+// ## Pieces on the shelf that several lines may use
+
+fn taken_from_shelf(run: CommandResult) -> List<Text> {
+  run.stdout.lines().filter_map(line => line.strip_prefix("From shelf: ").map(rest => "{rest}"))
+}
+
+// Quotes 100 modules, and checks that the search finished with this total and these picks.
+fn expect_sharing(list_rows: Str, shelf: Str, total: Str, picks: Str) {
+  run = quote_rows(list_rows, "100 {shelf}")
+  expect_firm(run, total)
+  expect taken_from_shelf(run).join(", ") == picks and not run.stdout.contains("better list")
+}
+
+const p_and_q = ",P,1,,,X,\n,Q,1,,,X,"
+
+test "sharing case C: one more piece on the shelf doesn't leave a line short" {
+  Peers.items = [sold("A", "P", 1), stocked("A", "X", 1, 120)]
+  (count, total) = each((99, "¥201.00"), (100, "¥200.00"))
+  expect_firm(quote_rows(",P,1,,,X,\n,X,2,,,,", "100 --have X={count}"), total)
+}
+
+test "sharing case D: the pieces go to the line that's dearer or can't be bought" {
+  Peers.items = [sold("A", "P", 1)]
+  if each(true, false) { Peers.items.push(sold("A", "Q", 20)) }
+  list_rows = each(p_and_q, ",Q,1,,,X,\n,P,1,,,X,")
+  expect_sharing(list_rows, "--have X=100", "¥100.00", "100 of X for Q")
+}
+
+test "sharing case D: the usual sharing wins a tie" {
+  Peers.items = [sold("A", "P", 1), sold("A", "Q", 1)]
+  expect_sharing(p_and_q, "--have X=100", "¥100.00", "100 of X for P")
+}
+
+test "sharing case E: the pieces are divided between two lines" {
+  Peers.items = [stocked("A", "P", 1, 60), stocked("A", "Q", 1, 60)]
+  expect_sharing(p_and_q, "--have X=80", "¥120.00", "40 of X for P, 40 of X for Q")
+}
+
+test "sharing case F: a line leaves its first choice to another" {
+  Peers.items = ["R", "P", "Q"].map(part => sold("A", part, 1))
+  (list_rows, shelf, picks) = each(
+    (",R,1,,,X,\n,R,1,,,,", "--have R=100 --have X=100", "100 of X for R, 100 of R"),
+    (",P,1,,,X|Y,\n,Q,1,,,X,", "--have X=100 --have Y=100", "100 of Y for P, 100 of X for Q"),
+  )
+  expect_sharing(list_rows, shelf, "¥0.00", picks)
+}
+
 // ## Batch sizes and rate limits
 
 // Makes a list of parts that nobody sells, and returns their names.
