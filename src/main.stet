@@ -9,11 +9,11 @@ import ./distributors
 import ./market { Market }
 import ./money { PositiveCount, max_count }
 import ./offers { Days }
-import ./parts
+import ./parts { Need }
 import ./plans { MinSaving, default_min_saving, max_min_saving }
 import ./quotes { Quote }
 import ./report
-import ./shelves { Allocation }
+import ./shelves { Shelf }
 
 // Every call goes through the function that keeps to a distributor's batch size and rate.
 claim never uses network except [distributors.Distributor.ask]
@@ -44,20 +44,19 @@ type Quantities = List<PositiveCount> where it.size > 0
 // The ways that a run can fail. Each one holds the message for the user.
 type Failure = bad_input(Text) | no_answers(Text) | write_failed(Text)
 
-data ProductionRun { modules: PositiveCount, allocation: Allocation }
+data ProductionRun { modules: PositiveCount, needs: List<Need> }
 
-// Returns the parts to ask about, and what each quantity needs.
-fn read_runs(options: Options) -> (List<Text>, List<ProductionRun>) {
+// Returns the parts to ask about, what each quantity needs, and the shelf.
+fn read_runs(options: Options) -> (List<Text>, List<ProductionRun>, Shelf) {
   claim if succeeds {
     result.1.map(run => run.modules) == options.quantities and any parts.read(_) returned list {
-      every run in result.1 { list.adds_up_to(run.allocation.needs, run.modules) }
+      every run in result.1 { list.adds_up_to(run.needs, run.modules) }
     }
   }
 
-  // **Each quantity starts with the whole shelf.**
   claim if succeeds {
     any shelves.read(entries, _) returned shelf {
-      entries == options.have and every run in result.1 { identical(run.allocation.shelf, shelf) }
+      entries == options.have and identical(result.2, shelf)
     }
   }
 
@@ -68,12 +67,12 @@ fn read_runs(options: Options) -> (List<Text>, List<ProductionRun>) {
     var runs = List<ProductionRun>()
     for done, modules in options.quantities {
       invariant runs.map(run => run.modules) == options.quantities[..done]
-      invariant every run in runs { list.adds_up_to(run.allocation.needs, run.modules) }
+      invariant every run in runs { list.adds_up_to(run.needs, run.modules) }
 
-      runs.push(ProductionRun { modules, allocation: shelves.allocate(shelf, list.needs(modules)) })
+      runs.push(ProductionRun { modules, needs: list.needs(modules) })
     }
 
-    (list.purchasable(), runs)
+    (list.purchasable(), runs, shelf)
   } catch e {
     if e is shelves.Problem(problem) { fail Failure.bad_input("{problem}") }
     fail Failure.bad_input("{options.parts_list}: {e}")
@@ -97,13 +96,15 @@ fn read_clock() -> Moment {
 // Returns the quotes, and the time at which the work on them ended.
 fn work_out_quotes(
   runs: [ProductionRun],
+  shelf: Shelf,
   min_saving: MinSaving,
   edit market: Market,
 ) -> (List<Quote>, Moment) {
   claim result.0.size == runs.size and every at, quote in result.0 {
     quote.modules == runs[at].modules
-      and quote.picks == runs[at].allocation.picks
-      and quote.plan.needs == runs[at].allocation.rest
+      and quote.allocation.needs == runs[at].needs
+      and identical(quote.allocation.shelf, shelf)
+      and quote.plan.needs == quote.allocation.rest
   }
 
   // **Each purchase is on the terms that its seller last gave for that part.**
@@ -121,10 +122,10 @@ fn work_out_quotes(
     market.refresh(read_clock())
     if refreshes >= max_refreshes { market.catch_up(read_clock()) }
     listings = market.listings(read_clock())
-    quoted = runs.map(run => Quote {
-      modules: run.modules,
-      picks: run.allocation.picks,
-      plan: plans.best(run.allocation.rest, listings, read_clock(), min_saving: min_saving),
+    quoted = runs.map(run => {
+      (allocation, plan) =
+        plans.best_with_shelf(shelf, run.needs, listings, read_clock(), min_saving: min_saving)
+      Quote { modules: run.modules, allocation, plan }
     })
 
     // The clock is read last, since an offer may have expired during the calls or the planning.
@@ -138,14 +139,14 @@ fn work_out_quotes(
 // Returns true if every quote is firm.
 fn run(options: Options) -> Bool {
   // **There's a quote for each quantity, and its picks and its plan are for all that the parts list
-  // needs.**
+  // needs. Each starts with the whole shelf.**
   claim before report.write(quoted, _, _) {
     quoted.map(quote => quote.modules) == options.quantities and any parts.read(_) returned list {
       any read_runs(_) returned found {
-        found.1.size == quoted.size and every at, run in found.1 {
-          list.adds_up_to(run.allocation.needs, quoted[at].modules)
-            and quoted[at].picks == run.allocation.picks
-            and quoted[at].plan.needs == run.allocation.rest
+        every quote in quoted {
+          list.adds_up_to(quote.allocation.needs, quote.modules)
+            and identical(quote.allocation.shelf, found.2)
+            and quote.plan.needs == quote.allocation.rest
         }
       }
     }
@@ -162,10 +163,10 @@ fn run(options: Options) -> Bool {
     }
   }
 
-  (names, runs) = read_runs(options)
+  (names, runs, shelf) = read_runs(options)
   sellers = distributors.configured() catch e { fail Failure.bad_input("{e}") }
   var market = Market(sellers, names, options.max_days)
-  (quoted, now) = work_out_quotes(runs, options.min_saving, edit market)
+  (quoted, now) = work_out_quotes(runs, shelf, options.min_saving, edit market)
   warnings = market.warnings(now)
   if not market.has_answers() { fail Failure.no_answers(warnings.join("; ")) }
 

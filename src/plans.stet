@@ -4,7 +4,7 @@
 // the other needs, or both may fit on one reel. Such needs form a group, and a branch-and-bound
 // search settles them together. That search keeps each line whole, and a line is then split only
 // where that gives a better list.
-part mixes, moves, splits
+part mixes, moves, sharings, splits
 
 import graph
 import sorted { SortedMap }
@@ -14,6 +14,7 @@ import ./money { Count, Fen, PositiveCount }
 import ./offers { Days, Offer }
 import ./parts { Need }
 import ./purchases { Listing, Purchase, Share, have_separate_stock }
+import ./shelves { Allocation, Shelf }
 import ./spans { Span }
 
 // A line that nothing is bought for. `line` is its need's position in the list.

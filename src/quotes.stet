@@ -2,10 +2,14 @@
 import ./money { Fen, PositiveCount }
 import ./plans { Plan }
 import ./purchases { Purchase }
-import ./shelves { Pick }
+import ./shelves { Allocation }
 
 // `plan` buys what's still needed after the picks from the shelf.
-pub data Quote { modules: PositiveCount, picks: List<Pick> = [], plan: Plan }
+pub data Quote {
+  modules: PositiveCount,
+  allocation: Allocation = shelves.allocate(Map(), []),
+  plan: Plan,
+}
 
 // `indicative` means that every part has a price, but some of those prices have expired. A firm
 // quote has no end if there's nothing to buy.

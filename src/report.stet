@@ -126,7 +126,7 @@ fn shortage_line(short: Shortage) -> Text {
 fn purchase_list(quote: Quote, now: Moment) -> Text {
   var text = "Purchases for {quote.modules.with_commas()} {if quote.modules == 1 { "module" } else { "modules" }}\n"
   if not quote.plan.purchases.is_empty() { text.add(purchase_table(quote.plan.purchases, now)) }
-  for pick in quote.picks { text.add(shelf_line(pick)) }
+  for pick in quote.allocation.picks { text.add(shelf_line(pick)) }
   for short in quote.plan.shortages { text.add(shortage_line(short)) }
   if not quote.plan.is_best {
     cause = if quote.plan.is_tangled {
