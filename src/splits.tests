@@ -1,58 +1,7 @@
-import random
-import ./money { Price }
-import ./offers { PriceBreak }
+import ./cases { Case, Grid, Rank, draw_case, model_fen }
 import ./samples { listed, loose, need, now }
 
 // ## A model that tries every way to share out every line
-
-// The lines that are short, those with an expired share, the fen, the extra offers, the days, and
-// the lines with an alternative.
-type Rank = (Int, Int, Int, Int, Int, Int)
-
-data Case { needs: List<Need>, listings: List<Listing>, min_saving: MinSaving }
-
-// The pieces that each line takes from each listing.
-type Grid = List<List<Int>>
-
-// Returns the fen for the cheapest order that has this many pieces, by trying every quantity.
-fn model_fen(offer: Offer, pieces: Int) -> Int? {
-  if pieces == 0 { return 0 }
-  var costs = List<Int>()
-  for quantity in max(pieces, offer.minimum)..=offer.stock {
-    price = offer.prices.last_where(price => price.quantity <= quantity) else continue
-    if quantity % offer.multiple == 0 {
-      costs.push((quantity * price.unit_price.units).ceil_div(10_000))
-    }
-  }
-
-  costs.min()
-}
-
-// Returns none if the ticket's rules don't allow this list.
-fn Case.rank(self, grid: Grid) -> Rank? {
-  var short = 0, expired = 0, fen = 0, extra = 0, days = 0, replaced = 0
-  for line, wanted in @needs {
-    used = List.filled_by(@listings.size, at => at).filter(at => grid[line][at] > 0)
-    if used.is_empty() {
-      short += 1
-      continue
-    }
-
-    if grid[line].sum() != wanted.pieces + (used.size - 1) * wanted.setup_loss { return none }
-    if wanted.one_offer and used.size > 1 { return none }
-    if not used.all(at => wanted.approves(@listings[at].part)) { return none }
-    if used.any(at => @listings[at].offer.expires_at <= now) { expired += 1 }
-    if used.any(at => @listings[at].part != wanted.part) { replaced += 1 }
-    extra += used.size - 1
-    for at in used { days = max(days, @listings[at].offer.lead_days) }
-  }
-
-  for at, listing in @listings {
-    fen += try model_fen(listing.offer, grid.sum(row => row[at]))
-  }
-
-  (short, expired, fen + 100 * @min_saving * extra, extra, days, replaced)
-}
 
 // Returns each way to meet a line from offers that have the stock, and one way to leave it short.
 fn Case.rows(self, wanted: Need) -> Grid {
@@ -80,64 +29,6 @@ fn Case.best_rank(self) -> Rank {
 
 fn Case.plan(self, steps: Size = steps_per_group) -> Plan {
   best(@needs, @listings, now, steps, @min_saving)
-}
-
-fn Case.grid(self, plan: Plan) -> Grid {
-  var grid: Grid = List.filled(@needs.size, List.filled(@listings.size, 0))
-  for purchase in plan.purchases {
-    at = @listings.find(purchase.listing) else panic("a purchase is of a listing")
-    for share in purchase.shares {
-      expect grid[share.line][at] == 0
-      grid[share.line][at] = share.pieces
-    }
-  }
-
-  grid
-}
-
-fn Case.rank_of(self, plan: Plan) -> Rank { @rank(@grid(plan)) else panic("the rules allow it") }
-
-// `size` is about the most pieces that a line needs.
-fn draw_case(seed: u32, lines: Size, offers: Size, size: Int) -> Case {
-  var rng = random.new(seed)
-  names = ["R", "S", "T"]
-  needs = List.filled_by(lines, _ => {
-    setup_loss = if rng.below(2) == 0 { 0 } else { rng.below(1 + size / 3) }
-    pieces = setup_loss + 1 + rng.below(size - setup_loss)
-    approved = "{names[rng.below(3)]}|{names[rng.below(3)]}"
-    Need { ..need(pieces, approved), setup_loss, one_offer: rng.below(6) == 0 }
-  })
-
-  lead_times = 1 + rng.below(2)
-  listings = List.filled_by(offers, at => {
-    var prices = List<PriceBreak>(), quantity = 1
-    for _ in 0..=rng.below(3) {
-      prices.push(PriceBreak { quantity, unit_price: Price.units((1 + rng.below(6)) * 1_000_000) })
-      quantity += 1 + rng.below(size / 2)
-    }
-
-    offer = Offer {
-      ..loose(1),
-      minimum: if rng.below(2) == 0 { 1 } else { 1 + rng.below(size / 2) },
-      multiple: if rng.below(2) == 0 { 1 } else { 1 + rng.below(size / 2) },
-      stock: 1 + rng.below(size + size / 2),
-      prices,
-      lead_days: 1 + rng.below(lead_times),
-      expires_at: if rng.below(6) == 0 { now } else { now + 1h },
-    }
-
-    listed(names[rng.below(3)], offer, "{at}")
-  })
-
-  Case { needs, listings, min_saving: [0, 0, 1, 4][rng.below(4)] }
-}
-
-// Each group's arrival is judged by itself. So where there are several lines and lead times, an
-// alternative that comes sooner may win though another line limits the delivery.
-fn Case.judged(self, rank: Rank) -> Rank {
-  lead_times = Set.of(@listings.map(listing => listing.offer.lead_days))
-  if @needs.size == 1 or lead_times.size == 1 { return rank }
-  (rank.0, rank.1, rank.2, rank.3, rank.4, 0)
 }
 
 // Returns true if the best list has a split.
