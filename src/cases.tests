@@ -6,6 +6,7 @@ import ./parts { Need }
 import ./plans { MinSaving, Plan }
 import ./purchases { Listing }
 import ./samples { listed, loose, need, now }
+import ./shelves { Allocation, Shelf }
 
 // The lines that are short, those with an expired share, the fen, the extra offers, the days, and
 // the lines with an alternative.
@@ -69,7 +70,9 @@ pub fn Case.grid(self, plan: Plan) -> Grid {
   grid
 }
 
-pub fn Case.rank_of(self, plan: Plan) -> Rank { @rank(@grid(plan)) else panic("the rules allow it") }
+pub fn Case.rank_of(self, plan: Plan) -> Rank {
+  @rank(@grid(plan)) else panic("the rules allow it")
+}
 
 // `size` is about the most pieces that a line needs.
 pub fn draw_case(seed: u32, lines: Size, offers: Size, size: Int) -> Case {
@@ -112,4 +115,27 @@ pub fn Case.judged(self, rank: Rank) -> Rank {
   lead_times = Set.of(@listings.map(listing => listing.offer.lead_days))
   if @needs.size == 1 or lead_times.size == 1 { return rank }
   (rank.0, rank.1, rank.2, rank.3, rank.4, 0)
+}
+
+// ## The shelf's rules
+
+pub fn approved_parts(wanted: Need) -> List<Text> { [wanted.part] + wanted.alternatives }
+
+pub fn may_use(wanted: Need, left: Int) -> Bool {
+  left >= if wanted.one_offer { wanted.pieces } else { 1 }
+}
+
+// Checks that each line's picks are in its own order, and that it passes over no usable pieces.
+pub fn expect_first_choices(shelf: Shelf, needs: [Need], allocation: Allocation) {
+  var left = copy shelf
+  for pick in allocation.picks { left[pick.part] -= pick.pieces }
+  for line, wanted in needs {
+    taken = allocation.picks.filter(pick => pick.line == line).map(pick => pick.part)
+    expect taken == approved_parts(wanted).filter(part => taken.has(part))
+    last = taken.last() else continue
+    for part in approved_parts(wanted) {
+      if part == last { break }
+      expect not may_use(wanted, left[part])
+    }
+  }
 }

@@ -75,6 +75,9 @@ pub data Need {
 
 pub fn Need.approves(self, part: Str) -> Bool { part == @part or @alternatives.has(part) }
 
+// Returns its own part, and then its alternatives.
+pub fn Need.approved_parts(self) -> List<Text> { [@part] + @alternatives }
+
 pub type Problem =
   | empty
   | joined_rows(line: Int)

@@ -261,7 +261,7 @@ fn positions_by_part(listings: [Listing]) -> Map<Text, List<Size>> {
 // The need's own part comes first, so that an alternative doesn't win a tie.
 fn approved_listings(need: Need, by_part: Map<Text, List<Size>>) -> List<Size> {
   var approved = List<Size>()
-  for part in Set.of([need.part] + need.alternatives) {
+  for part in Set.of(need.approved_parts()) {
     if by_part.get(part) is some(found) { approved.extend(found) }
   }
 

@@ -115,7 +115,7 @@ fn shelf_line(pick: Pick) -> Text {
 }
 
 fn shortage_line(short: Shortage) -> Text {
-  names = ([short.need.part] + short.need.alternatives).join(" or ")
+  names = short.need.approved_parts().join(" or ")
   available = short.available.text().with_commas()
   cause = if short.is_crowded_out { ", as other lines take the stock" } else { "" }
   safe_line(

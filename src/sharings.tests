@@ -1,5 +1,5 @@
 import random
-import ./cases { Case, Rank, draw_case }
+import ./cases { Case, Rank, approved_parts, draw_case, expect_first_choices, may_use }
 import ./money { Price }
 import ./samples { now }
 
@@ -7,8 +7,6 @@ import ./samples { now }
 
 // What the lines so far have left on the shelf, and what they still need.
 data Remainder { shelf: Shelf, rest: List<Need> = [] }
-
-fn approved_parts(wanted: Need) -> List<Text> { [wanted.part] + wanted.alternatives }
 
 fn Remainder.after(self, wanted: Need) -> List<Remainder> {
   var ways: List<(Shelf, Int)> = [(@shelf, wanted.pieces)]
@@ -47,10 +45,6 @@ fn possible_rests(shelf: Shelf, needs: [Need]) -> List<List<Need>> {
   }
 
   rests
-}
-
-fn may_use(wanted: Need, left: Int) -> Bool {
-  left >= if wanted.one_offer { wanted.pieces } else { 1 }
 }
 
 // In a third of these, the prices are fractions of a fen.
@@ -118,21 +112,6 @@ test "wherever the search stops, the usual sharing stands unless the list is bet
     expect if allocation.picks == usual.picks { found == before } else { found < before }
     if plan.is_best {
       expect found <= case.buying(case.shared(shelf).0.rest).planned_rank()
-    }
-  }
-}
-
-// Checks that each line's picks are in its own order, and that it passes over no usable pieces.
-fn expect_first_choices(shelf: Shelf, needs: [Need], allocation: Allocation) {
-  var left = copy shelf
-  for pick in allocation.picks { left[pick.part] -= pick.pieces }
-  for line, wanted in needs {
-    taken = allocation.picks.filter(pick => pick.line == line).map(pick => pick.part)
-    expect taken == approved_parts(wanted).filter(part => taken.has(part))
-    last = taken.last() else continue
-    for part in approved_parts(wanted) {
-      if part == last { break }
-      expect not may_use(wanted, left[part])
     }
   }
 }

@@ -1,7 +1,8 @@
-// Takes the pieces that are already on the shelf off a run's needs, before anything is priced.
+// Takes the pieces that are already on the shelf off a run's needs.
 import unicode
 import ./money { Count, PositiveCount, max_count }
 import ./parts { Need, PartsList }
+import ./trades
 
 // The usable pieces of each part number.
 pub type Shelf = Map<Text, Count>
@@ -143,14 +144,14 @@ spec fn Picker.follows(self, earlier: Picker) -> Bool {
 
 fn Picker.covers(self, line: Size, part: Str) -> Bool { (@left.get(part) else 0) >= @wanted[line] }
 
-// Gives the line as much of this part as it may use.
-fn Picker.pick(edit self, line: Size, part: Str) {
+// Gives the line as much of this part as it may use, up to `most`.
+fn Picker.pick(edit self, line: Size, part: Str, most: Count = max_count) {
   require line < @needs.size
   proved require @needs[line].approves(part)
-  claim @follows(old self) and @is_done_with(line, part)
+  claim @follows(old self) and (most < max_count or @is_done_with(line, part))
 
   need = @needs[line]
-  pieces = min(@left.get(part) else 0, @wanted[line])
+  pieces = min(@left.get(part) else 0, min(@wanted[line], most))
   if pieces == 0 or (need.one_offer and pieces < need.pieces) { return }
   @left[part] -= pieces
   @wanted[line] -= pieces
@@ -202,10 +203,16 @@ fn smallest_first(needs: [Need]) -> List<Int> {
   List.filled_by(needs.size, line => line).sorted_by(line => needs[line].pieces)
 }
 
+// Makes the reserved picks, and shares out the rest in the usual way, which ignores the offers.
+//
 // Lines that one part number covers go first, smallest first. So every line that the shelf would
 // cover if all were marked `one_offer` is still covered: where a line takes only some of its need
 // from a part, too little of that part was left to cover any later line.
-pub fn allocate(shelf: Shelf, needs: [Need]) -> Allocation {
+pub fn allocate(shelf: Shelf, needs: [Need], reserved: [Pick] = []) -> Allocation {
+  require every pick in reserved {
+    pick.line < needs.size and needs[pick.line].approves(pick.part)
+  }
+
   claim result.needs == needs and identical(result.shelf, shelf)
 
   // **With no shelf, the needs are bought just as they are.**
@@ -215,6 +222,7 @@ pub fn allocate(shelf: Shelf, needs: [Need]) -> Allocation {
   var picker = Picker { needs, shelf: proof_only(shelf), left: shelf, wanted }
   if shelf.is_empty() { return picker.finish() }
 
+  for pick in reserved { picker.pick(pick.line, pick.part, pick.pieces) }
   lines = smallest_first(needs)
   for line in lines {
     if picker.covers(line, needs[line].part) { picker.pick(line, needs[line].part) }
@@ -232,4 +240,18 @@ pub fn allocate(shelf: Shelf, needs: [Need]) -> Allocation {
   }
 
   picker.finish()
+}
+
+// Gives each line at least as many pieces as these picks do. No line passes over its own part, or
+// an earlier alternative, while pieces of it that the line may use stay on the shelf.
+pub fn allocate_at_least(shelf: Shelf, needs: [Need], picks: [Pick]) -> Allocation {
+  claim result.needs == needs and identical(result.shelf, shelf)
+
+  // A trade may free pieces that another line would take, or trade for.
+  var allocation = allocate(shelf, needs, picks)
+  loop {
+    traded = allocate(shelf, needs, trades.trade(shelf, needs, allocation.picks))
+    if traded.picks == allocation.picks { return traded }
+    allocation = traded
+  }
 }

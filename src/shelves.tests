@@ -1,11 +1,16 @@
 import random
+import ./cases { expect_first_choices }
 import ./offers { Offer }
 import ./plans
 import ./samples { listed, loose, need, now }
 
 // Returns each pick's line, pieces and part.
+fn described(allocation: Allocation) -> List<Text> {
+  allocation.picks.map(pick => "{pick.line}: {pick.pieces} {pick.part}")
+}
+
 fn picked(shelf: [(Text, Count)], needs: [Need]) -> List<Text> {
-  allocate(Map.of_pairs(shelf), needs).picks.map(pick => "{pick.line}: {pick.pieces} {pick.part}")
+  described(allocate(Map.of_pairs(shelf), needs))
 }
 
 fn unmixed(wanted: Need) -> Need { Need { ..wanted, one_offer: true } }
@@ -33,6 +38,30 @@ test "a part's own line comes first, unless the part could only cover another" {
 test "the smaller need comes first, and then the earlier line" {
   expect picked([("X", 15)], [need(12, "P|X"), need(10, "Q|X")]) == ["0: 5 X", "1: 10 X"]
   expect picked([("X", 15)], [need(10, "P|X"), need(10, "Q|X")]) == ["0: 10 X", "1: 5 X"]
+}
+
+fn traded(
+  shelf: [(Text, Count)],
+  needs: [Need],
+  given: [(Size, PositiveCount, Text)],
+) -> List<Text> {
+  picks =
+    given.map(((line, pieces, part)) => Pick { line, own_part: needs[line].part, part, pieces })
+  described(allocate_at_least(Map.of_pairs(shelf), needs, picks))
+}
+
+test "two lines swap their alternatives for their own parts, however many pieces that is" {
+  many = 500_000_000_000
+  needs = [need(many, "R|X"), need(many, "X|R")]
+  expect traded([("R", many + each(0, 1)), ("X", many)], needs, [(0, many, "X"), (1, many, "R")])
+    == ["0: {many} R", "1: {many} X"]
+}
+
+test "the pieces that a trade frees go to a line that can use them" {
+  needs = [unmixed(need(5, "P|X|Y")), need(5, "Q|X"), need(9, "Y")]
+  shelf: List<(Text, Count)> = [("Q", 5), ("X", 5), ("Y", 7)]
+  expect traded(shelf, needs, [(0, 5, "Y"), (1, 5, "X"), (2, 1, "Y")])
+    == ["0: 5 X", "1: 5 Q", "2: 7 Y"]
 }
 
 // ## Drawn lists, whose lines compete for a few parts
@@ -81,6 +110,32 @@ test "every piece is accounted for, and no line passes over pieces that it may u
   }
 
   expect allocation.rest == rest
+}
+
+test "whatever the lines are given, each keeps as many pieces, and takes its parts in order" (
+  seed: u32,
+) {
+  var rng = random.new(seed)
+  needs = draw_needs(edit rng)
+  shelf: Shelf = Map.of(names, name => (name, Count(rng.below(12))))
+  var left = copy shelf, given = List<Pick>()
+  for line, wanted in needs {
+    var missing = Int(wanted.pieces)
+    for part in reverse wanted.approved_parts() {
+      pieces = if wanted.one_offer { missing } else { rng.below(missing + 1) }
+      if not 0 < pieces <= left[part] { continue }
+      given.push(Pick { line, own_part: wanted.part, part, pieces })
+      left[part] -= pieces
+      missing -= pieces
+    }
+  }
+
+  allocation = allocate_at_least(shelf, needs, given)
+  expect_first_choices(shelf, needs, allocation)
+  var gains = List.filled(needs.size, 0)
+  for pick in given { gains[pick.line] -= pick.pieces }
+  for pick in allocation.picks { gains[pick.line] += pick.pieces }
+  expect gains.all(gain => gain >= 0)
 }
 
 test "a list is never worse than with every line marked one_offer" (seed: u32) {
