@@ -5,6 +5,8 @@
 // bound is the cheapest flow of pieces at the spans' bounds. Wherever that flow is too hopeful, the
 // branch is divided. So the work depends on how close the prices are, and not on the number of
 // pieces.
+//
+// A part on the shelf is a supply too. It's free, and doesn't count as an offer.
 part of plans
 
 // Whether a line has a share of an offer.
@@ -43,8 +45,14 @@ fn Draft.mixer(edit self, lines: [Size], steps: Int) -> (Mixer, List<Span>) {
   var wanted = Map<Size, Count>(), links = List<Link>()
   for at, line in lines {
     for listing in @group[line].sources {
+      stock = if @is_shelf(listing) {
+        @shelf[listing - @listings.size]
+      } else {
+        @listings[listing].offer.stock
+      }
+
       edit useful = wanted.get_or_insert(listing, @load(listing).pieces)
-      useful = min(useful + @group[line].pieces, @listings[listing].offer.stock)
+      useful = min(useful + @group[line].pieces, stock)
       links.push(Link {
         line: at,
         supply: wanted.position(listing) else panic("it was just added"),
@@ -54,10 +62,15 @@ fn Draft.mixer(edit self, lines: [Size], steps: Int) -> (Mixer, List<Span>) {
 
   var supplies = List<Supply>(), spans = List<Span>()
   for listing, useful in wanted {
-    offer = @listings[listing].offer
     load = @load(listing)
     others.cost -= load.cost
     supplies.push(Supply { listing, taken: load.pieces })
+    if @is_shelf(listing) {
+      spans.push(Span.free(useful))
+      continue
+    }
+
+    offer = @listings[listing].offer
     spans.push(Span.of(offer, load.pieces, offer.stock, useful) else panic("the other lines fit"))
   }
 
@@ -74,15 +87,37 @@ fn Mixer.listing_at(self, draft: Draft, link: Size) -> read Listing {
   draft.listings[@supplies[@links[link].supply].listing]
 }
 
+fn Mixer.is_from_shelf(self, draft: Draft, link: Size) -> Bool {
+  draft.is_shelf(@supplies[@links[link].supply].listing)
+}
+
+// Returns the setup loss that's set aside on each used link of each line. The shelf may leave less
+// than that to buy, so with a shelf, none is set aside until a line has a second offer.
+fn Mixer.losses(self, draft: Draft, uses: [Use]) -> List<Count> {
+  var losses = @lines.map(line => draft.group[line].setup_loss)
+  if draft.shelf.is_empty() { return losses }
+  var offers = List.filled(@lines.size, 0)
+  for at, link in @links {
+    if uses[at] is :used { offers[link.line] += 1 }
+  }
+
+  for line, count in offers {
+    if count < 2 { losses[line] = 0 }
+  }
+
+  losses
+}
+
 // Finds the cheapest flow, and returns each supply's load, or none if the lines can't all be met.
 // A link that's used takes the setup loss and one piece, on top of what it carries.
 fn Mixer.send(edit self, draft: Draft, uses: [Use], spans: [Span]) -> List<Int>? {
   var loads = @supplies.map(supply => Int(supply.taken))
-  var wanted = @lines.map(line => draft.group[line].net_pieces())
+  losses = @losses(draft, uses)
+  var wanted = List.filled_by(@lines.size, at => draft.group[@lines[at]].pieces - losses[at])
   for line in @short { wanted[line] = 0 }
   for at, link in @links {
     if uses[at] is not :used { continue }
-    loads[link.supply] += @open_at(draft, at).setup_loss + 1
+    loads[link.supply] += losses[link.line] + 1
     wanted[link.line] -= 1
     if wanted[link.line] < 0 or loads[link.supply] > spans[link.supply].capacity { return none }
   }
@@ -101,7 +136,7 @@ fn Mixer.score(self, draft: Draft, uses: [Use], exact_cost: i128) -> Score {
   var score = Score { ..@others, short: @others.short + @short.size }
   var usages = List.filled(@lines.size, Usage {})
   for at, link in @links {
-    if uses[at] is not :used { continue }
+    if uses[at] is not :used or @is_from_shelf(draft, at) { continue }
     listing = @listing_at(draft, at)
     edit usage = usages[link.line]
     usage.offers += 1
@@ -110,8 +145,9 @@ fn Mixer.score(self, draft: Draft, uses: [Use], exact_cost: i128) -> Score {
     score.days = max(score.days, listing.offer.lead_days)
   }
 
-  // Lists of whole lines have been tried already, so only one with a split can be better.
-  extra_offers = max(1, usages.sum(usage => max(usage.offers - 1, 0)))
+  // Lists of whole lines have been tried already, so only a split or the shelf can do better.
+  fewest = if draft.shelf.is_empty() { 1 } else { 0 }
+  extra_offers = max(fewest, usages.sum(usage => max(usage.offers - 1, 0)))
   score.on_expired_offers += usages.count(usage => usage.is_expired)
   score.cost += money.to_fen(exact_cost) + draft.handling_cost(extra_offers)
   score.extra_offers += extra_offers
@@ -122,19 +158,30 @@ fn Mixer.score(self, draft: Draft, uses: [Use], exact_cost: i128) -> Score {
 // Offers the draft the list that the latest flow describes. Its setup losses may not fit.
 fn Mixer.propose(self, edit draft: Draft, uses: [Use]) {
   var changes = @lines.map(line => (line, List<Portion>()))
+  var losses = @losses(draft, uses)
   for at, link in @links {
     net = @flow.carried[at] + if uses[at] is :used { 1 } else { 0 }
     if net == 0 { continue }
     open = @open_at(draft, at)
     edit portions = changes[link.line].1
     if open.one_offer and not portions.is_empty() { return }
-    portions.push(Portion {
-      listing: @supplies[link.supply].listing,
-      pieces: net + open.setup_loss,
-    })
+
+    // Each offer after a line's first takes the whole setup loss.
+    loss = if @is_from_shelf(draft, at) {
+      0
+    } else {
+      replace(edit losses[link.line], open.setup_loss)
+    }
+
+    portions.push(Portion { listing: @supplies[link.supply].listing, pieces: net + loss })
   }
 
   _ = draft.try_move(changes)
+}
+
+// Using the shelf commits a line to nothing, unless it's a `one_offer` line.
+fn Mixer.is_choice(self, draft: Draft, link: Size) -> Bool {
+  not @is_from_shelf(draft, link) or @open_at(draft, link).one_offer
 }
 
 // Returns the undecided link whose pieces the bound makes too little of, and what deciding it may
@@ -142,15 +189,22 @@ fn Mixer.propose(self, edit draft: Draft, uses: [Use]) {
 fn Mixer.doubtful_link(self, draft: Draft, uses: [Use], spans: [Span]) -> (Size, i128)? {
   var offers = List.filled(@lines.size, 0)
   for at, link in @links {
-    if uses[at] is :used or @flow.carried[at] > 0 { offers[link.line] += 1 }
+    if (uses[at] is :used or @flow.carried[at] > 0) and @is_choice(draft, at) {
+      offers[link.line] += 1
+    }
   }
 
   var most: (i128, Int, Size)? = none
   for at, link in @links {
-    if uses[at] is not :undecided or @flow.carried[at] == 0 { continue }
+    if uses[at] is not :undecided or @flow.carried[at] == 0 or not @is_choice(draft, at) {
+      continue
+    }
+
     open = @open_at(draft, at)
     is_split = offers[link.line] > 1
-    gap = if @listing_at(draft, at).offer.is_expired(draft.now) or (is_split and open.one_offer) {
+    is_expired =
+      not @is_from_shelf(draft, at) and @listing_at(draft, at).offer.is_expired(draft.now)
+    gap = if is_expired or (is_split and open.one_offer) {
       i128.max_value()
     } else {
       handling = draft.handling_cost(if is_split { 1 } else { 0 })
@@ -181,7 +235,7 @@ fn Mixer.explore(
 
   var question: Question? = none, widest: i128 = 0, all_gaps: i128 = 0
   for at, supply in @supplies {
-    if loads[at] == 0 { continue }
+    if loads[at] == 0 or draft.is_shelf(supply.listing) { continue }
     offer = draft.listings[supply.listing].offer
     @steps += offer.prices.size
     order = offer.cheapest_order(loads[at]) else panic("a load is within its span")

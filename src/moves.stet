@@ -8,6 +8,9 @@ type Draft {
   group: [Open],
   now: Moment,
   min_saving: MinSaving,
+  // If it's sharing out the shelf, the count of each part there. Their positions follow the
+  // listings'.
+  shelf: List<Count>,
   portions: List<List<Portion>>,
   score: Score,
   loads: Map<Size, Load> = Map(),
@@ -20,10 +23,13 @@ fn Draft.new(
   now: Moment,
   portions: [List<Portion>],
   min_saving: MinSaving = default_min_saving,
+  shelf: [Count] = [],
 ) -> Draft {
+  from listings, group
+
   all_short = List<List<Portion>>.filled(group.size, [])
   score = Score { short: group.size }
-  var draft = Draft { listings, group, now, min_saving, portions: all_short, score }
+  var draft = Draft { listings, group, now, min_saving, shelf, portions: all_short, score }
   for line, chosen in portions {
     if not draft.place(line, chosen) { panic("the search only chooses offers that fit") }
   }
@@ -33,8 +39,14 @@ fn Draft.new(
 
 fn Draft.load(self, listing: Size) -> Load { @loads.get(listing) else Load {} }
 
-// Returns how many more pieces the listing's seller would take an order for.
+fn Draft.is_shelf(self, listing: Size) -> Bool { listing >= @listings.size }
+
+// Returns how many more pieces the shelf has, or the listing's seller would take an order for.
 fn Draft.room(self, listing: Size) -> Int {
+  if @is_shelf(listing) {
+    return @shelf[listing - @listings.size] - @load(listing).pieces
+  }
+
   @listings[listing].offer.largest_order() - @load(listing).pieces
 }
 
@@ -44,8 +56,14 @@ fn Draft.handling_cost(self, extra_offers: Size) -> Fen { i128(extra_offers) * @
 // Adds a line's portions to the totals, or takes them off if `sign` is -1.
 fn Draft.tally(edit self, line: Size, portions: [Portion], sign: Int) {
   if portions.is_empty() { return }
-  var is_expired = false, is_replaced = false
+  var is_expired = false, is_replaced = false, offers = 0
   for portion in portions {
+    if @is_shelf(portion.listing) {
+      @loads.get_or_insert(portion.listing, Load {}).pieces += sign * portion.pieces
+      continue
+    }
+
+    offers += 1
     offer = @listings[portion.listing].offer
     before = @load(portion.listing)
     after = Load.of(offer, before.pieces + sign * portion.pieces) else panic("the portion fits")
@@ -60,10 +78,11 @@ fn Draft.tally(edit self, line: Size, portions: [Portion], sign: Int) {
     if @listings[portion.listing].part != @group[line].part { is_replaced = true }
   }
 
+  extra_offers = max(offers - 1, 0)
   @score.short -= sign
   if is_expired { @score.on_expired_offers += sign }
-  @score.cost += sign * @handling_cost(portions.size - 1)
-  @score.extra_offers += sign * (portions.size - 1)
+  @score.cost += sign * @handling_cost(extra_offers)
+  @score.extra_offers += sign * extra_offers
   @score.days = @portions_by_days.last()?.key else 0
   if is_replaced { @score.replaced += sign }
 }

@@ -78,6 +78,11 @@ pub fn Need.approves(self, part: Str) -> Bool { part == @part or @alternatives.h
 // Returns its own part, and then its alternatives.
 pub fn Need.approved_parts(self) -> List<Text> { [@part] + @alternatives }
 
+// Returns the fewest pieces that it may take from one offer, or of one part on the shelf.
+pub fn Need.least_share(self) -> PositiveCount {
+  if @one_offer { @pieces } else { 1 }
+}
+
 pub type Problem =
   | empty
   | joined_rows(line: Int)

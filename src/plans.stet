@@ -14,7 +14,7 @@ import ./money { Count, Fen, PositiveCount }
 import ./offers { Days, Offer }
 import ./parts { Need }
 import ./purchases { Listing, Purchase, Share, have_separate_stock }
-import ./shelves { Allocation, Shelf }
+import ./shelves { Allocation, Pick, Shelf }
 import ./spans { Span }
 
 // A line that nothing is bought for. `line` is its need's position in the list.
@@ -268,8 +268,7 @@ fn approved_listings(need: Need, by_part: Map<Text, List<Size>>) -> List<Size> {
   approved
 }
 
-fn open_needs(needs: [Need], listings: [Listing]) -> List<Open> {
-  by_part = positions_by_part(listings)
+fn open_needs(needs: [Need], listings: [Listing], by_part: Map<Text, List<Size>>) -> List<Open> {
   var opens = List<Open>()
   for position, need in needs {
     // The shelf may leave no more than the setup loss, and then some share of any split could meet
@@ -431,6 +430,33 @@ fn Plan.of(needs: [Need], listings: [Listing], portions: [List<Portion>]) -> Pla
   Plan { needs: proof_only(needs), purchases, shortages }
 }
 
+// Returns each line's portions, and the size of each group whose search ran out of steps.
+fn best_portions(
+  opens: [Open],
+  listings: [Listing],
+  now: Moment,
+  steps: Size,
+  min_saving: MinSaving,
+) -> (List<List<Portion>>, List<Size>) {
+  var portions = List<List<Portion>>.filled(opens.size, [])
+  var cut_short = List<Size>()
+  for group in independent_groups(opens, open => open.options) {
+    var search = Search { listings, group, now, steps_left: steps }
+    search.run()
+    for at, open in group { portions[open.position] = search.best_portions[at] }
+    if search.is_cut_short { cut_short.push(group.size) }
+  }
+
+  for group in independent_groups(opens, open => open.sources) {
+    if not group.any(open => open.can_split()) { continue }
+    var draft = Draft(listings, group, now, group.map(open => portions[open.position]), min_saving)
+    if not draft.split_lines(steps) { cut_short.push(group.size) }
+    for at, open in group { portions[open.position] = draft.portions[at] }
+  }
+
+  (portions, cut_short)
+}
+
 // Returns the plan that leaves the fewest lines short, then has the fewest with a share on an
 // expired offer, then costs the least with `min_saving` for each extra offer, then has the fewest
 // extra offers, then arrives the soonest, and then meets the fewest lines with alternatives. Each
@@ -446,25 +472,8 @@ pub fn best(
   claim result.needs == needs
   claim every purchase in result.purchases { listings.has(purchase.listing) }
 
-  var portions = List<List<Portion>>.filled(needs.size, [])
-
-  // The size of each group whose search ran out of steps.
-  var cut_short = List<Size>()
-  opens = open_needs(needs, listings)
-  for group in independent_groups(opens, open => open.options) {
-    var search = Search { listings, group, now, steps_left: steps }
-    search.run()
-    for at, open in group { portions[open.position] = search.best_portions[at] }
-    if search.is_cut_short { cut_short.push(group.size) }
-  }
-
-  for group in independent_groups(opens, open => open.sources) {
-    if not group.any(open => open.can_split()) { continue }
-    var draft = Draft(listings, group, now, group.map(open => portions[open.position]), min_saving)
-    if not draft.split_lines(steps) { cut_short.push(group.size) }
-    for at, open in group { portions[open.position] = draft.portions[at] }
-  }
-
+  opens = open_needs(needs, listings, positions_by_part(listings))
+  (portions, cut_short) = best_portions(opens, listings, now, steps, min_saving)
   var plan = Plan.of(needs, listings, portions)
   plan.is_best = cut_short.is_empty()
   plan.is_tangled = cut_short.any(lines => lines > 1)

@@ -1,6 +1,139 @@
 // Shares out the shelf, and plans what's left to buy.
+//
+// Where lines compete for the shelf, the search for a mix looks for a better sharing than the usual
+// one. It only proposes who gets what. shelves.stet makes the picks, and the rest is planned as any
+// list is.
 part of plans
 
+// What the searches of all the groups have in common.
+type Sharer {
+  shelf: read Shelf,
+  listings: [Listing],
+  by_part: Map<Text, List<Size>>,
+  now: Moment,
+  steps: Size,
+  min_saving: MinSaving,
+}
+
+// Returns the positions of the parts on this shelf that a line could use, were it the only one.
+fn usable_parts(need: Need, shelf: Shelf) -> List<Size> {
+  var usable = List<Size>()
+  for part in need.approved_parts() {
+    at = shelf.position(part) else continue
+    if shelf.value_at(at) >= need.least_share() { usable.push(at) }
+  }
+
+  usable
+}
+
+// Returns the lines with their whole needs, and with every source that some sharing could use.
+fn Sharer.open_needs(self, needs: [Need], shelf: Shelf) -> List<Open> {
+  var opens = open_needs(needs, @listings, @by_part)
+  for edit open in opens {
+    need = needs[open.position]
+    usable = usable_parts(need, shelf)
+    if usable.is_empty() { continue }
+    sold = approved_listings(need, @by_part)
+      .filter(listing => @listings[listing].offer.largest_order() >= need.least_share())
+    open.sources = sold + usable.map(at => Size(@listings.size + at))
+  }
+
+  opens
+}
+
+// Returns the list that this allocation leads to. A short line's picks are left free for others.
+fn Sharer.draft(self, opens: [Open], shelf: Shelf, allocation: Allocation) -> Draft {
+  var portions = List<List<Portion>>.filled(opens.size, [])
+  for pick in allocation.picks {
+    at = shelf.position(pick.part) else panic("a pick is from the shelf")
+    portions[pick.line].push(Portion { listing: @listings.size + at, pieces: pick.pieces })
+  }
+
+  buyers = opens.filter(open => portions[open.position].sum(taken => taken.pieces) < open.pieces)
+  rest = open_needs(allocation.rest, @listings, @by_part)
+  for at, bought in best_portions(rest, @listings, @now, @steps, @min_saving).0 {
+    edit chosen = portions[buyers[at].position]
+    if bought.is_empty() { chosen.clear() } else { chosen.extend(bought) }
+  }
+
+  Draft(@listings, opens, @now, portions, @min_saving, shelf.values())
+}
+
+// Returns true if a line is left wanting a part that another takes from the shelf.
+fn is_contested(needs: [Need], picks: [Pick]) -> Bool {
+  var takers_of = Map<Text, List<Size>>(), taken = List.filled(needs.size, 0)
+  for pick in picks {
+    takers_of.get_or_insert(pick.part, []).push(pick.line)
+    taken[pick.line] += pick.pieces
+  }
+
+  for line, need in needs {
+    if taken[line] == need.pieces { continue }
+    for part in need.approved_parts() {
+      if takers_of.get(part) is some(takers) and takers.any(taker => taker != line) { return true }
+    }
+  }
+
+  false
+}
+
+// Returns false if the search ran out of steps, so that there may be a better sharing.
+fn Draft.reshare(edit self, steps: Size) -> Bool {
+  mix_steps = mix_steps_per_step * steps
+  lines: List<Size> = List.filled_by(@group.size, line => line)
+  @remix(lines, mix_steps)
+}
+
+// Returns the picks for one group's needs, and false if there may be better ones.
+fn Sharer.share_group(self, needs: [Need]) -> (List<Pick>, Bool) {
+  usable = needs.flat_map(need => usable_parts(need, @shelf))
+  shelf: Shelf = Map.of(usable, at => (@shelf.key_at(at), @shelf.value_at(at)))
+  usual = shelves.allocate(shelf, needs)
+  if not is_contested(needs, usual.picks) { return (usual.picks, true) }
+
+  opens = @open_needs(needs, shelf)
+  var draft = @draft(opens, shelf, usual)
+  usual_score = draft.score
+  is_complete = draft.reshare(@steps)
+  if draft.score == usual_score { return (usual.picks, is_complete) }
+
+  // Planning the rest afresh may not find the draft's list, so it's that plan which has to be
+  // better.
+  proposed = shelves.allocate_at_least(shelf, needs, draft.picks(shelf))
+  score = @draft(opens, shelf, proposed).score
+  is_reached = Score { ..min(score, usual_score), replaced: 0 } <= draft.score
+  (if score < usual_score { proposed.picks } else { usual.picks }, is_complete and is_reached)
+}
+
+fn Draft.picks(self, shelf: Shelf) -> List<Pick> {
+  var picks = List<Pick>()
+  for line, portions in @portions {
+    for portion in portions {
+      if not @is_shelf(portion.listing) { continue }
+      part = shelf.key_at(portion.listing - @listings.size)
+      picks.push(Pick { line, own_part: @group[line].part, part, pieces: portion.pieces })
+    }
+  }
+
+  picks
+}
+
+// Returns the picks for all of the needs, and false if there may be better ones.
+fn Sharer.share(self, needs: [Need]) -> (List<Pick>, Bool) {
+  var picks = List<Pick>(), is_best = true
+  for group in independent_groups(@open_needs(needs, @shelf), open => open.sources) {
+    // The usual sharing settles its ties by the order of the lines.
+    lines = group.map(open => open.position).sorted()
+    (chosen, is_complete) = @share_group(lines.map(line => needs[line]))
+    for pick in chosen { picks.push(Pick { ..pick, line: lines[pick.line] }) }
+    if not is_complete { is_best = false }
+  }
+
+  (picks, is_best)
+}
+
+// Returns the sharing of the shelf that gives the best plan, and that plan. The usual sharing wins
+// a tie.
 pub fn best_with_shelf(
   shelf: Shelf,
   needs: [Need],
@@ -17,7 +150,19 @@ pub fn best_with_shelf(
   // **With no shelf, the needs are bought just as they are.**
   claim if shelf.is_empty() { result.0.picks.is_empty() and result.1.needs == needs }
 
-  allocation = shelves.allocate(shelf, needs)
-  plan = best(allocation.rest, listings, now, steps, min_saving)
+  var allocation = shelves.allocate(shelf, needs), is_best = true
+  if is_contested(needs, allocation.picks) {
+    by_part = positions_by_part(listings)
+    (picks, is_complete) = Sharer { shelf, listings, by_part, now, steps, min_saving }.share(needs)
+    allocation = shelves.allocate(shelf, needs, picks)
+    is_best = is_complete
+  }
+
+  var plan = best(allocation.rest, listings, now, steps, min_saving)
+  if not is_best {
+    plan.is_best = false
+    plan.is_tangled = true
+  }
+
   (allocation, plan)
 }

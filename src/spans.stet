@@ -43,6 +43,19 @@ pub fn Span.of(offer: Offer, low: Count, high: Count, useful: Count) -> Span? {
   Span { low, high, useful, least_cost, included, slope: slope else 0, capacity }
 }
 
+// Pieces that are paid for already.
+pub fn Span.free(pieces: Count) -> Span {
+  Span {
+    low: pieces,
+    high: pieces,
+    useful: pieces,
+    least_cost: 0,
+    included: pieces,
+    slope: 0,
+    capacity: pieces,
+  }
+}
+
 // No order in the span that has this many pieces costs less.
 pub fn Span.bound(self, pieces: Int) -> i128 { @least_cost + @slope * max(pieces - @included, 0) }
 

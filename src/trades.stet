@@ -20,8 +20,7 @@ type Exchange {
 
 fn Exchange.first_choice(self, line: Size) -> Text {
   need = @needs[line]
-  least = if need.one_offer { need.pieces } else { 1 }
-  need.approved_parts().first_where(part => (@unsettled.get(part) else 0) >= least)
+  need.approved_parts().first_where(part => (@unsettled.get(part) else 0) >= need.least_share())
     else panic("a line can keep what it has")
 }
 
