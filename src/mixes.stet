@@ -34,6 +34,8 @@ type Mixer {
   others: Score,
   // The lines that are left short in the branches that it's trying now.
   short: List<Size> = [],
+  // True if it looks for lists that are only better by how their orders are rounded to the fen.
+  counts_rounding: Bool = false,
   // The steps that it has taken, apart from its flow's.
   steps: Int = 0,
 }
@@ -218,6 +220,15 @@ fn Mixer.doubtful_link(self, draft: Draft, uses: [Use], spans: [Span]) -> (Size,
   most.map(((gap, _, at)) => (at, gap))
 }
 
+// Asks about an order whose rounding isn't in the bound yet, starting with the least settled.
+fn rounding_question(spans: [Span], loads: [Int]) -> Question? {
+  supply = try List
+    .filled_by(spans.size, at => at)
+    .filter(at => not spans[at].is_settled() and money.rounding(spans[at].bound(loads[at])) > 0)
+    .max_by(at => loads[at] - spans[at].included)
+  :order(supply, max(loads[supply], spans[supply].included + 1))
+}
+
 // Works out a branch's bound and how to divide it, and offers its flow to the draft. Returns none
 // if the branch has no list that's better than the draft.
 fn Mixer.explore(
@@ -228,9 +239,13 @@ fn Mixer.explore(
 ) -> Mix? {
   @steps += @links.size
   loads = try @send(draft, uses, spans)
-  var exact_cost: i128 = 0
-  for at, span in spans { exact_cost += span.bound(loads[at]) }
-  bound = @score(draft, uses, exact_cost)
+  var exact_cost: i128 = 0, rounding: i128 = 0
+  for at, span in spans {
+    exact_cost += span.bound(loads[at])
+    if @counts_rounding and span.is_settled() { rounding += money.rounding(span.least_cost) }
+  }
+
+  bound = @score(draft, uses, exact_cost + rounding)
   if bound >= draft.score { return none }
 
   var question: Question? = none, widest: i128 = 0, all_gaps: i128 = 0
@@ -253,6 +268,7 @@ fn Mixer.explore(
     question = :link(link)
   }
 
+  if question is none and @counts_rounding { question = rounding_question(spans, loads) }
   Mix { uses, spans, bound, question }
 }
 
@@ -289,9 +305,9 @@ fn Mixer.divide(edit self, edit draft: Draft, mix: Mix) -> List<Mix> {
 fn Mixer.is_out_of_steps(self) -> Bool { @steps + @flow.steps > @flow.max_steps }
 
 // Gives these lines their best mix of offers, and returns false if the steps ran out first.
-fn Draft.remix(edit self, lines: [Size], steps: Int) -> Bool {
+fn Draft.remix(edit self, lines: [Size], steps: Int, counts_rounding: Bool = false) -> Bool {
   (fresh, spans) = @mixer(lines, steps)
-  var mixer = fresh
+  var mixer = Mixer { ..fresh, counts_rounding }
 
   // Each set of lines to leave short is tried, with the smaller sets first.
   var sets = Deque<List<Size>>()

@@ -32,6 +32,9 @@ pub fn to_fen(millionths: i128) -> Fen {
   (millionths + millionths_per_fen - 1) / millionths_per_fen
 }
 
+// Returns the millionths that rounding up adds to an exact cost.
+pub fn rounding(millionths: i128) -> i128 { to_fen(millionths) * millionths_per_fen - millionths }
+
 // Returns what one line of an order costs.
 pub fn line_cost(price: Price, pieces: Count) -> Fen {
   claim (result - 1) * 10_000 < price.units * pieces <= result * 10_000

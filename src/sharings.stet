@@ -81,7 +81,9 @@ fn is_contested(needs: [Need], picks: [Pick]) -> Bool {
 fn Draft.reshare(edit self, steps: Size) -> Bool {
   mix_steps = mix_steps_per_step * steps
   lines: List<Size> = List.filled_by(@group.size, line => line)
-  @remix(lines, mix_steps)
+
+  // The last few fen can take many steps, so they wait until nothing more is at stake.
+  @remix(lines, mix_steps) and @remix(lines, mix_steps, counts_rounding: true)
 }
 
 // Returns the picks for one group's needs, and false if there may be better ones.

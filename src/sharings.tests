@@ -1,7 +1,16 @@
 import random
 import ./cases { Case, Rank, approved_parts, draw_case, expect_first_choices, may_use }
 import ./money { Price }
-import ./samples { now }
+import ./samples { listed, loose, need, now }
+
+fn total(plan: Plan) -> Fen { plan.purchases.sum(purchase => purchase.cost()) }
+
+test "a sharing wins even if it only saves a fen of rounding" {
+  listings = ["P", "Q"].map(part => listed(part, loose(0.005)))
+  needs = [need(1_001, "P|X"), need(1_001, "Q|X")]
+  (_, plan) = best_with_shelf(Map.of_pairs([("X", 1_000)]), needs, listings, now)
+  expect plan.is_best and total(plan) == 501
+}
 
 // ## A model that tries every way to share out the shelf
 

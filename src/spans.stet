@@ -59,6 +59,9 @@ pub fn Span.free(pieces: Count) -> Span {
 // No order in the span that has this many pieces costs less.
 pub fn Span.bound(self, pieces: Int) -> i128 { @least_cost + @slope * max(pieces - @included, 0) }
 
+// Returns true if its cheapest order brings every useful piece, so that its cost is settled.
+pub fn Span.is_settled(self) -> Bool { @included == @capacity }
+
 // Divides a span whose bound is too low for this many pieces: between prices if it has several, and
 // otherwise between packs.
 pub fn Span.divide(self, offer: Offer, pieces: Count) -> List<Span> {
