@@ -77,10 +77,31 @@ fn is_contested(needs: [Need], picks: [Pick]) -> Bool {
   false
 }
 
+// Returns true if the line would be short even with all of its sources to itself.
+fn Draft.is_hopeless(self, line: Size) -> Bool {
+  open = @group[line]
+  open.sources.sum(source => i128(@room(source) + @load(source).pieces)) < open.pieces
+}
+
+fn Draft.buys_for(self, line: Size) -> Bool {
+  @portions[line].any(portion => not @is_shelf(portion.listing))
+}
+
 // Returns false if the search ran out of steps, so that there may be a better sharing.
 fn Draft.reshare(edit self, steps: Size) -> Bool {
   mix_steps = mix_steps_per_step * steps
-  lines: List<Size> = List.filled_by(@group.size, line => line)
+  lines: List<Size> =
+    List.filled_by(@group.size, line => Size(line)).filter(line => not @is_hopeless(line))
+
+  // This gives the search of the whole group a good list to beat, or to fall back on.
+  for line in lines {
+    if @is_short(line) or @buys_for(line) {
+      _ = @remix([line], mix_steps / small_searches_per_group)
+    }
+  }
+
+  @remix_pairs(lines, mix_steps, (draft, line) => draft.is_short(line))
+  @remix_pairs(lines, mix_steps, (draft, line) => draft.buys_for(line))
 
   // The last few fen can take many steps, so they wait until nothing more is at stake.
   @remix(lines, mix_steps) and @remix(lines, mix_steps, counts_rounding: true)

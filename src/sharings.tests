@@ -12,6 +12,31 @@ test "a sharing wins even if it only saves a fen of rounding" {
   expect plan.is_best and total(plan) == 501
 }
 
+test "the pieces reach a dear or short line in a group that's too large to search, with a warning" {
+  others = List.filled_by(300, n => need(10, "P{n}|X"))
+  var listings = others.map(other => listed(other.part, loose(1)))
+  if each(true, false) { listings.push(listed("Q", loose(20))) }
+  needs = others + [need(10, "Q|X")]
+  (_, plan) = best_with_shelf(Map.of_pairs([("X", 10)]), needs, listings, now, steps: 10_000)
+  expect plan.shortages.is_empty() and total(plan) == 300_000
+  expect not plan.is_best and plan.is_tangled
+}
+
+test "lines that are short whatever they get leave the shelf to others, and keep what's over" {
+  needs = List.filled_by(40, n => need(100, "P{n}|X")) + [need(200, "Q|X|Y")]
+  shelf: Shelf = Map.of_pairs([("X", 50), ("Y", 170)])
+  (allocation, plan) = best_with_shelf(shelf, needs, [listed("Q", loose(1))], now)
+  expect plan.is_best and plan.purchases.is_empty() and plan.shortages.size == 40
+  expect allocation.picks.sum(pick => if pick.part == "X" { pick.pieces } else { 0 }) == 50
+}
+
+test "lines keep their usual sharing when others, which share nothing with them, get a better one" {
+  needs = ["P|X", "Q|X", "R|Y", "S|Y"].map(names => need(10, names))
+  listings = ["P", "Q", "R"].map(part => listed(part, loose(1)))
+  (allocation, _) = best_with_shelf(Map.of_pairs([("X", 10), ("Y", 10)]), needs, listings, now)
+  expect allocation.picks.map(pick => pick.own_part) == ["P", "S"]
+}
+
 // ## A model that tries every way to share out the shelf
 
 // What the lines so far have left on the shelf, and what they still need.

@@ -72,22 +72,22 @@ const mix_steps_per_step = 10
 // A search of one or two of a group's lines gets the group's steps divided by this.
 const small_searches_per_group = 500
 
-// Remixes each short line with one line after another that holds stock it could use, until it's met
-// or this many pairs have been tried in all.
-fn Draft.rescue_short_lines(edit self, pairs: Size, steps: Int) {
-  var holders_of = Map<Size, List<Size>>(), pairs_left = pairs
+// Remixes each of these lines with one line after another that holds stock it could use, until it
+// no longer needs that, or the group's small searches are used up.
+fn Draft.remix_pairs(edit self, lines: [Size], steps: Int, needs_help: fn(Draft, Size) -> Bool) {
+  var holders_of = Map<Size, List<Size>>(), pairs_left = small_searches_per_group
   for line, portions in @portions {
     for portion in portions { holders_of.get_or_insert(portion.listing, []).push(line) }
   }
 
-  for line, open in @group {
-    for listing in open.sources {
+  for line in lines {
+    for listing in @group[line].sources {
       holders = holders_of.get(listing) else continue
       for holder in holders {
         if pairs_left == 0 { return }
-        if not @is_short(line) or holder == line { break }
+        if not needs_help(self, line) or holder == line { break }
         pairs_left -= 1
-        _ = @remix([holder, line], steps)
+        _ = @remix([holder, line], steps / small_searches_per_group)
       }
     }
   }
@@ -106,7 +106,7 @@ fn Draft.split_lines(edit self, steps: Size) -> Bool {
       if @group[line].can_split() { _ = @remix([line], mix_steps / small_searches_per_group) }
     }
 
-    @rescue_short_lines(small_searches_per_group, mix_steps / small_searches_per_group)
+    @remix_pairs(lines, mix_steps, (draft, line) => draft.is_short(line))
   }
 
   // The search usually ends in a few steps, so it goes first even where the table is sure to.

@@ -60,6 +60,22 @@ rows = [f",P{n},1,,,X" for n in range(200_000)]
 report = quote("one shelf", rows, "10", "--have", "X=1999985", catalogs=(chain, {}))
 assert "¥0.75" in report and report.count("From shelf: 10 of X for") == 199_998
 
+# Nobody sells the last line's part, so it needs those pieces most.
+report = quote("shelf for the last", [*rows[1:], ",Q,1,,,X"], "10", "--have", "X=1000000", catalogs=(chain, {}))
+assert "¥50,000.00" in report and "From shelf: 10 of X for Q" in report
+
+# In each pair of lines, the shelf should go to the one that has no reels.
+rows = [f",P{n},1,,,X{n // 2}" for n in range(SIZE)]
+shelf = [f"--have=X{n}={10**9}" for n in range(SIZE // 2)]
+even_reels = {part: REELS[part] for part in PARTS[::2]}
+report = quote("many shelves", rows, str(10**9), *shelf, catalogs=(LOOSE, even_reels))
+assert "¥100,000,000,000.00" in report and "better list" not in report
+
+# The shelf has enough only if every line leaves its own part to the line before.
+rows = [f",P{n},1,,,P{n + 1}" for n in range(SIZE - 1)] + [",Q,1,,,P0"]
+report = quote("shelf chain", rows, "10", *[f"--have={part}=10" for part in PARTS])
+assert "From shelf: 10 of P0 for Q" in report and pieces_covered(report) == 0
+
 # Every part is on the shelf, at the largest count.
 shelf = [f"--have={part}={10**12}" for part in PARTS]
 report = quote("full shelf", [f",{part},1,,," for part in PARTS], "1", str(10**12), *shelf)
