@@ -1,14 +1,8 @@
 # Notes
 
 ## Open questions about the spec
-- **Which line gets shelf pieces that several may use?** The ticket doesn't say. I serve first the lines
-  that one part number covers, smallest first, since the list's own order would break rule 12. That's
-  before pricing, so a line that nobody sells may be short while one that could be bought has the pieces.
-- **Does rule 12 cover the shelf too, or only how the rest is bought?** It always holds for the rest.
-  It holds for both if the search finishes. If that stops early, nothing ensures it, since marking the
-  rows `one_offer` would give the search other needs.
-- **Should a run that needs nothing bought fail if neither distributor answers?** They're "asked as
-  today", so it still exits with 3 and gives no quote.
+- **Is a sharing of the shelf better if its lines arrive sooner, but another part limits the delivery?**
+  I say yes, as for a sooner alternative. So it replaces the usual sharing, though the date is the same.
 - **Does a comma inside a quoted heading count as one of the header's?** I count only those between its
   columns. Otherwise a heading such as `"value, size"` would let two ditto marks hide a row.
 
@@ -29,11 +23,14 @@
 10. A line is short, or its shares and its shelf pieces add up to its need and its repeated setup
     loss. A line that's marked `one_offer` is never split.
 11. No line is short that the remaining stock could cover.
-12. My list is never worse, by the ranking below, than with every row marked `one_offer`.
+12. My list is never worse, by the ranking below, than with every row marked `one_offer`. If the search
+    stops early, that covers how the rest is bought, and not how the shelf is shared.
 13. A line of up to 100,000 pieces, with up to eight offers that no other line can use, gets its best
     split, give or take rounding to the fen.
 14. I'm never told to buy for a line while pieces that it may use stay on the shelf. A `one_offer` line
     may use them only where one part number covers all of it.
+15. Unless the report says that there may be a better list, no other sharing of my shelf within its
+    rules does better.
 
 ## Other rules
 - Amounts are in yuan, without tax or shipping. Each purchase and the cost per module are rounded up
@@ -41,12 +38,15 @@
 - Times and dates are China's. The delivery date is today plus the longest lead time, in calendar
   days, and leaves out assembly. Expiry goes by this computer's clock.
 - The quantities are alternatives, so each is priced as if it had all the stock and the whole shelf.
-- The shelf comes off a line's need before anything is priced: its own part first, and then its
-  alternatives in order of part number, character by character. The rules for buying, the ranking and
-  the shortages see only the rest. A short line keeps what it takes.
-- The lines go to the shelf in four rounds: those that their own part covers, those that any one part
-  number covers, the others for their own part, and then for their alternatives. In each round the
-  smallest need goes first, and equal ones go in the list's order.
+- A line takes its own part from the shelf first, and then its alternatives in order of part number,
+  character by character. It passes over only pieces that other lines take. The rules for buying, the
+  ranking and the shortages see only the rest of its need. A short line keeps what it takes.
+- In the usual sharing, the lines go to the shelf in four rounds: those that their own part covers, those
+  that any one part number covers, the others for their own part, and then for their alternatives. In
+  each round the smallest need goes first. Equal ones go with the module's own rows first, and then each
+  assembly's, after those of all that it goes into.
+- The usual sharing stands unless another gives a better list. That's judged among the lines that are
+  linked by the shelf or by offers, so other lines keep their usual pieces.
 - A `--have` count is digits alone, with no sign, spaces or commas.
 - A line may be met by shares from any number of offers. Each offer after its first adds the setup
   loss of the line's own rows again, and not that of its assemblies.

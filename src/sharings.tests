@@ -120,6 +120,15 @@ test "unless there's a warning, no other sharing of the shelf gives a better lis
   }
 }
 
+test "a list whose search finishes is no worse than with every line marked one_offer" (seed: u32) {
+  (case, shelf) = draw_with_shelf(seed, 2 + seed % 4, 4, 7)
+  unmixed = case.buying(case.needs.map(wanted => Need { ..wanted, one_offer: true }))
+  (allocation, plan) = case.shared(shelf)
+  (whole, whole_plan) = unmixed.shared(shelf)
+  found = case.judged(case.buying(allocation.rest).rank_of(plan))
+  expect found <= case.buying(whole.rest).rank_of(whole_plan) or not plan.is_best
+}
+
 test "those lists seldom have a warning, and often beat the usual sharing" {
   var warned = 0, improved = 0
   for seed in 0..300 {
