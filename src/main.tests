@@ -1420,6 +1420,38 @@ test "a Retry-After is obeyed in the middle of a busy spell" {
   })
 }
 
+// ## Long lists whose offers don't last
+
+// Returns the rows for P1 and on. A sells each at ¥1 for this long, and B at ¥2.
+fn sell_long_list(size: Size, life: Duration, b_life: Duration = 1h) -> Text {
+  names = List.filled_by(size, n => "P{n + 1}")
+  Peers.items = names.map(part => Item { ..sold("A", part, 1), life })
+    + names.map(part => Item { ..sold("B", part, 2), life: b_life })
+  names.map(name => ",{name},1,,,\n").join("")
+}
+
+fn add_dead_offers(seller: Str, count: Size) {
+  for n in 1..=count {
+    Peers.items.push(Item { ..sold(seller, "P{n}", 3), sku: "dead-{n}", life: -24h })
+  }
+}
+
+test "dead offers don't cost the live ones on a long list" {
+  (size, dead, total) = each<(Size, Size, Str)>((560, 1, "¥5,600.00"), (160, 160, "¥1,600.00"))
+  list_rows = sell_long_list(size, 30s)
+  add_dead_offers("A", dead)
+  expect_firm(quote_ten(list_rows), total)
+}
+
+test "half a minute of 429s doesn't cost any offers on a long list" {
+  (size, life, after, total) =
+    each<(Size, Duration, Int, Str)>((600, 30s, 0, "¥6,000.00"), (400, 20s, 11, "¥4,000.00"))
+  Peers.faults["A"] = Fault { phases: [(429, 30s)], after }
+  run = quote_ten(sell_long_list(size, life))
+  expect_firm(run, total)
+  expect warnings_of(run).is_empty()
+}
+
 // ## Untidy replies
 
 test "an odd entry for one part doesn't lose the others in its batch" {
