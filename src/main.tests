@@ -1,6 +1,7 @@
 // These tests run the real main against two fake distributors, on a simulated network and clock.
 // Each test begins on 2027-03-01 at 17:00, China time.
 import json { Json }
+import random
 import time
 import server/scenarios {
   Behavior, Checkpoint, OutgoingCall, checkpoint, CommandResult, FakeResponse, PeerRequest, Peers,
@@ -1450,6 +1451,57 @@ test "half a minute of 429s doesn't cost any offers on a long list" {
   run = quote_ten(sell_long_list(size, life))
   expect_firm(run, total)
   expect warnings_of(run).is_empty()
+}
+
+fn draw_passing_fault(edit rng: random.Rng, calls: Int) -> Fault {
+  passing = PassingFault {
+    pattern: Pattern.all[rng.below(Pattern.all.size)],
+    server: ServerFault.all[rng.below(ServerFault.all.size)],
+    tenths: 1 + rng.below(10),
+    after: 0,
+    retry_after: none,
+  }
+
+  waits: List<Int?> = [none, none, 1, 10, 20, 70]
+  Fault { ..passing.fault(), after: rng.below(calls), retry_after: waits[rng.below(waits.size)] }
+}
+
+// A's calls for the list fit in a minute. Half the time B's do too, and then only B sells the last
+// part. Otherwise B is slow. Either may have dead offers, and a fault at any call.
+fn expect_no_offer_lost(seed: u32) {
+  var rng = random.new(seed)
+  batches = 1 + rng.below(6)
+  size: Size = 2 * batches
+  list_rows = sell_long_list(size, 20s, b_life: 20s + 10s * rng.below(9))
+  spread = [1, 30, 400][rng.below(3)]
+  for edit item in Peers.items { item.life += 1s * rng.below(spread) }
+  for seller in ["A", "B"] {
+    spare = if rng.below(2) == 0 { 0 } else { rng.below(4 * batches) }
+    Peers.limits[seller] = Limits { batch_size: 2, calls_per_minute: batches + spare }
+    if rng.below(2) == 0 { add_dead_offers(seller, 1 + rng.below(size)) }
+    if rng.below(2) == 0 {
+      Peers.faults[seller] = draw_passing_fault(edit rng, 6 * batches)
+    }
+  }
+
+  is_b_prompt = rng.below(2) == 0
+  if is_b_prompt {
+    Peers.items.retain(item => item.sku != "A-P{size}")
+  } else {
+    Peers.limits["B"] = Limits { batch_size: 1, calls_per_minute: 1 + rng.below(9) }
+  }
+
+  with_sellers(() => {
+    if not is_b_prompt { set_peer("B", :slow(1s * rng.below(9))) }
+    write_file("long.csv", header + list_rows)
+    expect_firm(run_within_limits("long.csv 1"), "¥{size + if is_b_prompt { 1 } else { 0 }}.00")
+  })
+}
+
+test "if a minute's calls cover the list, no dead offer or passing fault costs a prompt seller's offers" (
+  seed: u32,
+) {
+  expect_no_offer_lost(seed)
 }
 
 // ## Untidy replies
