@@ -18,6 +18,8 @@
 6. The cost per module never understates what I'll pay, and no part comes after the delivery date.
 7. Neither distributor is asked faster, or for more parts at once, than it allows.
 8. A passing fault at a distributor, or one bad entry in its reply, never costs me its good offers.
+   If one minute's calls cover my list, and it answers at once, that includes those that last only 20 s,
+   and a dead offer doesn't cost me any either.
 9. My list can't be improved by putting all the lines that approve one offer's part onto that offer,
    or by moving one line to another offer and giving the stock that it frees to a short line.
 10. A line is short, or its shares and its shelf pieces add up to its need and its repeated setup
@@ -75,6 +77,11 @@
 - Spare room in a refresh's last batch goes to offers that expire within five minutes.
 - A distributor whose offers expire during the last refresh gets 30 s more to renew them, within its
   rate limit, unless it was the slower one by over a second.
+- A distributor is *prompt* if one minute's calls cover the list, and its latest ones took no more than
+  half a second on average, and 15 s in all. If the refreshing ends with one of its offers expired that
+  came with over 15 s to live, the run waits until it has the turns for the whole list. It then renews
+  all that would expire within five minutes, apart from offers that came dead. That's done up to five times.
+- If that wait would cost any offers of a distributor that isn't prompt, its offers are renewed first.
 - A call is tried up to three times within five minutes, and obeys Retry-After. A distributor is
   dropped once three batches fail in a row. The rate limit counts every try, in this run alone.
 - With no Retry-After, or a short one, a distributor gets extra tries until 65 s after its first 429,

@@ -13,11 +13,15 @@ import ./troubles { Trouble }
 pub type BatchSize = Int where it >= 1
 type CallsPerMinute = Int where 1 <= it <= 0x7fff_ffff  // The most that the limiter can count.
 
+// A try that was sent. `delay` leaves out the wait for its turn.
+data Try { ended_at: MonotonicTime, delay: Duration }
+
 pub type Distributor {
   pub readonly name: Text,
   pub readonly batch_size: BatchSize,
   calls_per_minute: CallsPerMinute,
   api: web.Client,
+  tries: List<Try> = [],
   spell: Spell? = none,
   // How many of its busy spells have ended.
   pub readonly recoveries: Size = 0,
@@ -31,6 +35,13 @@ pub const max_call_time = 5m
 
 // The tries of one call, apart from those that are owed in a busy spell.
 const max_tries = 3
+
+// The HTTP client counts a try for a second longer than the minute.
+const turn_time = 61s
+
+// A distributor answers at once if its calls take no longer than this each, and in all.
+const max_prompt_delay = 500ms
+pub const max_burst_time = 15s
 
 pub fn Distributor.new(
   name: Str,
@@ -128,6 +139,36 @@ pub fn Distributor.has_been_busy_too_long(self) -> Bool {
   spell.has_outlasted(max(1m, max(1m * tries / @calls_per_minute, spell.wait * (tries - 1))))
 }
 
+// Returns how long it is until the rate limit allows this many calls with no wait between them. The
+// HTTP client keeps to that limit, but can't be asked about it.
+pub fn Distributor.wait_for_turns(self, calls: Int) -> Duration {
+  require calls <= @calls_per_minute
+
+  in_the_way = @tries.get(@tries.size + calls - @calls_per_minute - 1) else return 0s
+  max(in_the_way.ended_at + turn_time - Clock.monotonic(), 0s)
+}
+
+// Returns true if this many calls fit in a minute, and its latest ones were answered at once.
+pub fn Distributor.is_prompt_for(self, calls: Size) -> Bool {
+  if calls > @calls_per_minute or (@spell is not none and not @is_owed_a_try()) { return false }
+  var delay = 0s
+  for tried in @tries.last_items(calls) { delay += tried.delay }
+  delay <= min(max_prompt_delay * calls, max_burst_time)
+}
+
+// A slow try in a busy spell doesn't show how quickly the distributor will answer once it recovers.
+fn Distributor.record_try(edit self, sent: web.SendResult, turn_at: MonotonicTime) {
+  now = Clock.monotonic()
+  delay = match sent {
+    :not_sent(:no_turn(_)) => return
+    _ if @spell is not none => 0s
+    :response(response) => response.timing.first_byte
+    else => max(now - turn_at, 0s)
+  }
+
+  @tries.push(Try { ended_at: now, delay })
+}
+
 // Returns the Retry-After of a status that's worth another try, and otherwise 0s.
 fn asked_wait(sent: web.SendResult) -> Duration {
   :response(response) = sent else return 0s
@@ -167,8 +208,10 @@ fn Distributor.send(edit self, question: Question) -> web.SendResult {
   // In a busy spell, `call` times every try.
   api = if @spell is none { @api } else { web.Client { ..@api, retry: none } }
   tried_at = Clock.monotonic()
+  turn_at = tried_at + @wait_for_turns(1)
   sent = api.send("/offers", request)
   @update_spell(sent, tried_at)
+  @record_try(sent, turn_at)
   sent
 }
 

@@ -19,9 +19,10 @@ import ./shelves { Shelf }
 claim never uses network except [distributors.Distributor.ask]
 
 // No call is made outside the loop that ends by reading the clock.
-claim never uses distributors.Distributor.ask except [Market.refresh, Market.catch_up]
+claim never uses distributors.Distributor.ask except [Market.refresh, Market.catch_up, Market.renew]
 claim never uses Market.refresh except [work_out_quotes]
 claim never uses Market.catch_up except [work_out_quotes]
+claim never uses Market.renew except [work_out_quotes]
 
 // Prices a module's parts list from two distributors.
 data Options {
@@ -83,7 +84,7 @@ fn read_runs(options: Options) -> (List<Text>, List<ProductionRun>, Shelf) {
 const max_refreshes = 3
 
 // Offers expire while a busy distributor is awaited, so a last refresh that's held up is done
-// again.
+// again, and so is a renewal.
 const max_repeats = 4
 
 // The HTTP client reads the clock too, so claims name this function to tell our readings apart.
@@ -116,11 +117,17 @@ fn work_out_quotes(
   claim last read_clock returned time and time == result.1
   claim after Market.refresh returned _ { read_clock called }
   claim after Market.catch_up returned _ { read_clock called }
+  claim after Market.renew returned _ { read_clock called }
 
-  var refreshes = 0
+  var refreshes = 0, renewals = 0
   loop {
-    market.refresh(read_clock())
-    if refreshes >= max_refreshes { market.catch_up(read_clock()) }
+    if renewals > 0 {
+      market.renew(read_clock())
+    } else {
+      market.refresh(read_clock())
+      if refreshes >= max_refreshes { market.catch_up(read_clock()) }
+    }
+
     listings = market.listings(read_clock())
     quoted = runs.map(run => {
       (allocation, plan) =
@@ -131,8 +138,13 @@ fn work_out_quotes(
     // The clock is read last, since an offer may have expired during the calls or the planning.
     now = read_clock()
     limit = max_refreshes + if market.was_held_up() { max_repeats } else { 0 }
-    if refreshes >= limit or not market.is_stale(now) { return (quoted, now) }
-    refreshes += 1
+    if renewals == 0 and refreshes < limit and market.is_stale(now) {
+      refreshes += 1
+    } else if renewals <= max_repeats and market.needs_renewal(now) {
+      renewals += 1
+    } else {
+      return (quoted, now)
+    }
   }
 }
 

@@ -1,7 +1,7 @@
 // Collects what the distributors offer for a list of parts, and keeps it fresh.
 import tasks
 import unicode
-import ./distributors { Answer, Distributor, max_call_time }
+import ./distributors { Answer, Distributor, max_burst_time, max_call_time }
 import ./offers { Days, Offer }
 import ./purchases { Listing, have_separate_stock }
 
@@ -116,11 +116,17 @@ pub fn Market.refresh(edit self, now: Moment) {
   })
 }
 
-// Returns true if an offer that was live when it came has expired since.
-fn Source.has_fallen_behind(self, now: Moment) -> Bool {
-  @answers.any((part, answer) => {
-    answer.offers.any(offer => offer.is_expired(now) and not offer.is_expired(@answered_at[part]))
-  })
+// Returns true if one of the part's offers came with more than `life` left, and has expired by
+// `time`.
+fn Source.has_lapsed(self, part: Str, time: Moment, life: Duration = 0s) -> Bool {
+  answer = @answers.get(part) else return false
+  answer.offers.any(
+    offer => offer.is_expired(time) and not offer.is_expired(@answered_at[part] + life)
+  )
+}
+
+fn Source.has_fallen_behind(self, now: Moment, life: Duration = 0s) -> Bool {
+  @answers.any((part, _) => @has_lapsed(part, now, life))
 }
 
 // A refresh ends with the slower distributor's last answer. This renews the other's offers if any
@@ -136,6 +142,51 @@ pub fn Market.catch_up(edit self, now: Moment) {
 
     // Running out of time fails every batch that's left, which doesn't mean that it's down.
     source.failures_in_a_row = min(source.failures_in_a_row, failures + 1)
+  })
+}
+
+fn Source.calls_for(self, parts: [Text]) -> Size { parts.size.ceil_div(@distributor.batch_size) }
+
+// Returns true if it can answer for all of these parts in one burst of calls.
+fn Source.is_prompt(self, parts: [Text]) -> Bool {
+  not @is_down() and @distributor.is_prompt_for(@calls_for(parts))
+}
+
+// Returns the parts whose offers have lapsed, or could while a call waits. An offer that was dead
+// when it came isn't worth another turn.
+fn Source.perishable(self, parts: [Text], now: Moment) -> List<Text> {
+  parts.filter(part => @has_lapsed(part, now + max_call_time))
+}
+
+// Returns true if a prompt distributor has lost offers that would outlast a burst of calls.
+pub fn Market.needs_renewal(self, now: Moment) -> Bool {
+  @sources.any(source => source.is_prompt(@parts) and source.has_fallen_behind(now, max_burst_time))
+}
+
+// A refresh takes each turn as it comes, so one batch's offers may expire while the next waits.
+// This saves up the prompt distributors' turns, and renews all of their offers in one burst.
+pub fn Market.renew(edit self, now: Moment) {
+  is_prompt = @sources.map(source => source.is_prompt(@parts))
+  var wait = 0s
+  for at, source in @sources {
+    if is_prompt[at] and not source.perishable(@parts, now).is_empty() {
+      wait = max(wait, source.distributor.wait_for_turns(source.calls_for(@parts)))
+    }
+  }
+
+  if tasks.sleep(wait) is not :woke { return }
+
+  // That wait mustn't cost a slow distributor's offers, and its calls mustn't outlast the burst's.
+  for at, edit source in @sources {
+    if not is_prompt[at] and not source.expiring(@parts, now, wait + max_burst_time).is_empty() {
+      source.ask_in_batches(source.perishable(@parts, Clock.now()))
+    }
+  }
+
+  tasks.each(edit @sources, (at, source) => {
+    if is_prompt[at] {
+      source.ask_in_batches(source.perishable(@parts, Clock.now()))
+    }
   })
 }
 
