@@ -1421,6 +1421,32 @@ test "a Retry-After is obeyed in the middle of a busy spell" {
   })
 }
 
+test "case I: a long Retry-After on a 502 is obeyed between batches too" {
+  Peers.items = [sold("A", "R", 1), sold("B", "R", 2)]
+  Peers.limits["A"] = Limits { batch_size: 20, calls_per_minute: 30 }
+  Peers.faults["A"] = Fault { phases: [(502, 150s)], retry_after: 20 }
+  with_sellers(() => {
+    write_file("one.csv", header + ",R,1,,,")
+    start = checkpoint()
+    expect_firm(run_within_limits("one.csv 10"), "¥10.00")
+    times = calls_to("A", start).map(call => call.at)
+    for at in 1..times.size { expect times[at] >= times[at - 1] + 20_000 }
+  })
+}
+
+test "case I: a 500 that asks for too long a wait gets one call" {
+  Peers.items = [sold("A", "R", 1), sold("B", "R", 2)]
+  Peers.limits["A"] = Limits { batch_size: 20, calls_per_minute: 30 }
+  Peers.faults["A"] = Fault { phases: [(500, 24h)], retry_after: 600 }
+  with_sellers(() => {
+    write_file("one.csv", header + ",R,1,,,")
+    start = checkpoint()
+    run = run_within_limits("one.csv 10")
+    expect_firm(run, "¥20.00")
+    expect calls_to("A", start).size == 1 and warnings_of(run).size == 1
+  })
+}
+
 // ## Long lists whose offers don't last
 
 // Returns the rows for P1 and on. A sells each at ¥1 for this long, and B at ¥2.
