@@ -65,11 +65,15 @@ data Fault {
   delay: Duration = 0s,
   retry_after: Int? = none,
   start: Moment? = none,
+  wait_end: Moment? = none,
 }
 
 const stall = -1
 
 fn Fault.response(edit self, now: Moment) -> FakeResponse? {
+  // No call comes sooner than the seller asked, in any test.
+  expect now >= (@wait_end else now)
+
   var end = @start else now
   @start = end
   for (status, length) in @phases {
@@ -77,7 +81,11 @@ fn Fault.response(edit self, now: Moment) -> FakeResponse? {
     if now >= end { continue }
     if status == stall { return FakeResponse { status: 0, delay_ms: 60_000 } }
     var headers = List<(Text, Text)>()
-    if @retry_after is some(seconds) { headers.push(("retry-after", "{seconds}")) }
+    if @retry_after is some(seconds) {
+      headers.push(("retry-after", "{seconds}"))
+      if status != 0 { @wait_end = now + @delay + 1s * seconds }
+    }
+
     return FakeResponse { status, headers, delay_ms: @delay.ms() }
   }
 
@@ -1444,6 +1452,31 @@ test "case I: a 500 that asks for too long a wait gets one call" {
     run = run_within_limits("one.csv 10")
     expect_firm(run, "¥20.00")
     expect calls_to("A", start).size == 1 and warnings_of(run).size == 1
+  })
+}
+
+test "a Retry-After on a 500, 502 or 504 leads to the same calls and quote as on a 503" {
+  retry_after = each(1, 14, 15, 40, 120, 299, 301, 600)
+  length = each(10s, 150s, 24h)
+
+  // A gets two calls in each of four rounds, and two in catching up.
+  after = each(0, 1, 7, 8)
+  sell_brief_offers([0, 1, 2, 9])
+  Peers.limits["B"] = Limits { batch_size: 5, calls_per_minute: 30 }
+  with_sellers(() => {
+    set_peer("B", :slow(8s))
+    outcomes = ServerFault.all.map(server => {
+      Peers.calls = []
+      Peers.faults["A"] = Fault { phases: [(server.status, length)], after, retry_after }
+      start = checkpoint()
+      run = run_within_limits("parts.csv 10")
+      calls = calls_to("A", start)
+      seconds = calls.map(call => (call.at - calls[0].at) / 1_000)
+      warnings = warnings_of(run).join("\n").replace("was busy", "had a fault")
+      (seconds, run.exit_code, warnings.replace("{server.status}", "#"))
+    })
+
+    for outcome in outcomes { expect outcome == outcomes[Int(ServerFault.unavailable)] }
   })
 }
 
