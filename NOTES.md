@@ -5,6 +5,8 @@
   I say yes, as for a sooner alternative. So it replaces the usual sharing, though the date is the same.
 - **Does a comma inside a quoted heading count as one of the header's?** I count only those between its
   columns. Otherwise a heading such as `"value, size"` would let two ditto marks hide a row.
+- **Should a Retry-After be obeyed on any status?** It is on 429, 500, 502, 503, 504 and 507. It's still
+  ignored on the others, such as 401, since an earlier ticket said not to wait for those.
 
 ## Rules that must always hold
 1. I never run out on the line: what I buy and what I take from the shelf cover every use of a part,
@@ -16,7 +18,8 @@
 5. No quote is called firm if any share rests on an expired offer, or if a part or a row of my list is
    missing from it.
 6. The cost per module never understates what I'll pay, and no part comes after the delivery date.
-7. Neither distributor is asked faster, or for more parts at once, than it allows.
+7. However much is retried or refreshed, neither distributor is asked faster, or for more parts at once,
+   than it allows, or sooner than it asked.
 8. A passing fault at a distributor, or one bad entry in its reply, never costs me its good offers.
    If one minute's calls cover my list, and it answers at once, that includes those that last only 20 s,
    and a dead offer doesn't cost me any either.

@@ -22,6 +22,8 @@ pub type Distributor {
   calls_per_minute: CallsPerMinute,
   api: web.Client,
   tries: List<Try> = [],
+  // When the wait that it last asked for ends.
+  wait_end: MonotonicTime? = none,
   spell: Spell? = none,
   // How many of its busy spells have ended.
   pub readonly recoveries: Size = 0,
@@ -186,7 +188,7 @@ fn Distributor.update_spell(edit self, sent: web.SendResult, tried_at: Monotonic
   if grace_for(status) is some(grace) and asked_wait(sent) < grace {
     var spell = @spell.take() else Spell(Clock.monotonic())
     spell.add_failure(tried_at, grace)
-    spell.set_wait(Clock.monotonic(), asked_wait(sent))
+    spell.wait = asked_wait(sent)
     @spell = spell
   } else if @spell.take() is not none {
     @recoveries += 1
@@ -210,17 +212,22 @@ fn Distributor.send(edit self, question: Question) -> web.SendResult {
   tried_at = Clock.monotonic()
   turn_at = tried_at + @wait_for_turns(1)
   sent = api.send("/offers", request)
+  if asked_wait(sent) > 0s { @wait_end = Clock.monotonic() + asked_wait(sent) }
   @update_spell(sent, tried_at)
   @record_try(sent, turn_at)
   sent
 }
 
-fn Distributor.call(edit self, question: Question) -> web.Response {
-  // The call before this one may have ended with a Retry-After.
-  if @spell is some(spell) and spell.wait_end > Clock.monotonic() {
-    if tasks.sleep(spell.wait_end - Clock.monotonic()) is not :woke { fail Trouble.no_turn }
-  }
+// The call before this one may have ended with a Retry-After.
+fn Distributor.finish_wait(self) {
+  end = @wait_end else return
+  wait = end - Clock.monotonic()
+  if wait <= 0s { return }
+  if wait > tasks.deadline_left() or tasks.sleep(wait) is not :woke { fail Trouble.no_turn }
+}
 
+fn Distributor.call(edit self, question: Question) -> web.Response {
+  @finish_wait()
   var tries = 0
   loop {
     sent = @send(question)

@@ -1379,7 +1379,7 @@ test "other failures, and those with a long Retry-After, get no extra tries or t
     (asking_to_wait(401, 2), 3, 100ms),
     (asking_to_wait(507, 2), 9, 17s),
     (asking_to_wait(429, 65), 9, 521s),
-    (asking_to_wait(500, 15), 9, 91s),
+    (asking_to_wait(500, 15), 9, 121s),
   )
   for _, edit limits in Peers.limits { limits = Limits { batch_size: 20, calls_per_minute: 30 } }
   with_sellers(() => {

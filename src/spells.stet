@@ -18,22 +18,16 @@ pub type Spell {
   last_try: MonotonicTime,
   // One kind of fault may follow the other, so their graces add up.
   graces: List<Duration> = [],
-  // The wait that the latest response asked for, and when that ends.
-  pub readonly wait: Duration = 0s,
-  pub readonly wait_end: MonotonicTime,
+  // The wait that the latest response asked for.
+  pub wait: Duration = 0s,
 }
 
-pub fn Spell.new(now: MonotonicTime) -> Spell { Spell { start: now, last_try: now, wait_end: now } }
+pub fn Spell.new(now: MonotonicTime) -> Spell { Spell { start: now, last_try: now } }
 
 // `grace` is none if the try got no response.
 pub fn Spell.add_failure(edit self, tried_at: MonotonicTime, grace: Duration?) {
   @last_try = tried_at
   if grace is some(time) { @graces.push_unique(time) }
-}
-
-pub fn Spell.set_wait(edit self, now: MonotonicTime, wait: Duration) {
-  @wait = wait
-  @wait_end = now + wait
 }
 
 fn Spell.grace_end(self) -> MonotonicTime {
