@@ -1,4 +1,6 @@
 # Reviews
+The four bugs below have been fixed, and so have the points on ditto marks, spaces in a SKU and sharing
+the shelf. The owner has said that the other points stand as limits.
 
 ## 2027-01-08, at 167a2e7 (after `--have`)
 Two bugs, both small. Unless a case says otherwise, the list is R, for 10 modules, A sells it at ¥1
