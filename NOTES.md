@@ -3,6 +3,7 @@
 ## Open questions about the spec
 - **Is a sharing of the shelf better if its lines arrive sooner, but another part limits the delivery?**
   I say yes, as for a sooner alternative. So it replaces the usual sharing, though the date is the same.
+  For the same reason, a list with a sooner alternative may stand where another sharing needs none.
 - **Does a comma inside a quoted heading count as one of the header's?** I count only those between its
   columns. Otherwise a heading such as `"value, size"` would let two ditto marks hide a row.
 - **Should a Retry-After be obeyed on any status?** It is on 429, 500, 502, 503, 504 and 507. It's still

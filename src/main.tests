@@ -1512,6 +1512,20 @@ test "half a minute of 429s doesn't cost any offers on a long list" {
   expect warnings_of(run).is_empty()
 }
 
+test "the wait for a prompt seller's turns doesn't cost a slow one's offers" {
+  list_rows = sell_long_list(6, 20s, b_life: 30s)
+  add_dead_offers("A", 1)
+  Peers.items.retain(item => item.sku != "A-P6")
+  Peers.limits["A"] = Limits { batch_size: 2, calls_per_minute: each(3..8) }
+  Peers.limits["B"] = Limits { batch_size: 6, calls_per_minute: 30 }
+  if each(false, true) { Peers.faults["A"] = Fault { phases: [(429, 30s)] } }
+  with_sellers(() => {
+    set_peer("B", :slow(2s))
+    write_file("long.csv", header + list_rows)
+    expect_firm(run_within_limits("long.csv 1"), "¥7.00")
+  })
+}
+
 fn draw_passing_fault(edit rng: random.Rng, calls: Int) -> Fault {
   passing = PassingFault {
     pattern: Pattern.all[rng.below(Pattern.all.size)],

@@ -124,6 +124,8 @@ fn Sharer.share_group(self, needs: [Need]) -> (List<Pick>, Bool) {
   // better.
   proposed = shelves.allocate_at_least(shelf, needs, draft.picks(shelf))
   score = @draft(opens, shelf, proposed).score
+
+  // The plan may have more alternatives, since it prefers one that's sooner for its own lines.
   is_reached = Score { ..min(score, usual_score), replaced: 0 } <= draft.score
   (if score < usual_score { proposed.picks } else { usual.picks }, is_complete and is_reached)
 }
