@@ -458,6 +458,33 @@ test "a cell may have several lines, if only one line of its row has the header'
   expect_list_message(described_header + list_rows, ["DISTRIBUTOR_A_URL"])
 }
 
+test "only the commas between the header's columns count, and not one in a heading" {
+  list = described_header.replace("description", "\"value, size\"")
+    + ",R,1,,,,10K\n,S,1,,,,\"\n,T,1,,,,\"\n"
+  expect_list_message(list, ["line 3:", "stray quote"])
+}
+
+test "a mistake after a cell of several lines is given its line in the file" {
+  expect_list_message(described_header + ",R,1,,,,\"10K\nfit by hand\"\n,,1,,,,\n", ["line 4:"])
+}
+
+test "a lead time, a waste or a need that's beyond its limit is refused, whatever is on the shelf" {
+  (row, arguments, message) = each(
+    (",R,1,,,\n", "10 --max-days 36501", "must be 0 to 36500"),
+    (",R,1,0.125,,\n", "10", "at most 2 decimal places"),
+    (",R,2,,,\n", "1000000000000 --have R=1000000000000", "more than a trillion of R"),
+  )
+  scenarios.run(main, autostart: false, () => expect_refused(arguments, row, message))
+}
+
+test "the most days and the most waste are accepted, and a column headed One_Offer is ignored" {
+  list = full_header.replace("one_offer", "One_Offer") + ",R,1,100,,,maybe\n"
+  scenarios.run(main, autostart: false, files: [("parts.csv", list)], () => {
+    run = run_within_limits("parts.csv 10 --max-days 36500")
+    expect run.exit_code == 2 and run.stdout == "" and run.stderr.contains("DISTRIBUTOR_A_URL")
+  })
+}
+
 test "one service can't stand for both distributors" {
   with_sellers(() => {
     // A has 10,000 of C, and these rows need 12,000.
@@ -853,6 +880,24 @@ test "sharing case F: a line leaves its first choice to another" {
     (",P,1,,,X|Y,\n,Q,1,,,X,", "--have X=100 --have Y=100", "100 of Y for P, 100 of X for Q"),
   )
   expect_sharing(list_rows, shelf, "¥0.00", picks)
+}
+
+test "a sharing whose own lines arrive sooner wins, though another part limits the delivery" {
+  Peers.items = [("P", 3), ("Q", 9), ("S", 30)].map(((part, lead_days)) => Item {
+    ..sold("A", part, 1),
+    lead_days,
+  })
+
+  run = quote_rows(p_and_q + "\n,S,1,,,,", "100 --have X=100")
+  expect_firm(run, "¥200.00")
+  expect results(run)[0].contains("2027-03-31 S firm")
+  expect taken_from_shelf(run) == ["100 of X for Q"]
+}
+
+test "the module's own rows win a tie for the shelf, though an assembly's come first in the file" {
+  Peers.items = [sold("A", "P", 1), sold("A", "Q", 1)]
+  list_rows = ",probe,1,,,,\nprobe,P,1,,,X,\n,Q,1,,,X,"
+  expect_sharing(list_rows, "--have X=100", "¥100.00", "100 of X for Q")
 }
 
 // ## Batch sizes and rate limits
