@@ -27,15 +27,20 @@ pub data Shortage {
   is_crowded_out: Bool,
 }
 
+// How a search ended. One that ran out of steps may have missed a better plan.
+pub type SearchEnd = finished | stopped_on_one_line | stopped_on_several_lines
+
+// Returns the end to report for two searches. A later case outweighs an earlier one.
+pub fn SearchEnd.combined(self, other: SearchEnd) -> SearchEnd {
+  if Int(other) > Int(self) { other } else { self }
+}
+
 pub type Plan {
   // The needs that the plan was made for.
   pub readonly needs: ProofOnly<List<Need>>,
   pub readonly purchases: List<Purchase>,
   pub readonly shortages: List<Shortage>,
-  // False if a search ran out of steps, so that there may be a better plan.
-  pub is_best: Bool = true,
-  // True if such a search had several lines.
-  pub is_tangled: Bool = false,
+  pub readonly search_end: SearchEnd,
 }
   // **A line is short, and nothing is bought for it, or its shares add up to its need and its
   // repeated setup loss. A line that mustn't be mixed has one share.**
@@ -119,7 +124,7 @@ data Open {
 type Choice = Size?
 
 // The pieces that a line takes from the listing at this position. A short line has no portions.
-data Portion { listing: Size, pieces: PositiveCount }
+pub data Portion { listing: Size, pieces: PositiveCount }
 
 fn Open.whole(self, choice: Choice) -> List<Portion> {
   if choice is some(listing) { [Portion { listing, pieces: @pieces }] } else { [] }
@@ -394,7 +399,12 @@ fn file_shares(
 }
 
 // Buys each need's portions. The plan's claims hold whatever the search chose.
-fn Plan.of(needs: [Need], listings: [Listing], portions: [List<Portion>]) -> Plan {
+pub fn Plan.of(
+  needs: [Need],
+  listings: [Listing],
+  portions: [List<Portion>],
+  search_end: SearchEnd,
+) -> Plan {
   proved require have_separate_stock(listings)
   require portions.size == needs.size
   claim result.needs == needs
@@ -427,55 +437,59 @@ fn Plan.of(needs: [Need], listings: [Listing], portions: [List<Portion>]) -> Pla
   }
 
   shortages = shortages_of(needs, listings, portions)
-  Plan { needs: proof_only(needs), purchases, shortages }
+  Plan { needs: proof_only(needs), purchases, shortages, search_end }
 }
 
-// Returns each line's portions, and the size of each group whose search ran out of steps.
+fn stopped_on(group: [Open]) -> SearchEnd {
+  if group.size == 1 { :stopped_on_one_line } else { :stopped_on_several_lines }
+}
+
+// Returns each line's portions.
 fn best_portions(
   opens: [Open],
   listings: [Listing],
   now: Moment,
   steps: Size,
   min_saving: MinSaving,
-) -> (List<List<Portion>>, List<Size>) {
+) -> (List<List<Portion>>, SearchEnd) {
   var portions = List<List<Portion>>.filled(opens.size, [])
-  var cut_short = List<Size>()
+  var end = SearchEnd.finished
   for group in independent_groups(opens, open => open.options) {
     var search = Search { listings, group, now, steps_left: steps }
     search.run()
     for at, open in group { portions[open.position] = search.best_portions[at] }
-    if search.is_cut_short { cut_short.push(group.size) }
+    if search.is_cut_short { end = end.combined(stopped_on(group)) }
   }
 
   for group in independent_groups(opens, open => open.sources) {
     if not group.any(open => open.can_split()) { continue }
     var draft = Draft(listings, group, now, group.map(open => portions[open.position]), min_saving)
-    if not draft.split_lines(steps) { cut_short.push(group.size) }
+    if not draft.split_lines(steps) { end = end.combined(stopped_on(group)) }
     for at, open in group { portions[open.position] = draft.portions[at] }
   }
 
-  (portions, cut_short)
+  (portions, end)
 }
 
 // Returns the plan that leaves the fewest lines short, then has the fewest with a share on an
 // expired offer, then costs the least with `min_saving` for each extra offer, then has the fewest
 // extra offers, then arrives the soonest, and then meets the fewest lines with alternatives. Each
 // group's arrival is judged by itself.
+//
+// `sharing_end` is how the search of the shelf ended, if one led to these needs.
 pub fn best(
   needs: [Need],
   listings: [Listing],
   now: Moment,
   steps: Size = steps_per_group,
   min_saving: MinSaving = default_min_saving,
+  sharing_end: SearchEnd = :finished,
 ) -> Plan {
   proved require have_separate_stock(listings)
   claim result.needs == needs
   claim every purchase in result.purchases { listings.has(purchase.listing) }
 
   opens = open_needs(needs, listings, positions_by_part(listings))
-  (portions, cut_short) = best_portions(opens, listings, now, steps, min_saving)
-  var plan = Plan.of(needs, listings, portions)
-  plan.is_best = cut_short.is_empty()
-  plan.is_tangled = cut_short.any(lines => lines > 1)
-  plan
+  (portions, search_end) = best_portions(opens, listings, now, steps, min_saving)
+  Plan.of(needs, listings, portions, sharing_end.combined(search_end))
 }

@@ -74,7 +74,7 @@ test "a search that runs out of steps still covers the needs, and says so" {
   reel = listed("T", Offer { ..loose(0.015), multiple: 1_000 })
   listings = [listed("R", loose(0.1)), listed("S", loose(0.1)), reel]
   plan = best([need(100, "R|T"), need(100, "S|T")], listings, now, steps: 0)
-  expect summary(plan) == ["1000 T from A"] and not plan.is_best and plan.is_tangled
+  expect summary(plan) == ["1000 T from A"] and plan.search_end is :stopped_on_several_lines
 }
 
 test "many lines share a reel, though the search can't try every choice" {
@@ -112,7 +112,7 @@ test "a line's portions become shares, which include its repeated setup loss" {
     [Portion { listing: 1, pieces: 5 }],
     [],
   ]
-  plan = Plan.of(needs, [listed("R", loose(1)), listed("S", loose(1))], portions)
+  plan = Plan.of(needs, [listed("R", loose(1)), listed("S", loose(1))], portions, :finished)
   expect summary(plan) == ["60 R from A", "55 S from A", "T is short"]
   expect plan.purchases[1].shares.map(share => (share.pieces, share.total)) == [(50, 110), (5, 5)]
 }
@@ -254,7 +254,7 @@ test "matches trying every assignment" (
   needs = small_needs.map(n => n.need())
   plan = best(needs, listings_of(small_offers), now)
   (least, fewest_replaced) = scores.min() else panic("every need can be left short")
-  expect plan.is_best and least == score_of(plan)
+  expect plan.search_end is :finished and least == score_of(plan)
 
   // An alternative that comes sooner may win, even if another part limits the delivery.
   if arrive_together {
@@ -301,11 +301,11 @@ fn check_scramble(seed: Seed) -> List<Plan> {
     expect_sound(plan, needs, offers)
     for longer in plans[at..] {
       expect score_of(longer) <= score_of(plan)
-      if plan.is_best { expect score_of(longer) == score_of(plan) }
+      if plan.search_end is :finished { expect score_of(longer) == score_of(plan) }
     }
   }
 
-  plans.filter(plan => not plan.is_best)
+  plans.filter(plan => plan.search_end is not :finished)
 }
 
 test "wherever the search stops, its plan is sound, and more steps do no harm" (seed: Seed) {

@@ -3,7 +3,7 @@ import printf
 import time
 import unicode
 import ./money { amount_text, price_text }
-import ./plans { Shortage }
+import ./plans { SearchEnd, Shortage }
 import ./purchases { Purchase }
 import ./quotes { Quote, Standing }
 import ./shelves { Pick }
@@ -123,18 +123,18 @@ fn shortage_line(short: Shortage) -> Text {
   )
 }
 
+table early_stop_cause(search_end: SearchEnd) -> Str? {
+  :finished                 => none
+  :stopped_on_one_line      => "A line can be split in too many ways"
+  :stopped_on_several_lines => "Too many lines share alternatives"
+}
+
 fn purchase_list(quote: Quote, now: Moment) -> Text {
   var text = "Purchases for {quote.modules.with_commas()} {if quote.modules == 1 { "module" } else { "modules" }}\n"
   if not quote.plan.purchases.is_empty() { text.add(purchase_table(quote.plan.purchases, now)) }
   for pick in quote.allocation.picks { text.add(shelf_line(pick)) }
   for short in quote.plan.shortages { text.add(shortage_line(short)) }
-  if not quote.plan.is_best {
-    cause = if quote.plan.is_tangled {
-      "Too many lines share alternatives"
-    } else {
-      "A line can be split in too many ways"
-    }
-
+  if early_stop_cause(quote.plan.search_end) is some(cause) {
     text.add("{cause} to try every choice, so there may be a better list.\n")
   }
 

@@ -1,6 +1,6 @@
 import ./offers { Offer }
 import ./parts
-import ./plans
+import ./plans { Plan, Portion }
 import ./samples { listed, loose, need, now }
 
 fn quote_for(modules: money.PositiveCount, offer: Offer) -> Quote {
@@ -127,13 +127,13 @@ test "the name of a part on the shelf can't add lines or control the terminal" {
 }
 
 test "a search that was cut short is mentioned" {
-  var cut_short = quote_for(1, loose(1))
-  cut_short.plan.is_best = false
-  (is_tangled, cause) = each(
-    (true, "Too many lines share alternatives"),
-    (false, "A line can be split in too many ways"),
+  (search_end, cause) = each<(SearchEnd, Str)>(
+    (:stopped_on_several_lines, "Too many lines share alternatives"),
+    (:stopped_on_one_line, "A line can be split in too many ways"),
   )
-  cut_short.plan.is_tangled = is_tangled
+  portions: List<List<Portion>> = [[Portion { listing: 0, pieces: 1 }]]
+  plan = Plan.of([need(1, "R")], [listed("R", loose(1))], portions, search_end)
+  cut_short = Quote { modules: 1, plan }
   expect write([cut_short], [], now)
     .ends_with("{cause} to try every choice, so there may be a better list.\n")
 }

@@ -175,19 +175,14 @@ pub fn best_with_shelf(
   // **With no shelf, the needs are bought just as they are.**
   claim if shelf.is_empty() { result.0.picks.is_empty() and result.1.needs == needs }
 
-  var allocation = shelves.allocate(shelf, needs), is_best = true
+  var allocation = shelves.allocate(shelf, needs), sharing_end = SearchEnd.finished
   if is_contested(needs, allocation.picks) {
     by_part = positions_by_part(listings)
     (picks, is_complete) = Sharer { shelf, listings, by_part, now, steps, min_saving }.share(needs)
     allocation = shelves.allocate(shelf, needs, picks)
-    is_best = is_complete
+    if not is_complete { sharing_end = :stopped_on_several_lines }
   }
 
-  var plan = best(allocation.rest, listings, now, steps, min_saving)
-  if not is_best {
-    plan.is_best = false
-    plan.is_tangled = true
-  }
-
+  plan = best(allocation.rest, listings, now, steps, min_saving, sharing_end)
   (allocation, plan)
 }

@@ -9,7 +9,7 @@ test "a sharing wins even if it only saves a fen of rounding" {
   listings = ["P", "Q"].map(part => listed(part, loose(0.005)))
   needs = [need(1_001, "P|X"), need(1_001, "Q|X")]
   (_, plan) = best_with_shelf(Map.of_pairs([("X", 1_000)]), needs, listings, now)
-  expect plan.is_best and total(plan) == 501
+  expect plan.search_end is :finished and total(plan) == 501
 }
 
 test "the pieces reach a dear or short line in a group that's too large to search, with a warning" {
@@ -19,14 +19,14 @@ test "the pieces reach a dear or short line in a group that's too large to searc
   needs = others + [need(10, "Q|X")]
   (_, plan) = best_with_shelf(Map.of_pairs([("X", 10)]), needs, listings, now, steps: 10_000)
   expect plan.shortages.is_empty() and total(plan) == 300_000
-  expect not plan.is_best and plan.is_tangled
+  expect plan.search_end is :stopped_on_several_lines
 }
 
 test "lines that are short whatever they get leave the shelf to others, and keep what's over" {
   needs = List.filled_by(40, n => need(100, "P{n}|X")) + [need(200, "Q|X|Y")]
   shelf: Shelf = Map.of_pairs([("X", 50), ("Y", 170)])
   (allocation, plan) = best_with_shelf(shelf, needs, [listed("Q", loose(1))], now)
-  expect plan.is_best and plan.purchases.is_empty() and plan.shortages.size == 40
+  expect plan.search_end is :finished and plan.purchases.is_empty() and plan.shortages.size == 40
   expect allocation.picks.sum(pick => if pick.part == "X" { pick.pieces } else { 0 }) == 50
 }
 
@@ -116,7 +116,8 @@ test "unless there's a warning, no other sharing of the shelf gives a better lis
   (allocation, plan) = case.shared(shelf)
   found = case.judged(case.buying(allocation.rest).rank_of(plan))
   for rest in possible_rests(shelf, case.needs) {
-    expect found <= case.judged(case.buying(rest).planned_rank()) or not plan.is_best
+    expect found <= case.judged(case.buying(rest).planned_rank())
+      or plan.search_end is not :finished
   }
 }
 
@@ -126,7 +127,7 @@ test "a list whose search finishes is no worse than with every line marked one_o
   (allocation, plan) = case.shared(shelf)
   (whole, whole_plan) = unmixed.shared(shelf)
   found = case.judged(case.buying(allocation.rest).rank_of(plan))
-  expect found <= case.buying(whole.rest).rank_of(whole_plan) or not plan.is_best
+  expect found <= case.buying(whole.rest).rank_of(whole_plan) or plan.search_end is not :finished
 }
 
 test "those lists seldom have a warning, and often beat the usual sharing" {
@@ -134,7 +135,7 @@ test "those lists seldom have a warning, and often beat the usual sharing" {
   for seed in 0..300 {
     (case, shelf) = draw_with_shelf(u32(seed), 4, 4, 6)
     (allocation, plan) = case.shared(shelf)
-    if not plan.is_best { warned += 1 }
+    if plan.search_end is not :finished { warned += 1 }
     if allocation.picks != shelves.allocate(shelf, case.needs).picks { improved += 1 }
   }
 
@@ -153,7 +154,7 @@ test "wherever the search stops, the usual sharing stands unless the list is bet
     found = case.buying(allocation.rest).rank_of(plan)
     before = case.buying(usual.rest).planned_rank(steps)
     expect if allocation.picks == usual.picks { found == before } else { found < before }
-    if plan.is_best {
+    if plan.search_end is :finished {
       expect found <= case.buying(case.shared(shelf).0.rest).planned_rank()
     }
   }

@@ -36,7 +36,7 @@ fn check_against_model(case: Case) -> Bool {
   plan = case.plan()
   found = case.rank_of(plan)
   least = case.best_rank()
-  expect plan.is_best
+  expect plan.search_end is :finished
   expect case.judged(found) == case.judged(least)
   least.3 > 0
 }
@@ -73,7 +73,7 @@ test "those lists often have a split" {
 test "a line that shares no offer gets its best split, even with no steps to search" (seed: u32) {
   case = draw_case(seed, 1, 6, 9)
   plan = case.plan(steps: 0)
-  expect plan.is_best and case.rank_of(plan) == case.best_rank()
+  expect plan.search_end is :finished and case.rank_of(plan) == case.best_rank()
 }
 
 test "the table and the search agree on larger lines" (seed: u32) {
@@ -93,7 +93,7 @@ test "the largest line that's promised its best split gets it, though every pric
   })
 
   plan = best([need(99_999, "R")], listings, now, each(0, steps_per_group))
-  expect plan.is_best and plan.purchases.size == 7
+  expect plan.search_end is :finished and plan.purchases.size == 7
   expect plan.purchases.sum(purchase => purchase.cost()) == 9_999_900
 }
 
@@ -102,7 +102,7 @@ test "the largest line that's promised its best split gets it, though every pric
 test "a line that's too large for the table is still met, and the plan says that it's not sure" {
   listings = ["A", "B"].map(seller => listed("R", loose(1), seller))
   plan = best([need(1_500_000, "R")], listings, now, steps: 0)
-  expect plan.shortages.is_empty() and not plan.is_best and not plan.is_tangled
+  expect plan.shortages.is_empty() and plan.search_end is :stopped_on_one_line
 }
 
 test "a line splits to leave stock for a short one, in a group that's too large to search" {
@@ -153,7 +153,7 @@ test "wherever the search stops, its list keeps the ticket's promises" (seed: u3
     found = case.judged(case.rank_of(plan))
     expect found <= unmixed.rank_of(unmixed.plan(steps))
     for moved in case.moves(grid) { expect (case.rank(moved) else found) >= found }
-    if plan.is_best { expect found == case.judged(case.rank_of(case.plan())) }
+    if plan.search_end is :finished { expect found == case.judged(case.rank_of(case.plan())) }
     for shortage in plan.shortages {
       expect case.largest_met(grid, shortage.line) == shortage.available < shortage.need.pieces
     }
