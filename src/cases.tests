@@ -3,9 +3,10 @@ import random
 import ./money { Price }
 import ./offers { Offer, PriceBreak }
 import ./parts { Need }
-import ./plans { MinSaving, Plan }
+import ./plans { Plan }
 import ./purchases { Listing }
 import ./samples { listed, loose, need, now }
+import ./search { MinSaving }
 import ./shelves { Allocation, Shelf }
 
 // The lines that are short, those with an expired share, the fen, the extra offers, the days, and

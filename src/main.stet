@@ -10,9 +10,9 @@ import ./market { Market }
 import ./money { PositiveCount, max_count }
 import ./offers { Days }
 import ./parts { Need }
-import ./plans { MinSaving, default_min_saving, max_min_saving }
 import ./quotes { Quote }
 import ./report
+import ./search { MinSaving, default_min_saving, max_min_saving }
 import ./shelves { Shelf }
 
 // Every call goes through the function that keeps to a distributor's batch size and rate.
@@ -131,7 +131,7 @@ fn work_out_quotes(
     listings = market.listings(read_clock())
     quoted = runs.map(run => {
       (allocation, plan) =
-        plans.best_with_shelf(shelf, run.needs, listings, read_clock(), min_saving: min_saving)
+        search.best_with_shelf(shelf, run.needs, listings, read_clock(), min_saving: min_saving)
       Quote { modules: run.modules, allocation, plan }
     })
 

@@ -1,5 +1,6 @@
 import ./offers { Offer }
 import ./samples { listed, loose, need, now }
+import ./search
 
 fn quote_for(names: [Str]) -> Quote {
   listings = [
@@ -7,7 +8,7 @@ fn quote_for(names: [Str]) -> Quote {
     listed("C", Offer { ..loose(2), expires_at: now + 10m }),
     listed("U", Offer { ..loose(5), lead_days: 9 }),
   ]
-  Quote { modules: 3, plan: plans.best(names.map(name => need(3, name)), listings, now) }
+  Quote { modules: 3, plan: search.best(names.map(name => need(3, name)), listings, now) }
 }
 
 test "a quote is firm until the first of its offers expires, and not at that moment" {

@@ -2,10 +2,11 @@ import ./offers { Offer }
 import ./parts
 import ./plans { Plan, Portion }
 import ./samples { listed, loose, need, now }
+import ./search
 
 fn quote_for(modules: money.PositiveCount, offer: Offer) -> Quote {
   listings = [listed("R", Offer { ..loose(0.0021), multiple: 1_000 }), listed("V", offer, "B")]
-  Quote { modules, plan: plans.best([need(modules, "R"), need(modules, "U|V")], listings, now) }
+  Quote { modules, plan: search.best([need(modules, "R"), need(modules, "U|V")], listings, now) }
 }
 
 test "a firm quote and an incomplete one" {
@@ -39,7 +40,7 @@ test "an expired offer is marked, and the word firm doesn't appear" {
 }
 
 test "a quote with nothing to buy is free, ready today and firm with no end" {
-  quote = Quote { modules: 5, plan: plans.best([], [listed("R", loose(1))], now) }
+  quote = Quote { modules: 5, plan: search.best([], [listed("R", loose(1))], now) }
   expect summary_row(quote, now + 2h) == ["5", "¥0.00", "¥0.00", "2027-01-15", "-", "firm"]
 }
 
@@ -56,7 +57,7 @@ test "the delivery date turns at midnight in Shenzhen" {
 
 test "every replacement and every shortage is listed" {
   needs = [need(1, "T|V"), need(2, "X"), need(3, "V"), need(4, "U|V"), need(5, "Y|Z")]
-  quote = Quote { modules: 1, plan: plans.best(needs, [listed("V", loose(1))], now) }
+  quote = Quote { modules: 1, plan: search.best(needs, [listed("V", loose(1))], now) }
   expect purchase_list(quote, now) == """
     Purchases for 1 module
     Part  Seller  SKU      Packaging  Need  Buy   Each   Cost  Days  Note
@@ -69,7 +70,7 @@ test "every replacement and every shortage is listed" {
 
 test "a shortage that other lines cause isn't blamed on the offers" {
   listings = [listed("R", Offer { ..loose(1), stock: 100 })]
-  quote = Quote { modules: 1, plan: plans.best([need(60, "R"), need(60, "S|R")], listings, now) }
+  quote = Quote { modules: 1, plan: search.best([need(60, "R"), need(60, "S|R")], listings, now) }
   expect purchase_list(quote, now)
     .ends_with("Short: need 60 of S or R, and 40 can be had, as other lines take the stock\n")
 }
@@ -83,7 +84,7 @@ test "what can be had counts only orders that a seller would take, less the repe
   ]
   (setup_loss, one_offer, available) =
     each((0, false, 258), (10, false, 240), (60, false, 200), (300, false, 200), (0, true, 200))
-  plan = plans.best([parts.Need { ..need(900, "R|S"), setup_loss, one_offer }], listings, now)
+  plan = search.best([parts.Need { ..need(900, "R|S"), setup_loss, one_offer }], listings, now)
   expect plan.purchases.is_empty()
   expect shortage_line(plan.shortages[0])
     == "Short: need 900 of R or S, and {available} can be had\n"
@@ -95,7 +96,7 @@ test "each shortage is given its true cause" (pieces: [Few; 5], stocks: [Few; 2]
   names = ["R", "S", "R|S", "X|R", "X|S"]
   needs = List.filled_by(5, at => need(pieces[at], names[at]))
   listings = List.filled_by(2, at => listed(names[at], Offer { ..loose(1), stock: stocks[at] }))
-  plan = plans.best(needs, listings, now, steps)
+  plan = search.best(needs, listings, now, steps)
   text = purchase_list(Quote { modules: 1, plan }, now)
   lines = text.lines().filter(line => line.starts_with("Short: "))
   expect lines.size == plan.shortages.size

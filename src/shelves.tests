@@ -1,8 +1,8 @@
 import random
 import ./cases { expect_first_choices }
 import ./offers { Offer }
-import ./plans
 import ./samples { listed, loose, need, now }
+import ./search
 
 // Returns each pick's line, pieces and part.
 fn described(allocation: Allocation) -> List<Text> {
@@ -155,7 +155,7 @@ test "a list is never worse than with every line marked one_offer" (seed: u32) {
   })
 
   ranks = [allocation, whole].map(chosen => {
-    plan = plans.best(chosen.rest, listings, now)
+    plan = search.best(chosen.rest, listings, now)
     (plan.shortages.size, plan.purchases.sum(purchase => purchase.cost()))
   })
 

@@ -1,6 +1,6 @@
-import ./money { Price }
-import ./offers { PriceBreak }
-import ./samples { loose }
+import ../money { Price }
+import ../offers { PriceBreak }
+import ../samples { loose }
 
 test "a reel that's mostly spare counts in full against the pieces that are useful" {
   reels = Offer { ..loose(0.01), multiple: 5_000 }

@@ -3,7 +3,7 @@
 // Where lines compete for the shelf, the search for a mix looks for a better sharing than the usual
 // one. It only proposes who gets what. shelves.stet makes the picks, and the rest is planned as any
 // list is.
-part of plans
+part of search
 
 // What the searches of all the groups have in common.
 type Sharer {

@@ -1,7 +1,7 @@
 // Finds one line's best split by filling in a table with a cell for each number of pieces. That's
 // slower than the search in mixes.stet usually is, but takes no longer when the prices are close.
-import ./money { Count, exact_cost }
-import ./offers { Days, Offer, OrderRange }
+import ../money { Count, exact_cost }
+import ../offers { Days, Offer, OrderRange }
 
 // What some orders come to. A lower one is better. The cost is in millionths of a yuan.
 data Tally { cost: i128 = 0, orders: Size = 0, days: Days = 0 }

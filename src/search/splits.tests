@@ -1,5 +1,5 @@
-import ./cases { Case, Grid, Rank, draw_case, model_fen }
-import ./samples { listed, loose, need, now }
+import ../cases { Case, Grid, Rank, draw_case, model_fen }
+import ../samples { listed, loose, need, now }
 
 // ## A model that tries every way to share out every line
 

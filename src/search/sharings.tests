@@ -1,7 +1,7 @@
 import random
-import ./cases { Case, Rank, approved_parts, draw_case, expect_first_choices, may_use }
-import ./money { Price }
-import ./samples { listed, loose, need, now }
+import ../cases { Case, Rank, approved_parts, draw_case, expect_first_choices, may_use }
+import ../money { Price }
+import ../samples { listed, loose, need, now }
 
 fn total(plan: Plan) -> Fen { plan.purchases.sum(purchase => purchase.cost()) }
 

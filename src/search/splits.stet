@@ -1,6 +1,6 @@
 // Improves a group's list by splitting its lines between offers. Only a better list is ever kept,
 // so the result is never worse than the one with every line whole.
-part of plans
+part of search
 
 // Each share loses the setup loss, so this is what the shares have to supply beyond that.
 fn Open.net_pieces(self) -> Int { @pieces - @setup_loss }

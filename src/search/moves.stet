@@ -1,6 +1,6 @@
 // Improves a group's choices by the moves that a buyer would see. The search can miss these, since
 // in a large group it runs out of steps before it gets back to its early choices.
-part of plans
+part of search
 
 // The portions of each of a group's lines, with totals that make a move quick to score.
 type Draft {

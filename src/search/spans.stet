@@ -1,6 +1,6 @@
 // A lower bound on what an offer's orders cost, which tightens as a search narrows their quantity.
-import ./money { Count, exact_cost }
-import ./offers { Offer }
+import ../money { Count, exact_cost }
+import ../offers { Offer }
 
 // The orders from `low` pieces to `high`. If `low` is 0, ordering nothing is one of them. Costs are
 // exact, in millionths of a yuan.

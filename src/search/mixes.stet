@@ -7,7 +7,7 @@
 // pieces.
 //
 // A part on the shelf is a supply too. It's free, and doesn't count as an offer.
-part of plans
+part of search
 
 // Whether a line has a share of an offer.
 type Use = undecided | used | barred
