@@ -9,6 +9,19 @@
 // A part on the shelf is a supply too. It's free, and doesn't count as an offer.
 part of search
 
+// What the search is for.
+//
+// - `fewest_extra_offers`: lists of whole lines are tried before any is split, so a better list
+//   has an extra offer. A better sharing needn't have one.
+// - `defers_loss`: the shelf may leave less to buy than the setup loss, so none is set aside until
+//   a line has a second offer.
+// - `counts_rounding`: it looks for lists that are only better by how their orders are rounded.
+table Goal           | fewest_extra_offers: Size | defers_loss: Bool | counts_rounding: Bool {
+  split              | 1                         | false             | false
+  sharing            | 0                         | true              | false
+  sharing_to_the_fen | 0                         | true              | true
+}
+
 // Whether a line has a share of an offer.
 type Use = undecided | used | barred
 
@@ -25,6 +38,7 @@ data Supply { listing: Size, taken: Count }
 data Usage { offers: Size = 0, is_expired: Bool = false, is_replaced: Bool = false }
 
 type Mixer {
+  goal: Goal,
   // The positions of its lines in the draft. Links number them from 0.
   lines: List<Size>,
   supplies: List<Supply>,
@@ -34,14 +48,12 @@ type Mixer {
   others: Score,
   // The lines that are left short in the branches that it's trying now.
   short: List<Size> = [],
-  // True if it looks for lists that are only better by how their orders are rounded to the fen.
-  counts_rounding: Bool = false,
   // The steps that it has taken, apart from its flow's.
   steps: Int = 0,
 }
 
 // Returns the mixer, and the whole span of each of its supplies.
-fn Draft.mixer(edit self, lines: [Size], steps: Int) -> (Mixer, List<Span>) {
+fn Draft.mixer(edit self, goal: Goal, lines: [Size], steps: Int) -> (Mixer, List<Span>) {
   undo = lines.map(line => (line, @make_short(line)))
   var others = Score { ..@score, short: @score.short - lines.size }
   var wanted = Map<Size, Count>(), links = List<Link>()
@@ -78,7 +90,7 @@ fn Draft.mixer(edit self, lines: [Size], steps: Int) -> (Mixer, List<Span>) {
 
   if not @place_all(undo) { panic("the lines fit where they were") }
   flow = Flow(links, lines.size, supplies.size, steps)
-  (Mixer { lines, supplies, links, flow, others }, spans)
+  (Mixer { goal, lines, supplies, links, flow, others }, spans)
 }
 
 fn Mixer.open_at(self, draft: Draft, link: Size) -> read Open {
@@ -93,11 +105,10 @@ fn Mixer.is_from_shelf(self, draft: Draft, link: Size) -> Bool {
   draft.is_shelf(@supplies[@links[link].supply].listing)
 }
 
-// Returns the setup loss that's set aside on each used link of each line. The shelf may leave less
-// than that to buy, so with a shelf, none is set aside until a line has a second offer.
+// Returns the setup loss that's set aside on each used link of each line.
 fn Mixer.losses(self, draft: Draft, uses: [Use]) -> List<Count> {
   var losses = @lines.map(line => draft.group[line].setup_loss)
-  if draft.shelf.is_empty() { return losses }
+  if not @goal.defers_loss { return losses }
   var offers = List.filled(@lines.size, 0)
   for at, link in @links {
     if uses[at] is :used { offers[link.line] += 1 }
@@ -147,9 +158,7 @@ fn Mixer.score(self, draft: Draft, uses: [Use], exact_cost: i128) -> Score {
     score.days = max(score.days, listing.offer.lead_days)
   }
 
-  // Lists of whole lines have been tried already, so only a split or the shelf can do better.
-  fewest = if draft.shelf.is_empty() { 1 } else { 0 }
-  extra_offers = max(fewest, usages.sum(usage => max(usage.offers - 1, 0)))
+  extra_offers = max(@goal.fewest_extra_offers, usages.sum(usage => max(usage.offers - 1, 0)))
   score.on_expired_offers += usages.count(usage => usage.is_expired)
   score.cost += money.to_fen(exact_cost) + draft.handling_cost(extra_offers)
   score.extra_offers += extra_offers
@@ -242,7 +251,7 @@ fn Mixer.explore(
   var exact_cost: i128 = 0, rounding: i128 = 0
   for at, span in spans {
     exact_cost += span.bound(loads[at])
-    if @counts_rounding and span.is_settled() { rounding += money.rounding(span.least_cost) }
+    if @goal.counts_rounding and span.is_settled() { rounding += money.rounding(span.least_cost) }
   }
 
   bound = @score(draft, uses, exact_cost + rounding)
@@ -268,7 +277,7 @@ fn Mixer.explore(
     question = :link(link)
   }
 
-  if question is none and @counts_rounding { question = rounding_question(spans, loads) }
+  if question is none and @goal.counts_rounding { question = rounding_question(spans, loads) }
   Mix { uses, spans, bound, question }
 }
 
@@ -305,9 +314,9 @@ fn Mixer.divide(edit self, edit draft: Draft, mix: Mix) -> List<Mix> {
 fn Mixer.is_out_of_steps(self) -> Bool { @steps + @flow.steps > @flow.max_steps }
 
 // Gives these lines their best mix of offers, and returns false if the steps ran out first.
-fn Draft.remix(edit self, lines: [Size], steps: Int, counts_rounding: Bool = false) -> Bool {
-  (fresh, spans) = @mixer(lines, steps)
-  var mixer = Mixer { ..fresh, counts_rounding }
+fn Draft.remix(edit self, goal: Goal, lines: [Size], steps: Int) -> Bool {
+  (fresh, spans) = @mixer(goal, lines, steps)
+  var mixer = fresh
 
   // Each set of lines to leave short is tried, with the smaller sets first.
   var sets = Deque<List<Size>>()
@@ -334,4 +343,53 @@ fn Draft.remix(edit self, lines: [Size], steps: Int, counts_rounding: Bool = fal
   }
 
   true
+}
+
+// A step of the search for a mix looks at one link, which is far less work than settling a line.
+const mix_steps_per_step = 10
+
+// A search of one or two of a group's lines gets the group's steps divided by this.
+const small_searches_per_group = 500
+
+// Remixes each of these lines with one line after another that holds stock it could use, until it
+// no longer needs that, or the group's small searches are used up.
+fn Draft.remix_pairs(
+  edit self,
+  goal: Goal,
+  lines: [Size],
+  steps: Int,
+  needs_help: fn(Draft, Size) -> Bool,
+) {
+  var holders_of = Map<Size, List<Size>>(), pairs_left = small_searches_per_group
+  for line, portions in @portions {
+    for portion in portions { holders_of.get_or_insert(portion.listing, []).push(line) }
+  }
+
+  for line in lines {
+    for listing in @group[line].sources {
+      holders = holders_of.get(listing) else continue
+      for holder in holders {
+        if pairs_left == 0 { return }
+        if not needs_help(self, line) or holder == line { break }
+        pairs_left -= 1
+        _ = @remix(goal, [holder, line], steps / small_searches_per_group)
+      }
+    }
+  }
+}
+
+// Gives the search of a whole group a good list to beat, or to fall back on. Each line that may
+// gain is remixed alone, and then each that's still short is remixed with others.
+fn Draft.warm_up(
+  edit self,
+  goal: Goal,
+  lines: [Size],
+  steps: Int,
+  may_gain: fn(Draft, Size) -> Bool,
+) {
+  for line in lines {
+    if may_gain(self, line) { _ = @remix(goal, [line], steps / small_searches_per_group) }
+  }
+
+  @remix_pairs(goal, lines, steps, (draft, line) => draft.is_short(line))
 }

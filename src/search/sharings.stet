@@ -92,19 +92,16 @@ fn Draft.reshare(edit self, steps: Size) -> Bool {
   mix_steps = mix_steps_per_step * steps
   lines: List<Size> =
     List.filled_by(@group.size, line => Size(line)).filter(line => not @is_hopeless(line))
-
-  // This gives the search of the whole group a good list to beat, or to fall back on.
-  for line in lines {
-    if @is_short(line) or @buys_for(line) {
-      _ = @remix([line], mix_steps / small_searches_per_group)
-    }
-  }
-
-  @remix_pairs(lines, mix_steps, (draft, line) => draft.is_short(line))
-  @remix_pairs(lines, mix_steps, (draft, line) => draft.buys_for(line))
+  @warm_up(
+    :sharing,
+    lines,
+    mix_steps,
+    (draft, line) => draft.is_short(line) or draft.buys_for(line),
+  )
+  @remix_pairs(:sharing, lines, mix_steps, (draft, line) => draft.buys_for(line))
 
   // The last few fen can take many steps, so they wait until nothing more is at stake.
-  @remix(lines, mix_steps) and @remix(lines, mix_steps, counts_rounding: true)
+  @remix(:sharing, lines, mix_steps) and @remix(:sharing_to_the_fen, lines, mix_steps)
 }
 
 // Returns the picks for one group's needs, and false if there may be better ones.

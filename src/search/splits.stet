@@ -66,52 +66,19 @@ fn Draft.split_by_table(edit self, line: Size) {
   }
 }
 
-// A step of the search for a mix looks at one link, which is far less work than settling a line.
-const mix_steps_per_step = 10
-
-// A search of one or two of a group's lines gets the group's steps divided by this.
-const small_searches_per_group = 500
-
-// Remixes each of these lines with one line after another that holds stock it could use, until it
-// no longer needs that, or the group's small searches are used up.
-fn Draft.remix_pairs(edit self, lines: [Size], steps: Int, needs_help: fn(Draft, Size) -> Bool) {
-  var holders_of = Map<Size, List<Size>>(), pairs_left = small_searches_per_group
-  for line, portions in @portions {
-    for portion in portions { holders_of.get_or_insert(portion.listing, []).push(line) }
-  }
-
-  for line in lines {
-    for listing in @group[line].sources {
-      holders = holders_of.get(listing) else continue
-      for holder in holders {
-        if pairs_left == 0 { return }
-        if not needs_help(self, line) or holder == line { break }
-        pairs_left -= 1
-        _ = @remix([holder, line], steps / small_searches_per_group)
-      }
-    }
-  }
-}
-
 // Returns false if a search ran out of steps, so that there may be a better list.
 fn Draft.split_lines(edit self, steps: Size) -> Bool {
   unsplit = @score
   mix_steps = mix_steps_per_step * steps
   lines: List<Size> = List.filled_by(@group.size, line => line)
   @cover_short_lines()
-
-  // This gives the search of the whole group a good list to beat, or to fall back on.
   if lines.size > 1 {
-    for line in lines {
-      if @group[line].can_split() { _ = @remix([line], mix_steps / small_searches_per_group) }
-    }
-
-    @remix_pairs(lines, mix_steps, (draft, line) => draft.is_short(line))
+    @warm_up(:split, lines, mix_steps, (draft, line) => draft.group[line].can_split())
   }
 
   // The search usually ends in a few steps, so it goes first even where the table is sure to.
   has_table = @group is [open] and i128(open.net_pieces()) * open.sources.size <= max_table_cells
-  is_complete = @remix(lines, if has_table { steps } else { mix_steps })
+  is_complete = @remix(:split, lines, if has_table { steps } else { mix_steps })
   if has_table and not is_complete { @split_by_table(0) }
   if @score < unsplit { @settle() }
   is_complete or has_table
