@@ -42,23 +42,43 @@ data Score {
 
 Score is Ordered
 
-// A need, with its position in the parts list. `options` has the positions of the listings that
-// could meet it whole, and `sources` of those that could supply any of it.
+// Where pieces come from: the listing, or the part on the shelf, at this position.
+type Source = listing(Size) | shelf(Size)
+
+// A need, with its position in the parts list.
 data Open {
   position: Size,
   part: Text,
   pieces: PositiveCount,
   setup_loss: Count,
   one_offer: Bool,
+  // The positions of the listings that could meet it whole.
   options: List<Size>,
-  sources: List<Size>,
+  // The positions of the listings, and of the parts on the shelf, that could supply any of it.
+  listings: List<Size>,
+  shelf_parts: List<Size> = [],
+}
+
+fn Open.sources(self) -> List<Source> {
+  var sources = @listings.map(listing => Source.listing(listing))
+  for part in @shelf_parts { sources.push(:shelf(part)) }
+  sources
 }
 
 // The position of the listing that meets a need, or none if it's left short.
 type Choice = Size?
 
-fn Open.whole(self, choice: Choice) -> List<Portion> {
-  if choice is some(listing) { [Portion { listing, pieces: @pieces }] } else { [] }
+// The pieces that a line takes of the part at this position on the shelf.
+data ShelfPortion { part: Size, pieces: PositiveCount }
+
+// Where a line gets its pieces. A short line gets none.
+data Sourcing { bought: List<Portion> = [], from_shelf: List<ShelfPortion> = [] }
+
+fn Sourcing.is_empty(self) -> Bool { @bought.is_empty() and @from_shelf.is_empty() }
+
+fn Open.whole(self, choice: Choice) -> Sourcing {
+  listing = choice else return Sourcing {}
+  Sourcing { bought: [Portion { listing, pieces: @pieces }] }
 }
 
 // What a search has put on one listing so far.
@@ -81,26 +101,29 @@ fn open_needs(needs: [Need], listings: [Listing], by_part: Map<Text, List<Size>>
     approved = approved_listings(need, by_part)
     rooms = approved.map(listing => listings[listing].offer.largest_order())
     options = approved.filter(listing => listings[listing].offer.largest_order() >= need.pieces)
-    sources = if need.one_offer or largest_need(need, rooms) < need.pieces {
+    usable = if need.one_offer or largest_need(need, rooms) < need.pieces {
       copy options
     } else {
       approved.filter(listing => listings[listing].offer.largest_order() > setup_loss)
     }
 
     Need { part, pieces, one_offer, .. } = need
-    opens.push(Open { position, part, pieces, setup_loss, one_offer, options, sources })
+    opens.push(Open { position, part, pieces, setup_loss, one_offer, options, listings: usable })
   }
 
   opens
 }
 
-// Splits the needs so that no two groups have a listing in common. Those with the fewest options
+// Splits the needs so that no two groups have a source in common. Those with the fewest options
 // come first in a group, which makes the search's first plan a good one.
-fn independent_groups(opens: [Open], listings_of: fn(Open) -> List<Size>) -> List<List<Open>> {
-  var linked = graph.UnionFind.new(), first_user = Map<Size, Size>()
+fn independent_groups<S: Key + Plain>(
+  opens: [Open],
+  sources_of: fn(Open) -> List<S>,
+) -> List<List<Open>> {
+  var linked = graph.UnionFind.new(), first_user = Map<S, Size>()
   for open in opens {
-    for listing in listings_of(open) {
-      _ = linked.union(first_user.get_or_insert(listing, open.position), open.position)
+    for source in sources_of(open) {
+      _ = linked.union(first_user.get_or_insert(source, open.position), open.position)
     }
   }
 
@@ -128,15 +151,16 @@ fn best_portions(
   for group in independent_groups(opens, open => open.options) {
     var search = WholeSearch { listings, group, now, steps_left: steps }
     search.run()
-    for at, open in group { portions[open.position] = search.best_portions[at] }
+    for at, open in group { portions[open.position] = search.best_sourcings[at].bought }
     if search.is_cut_short { end = end.combined(stopped_on(group)) }
   }
 
-  for group in independent_groups(opens, open => open.sources) {
+  for group in independent_groups(opens, open => open.listings) {
     if not group.any(open => open.can_split()) { continue }
-    var draft = Draft(listings, group, now, group.map(open => portions[open.position]), min_saving)
+    sourcings = group.map(open => Sourcing { bought: portions[open.position] })
+    var draft = Draft(listings, group, now, sourcings, min_saving)
     if not draft.split_lines(steps) { end = end.combined(stopped_on(group)) }
-    for at, open in group { portions[open.position] = draft.portions[at] }
+    for at, open in group { portions[open.position] = draft.sourcings[at].bought }
   }
 
   (portions, end)

@@ -31,8 +31,14 @@ type Question = link(Size) | order(supply: Size, pieces: Count)
 // `question` is none if the branch's flow is as good as its bound.
 data Mix { uses: List<Use>, spans: List<Span>, bound: Score, question: Question? }
 
-// A listing, and the pieces that the other lines take from it.
-data Supply { listing: Size, taken: Count }
+// A source, and the pieces that the other lines order from it.
+data Supply { source: Source, ordered: Count = 0 }
+
+// Returns none for a part on the shelf.
+fn Supply.listing(self, draft: Draft) -> read Listing? {
+  :listing(at) = @source else return none
+  draft.listings[at]
+}
 
 // What one line has of the links that are used, or that carry pieces.
 data Usage { offers: Size = 0, is_expired: Bool = false, is_replaced: Bool = false }
@@ -56,36 +62,34 @@ type Mixer {
 fn Draft.mixer(edit self, goal: Goal, lines: [Size], steps: Int) -> (Mixer, List<Span>) {
   undo = lines.map(line => (line, @make_short(line)))
   var others = Score { ..@score, short: @score.short - lines.size }
-  var wanted = Map<Size, Count>(), links = List<Link>()
+  var wanted = Map<Source, Count>(), links = List<Link>()
   for at, line in lines {
-    for listing in @group[line].sources {
-      stock = if @is_shelf(listing) {
-        @shelf[listing - @listings.size]
-      } else {
-        @listings[listing].offer.stock
-      }
-
-      edit useful = wanted.get_or_insert(listing, @load(listing).pieces)
-      useful = min(useful + @group[line].pieces, stock)
-      links.push(Link {
-        line: at,
-        supply: wanted.position(listing) else panic("it was just added"),
-      })
+    for source in @group[line].sources() {
+      // No source has more pieces than this limit.
+      edit pieces = wanted.get_or_insert(source, 0)
+      pieces = min(pieces + @group[line].pieces, money.max_count)
+      links.push(Link { line: at, supply: wanted.position(source) else panic("it was just added") })
     }
   }
 
   var supplies = List<Supply>(), spans = List<Span>()
-  for listing, useful in wanted {
-    load = @load(listing)
-    others.cost -= load.cost
-    supplies.push(Supply { listing, taken: load.pieces })
-    if @is_shelf(listing) {
-      spans.push(Span.free(useful))
-      continue
+  for source, pieces in wanted {
+    match source {
+      :listing(listing) => {
+        offer = @listings[listing].offer
+        load = @load(listing)
+        useful = min(load.pieces + pieces, offer.stock)
+        others.cost -= load.cost
+        supplies.push(Supply { source, ordered: load.pieces })
+        spans.push(
+          Span.of(offer, load.pieces, offer.stock, useful) else panic("the other lines fit")
+        )
+      }
+      :shelf(part) => {
+        supplies.push(Supply { source })
+        spans.push(Span.free(min(pieces, @shelf_left[part])))
+      }
     }
-
-    offer = @listings[listing].offer
-    spans.push(Span.of(offer, load.pieces, offer.stock, useful) else panic("the other lines fit"))
   }
 
   if not @place_all(undo) { panic("the lines fit where they were") }
@@ -97,13 +101,7 @@ fn Mixer.open_at(self, draft: Draft, link: Size) -> read Open {
   draft.group[@lines[@links[link].line]]
 }
 
-fn Mixer.listing_at(self, draft: Draft, link: Size) -> read Listing {
-  draft.listings[@supplies[@links[link].supply].listing]
-}
-
-fn Mixer.is_from_shelf(self, draft: Draft, link: Size) -> Bool {
-  draft.is_shelf(@supplies[@links[link].supply].listing)
-}
+fn Mixer.supply_at(self, link: Size) -> Supply { @supplies[@links[link].supply] }
 
 // Returns the setup loss that's set aside on each used link of each line.
 fn Mixer.losses(self, draft: Draft, uses: [Use]) -> List<Count> {
@@ -124,7 +122,7 @@ fn Mixer.losses(self, draft: Draft, uses: [Use]) -> List<Count> {
 // Finds the cheapest flow, and returns each supply's load, or none if the lines can't all be met.
 // A link that's used takes the setup loss and one piece, on top of what it carries.
 fn Mixer.send(edit self, draft: Draft, uses: [Use], spans: [Span]) -> List<Int>? {
-  var loads = @supplies.map(supply => Int(supply.taken))
+  var loads = @supplies.map(supply => Int(supply.ordered))
   losses = @losses(draft, uses)
   var wanted = List.filled_by(@lines.size, at => draft.group[@lines[at]].pieces - losses[at])
   for line in @short { wanted[line] = 0 }
@@ -149,8 +147,8 @@ fn Mixer.score(self, draft: Draft, uses: [Use], exact_cost: i128) -> Score {
   var score = Score { ..@others, short: @others.short + @short.size }
   var usages = List.filled(@lines.size, Usage {})
   for at, link in @links {
-    if uses[at] is not :used or @is_from_shelf(draft, at) { continue }
-    listing = @listing_at(draft, at)
+    if uses[at] is not :used { continue }
+    listing = @supply_at(at).listing(draft) else continue
     edit usage = usages[link.line]
     usage.offers += 1
     if listing.offer.is_expired(draft.now) { usage.is_expired = true }
@@ -168,23 +166,22 @@ fn Mixer.score(self, draft: Draft, uses: [Use], exact_cost: i128) -> Score {
 
 // Offers the draft the list that the latest flow describes. Its setup losses may not fit.
 fn Mixer.propose(self, edit draft: Draft, uses: [Use]) {
-  var changes = @lines.map(line => (line, List<Portion>()))
+  var changes = @lines.map(line => (line, Sourcing {}))
   var losses = @losses(draft, uses)
   for at, link in @links {
     net = @flow.carried[at] + if uses[at] is :used { 1 } else { 0 }
     if net == 0 { continue }
     open = @open_at(draft, at)
-    edit portions = changes[link.line].1
-    if open.one_offer and not portions.is_empty() { return }
-
-    // Each offer after a line's first takes the whole setup loss.
-    loss = if @is_from_shelf(draft, at) {
-      0
-    } else {
-      replace(edit losses[link.line], open.setup_loss)
+    edit sourcing = changes[link.line].1
+    if open.one_offer and not sourcing.is_empty() { return }
+    match @supply_at(at).source {
+      :listing(listing) => {
+        // Each offer after a line's first takes the whole setup loss.
+        loss = replace(edit losses[link.line], open.setup_loss)
+        sourcing.bought.push(Portion { listing, pieces: net + loss })
+      }
+      :shelf(part) => sourcing.from_shelf.push(ShelfPortion { part, pieces: net })
     }
-
-    portions.push(Portion { listing: @supplies[link.supply].listing, pieces: net + loss })
   }
 
   _ = draft.try_move(changes)
@@ -192,7 +189,7 @@ fn Mixer.propose(self, edit draft: Draft, uses: [Use]) {
 
 // Using the shelf commits a line to nothing, unless it's a `one_offer` line.
 fn Mixer.is_choice(self, draft: Draft, link: Size) -> Bool {
-  not @is_from_shelf(draft, link) or @open_at(draft, link).one_offer
+  @supply_at(link).source is :listing(_) or @open_at(draft, link).one_offer
 }
 
 // Returns the undecided link whose pieces the bound makes too little of, and what deciding it may
@@ -214,7 +211,7 @@ fn Mixer.doubtful_link(self, draft: Draft, uses: [Use], spans: [Span]) -> (Size,
     open = @open_at(draft, at)
     is_split = offers[link.line] > 1
     is_expired =
-      not @is_from_shelf(draft, at) and @listing_at(draft, at).offer.is_expired(draft.now)
+      @supply_at(at).listing(draft) is some(listing) and listing.offer.is_expired(draft.now)
     gap = if is_expired or (is_split and open.one_offer) {
       i128.max_value()
     } else {
@@ -259,8 +256,8 @@ fn Mixer.explore(
 
   var question: Question? = none, widest: i128 = 0, all_gaps: i128 = 0
   for at, supply in @supplies {
-    if loads[at] == 0 or draft.is_shelf(supply.listing) { continue }
-    offer = draft.listings[supply.listing].offer
+    if loads[at] == 0 { continue }
+    offer = supply.listing(draft)?.offer else continue
     @steps += offer.prices.size
     order = offer.cheapest_order(loads[at]) else panic("a load is within its span")
     gap = order.exact_cost() - spans[at].bound(loads[at])
@@ -297,7 +294,7 @@ fn Mixer.divide(edit self, edit draft: Draft, mix: Mix) -> List<Mix> {
       if @explore(edit draft, uses, mix.spans) is some(part) { mixes.push(part) }
     }
     :order(supply, pieces) => {
-      offer = draft.listings[@supplies[supply].listing].offer
+      offer = @supplies[supply].listing(draft)?.offer else panic("the shelf takes no orders")
       for span in mix.spans[supply].divide(offer, pieces) {
         var spans = copy mix.spans
         spans[supply] = span
@@ -360,14 +357,20 @@ fn Draft.remix_pairs(
   steps: Int,
   needs_help: fn(Draft, Size) -> Bool,
 ) {
-  var holders_of = Map<Size, List<Size>>(), pairs_left = small_searches_per_group
-  for line, portions in @portions {
-    for portion in portions { holders_of.get_or_insert(portion.listing, []).push(line) }
+  var holders_of = Map<Source, List<Size>>(), pairs_left = small_searches_per_group
+  for line, sourcing in @sourcings {
+    for portion in sourcing.bought {
+      holders_of.get_or_insert(:listing(portion.listing), []).push(line)
+    }
+
+    for portion in sourcing.from_shelf {
+      holders_of.get_or_insert(:shelf(portion.part), []).push(line)
+    }
   }
 
   for line in lines {
-    for listing in @group[line].sources {
-      holders = holders_of.get(listing) else continue
+    for source in @group[line].sources() {
+      holders = holders_of.get(source) else continue
       for holder in holders {
         if pairs_left == 0 { return }
         if not needs_help(self, line) or holder == line { break }

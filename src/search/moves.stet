@@ -2,17 +2,16 @@
 // in a large group it runs out of steps before it gets back to its early choices.
 part of search
 
-// The portions of each of a group's lines, with totals that make a move quick to score.
+// The sourcing of each of a group's lines, with totals that make a move quick to score.
 type Draft {
   listings: [Listing],
   group: [Open],
   now: Moment,
   min_saving: MinSaving,
-  // If it's sharing out the shelf, the count of each part there. Their positions follow the
-  // listings'.
-  shelf: List<Count>,
-  portions: List<List<Portion>>,
+  sourcings: List<Sourcing>,
   score: Score,
+  // What the lines have left of each part on the shelf.
+  shelf_left: List<Count>,
   loads: Map<Size, Load> = Map(),
   portions_by_days: SortedMap<Days, Size> = SortedMap(),
 }
@@ -21,17 +20,24 @@ fn Draft.new(
   listings: [Listing],
   group: [Open],
   now: Moment,
-  portions: [List<Portion>],
+  sourcings: [Sourcing],
   min_saving: MinSaving = default_min_saving,
   shelf: [Count] = [],
 ) -> Draft {
   from listings, group
 
-  all_short = List<List<Portion>>.filled(group.size, [])
-  score = Score { short: group.size }
-  var draft = Draft { listings, group, now, min_saving, shelf, portions: all_short, score }
-  for line, chosen in portions {
-    if not draft.place(line, chosen) { panic("the search only chooses offers that fit") }
+  var draft = Draft {
+    listings,
+    group,
+    now,
+    min_saving,
+    sourcings: List.filled(group.size, Sourcing {}),
+    score: Score { short: group.size },
+    shelf_left: shelf,
+  }
+
+  for line, sourcing in sourcings {
+    if not draft.place(line, sourcing) { panic("the search only chooses offers that fit") }
   }
 
   draft
@@ -39,31 +45,26 @@ fn Draft.new(
 
 fn Draft.load(self, listing: Size) -> Load { @loads.get(listing) else Load {} }
 
-fn Draft.is_shelf(self, listing: Size) -> Bool { listing >= @listings.size }
-
-// Returns how many more pieces the shelf has, or the listing's seller would take an order for.
+// Returns how many more pieces the listing's seller would take an order for.
 fn Draft.room(self, listing: Size) -> Int {
-  if @is_shelf(listing) {
-    return @shelf[listing - @listings.size] - @load(listing).pieces
-  }
-
   @listings[listing].offer.largest_order() - @load(listing).pieces
+}
+
+fn Draft.has_room_for(self, sourcing: Sourcing) -> Bool {
+  sourcing.bought.all(portion => portion.pieces <= @room(portion.listing))
+    and sourcing.from_shelf.all(portion => portion.pieces <= @shelf_left[portion.part])
 }
 
 // What this many extra offers count as when lists are compared.
 fn Draft.handling_cost(self, extra_offers: Size) -> Fen { i128(extra_offers) * @min_saving * 100 }
 
-// Adds a line's portions to the totals, or takes them off if `sign` is -1.
-fn Draft.tally(edit self, line: Size, portions: [Portion], sign: Int) {
-  if portions.is_empty() { return }
-  var is_expired = false, is_replaced = false, offers = 0
-  for portion in portions {
-    if @is_shelf(portion.listing) {
-      @loads.get_or_insert(portion.listing, Load {}).pieces += sign * portion.pieces
-      continue
-    }
+// Adds a line's sourcing to the totals, or takes it off if `sign` is -1.
+fn Draft.tally(edit self, line: Size, sourcing: Sourcing, sign: Int) {
+  if sourcing.is_empty() { return }
+  for portion in sourcing.from_shelf { @shelf_left[portion.part] -= sign * portion.pieces }
 
-    offers += 1
+  var is_expired = false, is_replaced = false
+  for portion in sourcing.bought {
     offer = @listings[portion.listing].offer
     before = @load(portion.listing)
     after = Load.of(offer, before.pieces + sign * portion.pieces) else panic("the portion fits")
@@ -78,7 +79,7 @@ fn Draft.tally(edit self, line: Size, portions: [Portion], sign: Int) {
     if @listings[portion.listing].part != @group[line].part { is_replaced = true }
   }
 
-  extra_offers = max(offers - 1, 0)
+  extra_offers = max(sourcing.bought.size - 1, 0)
   @score.short -= sign
   if is_expired { @score.on_expired_offers += sign }
   @score.cost += sign * @handling_cost(extra_offers)
@@ -88,22 +89,22 @@ fn Draft.tally(edit self, line: Size, portions: [Portion], sign: Int) {
 }
 
 // Settles a line that's short. Returns false, and changes nothing, if it doesn't fit.
-fn Draft.place(edit self, line: Size, portions: [Portion]) -> Bool {
-  if portions.any(portion => portion.pieces > @room(portion.listing)) { return false }
-  @tally(line, portions, 1)
-  @portions[line] = portions
+fn Draft.place(edit self, line: Size, sourcing: Sourcing) -> Bool {
+  if not @has_room_for(sourcing) { return false }
+  @tally(line, sourcing, 1)
+  @sourcings[line] = sourcing
   true
 }
 
-// Returns the portions that the line had.
-fn Draft.make_short(edit self, line: Size) -> List<Portion> {
-  portions = replace(edit @portions[line], [])
-  @tally(line, portions, -1)
-  portions
+// Returns the sourcing that the line had.
+fn Draft.make_short(edit self, line: Size) -> Sourcing {
+  sourcing = replace(edit @sourcings[line], Sourcing {})
+  @tally(line, sourcing, -1)
+  sourcing
 }
 
-// A line, and the portions to give it.
-type Change = (Size, List<Portion>)
+// A line, and the sourcing to give it.
+type Change = (Size, Sourcing)
 
 // Makes these lines short, and returns the changes that would undo that.
 fn Draft.lift(edit self, changes: [Change]) -> List<Change> {
@@ -112,8 +113,8 @@ fn Draft.lift(edit self, changes: [Change]) -> List<Change> {
 
 // Settles lines that are short, and returns false if one of them doesn't fit.
 fn Draft.place_all(edit self, changes: [Change]) -> Bool {
-  for (line, portions) in changes {
-    if not @place(line, portions) { return false }
+  for (line, sourcing) in changes {
+    if not @place(line, sourcing) { return false }
   }
 
   true
@@ -131,10 +132,10 @@ fn Draft.try_move(edit self, changes: [Change]) -> Bool {
 
 fn Draft.onto(self, line: Size, listing: Size) -> Change { (line, @group[line].whole(listing)) }
 
-fn Draft.is_short(self, line: Size) -> Bool { @portions[line].is_empty() }
+fn Draft.is_short(self, line: Size) -> Bool { @sourcings[line].is_empty() }
 
 fn Draft.draws_on(self, line: Size, listing: Size) -> Bool {
-  @portions[line].any(portion => portion.listing == listing)
+  @sourcings[line].bought.any(portion => portion.listing == listing)
 }
 
 // Moves lines from this listing to other offers, wherever that frees its stock for a short line.
@@ -162,9 +163,9 @@ fn Draft.improve(edit self) {
 
   // A split line may also hold stock at a listing that couldn't meet it whole.
   var holders_of = copy users_of
-  for line, portions in @portions {
-    if portions.size < 2 { continue }
-    for portion in portions {
+  for line, sourcing in @sourcings {
+    if sourcing.bought.size < 2 { continue }
+    for portion in sourcing.bought {
       if not @group[line].options.has(portion.listing) {
         holders_of.get_or_insert(portion.listing, []).push(line)
       }
@@ -179,7 +180,7 @@ fn Draft.improve(edit self) {
 
       // Those two moves can leave stock that a single line is better off with.
       for line in users {
-        if @portions[line].size > 1 or not @draws_on(line, listing) {
+        if @sourcings[line].bought.size > 1 or not @draws_on(line, listing) {
           _ = @try_move([@onto(line, listing)])
         }
       }

@@ -31,11 +31,10 @@ fn Sharer.open_needs(self, needs: [Need], shelf: Shelf) -> List<Open> {
   var opens = open_needs(needs, @listings, @by_part)
   for edit open in opens {
     need = needs[open.position]
-    usable = usable_parts(need, shelf)
-    if usable.is_empty() { continue }
-    sold = approved_listings(need, @by_part)
+    open.shelf_parts = usable_parts(need, shelf)
+    if open.shelf_parts.is_empty() { continue }
+    open.listings = approved_listings(need, @by_part)
       .filter(listing => @listings[listing].offer.largest_order() >= need.least_share())
-    open.sources = sold + usable.map(at => Size(@listings.size + at))
   }
 
   opens
@@ -43,20 +42,22 @@ fn Sharer.open_needs(self, needs: [Need], shelf: Shelf) -> List<Open> {
 
 // Returns the list that this allocation leads to. A short line's picks are left free for others.
 fn Sharer.draft(self, opens: [Open], shelf: Shelf, allocation: Allocation) -> Draft {
-  var portions = List<List<Portion>>.filled(opens.size, [])
+  var sourcings = List.filled(opens.size, Sourcing {})
   for pick in allocation.picks {
-    at = shelf.position(pick.part) else panic("a pick is from the shelf")
-    portions[pick.line].push(Portion { listing: @listings.size + at, pieces: pick.pieces })
+    part = shelf.position(pick.part) else panic("a pick is from the shelf")
+    sourcings[pick.line].from_shelf.push(ShelfPortion { part, pieces: pick.pieces })
   }
 
-  buyers = opens.filter(open => portions[open.position].sum(taken => taken.pieces) < open.pieces)
+  buyers = opens.filter(
+    open => sourcings[open.position].from_shelf.sum(taken => taken.pieces) < open.pieces
+  )
   rest = open_needs(allocation.rest, @listings, @by_part)
   for at, bought in best_portions(rest, @listings, @now, @steps, @min_saving).0 {
-    edit chosen = portions[buyers[at].position]
-    if bought.is_empty() { chosen.clear() } else { chosen.extend(bought) }
+    edit sourcing = sourcings[buyers[at].position]
+    if bought.is_empty() { sourcing.from_shelf.clear() } else { sourcing.bought = bought }
   }
 
-  Draft(@listings, opens, @now, portions, @min_saving, shelf.values())
+  Draft(@listings, opens, @now, sourcings, @min_saving, shelf.values())
 }
 
 // Returns true if a line is left wanting a part that another takes from the shelf.
@@ -78,20 +79,19 @@ fn is_contested(needs: [Need], picks: [Pick]) -> Bool {
 }
 
 // Returns true if the line would be short even with all of its sources to itself.
-fn Draft.is_hopeless(self, line: Size) -> Bool {
-  open = @group[line]
-  open.sources.sum(source => i128(@room(source) + @load(source).pieces)) < open.pieces
+fn Open.is_hopeless(self, listings: [Listing], shelf: Shelf) -> Bool {
+  for_sale = @listings.sum(listing => i128(listings[listing].offer.largest_order()))
+  for_sale + @shelf_parts.sum(part => i128(shelf.value_at(part))) < @pieces
 }
 
-fn Draft.buys_for(self, line: Size) -> Bool {
-  @portions[line].any(portion => not @is_shelf(portion.listing))
-}
+fn Draft.buys_for(self, line: Size) -> Bool { not @sourcings[line].bought.is_empty() }
 
 // Returns false if the search ran out of steps, so that there may be a better sharing.
-fn Draft.reshare(edit self, steps: Size) -> Bool {
+fn Draft.reshare(edit self, shelf: Shelf, steps: Size) -> Bool {
   mix_steps = mix_steps_per_step * steps
-  lines: List<Size> =
-    List.filled_by(@group.size, line => Size(line)).filter(line => not @is_hopeless(line))
+  lines: List<Size> = List
+    .filled_by(@group.size, line => Size(line))
+    .filter(line => not @group[line].is_hopeless(@listings, shelf))
   @warm_up(
     :sharing,
     lines,
@@ -114,7 +114,7 @@ fn Sharer.share_group(self, needs: [Need]) -> (List<Pick>, Bool) {
   opens = @open_needs(needs, shelf)
   var draft = @draft(opens, shelf, usual)
   usual_score = draft.score
-  is_complete = draft.reshare(@steps)
+  is_complete = draft.reshare(shelf, @steps)
   if draft.score == usual_score { return (usual.picks, is_complete) }
 
   // Planning the rest afresh may not find the draft's list, so it's that plan which has to be
@@ -129,10 +129,9 @@ fn Sharer.share_group(self, needs: [Need]) -> (List<Pick>, Bool) {
 
 fn Draft.picks(self, shelf: Shelf) -> List<Pick> {
   var picks = List<Pick>()
-  for line, portions in @portions {
-    for portion in portions {
-      if not @is_shelf(portion.listing) { continue }
-      part = shelf.key_at(portion.listing - @listings.size)
+  for line, sourcing in @sourcings {
+    for portion in sourcing.from_shelf {
+      part = shelf.key_at(portion.part)
       picks.push(Pick { line, own_part: @group[line].part, part, pieces: portion.pieces })
     }
   }
@@ -143,7 +142,7 @@ fn Draft.picks(self, shelf: Shelf) -> List<Pick> {
 // Returns the picks for all of the needs, and false if there may be better ones.
 fn Sharer.share(self, needs: [Need]) -> (List<Pick>, Bool) {
   var picks = List<Pick>(), is_best = true
-  for group in independent_groups(@open_needs(needs, @shelf), open => open.sources) {
+  for group in independent_groups(@open_needs(needs, @shelf), open => open.sources()) {
     // The usual sharing settles its ties by the order of the lines.
     lines = group.map(open => open.position).sorted()
     (chosen, is_complete) = @share_group(lines.map(line => needs[line]))

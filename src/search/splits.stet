@@ -5,12 +5,12 @@ part of search
 // Each share loses the setup loss, so this is what the shares have to supply beyond that.
 fn Open.net_pieces(self) -> Int { @pieces - @setup_loss }
 
-fn Open.can_split(self) -> Bool { not @one_offer and @sources.size > 1 and @net_pieces() > 1 }
+fn Open.can_split(self) -> Bool { not @one_offer and @listings.size > 1 and @net_pieces() > 1 }
 
 // Meets a short line from the remaining stock, if that's enough. Live offers go first.
 fn Draft.cover(edit self, line: Size) {
   open = @group[line]
-  by_price = open.sources.sorted_by(listing => {
+  by_price = open.listings.sorted_by(listing => {
     offer = @listings[listing].offer
     (offer.is_expired(@now), offer.prices.map(price => price.unit_price.units).min() else 0)
   })
@@ -23,7 +23,7 @@ fn Draft.cover(edit self, line: Size) {
     wanted -= net
   }
 
-  if wanted == 0 { _ = @try_move([(line, portions)]) }
+  if wanted == 0 { _ = @try_move([(line, Sourcing { bought: portions })]) }
 }
 
 // The smallest go first, which leaves the most stock for the others.
@@ -52,16 +52,16 @@ const max_table_cells = 800_000
 fn Draft.split_by_table(edit self, line: Size) {
   open = @group[line]
   handling = @handling_cost(1) * money.millionths_per_fen
-  live = open.sources.filter(listing => not @listings[listing].offer.is_expired(@now))
-  for sources in [live, copy open.sources] {
-    offers = sources.map(listing => @listings[listing].offer)
+  live = open.listings.filter(listing => not @listings[listing].offer.is_expired(@now))
+  for listings in [live, copy open.listings] {
+    offers = listings.map(listing => @listings[listing].offer)
     shares = knapsack.best_shares(offers, open.pieces, open.setup_loss, handling) else continue
     var portions = List<Portion>()
     for at, pieces in shares {
-      if pieces > 0 { portions.push(Portion { listing: sources[at], pieces }) }
+      if pieces > 0 { portions.push(Portion { listing: listings[at], pieces }) }
     }
 
-    _ = @try_move([(line, portions)])
+    _ = @try_move([(line, Sourcing { bought: portions })])
     return
   }
 }
@@ -77,7 +77,7 @@ fn Draft.split_lines(edit self, steps: Size) -> Bool {
   }
 
   // The search usually ends in a few steps, so it goes first even where the table is sure to.
-  has_table = @group is [open] and i128(open.net_pieces()) * open.sources.size <= max_table_cells
+  has_table = @group is [open] and i128(open.net_pieces()) * open.listings.size <= max_table_cells
   is_complete = @remix(:split, lines, if has_table { steps } else { mix_steps })
   if has_table and not is_complete { @split_by_table(0) }
   if @score < unsplit { @settle() }

@@ -12,7 +12,7 @@ type WholeSearch {
   choices: List<Choice> = [],
   // What each chosen listing's load was before that choice.
   earlier_loads: List<Load> = [],
-  best_portions: List<List<Portion>> = [],
+  best_sourcings: List<Sourcing> = [],
   best_score: Score? = none,
   // True if it took moves to reach the best plan.
   is_best_from_moves: Bool = false,
@@ -51,10 +51,10 @@ fn WholeSearch.branches(self, open: Open, score: Score) -> List<Branch> {
 
 // Each plan is improved as it's found, so no move improves the best one, wherever the search stops.
 fn WholeSearch.keep_plan(edit self, score: Score) {
-  portions = List.filled_by(@group.size, line => @group[line].whole(@choices[line]))
-  var draft = Draft(@listings, @group, @now, portions)
+  sourcings = List.filled_by(@group.size, line => @group[line].whole(@choices[line]))
+  var draft = Draft(@listings, @group, @now, sourcings)
   draft.improve()
-  @best_portions = draft.portions
+  @best_sourcings = draft.sourcings
   @best_score = draft.score
   @is_best_from_moves = draft.score < score
 }
