@@ -128,10 +128,10 @@ fn independent_groups<S: Key + Plain>(
   }
 
   labels = linked.labels(opens.size)
-  opens
-    .sorted_by(open => (open.options.size, -open.pieces))
-    .group_by(open => labels[open.position])
-    .values()
+  positions = List
+    .filled_by(opens.size, at => at)
+    .sorted_by(at => (opens[at].options.size, -opens[at].pieces))
+  positions.group_by(at => labels[at]).map((_, group) => group.map(at => opens[at]))
 }
 
 fn stopped_on(group: [Open]) -> SearchEnd {
