@@ -1,12 +1,10 @@
 // Asks a distributor for stock and prices. README.md describes the API.
-import error
 import json { Json }
 import rate_limit
-import settings
 import tasks
 import url
 import web
-import ./offers { Offer }
+import ./replies { Answer }
 import ./spells { Spell, grace_for }
 import ./troubles { Trouble }
 
@@ -28,9 +26,6 @@ pub type Distributor {
   // How many of its busy spells have ended.
   pub readonly recoveries: Size = 0,
 }
-
-const default_batch_size = 20
-const default_calls_per_minute = 30
 
 // The quote is due today, so a distributor that asks for a long wait counts as not answering.
 pub const max_call_time = 5m
@@ -58,7 +53,7 @@ pub fn Distributor.new(
 }
 
 // Returns where its calls go, in one spelling.
-fn Distributor.endpoint(self) -> Text {
+pub fn Distributor.endpoint(self) -> Text {
   address = @api.site.address_of("/offers") else panic("that's a valid path")
   query = @api.site.own_query()
 
@@ -69,66 +64,7 @@ fn Distributor.endpoint(self) -> Text {
   "{host}:{port}{parts.path}?{query}"
 }
 
-pub fn configured() -> List<Distributor> {
-  // One service under two names would have its stock spent twice.
-  claim if succeeds {
-    result.size == 2 and result[0].endpoint() != result[1].endpoint()
-  }
-
-  a = Distributor(
-    "A",
-    web.from_env(url: "DISTRIBUTOR_A_URL", bearer: "DISTRIBUTOR_A_TOKEN"),
-    settings.int("DISTRIBUTOR_A_BATCH_SIZE", 1) else default_batch_size,
-    settings.int("DISTRIBUTOR_A_CALLS_PER_MINUTE", 1, 0x7fff_ffff) else default_calls_per_minute,
-  )
-  b = Distributor(
-    "B",
-    web.from_env(url: "DISTRIBUTOR_B_URL", bearer: "DISTRIBUTOR_B_TOKEN"),
-    settings.int("DISTRIBUTOR_B_BATCH_SIZE", 1) else default_batch_size,
-    settings.int("DISTRIBUTOR_B_CALLS_PER_MINUTE", 1, 0x7fff_ffff) else default_calls_per_minute,
-  )
-  if a.endpoint() == b.endpoint() {
-    fail error.other("DISTRIBUTOR_A_URL and DISTRIBUTOR_B_URL are the same service")
-  }
-
-  [a, b]
-}
-
 data Question is Json { parts: List<Text> }
-
-// Each entry and each offer is read separately, so that a bad one doesn't spoil its batch.
-data Reply is Json { currency: Text, offers: json.RawJson }
-
-// What a distributor said about one part. `flaws` says why each of its other offers was left out.
-pub data Answer { offers: List<Offer> = [], flaws: List<Text> = [] }
-
-fn Answer.add_entry(edit self, entry: json.RawJson) {
-  if entry.text() == "null" { return }
-  listed = entry.decode<List<json.RawJson>>() catch _ {
-    return @flaws.push("it isn't a list of offers")
-  }
-
-  for raw in listed {
-    offer = raw.decode<Offer>() catch e {
-      @flaws.push("{e}")
-      continue
-    }
-
-    @offers.push(offer)
-  }
-}
-
-fn Reply.answers_for(self, parts: [Text]) -> List<Answer> {
-  // Decoding a Map would refuse the whole reply if it named a part twice.
-  top_level = json.Options { max_depth: 1, keep_deeper_raw: true, allow_duplicates: true }
-  entries = json.parse_with(@offers.text(), top_level)
-  var answers = Map<Text, Answer>()
-  for entry in entries.root().entries() {
-    answers.get_or_insert(entry.name, Answer {}).add_entry(entry.value.raw())
-  }
-
-  parts.map(part => answers.get(part) else Answer {})
-}
 
 // Returns true if it's busy, and hasn't yet had its time to recover.
 pub fn Distributor.is_owed_a_try(self) -> Bool { @spell is some(spell) and spell.is_owed_a_try() }
@@ -249,14 +185,11 @@ fn Distributor.call(edit self, question: Question) -> web.Response {
   }
 }
 
-// Makes one call, and returns an answer for each of these parts, in order. Offers for other parts
-// are ignored, since nobody has approved them.
+// Makes one call, and returns an answer for each of these parts, in order.
 pub fn Distributor.ask(edit self, parts: [Text]) -> List<Answer> fails Trouble {
   proved require parts.size <= @batch_size
   claim if succeeds { result.size == parts.size }
 
   response = tasks.limit_waits(max_call_time, () => @call(Question { parts }))
-  reply = response.parse_json<Reply>() catch _ { fail Trouble.unreadable }
-  if reply.currency != "CNY" { fail Trouble.other_currency }
-  reply.answers_for(parts) catch _ { fail Trouble.unreadable }
+  replies.read(response, parts)
 }

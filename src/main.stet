@@ -5,6 +5,7 @@ import cli
 import client
 import io
 import system
+import ./config
 import ./distributors
 import ./market { Market }
 import ./money { PositiveCount, max_count }
@@ -176,7 +177,7 @@ fn run(options: Options) -> Bool {
   }
 
   (names, runs, shelf) = read_runs(options)
-  sellers = distributors.configured() catch e { fail Failure.bad_input("{e}") }
+  sellers = config.read_distributors() catch e { fail Failure.bad_input("{e}") }
   var market = Market(sellers, names, options.max_days)
   (quoted, now) = work_out_quotes(runs, shelf, options.min_saving, edit market)
   warnings = market.warnings(now)

@@ -1,9 +1,10 @@
 // Collects what the distributors offer for a list of parts, and keeps it fresh.
 import tasks
 import unicode
-import ./distributors { Answer, Distributor, max_burst_time, max_call_time }
+import ./distributors { Distributor, max_burst_time, max_call_time }
 import ./offers { Days, Offer }
 import ./purchases { Listing, have_separate_stock }
+import ./replies { Answer }
 
 // After this many batches fail in a row, a distributor is taken to be down for the rest of the run.
 const max_failures_in_a_row = 3

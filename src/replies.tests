@@ -1,3 +1,5 @@
+import ./distributors { Distributor }
+
 const reel = """
   \{"sku": "R-reel", "packaging": "reel", "minimum": 5000, "multiple": 5000, "stock": 20000,
    "prices": [\{"quantity": 5000, "unit_price": 0.0021\}, \{"quantity": 10000, "unit_price": 0.002\}],
