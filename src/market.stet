@@ -1,8 +1,9 @@
 // Collects what the distributors offer for a list of parts, and keeps it fresh.
 import tasks
 import unicode
-import ./distributors { Distributor, max_burst_time, max_call_time }
+import ./distributors { Distributor, max_call_time }
 import ./offers { Days, Offer }
+import ./paces { max_burst_time }
 import ./purchases { Listing, have_separate_stock }
 import ./replies { Answer }
 
@@ -34,8 +35,8 @@ pub fn Market.new(distributors: [Distributor], parts: [Text], max_days: Days?) -
 }
 
 fn Source.is_down(self) -> Bool {
-  if @distributor.is_owed_a_try() { return false }
-  @failures_in_a_row >= max_failures_in_a_row or @distributor.has_been_busy_too_long()
+  if @distributor.pace.is_owed_a_try() { return false }
+  @failures_in_a_row >= max_failures_in_a_row or @distributor.pace.has_been_busy_too_long()
 }
 
 fn Source.ask_in_batches(edit self, parts: [Text]) {
@@ -94,7 +95,8 @@ pub fn Market.is_stale(self, now: Moment) -> Bool {
 // recovered, or still may.
 pub fn Market.was_held_up(self) -> Bool {
   @sources.any(source => {
-    source.distributor.recoveries > source.earlier_recoveries or source.distributor.is_owed_a_try()
+    source.distributor.pace.recoveries > source.earlier_recoveries
+      or source.distributor.pace.is_owed_a_try()
   })
 }
 
@@ -106,10 +108,10 @@ pub fn Market.refresh(edit self, now: Moment) {
 
   // If the wait for a busy distributor was cut off, this round just finishes it. A slow round of
   // the other's is only worth its time if that one recovers.
-  is_resuming = @sources.any(source => source.distributor.is_owed_a_try())
+  is_resuming = @sources.any(source => source.distributor.pace.is_owed_a_try())
   tasks.each(edit @sources, (_, source) => {
-    source.earlier_recoveries = source.distributor.recoveries
-    if source.distributor.is_owed_a_try() or not is_resuming {
+    source.earlier_recoveries = source.distributor.pace.recoveries
+    if source.distributor.pace.is_owed_a_try() or not is_resuming {
       source.ask_in_batches(source.next_round(@parts, now))
     }
 
@@ -150,7 +152,7 @@ fn Source.calls_for(self, parts: [Text]) -> Size { parts.size.ceil_div(@distribu
 
 // Returns true if it can answer for all of these parts in one burst of calls.
 fn Source.is_prompt(self, parts: [Text]) -> Bool {
-  not @is_down() and @distributor.is_prompt_for(@calls_for(parts))
+  not @is_down() and @distributor.pace.is_prompt_for(@calls_for(parts))
 }
 
 // Returns the parts whose offers have lapsed, or could while a call waits. An offer that was dead
@@ -171,7 +173,7 @@ pub fn Market.renew(edit self, now: Moment) {
   var wait = 0s
   for at, source in @sources {
     if is_prompt[at] and not source.perishable(@parts, now).is_empty() {
-      wait = max(wait, source.distributor.wait_for_turns(source.calls_for(@parts)))
+      wait = max(wait, source.distributor.pace.wait_for_turns(source.calls_for(@parts)))
     }
   }
 

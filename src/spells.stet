@@ -1,17 +1,9 @@
 // How long to keep trying a distributor that's busy, and asks for a short wait or none.
 
-// The time that a distributor gets to recover from each status. A 429 usually comes from a limit
-// for the minute.
-pub table grace_for(status: u16) -> Duration? {
-  429                      => 65s
-  500 or 502 or 503 or 504 => 15s
-  else                     => none
-}
-
 const shortest_pause = 100ms
 const longest_pause = 10s
 
-// A busy spell, which lasts from the first such status until any other response. It spans batches.
+// A busy spell, which lasts from the first busy response until any other. It spans batches.
 pub type Spell {
   start: MonotonicTime,
   // When the latest try that failed was begun.
