@@ -13,10 +13,17 @@ const max_failures_in_a_row = 3
 // Catching up has to be brief, or the other distributor's offers would expire in their turn.
 const catch_up_time = 30s
 
-type Source {
+data DatedAnswer { answer: Answer, received_at: Moment }
+
+// An answer is stale once any of its offers has expired.
+fn DatedAnswer.is_stale(self, time: Moment) -> Bool {
+  @answer.offers.any(offer => offer.is_expired(time))
+}
+
+// A distributor, and its latest answer for each part.
+type Feed {
   distributor: Distributor,
-  answers: Map<Text, Answer> = Map(),
-  answered_at: Map<Text, Moment> = Map(),
+  answers: Map<Text, DatedAnswer> = Map(),
   failures_in_a_row: Size = 0,
   last_failure: Text = "",
   // How long it took over the latest refresh.
@@ -25,21 +32,21 @@ type Source {
   earlier_recoveries: Size = 0,
 }
 
-pub type Market { parts: List<Text>, max_days: Days?, sources: List<Source> }
-  claim @sources.all_distinct(source => source.distributor.name)
+pub type Market { parts: List<Text>, max_days: Days?, feeds: List<Feed> }
+  claim @feeds.all_distinct(feed => feed.distributor.name)
 
 pub fn Market.new(distributors: [Distributor], parts: [Text], max_days: Days?) -> Market {
   proved require distributors.all_distinct(distributor => distributor.name)
 
-  Market { parts, max_days, sources: distributors.map(distributor => Source { distributor }) }
+  Market { parts, max_days, feeds: distributors.map(distributor => Feed { distributor }) }
 }
 
-fn Source.is_down(self) -> Bool {
+fn Feed.is_down(self) -> Bool {
   if @distributor.pace.is_owed_a_try() { return false }
   @failures_in_a_row >= max_failures_in_a_row or @distributor.pace.has_been_busy_too_long()
 }
 
-fn Source.ask_in_batches(edit self, parts: [Text]) {
+fn Feed.ask_in_batches(edit self, parts: [Text]) {
   for batch in parts.chunks(@distributor.batch_size) {
     if @is_down() { return }
     answers = @distributor.ask(batch) catch e {
@@ -50,160 +57,149 @@ fn Source.ask_in_batches(edit self, parts: [Text]) {
     }
 
     @failures_in_a_row = 0
-    now = Clock.now()
+    received_at = Clock.now()
     for at, part in batch {
-      @answers[part] = answers[at]
-      @answered_at[part] = now
+      @answers[part] = DatedAnswer { answer: answers[at], received_at }
     }
   }
 }
 
-fn has_expired_offer(answer: Answer, now: Moment) -> Bool {
-  answer.offers.any(offer => offer.is_expired(now))
+// Returns the parts whose answers are stale, or haven't come yet.
+fn Feed.stale_parts(self, parts: [Text], now: Moment) -> List<Text> {
+  parts.filter(part => @answers.get(part)?.is_stale(now) else true)
 }
 
-// Returns the parts that have no answer yet, or an offer that has expired.
-fn Source.due(self, parts: [Text], now: Moment) -> List<Text> {
+// Returns the parts whose answers aren't stale now, but will be after this long.
+fn Feed.parts_going_stale(self, parts: [Text], now: Moment, wait: Duration) -> List<Text> {
   parts.filter(part => {
-    answer = @answers.get(part) else return true
-    has_expired_offer(answer, now)
+    dated = @answers.get(part) else return false
+    not dated.is_stale(now) and dated.is_stale(now + wait)
   })
 }
 
-// Returns the parts whose offers are all live now, but won't be after this long.
-fn Source.expiring(self, parts: [Text], now: Moment, wait: Duration) -> List<Text> {
-  parts.filter(part => {
-    answer = @answers.get(part) else return false
-    not has_expired_offer(answer, now) and has_expired_offer(answer, now + wait)
-  })
-}
-
-// Returns the parts that are due. A call may wait for its turn, so any room in the last batch goes
-// to parts that could expire meanwhile.
-fn Source.next_round(self, parts: [Text], now: Moment) -> List<Text> {
-  due = @due(parts, now)
-  room = (-due.size).floor_mod(@distributor.batch_size)
-  due + @expiring(parts, now, max_call_time).first_items(room)
+// Returns the parts that are stale. A call may wait for its turn, so any room in the last batch
+// goes to parts that could expire meanwhile.
+fn Feed.next_round(self, parts: [Text], now: Moment) -> List<Text> {
+  stale = @stale_parts(parts, now)
+  room = (-stale.size).floor_mod(@distributor.batch_size)
+  stale + @parts_going_stale(parts, now, max_call_time).first_items(room)
 }
 
 // Returns true if asking again might bring better answers.
 pub fn Market.is_stale(self, now: Moment) -> Bool {
-  @sources.any(source => not source.is_down() and not source.due(@parts, now).is_empty())
+  @feeds.any(feed => not feed.is_down() and not feed.stale_parts(@parts, now).is_empty())
 }
 
 // Returns true if the latest refresh, or the catching up, met a distributor that was busy and has
 // recovered, or still may.
 pub fn Market.was_held_up(self) -> Bool {
-  @sources.any(source => {
-    source.distributor.pace.recoveries > source.earlier_recoveries
-      or source.distributor.pace.is_owed_a_try()
+  @feeds.any(feed => {
+    feed.distributor.pace.recoveries > feed.earlier_recoveries
+      or feed.distributor.pace.is_owed_a_try()
   })
 }
 
-// Asks about the parts that are due. A new answer replaces all of a part's offers, so one that has
-// been withdrawn is forgotten. Each distributor has its own rate limit, so neither waits for the
-// other.
+// Asks about the parts that are stale. A new answer replaces all of a part's offers, so one that
+// has been withdrawn is forgotten. Each distributor has its own rate limit, so neither waits for
+// the other.
 pub fn Market.refresh(edit self, now: Moment) {
   start = Clock.monotonic()
 
   // If the wait for a busy distributor was cut off, this round just finishes it. A slow round of
   // the other's is only worth its time if that one recovers.
-  is_resuming = @sources.any(source => source.distributor.pace.is_owed_a_try())
-  tasks.each(edit @sources, (_, source) => {
-    source.earlier_recoveries = source.distributor.pace.recoveries
-    if source.distributor.pace.is_owed_a_try() or not is_resuming {
-      source.ask_in_batches(source.next_round(@parts, now))
+  is_resuming = @feeds.any(feed => feed.distributor.pace.is_owed_a_try())
+  tasks.each(edit @feeds, (_, feed) => {
+    feed.earlier_recoveries = feed.distributor.pace.recoveries
+    if feed.distributor.pace.is_owed_a_try() or not is_resuming {
+      feed.ask_in_batches(feed.next_round(@parts, now))
     }
 
-    source.round_time = Clock.monotonic() - start
+    feed.round_time = Clock.monotonic() - start
   })
 }
 
-// Returns true if one of the part's offers came with more than `life` left, and has expired by
-// `time`.
-fn Source.has_lapsed(self, part: Str, time: Moment, life: Duration = 0s) -> Bool {
-  answer = @answers.get(part) else return false
-  answer.offers.any(
-    offer => offer.is_expired(time) and not offer.is_expired(@answered_at[part] + life)
-  )
+// An offer is lost if it came with more than `life` left, and has expired by `time`. So one that
+// was dead when it came makes its answer stale, but isn't lost.
+fn DatedAnswer.has_lost_offer(self, time: Moment, life: Duration = 0s) -> Bool {
+  @answer.offers.any(offer => offer.is_expired(time) and not offer.is_expired(@received_at + life))
 }
 
-fn Source.has_fallen_behind(self, now: Moment, life: Duration = 0s) -> Bool {
-  @answers.any((part, _) => @has_lapsed(part, now, life))
+fn Feed.has_lost_offer(self, time: Moment, life: Duration = 0s) -> Bool {
+  @answers.any((_, dated) => dated.has_lost_offer(time, life))
 }
 
 // A refresh ends with the slower distributor's last answer. This renews the other's offers if any
 // have expired by then, along with those that could expire while it does. If the two finished
 // within a second of each other, neither counts as slower.
 pub fn Market.catch_up(edit self, now: Moment) {
-  quickest = @sources.map(source => source.round_time).min() else return
-  tasks.each(edit @sources, (_, source) => {
-    if source.round_time > quickest + 1s or not source.has_fallen_behind(now) { return }
-    parts = source.due(@parts, now) + source.expiring(@parts, now, catch_up_time)
-    failures = source.failures_in_a_row
-    tasks.limit_waits(catch_up_time, () => source.ask_in_batches(parts))
+  quickest = @feeds.map(feed => feed.round_time).min() else return
+  tasks.each(edit @feeds, (_, feed) => {
+    if feed.round_time > quickest + 1s or not feed.has_lost_offer(now) { return }
+    parts = feed.stale_parts(@parts, now) + feed.parts_going_stale(@parts, now, catch_up_time)
+    failures = feed.failures_in_a_row
+    tasks.limit_waits(catch_up_time, () => feed.ask_in_batches(parts))
 
     // Running out of time fails every batch that's left, which doesn't mean that it's down.
-    source.failures_in_a_row = min(source.failures_in_a_row, failures + 1)
+    feed.failures_in_a_row = min(feed.failures_in_a_row, failures + 1)
   })
 }
 
-fn Source.calls_for(self, parts: [Text]) -> Size { parts.size.ceil_div(@distributor.batch_size) }
+fn Feed.calls_for(self, parts: [Text]) -> Size { parts.size.ceil_div(@distributor.batch_size) }
 
 // Returns true if it can answer for all of these parts in one burst of calls.
-fn Source.is_prompt(self, parts: [Text]) -> Bool {
+fn Feed.is_prompt(self, parts: [Text]) -> Bool {
   not @is_down() and @distributor.pace.is_prompt_for(@calls_for(parts))
 }
 
-// Returns the parts whose offers have lapsed, or could while a call waits. An offer that was dead
-// when it came isn't worth another turn.
-fn Source.perishable(self, parts: [Text], now: Moment) -> List<Text> {
-  parts.filter(part => @has_lapsed(part, now + max_call_time))
+// Returns the parts that have lost an offer, or could while a call waits.
+fn Feed.parts_to_renew(self, parts: [Text], now: Moment) -> List<Text> {
+  parts.filter(part => @answers.get(part)?.has_lost_offer(now + max_call_time) else false)
 }
 
 // Returns true if a prompt distributor has lost offers that would outlast a burst of calls.
 pub fn Market.needs_renewal(self, now: Moment) -> Bool {
-  @sources.any(source => source.is_prompt(@parts) and source.has_fallen_behind(now, max_burst_time))
+  @feeds.any(feed => feed.is_prompt(@parts) and feed.has_lost_offer(now, max_burst_time))
 }
 
 // A refresh takes each turn as it comes, so one batch's offers may expire while the next waits.
 // This saves up the prompt distributors' turns, and renews all of their offers in one burst.
 pub fn Market.renew(edit self, now: Moment) {
-  is_prompt = @sources.map(source => source.is_prompt(@parts))
+  is_prompt = @feeds.map(feed => feed.is_prompt(@parts))
   var wait = 0s
-  for at, source in @sources {
-    if is_prompt[at] and not source.perishable(@parts, now).is_empty() {
-      wait = max(wait, source.distributor.pace.wait_for_turns(source.calls_for(@parts)))
+  for at, feed in @feeds {
+    if is_prompt[at] and not feed.parts_to_renew(@parts, now).is_empty() {
+      wait = max(wait, feed.distributor.pace.wait_for_turns(feed.calls_for(@parts)))
     }
   }
 
   if tasks.sleep(wait) is not :woke { return }
 
   // That wait mustn't cost a slow distributor's offers, and its calls mustn't outlast the burst's.
-  for at, edit source in @sources {
-    if not is_prompt[at] and not source.expiring(@parts, now, wait + max_burst_time).is_empty() {
-      source.ask_in_batches(source.perishable(@parts, Clock.now()))
+  for at, edit feed in @feeds {
+    if not is_prompt[at]
+        and not feed.parts_going_stale(@parts, now, wait + max_burst_time).is_empty() {
+      feed.ask_in_batches(feed.parts_to_renew(@parts, Clock.now()))
     }
   }
 
-  tasks.each(edit @sources, (at, source) => {
+  tasks.each(edit @feeds, (at, feed) => {
     if is_prompt[at] {
-      source.ask_in_batches(source.perishable(@parts, Clock.now()))
+      feed.ask_in_batches(feed.parts_to_renew(@parts, Clock.now()))
     }
   })
 }
 
-pub fn Market.has_answers(self) -> Bool { @sources.any(source => not source.answers.is_empty()) }
+pub fn Market.has_answers(self) -> Bool { @feeds.any(feed => not feed.answers.is_empty()) }
 
 // The distributor's latest answer for the listing's part has just this offer.
-spec fn Source.has_offered(self, listing: Listing) -> Bool {
+spec fn Feed.has_offered(self, listing: Listing) -> Bool {
   listing.seller == @distributor.name
-    and @answers.get(listing.part) is some(answer)
-    and answer.offers.has(listing.offer)
+    and @answers.get(listing.part) is some(dated)
+    and dated.answer.offers.has(listing.offer)
 }
 
 pub spec fn Market.has_offered(self, listing: Listing) -> Bool {
-  any source in @sources { source.has_offered(listing) }
+  any feed in @feeds { feed.has_offered(listing) }
 }
 
 fn is_too_slow(offer: Offer, max_days: Days?) -> Bool {
@@ -216,22 +212,22 @@ fn rank(offer: Offer, max_days: Days?, now: Moment) -> (Bool, Bool) {
 }
 
 // Returns one listing for each SKU, and a warning for each offer that's left out.
-fn Source.listings(self, max_days: Days?, now: Moment) -> (List<Listing>, List<Text>) {
+fn Feed.listings(self, max_days: Days?, now: Moment) -> (List<Listing>, List<Text>) {
   claim have_separate_stock(result.0)
   claim every listing in result.0 { @has_offered(listing) }
 
   seller = @distributor.name
   var by_sku = Map<Text, Listing>(), warnings = List<Text>()
-  for part, answer in @answers {
+  for part, dated in @answers {
     invariant every sku, listing in by_sku {
       unicode.trim(listing.offer.sku) == sku and @has_offered(listing)
     }
 
-    for flaw in answer.flaws {
+    for flaw in dated.answer.flaws {
       warnings.push("{seller}'s offer for {part} was left out: {flaw}")
     }
 
-    for offer in answer.offers {
+    for offer in dated.answer.offers {
       // If a SKU were listed twice, its stock could be spent twice.
       sku: Text = unicode.trim(offer.sku)
       if by_sku.get(sku) is some(earlier) {
@@ -253,13 +249,13 @@ fn Market.all_listings(self, max_days: Days?, now: Moment) -> List<Listing> {
   claim every listing in result { @has_offered(listing) }
 
   var listings = List<Listing>()
-  for at, source in @sources {
+  for at, feed in @feeds {
     // The listings so far are from other sellers, so none of them shares this one's stock.
     invariant every listing in listings {
-      any earlier in @sources[..at] { listing.seller == earlier.distributor.name }
+      any earlier in @feeds[..at] { listing.seller == earlier.distributor.name }
     }
 
-    listings.append(source.listings(max_days, now).0)
+    listings.append(feed.listings(max_days, now).0)
   }
 
   listings
@@ -279,24 +275,22 @@ pub fn Market.listings(self, now: Moment) -> List<Listing> {
 pub fn Market.warnings(self, now: Moment) -> List<Text> {
   all_parts = @parts.size.with_noun("part", "parts")
   var warnings = List<Text>()
-  for source in @sources {
-    seller = source.distributor.name
-    unanswered = @parts.size - source.answers.size
+  for feed in @feeds {
+    seller = feed.distributor.name
+    unanswered = @parts.size - feed.answers.size
     if unanswered > 0 {
-      warnings.push(
-        "{seller} gave no answer for {unanswered} of {all_parts}: {source.last_failure}"
-      )
+      warnings.push("{seller} gave no answer for {unanswered} of {all_parts}: {feed.last_failure}")
     }
 
-    expired = source.answers.count((_, answer) => has_expired_offer(answer, now))
+    expired = feed.answers.count((_, dated) => dated.is_stale(now))
     if expired > 0 {
-      reason = if source.failures_in_a_row > 0 { ": {source.last_failure}" } else { "" }
+      reason = if feed.failures_in_a_row > 0 { ": {feed.last_failure}" } else { "" }
       warnings.push(
         "{seller} has expired offers for {expired} of {all_parts}, and refreshing didn't help{reason}"
       )
     }
 
-    warnings.append(source.listings(@max_days, now).1)
+    warnings.append(feed.listings(@max_days, now).1)
   }
 
   // This counts the listings that would be in use if there were no limit.
