@@ -7,7 +7,7 @@ import io
 import system
 import ./config
 import ./distributors
-import ./market { Market }
+import ./market { Market, Round }
 import ./money { PositiveCount, max_count }
 import ./offers { Days }
 import ./parts { Need }
@@ -20,10 +20,8 @@ import ./shelves { Shelf }
 claim never uses network except [distributors.Distributor.ask]
 
 // No call is made outside the loop that ends by reading the clock.
-claim never uses distributors.Distributor.ask except [Market.refresh, Market.catch_up, Market.renew]
-claim never uses Market.refresh except [work_out_quotes]
-claim never uses Market.catch_up except [work_out_quotes]
-claim never uses Market.renew except [work_out_quotes]
+claim never uses distributors.Distributor.ask except [Market.run_round]
+claim never uses Market.run_round except [work_out_quotes]
 
 // Prices a module's parts list from two distributors.
 data Options {
@@ -81,13 +79,6 @@ fn read_runs(options: Options) -> (List<Text>, List<ProductionRun>, Shelf) {
   }
 }
 
-// Offers may expire faster than the rate limit lets them be renewed, so the refreshing has to end.
-const max_refreshes = 3
-
-// Offers expire while a busy distributor is awaited, so a last refresh that's held up is done
-// again, and so is a renewal.
-const max_repeats = 4
-
 // The HTTP client reads the clock too, so claims name this function to tell our readings apart.
 fn read_clock() -> Moment {
   claim last Clock.now returned time and time == result
@@ -116,19 +107,11 @@ fn work_out_quotes(
 
   // **The time is read after the last call,** so no offer can have expired unseen during one.
   claim last read_clock returned time and time == result.1
-  claim after Market.refresh returned _ { read_clock called }
-  claim after Market.catch_up returned _ { read_clock called }
-  claim after Market.renew returned _ { read_clock called }
+  claim after Market.run_round returned _ { read_clock called }
 
-  var refreshes = 0, renewals = 0
+  var round = Round.first
   loop {
-    if renewals > 0 {
-      market.renew(read_clock())
-    } else {
-      market.refresh(read_clock())
-      if refreshes >= max_refreshes { market.catch_up(read_clock()) }
-    }
-
+    market.run_round(round)
     listings = market.listings(read_clock())
     quoted = runs.map(run => {
       (allocation, plan) =
@@ -138,14 +121,7 @@ fn work_out_quotes(
 
     // The clock is read last, since an offer may have expired during the calls or the planning.
     now = read_clock()
-    limit = max_refreshes + if market.was_held_up() { max_repeats } else { 0 }
-    if renewals == 0 and refreshes < limit and market.is_stale(now) {
-      refreshes += 1
-    } else if renewals <= max_repeats and market.needs_renewal(now) {
-      renewals += 1
-    } else {
-      return (quoted, now)
-    }
+    round = market.round_after(round, now) else return (quoted, now)
   }
 }
 

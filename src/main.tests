@@ -1116,8 +1116,8 @@ test "an offer that expires while the other distributor is awaited isn't firm" {
     start = checkpoint()
     process = start_command("parts.csv 10")
 
-    // A's offer is live when B's last refresh begins, and A is gone before it ends.
-    while calls_to("B", start).size < 2 + max_refreshes { wait(100ms) }
+    // A's offer is live when B's third and last refresh begins, and A is gone before it ends.
+    while calls_to("B", start).size < 2 + 3 { wait(100ms) }
     expect Peers.expiries["a-c"] > Clock.now()
     set_peer("A", :down)
     expect process.wait_for_exit(1h) == 1 and process.stdout().contains("indicative")

@@ -1,4 +1,6 @@
-// Collects what the distributors offer for a list of parts, and keeps it fresh.
+// Collects what the distributors offer for a list of parts. rounds.stet keeps it fresh.
+part rounds
+
 import tasks
 import unicode
 import ./distributors { Distributor, max_call_time }
@@ -10,14 +12,17 @@ import ./replies { Answer }
 // After this many batches fail in a row, a distributor is taken to be down for the rest of the run.
 const max_failures_in_a_row = 3
 
-// Catching up has to be brief, or the other distributor's offers would expire in their turn.
-const catch_up_time = 30s
-
 data DatedAnswer { answer: Answer, received_at: Moment }
 
 // An answer is stale once any of its offers has expired.
 fn DatedAnswer.is_stale(self, time: Moment) -> Bool {
   @answer.offers.any(offer => offer.is_expired(time))
+}
+
+// An offer is lost if it came with more than `life` left, and has expired by `time`. So one that
+// was dead when it came makes its answer stale, but isn't lost.
+fn DatedAnswer.has_lost_offer(self, time: Moment, life: Duration = 0s) -> Bool {
+  @answer.offers.any(offer => offer.is_expired(time) and not offer.is_expired(@received_at + life))
 }
 
 // A distributor, and its latest answer for each part.
@@ -41,11 +46,14 @@ pub fn Market.new(distributors: [Distributor], parts: [Text], max_days: Days?) -
   Market { parts, max_days, feeds: distributors.map(distributor => Feed { distributor }) }
 }
 
+fn Feed.is_owed_a_try(self) -> Bool { @distributor.pace.is_owed_a_try() }
+
 fn Feed.is_down(self) -> Bool {
-  if @distributor.pace.is_owed_a_try() { return false }
+  if @is_owed_a_try() { return false }
   @failures_in_a_row >= max_failures_in_a_row or @distributor.pace.has_been_busy_too_long()
 }
 
+// A new answer replaces all of a part's offers, so one that has been withdrawn is forgotten.
 fn Feed.ask_in_batches(edit self, parts: [Text]) {
   for batch in parts.chunks(@distributor.batch_size) {
     if @is_down() { return }
@@ -77,116 +85,8 @@ fn Feed.parts_going_stale(self, parts: [Text], now: Moment, wait: Duration) -> L
   })
 }
 
-// Returns the parts that are stale. A call may wait for its turn, so any room in the last batch
-// goes to parts that could expire meanwhile.
-fn Feed.next_round(self, parts: [Text], now: Moment) -> List<Text> {
-  stale = @stale_parts(parts, now)
-  room = (-stale.size).floor_mod(@distributor.batch_size)
-  stale + @parts_going_stale(parts, now, max_call_time).first_items(room)
-}
-
-// Returns true if asking again might bring better answers.
-pub fn Market.is_stale(self, now: Moment) -> Bool {
-  @feeds.any(feed => not feed.is_down() and not feed.stale_parts(@parts, now).is_empty())
-}
-
-// Returns true if the latest refresh, or the catching up, met a distributor that was busy and has
-// recovered, or still may.
-pub fn Market.was_held_up(self) -> Bool {
-  @feeds.any(feed => {
-    feed.distributor.pace.recoveries > feed.earlier_recoveries
-      or feed.distributor.pace.is_owed_a_try()
-  })
-}
-
-// Asks about the parts that are stale. A new answer replaces all of a part's offers, so one that
-// has been withdrawn is forgotten. Each distributor has its own rate limit, so neither waits for
-// the other.
-pub fn Market.refresh(edit self, now: Moment) {
-  start = Clock.monotonic()
-
-  // If the wait for a busy distributor was cut off, this round just finishes it. A slow round of
-  // the other's is only worth its time if that one recovers.
-  is_resuming = @feeds.any(feed => feed.distributor.pace.is_owed_a_try())
-  tasks.each(edit @feeds, (_, feed) => {
-    feed.earlier_recoveries = feed.distributor.pace.recoveries
-    if feed.distributor.pace.is_owed_a_try() or not is_resuming {
-      feed.ask_in_batches(feed.next_round(@parts, now))
-    }
-
-    feed.round_time = Clock.monotonic() - start
-  })
-}
-
-// An offer is lost if it came with more than `life` left, and has expired by `time`. So one that
-// was dead when it came makes its answer stale, but isn't lost.
-fn DatedAnswer.has_lost_offer(self, time: Moment, life: Duration = 0s) -> Bool {
-  @answer.offers.any(offer => offer.is_expired(time) and not offer.is_expired(@received_at + life))
-}
-
 fn Feed.has_lost_offer(self, time: Moment, life: Duration = 0s) -> Bool {
   @answers.any((_, dated) => dated.has_lost_offer(time, life))
-}
-
-// A refresh ends with the slower distributor's last answer. This renews the other's offers if any
-// have expired by then, along with those that could expire while it does. If the two finished
-// within a second of each other, neither counts as slower.
-pub fn Market.catch_up(edit self, now: Moment) {
-  quickest = @feeds.map(feed => feed.round_time).min() else return
-  tasks.each(edit @feeds, (_, feed) => {
-    if feed.round_time > quickest + 1s or not feed.has_lost_offer(now) { return }
-    parts = feed.stale_parts(@parts, now) + feed.parts_going_stale(@parts, now, catch_up_time)
-    failures = feed.failures_in_a_row
-    tasks.limit_waits(catch_up_time, () => feed.ask_in_batches(parts))
-
-    // Running out of time fails every batch that's left, which doesn't mean that it's down.
-    feed.failures_in_a_row = min(feed.failures_in_a_row, failures + 1)
-  })
-}
-
-fn Feed.calls_for(self, parts: [Text]) -> Size { parts.size.ceil_div(@distributor.batch_size) }
-
-// Returns true if it can answer for all of these parts in one burst of calls.
-fn Feed.is_prompt(self, parts: [Text]) -> Bool {
-  not @is_down() and @distributor.pace.is_prompt_for(@calls_for(parts))
-}
-
-// Returns the parts that have lost an offer, or could while a call waits.
-fn Feed.parts_to_renew(self, parts: [Text], now: Moment) -> List<Text> {
-  parts.filter(part => @answers.get(part)?.has_lost_offer(now + max_call_time) else false)
-}
-
-// Returns true if a prompt distributor has lost offers that would outlast a burst of calls.
-pub fn Market.needs_renewal(self, now: Moment) -> Bool {
-  @feeds.any(feed => feed.is_prompt(@parts) and feed.has_lost_offer(now, max_burst_time))
-}
-
-// A refresh takes each turn as it comes, so one batch's offers may expire while the next waits.
-// This saves up the prompt distributors' turns, and renews all of their offers in one burst.
-pub fn Market.renew(edit self, now: Moment) {
-  is_prompt = @feeds.map(feed => feed.is_prompt(@parts))
-  var wait = 0s
-  for at, feed in @feeds {
-    if is_prompt[at] and not feed.parts_to_renew(@parts, now).is_empty() {
-      wait = max(wait, feed.distributor.pace.wait_for_turns(feed.calls_for(@parts)))
-    }
-  }
-
-  if tasks.sleep(wait) is not :woke { return }
-
-  // That wait mustn't cost a slow distributor's offers, and its calls mustn't outlast the burst's.
-  for at, edit feed in @feeds {
-    if not is_prompt[at]
-        and not feed.parts_going_stale(@parts, now, wait + max_burst_time).is_empty() {
-      feed.ask_in_batches(feed.parts_to_renew(@parts, Clock.now()))
-    }
-  }
-
-  tasks.each(edit @feeds, (at, feed) => {
-    if is_prompt[at] {
-      feed.ask_in_batches(feed.parts_to_renew(@parts, Clock.now()))
-    }
-  })
 }
 
 pub fn Market.has_answers(self) -> Bool { @feeds.any(feed => not feed.answers.is_empty()) }
