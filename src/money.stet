@@ -35,8 +35,8 @@ pub fn to_fen(millionths: i128) -> Fen {
 // Returns the millionths that rounding up adds to an exact cost.
 pub fn rounding(millionths: i128) -> i128 { to_fen(millionths) * millionths_per_fen - millionths }
 
-// Returns what one line of an order costs.
-pub fn line_cost(price: Price, pieces: Count) -> Fen {
+// Returns what an order costs.
+pub fn order_cost(price: Price, pieces: Count) -> Fen {
   claim (result - 1) * 10_000 < price.units * pieces <= result * 10_000
 
   to_fen(exact_cost(price, pieces))

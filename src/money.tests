@@ -1,11 +1,11 @@
-test "a line is rounded up to the fen" {
-  expect line_cost(0.0021, 100) == 21
-  expect line_cost(0.0021, 101) == 22
-  expect line_cost(0.000001, 1) == 1
+test "an order is rounded up to the fen" {
+  expect order_cost(0.0021, 100) == 21
+  expect order_cost(0.0021, 101) == 22
+  expect order_cost(0.000001, 1) == 1
 }
 
-test "the largest line is exact" {
-  expect amount_text(line_cost(1_000_000_000, 1_000_000_000_000))
+test "the largest order is exact" {
+  expect amount_text(order_cost(1_000_000_000, 1_000_000_000_000))
     == "¥1,000,000,000,000,000,000,000.00"
 }
 

@@ -27,7 +27,7 @@ pub Offer is Json
 
 pub data Order { quantity: Count, unit_price: Price }
 
-pub fn Order.cost(self) -> Fen { money.line_cost(@unit_price, @quantity) }
+pub fn Order.cost(self) -> Fen { money.order_cost(@unit_price, @quantity) }
 
 pub fn Order.exact_cost(self) -> i128 { money.exact_cost(@unit_price, @quantity) }
 

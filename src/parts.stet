@@ -1,4 +1,8 @@
 // Reads a module's parts list, and expands it into what a production run needs.
+//
+// As in README.md, a row is one entry of the file, and a line is all the rows with the same part
+// and alternatives. A `Need` is one line's need in one run. Only a `line_number` counts lines of
+// text.
 part proofs/parts
 
 import csv
@@ -10,7 +14,7 @@ type Hundredths = Decimal(2)
 type Percent = Hundredths where 0 <= it <= 100
 
 // One row of the file. `assembly` is what the part goes into, and is empty for the module itself.
-data Row {
+data RawRow {
   assembly: Text,
   part: Text,
   quantity: PositiveCount,
@@ -20,11 +24,11 @@ data Row {
   one_offer: Text = "",
 }
 
-Row is csv.Csv
+RawRow is csv.Csv
 
-// A row after tidying. `alternatives` is sorted and has no repeats, so that two lines which approve
+// A row after tidying. `alternatives` is sorted and has no repeats, so that two rows which approve
 // the same parts have equal lists.
-data Line {
+data Row {
   assembly: Text,
   part: Text,
   quantity: PositiveCount,
@@ -38,32 +42,32 @@ data Line {
 data Handling { setup_loss: Count = 0, one_offer: Bool = false }
 
 pub type PartsList {
-  // The file's lines, as they were read.
-  lines: ProofOnly<List<Line>>,
-  // The lines of each assembly.
-  assemblies: Map<Text, List<Line>>,
+  // The file's rows, as they were read.
+  rows: ProofOnly<List<Row>>,
+  // The rows of each assembly.
+  assemblies: Map<Text, List<Row>>,
   // This leaves out the needs whose rows say nothing about it.
   handling: Map<Approved, Handling>,
 }
-  // **Each line is filed once, under its assembly.**
-  claim every line in @lines { @assemblies.has(line.assembly) }
+  // **Each row is filed once, under its assembly.**
+  claim every row in @rows { @assemblies.has(row.assembly) }
   claim every name, filed in @assemblies {
-    identical(filed, @lines.filter(line => line.assembly == name))
+    identical(filed, @rows.filter(row => row.assembly == name))
   }
 
   // An assembly comes after all those that it goes into, and the module goes into nothing.
   claim @assemblies.has(the_module)
-  claim every line in @lines { line.part != the_module and line.is_in_order(@assemblies) }
+  claim every row in @rows { row.part != the_module and row.is_in_order(@assemblies) }
 
   // An assembly is made and not bought, so it neither has an alternative nor is one.
-  claim every line in @lines {
-    (line.alternatives.is_empty() or not @assemblies.has(line.part))
-      and every name in line.alternatives { not @assemblies.has(name) }
+  claim every row in @rows {
+    (row.alternatives.is_empty() or not @assemblies.has(row.part))
+      and every name in row.alternatives { not @assemblies.has(name) }
   }
 
-  claim every key: Approved { (@handling.get(key) else Handling {}).is_for(key, @lines) }
+  claim every key: Approved { (@handling.get(key) else Handling {}).is_for(key, @rows) }
 
-// Pieces to buy, of `part` or its alternatives. They include `setup_loss` once, and each offer
+// A line's pieces, of `part` or its alternatives. They include `setup_loss` once, and each offer
 // after the first adds it again. Once the shelf has come off, they may be fewer than `setup_loss`.
 pub data Need {
   part: Text,
@@ -85,12 +89,12 @@ pub fn Need.least_share(self) -> PositiveCount {
 
 pub type Problem =
   | empty
-  | joined_rows(line: Int)
-  | unnamed_part(line: Int)
+  | joined_rows(line_number: Int)
+  | unnamed_part(line_number: Int)
   | unused_assembly(Text)
   | cycle(List<Text>)
   | assembly_with_alternative(Text)
-  | unclear_one_offer(line: Int)
+  | unclear_one_offer(line_number: Int)
   | assembly_with_one_offer(Text)
   | too_many(Text)
 
@@ -98,14 +102,13 @@ pub Problem is Shown {
   fn text(self) -> Text {
     match self {
       :empty => "no row has an empty assembly, so the module has no parts"
-      :joined_rows(line) =>
-        "line {line}: this row runs over lines that look like rows, so look for a stray quote"
-      :unnamed_part(line) => "line {line}: the part has no name"
+      :joined_rows(line_number) => "line {line_number}: this row runs over lines that look like rows, so look for a stray quote"
+      :unnamed_part(line_number) => "line {line_number}: the part has no name"
       :unused_assembly(name) => "the assembly {name} doesn't go into the module"
       :cycle(names) => "an assembly contains itself, by way of {names.join(", ")}"
       :assembly_with_alternative(name) =>
         "{name} is an assembly, so it can't have or be an alternative"
-      :unclear_one_offer(line) => "line {line}: one_offer must be yes, no or empty"
+      :unclear_one_offer(line_number) => "line {line_number}: one_offer must be yes, no or empty"
       :assembly_with_one_offer(name) => "{name} is an assembly, so its one_offer can't be yes"
       :too_many(name) => "the run needs more than a trillion of {name}"
     }
@@ -120,37 +123,40 @@ table is_yes(word: Str) -> Bool? {
   else       => none
 }
 
-fn Line.of(row: Row, line_number: Int) -> Line {
-  one_offer = is_yes(unicode.trim(row.one_offer).lower_ascii())
+fn Row.of(raw: RawRow, line_number: Int) -> Row {
+  one_offer = is_yes(unicode.trim(raw.one_offer).lower_ascii())
     else fail Problem.unclear_one_offer(line_number)
-  part: Text = unicode.trim(row.part)
+  part: Text = unicode.trim(raw.part)
   var alternatives = List<Text>()
-  for cell in row.alternatives.split('|') {
+  for cell in raw.alternatives.split('|') {
     name = unicode.trim(cell)
     if not name.is_empty() and name != part { alternatives.push(name) }
   }
 
   alternatives.sort()
   alternatives.dedup()
-  Line {
-    assembly: unicode.trim(row.assembly),
+  Row {
+    assembly: unicode.trim(raw.assembly),
     part,
-    quantity: row.quantity,
-    waste_percent: row.waste_percent else 0,
-    setup_loss: row.setup_loss else 0,
+    quantity: raw.quantity,
+    waste_percent: raw.waste_percent else 0,
+    setup_loss: raw.setup_loss else 0,
     alternatives,
     one_offer,
   }
 }
 
-// Returns true if the line's assembly is here, and comes before its part if that's an assembly too.
-fn Line.is_in_order(self, assemblies: Map<Text, List<Line>>) -> Bool {
+// Returns true if the row's assembly is here, and comes before its part if that's an assembly too.
+fn Row.is_in_order(self, assemblies: Map<Text, List<Row>>) -> Bool {
   outer = assemblies.position(@assembly) else return false
   outer < (assemblies.position(@part) else return true)
 }
 
-fn read_row(reader: csv.Reader) -> Row {
-  reader.decode<Row>(csv.RecordOptions { trim_cells: true, allow_missing: ["one_offer"] }) catch e {
+fn decode_row(reader: csv.Reader) -> RawRow {
+  reader.decode<RawRow>(csv.RecordOptions {
+    trim_cells: true,
+    allow_missing: ["one_offer"],
+  }) catch e {
     // lib/csv says that a number isn't whole if it's too long for an Int.
     least = match e.column {
       "quantity" => 1
@@ -182,30 +188,30 @@ fn refuse_joined_rows(text: Str) {
   }
 }
 
-fn read_lines(text: Str) -> List<Line> {
+fn read_rows(text: Str) -> List<Row> {
   claim if succeeds {
-    every line in result { line.part != the_module }
+    every row in result { row.part != the_module }
   }
 
   refuse_joined_rows(text)
-  var reader = csv.named_reader(text, ','), lines = List<Line>()
+  var reader = csv.named_reader(text, ','), rows = List<Row>()
   while reader.next() {
     if reader.row.all(cell => cell.is_blank()) { continue }
-    line = Line.of(read_row(reader), reader.line)
-    if line.part.is_empty() { fail Problem.unnamed_part(reader.line) }
-    lines.push(line)
+    row = Row.of(decode_row(reader), reader.line)
+    if row.part.is_empty() { fail Problem.unnamed_part(reader.line) }
+    rows.push(row)
   }
 
-  lines
+  rows
 }
 
 // Each edge is an assembly and one that it goes into.
 fn sort_assemblies(
-  assemblies: Map<Text, List<Line>>,
+  assemblies: Map<Text, List<Row>>,
   edges: [(Text, Text)],
-) -> Map<Text, List<Line>> {
+) -> Map<Text, List<Row>> {
   claim if succeeds {
-    every name, lines in result { assemblies.has(name) and identical(lines, assemblies[name]) }
+    every name, rows in result { assemblies.has(name) and identical(rows, assemblies[name]) }
   }
 
   match graph.dependency_order(assemblies.keys(), edges) {
@@ -214,43 +220,43 @@ fn sort_assemblies(
   }
 }
 
-fn handling_of(lines: [Line]) -> Map<Approved, Handling> {
+fn handling_of(rows: [Row]) -> Map<Approved, Handling> {
   claim if succeeds {
-    every key: Approved { (result.get(key) else Handling {}).is_for(key, lines) }
+    every key: Approved { (result.get(key) else Handling {}).is_for(key, rows) }
   }
 
   var by_need = Map<Approved, Handling>()
-  for done, line in lines {
+  for done, row in rows {
     invariant every key: Approved {
-      (by_need.get(key) else Handling {}).is_for(key, lines[..done])
+      (by_need.get(key) else Handling {}).is_for(key, rows[..done])
     }
 
-    if line.setup_loss == 0 and not line.one_offer { continue }
-    edit handling = by_need.get_or_insert((line.part, line.alternatives), Handling {})
+    if row.setup_loss == 0 and not row.one_offer { continue }
+    edit handling = by_need.get_or_insert((row.part, row.alternatives), Handling {})
     handling.setup_loss =
-      Count.of(handling.setup_loss + line.setup_loss) else fail Problem.too_many(line.part)
-    if line.one_offer { handling.one_offer = true }
+      Count.of(handling.setup_loss + row.setup_loss) else fail Problem.too_many(row.part)
+    if row.one_offer { handling.one_offer = true }
   }
 
   by_need
 }
 
 pub fn read(text: Str) -> PartsList {
-  claim if succeeds { result.lines == read_lines(text) }
+  claim if succeeds { result.rows == read_rows(text) }
 
-  lines = read_lines(text)
-  by_assembly = lines.group_by(line => line.assembly)
+  rows = read_rows(text)
+  by_assembly = rows.group_by(row => row.assembly)
   if not by_assembly.has(the_module) { fail Problem.empty }
 
   var edges = List<(Text, Text)>()
-  for line in lines {
-    if by_assembly.has(line.part) {
-      if not line.alternatives.is_empty() { fail Problem.assembly_with_alternative(line.part) }
-      if line.one_offer { fail Problem.assembly_with_one_offer(line.part) }
-      edges.push((line.part, line.assembly))
+  for row in rows {
+    if by_assembly.has(row.part) {
+      if not row.alternatives.is_empty() { fail Problem.assembly_with_alternative(row.part) }
+      if row.one_offer { fail Problem.assembly_with_one_offer(row.part) }
+      edges.push((row.part, row.assembly))
     }
 
-    if line.alternatives.first_where(name => by_assembly.has(name)) is some(name) {
+    if row.alternatives.first_where(name => by_assembly.has(name)) is some(name) {
       fail Problem.assembly_with_alternative(name)
     }
   }
@@ -264,55 +270,55 @@ pub fn read(text: Str) -> PartsList {
   assemblies = sort_assemblies(by_assembly, edges)
 
   // The sort has no claims, and a wrong order would leave parts uncounted.
-  if not lines.all(line => line.is_in_order(assemblies)) { panic("the assemblies are sorted") }
-  PartsList { lines: proof_only(lines), assemblies, handling: handling_of(lines) }
+  if not rows.all(row => row.is_in_order(assemblies)) { panic("the assemblies are sorted") }
+  PartsList { rows: proof_only(rows), assemblies, handling: handling_of(rows) }
 }
 
 // ## What a run needs
-// These definitions go by the file's lines, and not by how `totals` adds them up.
+// These definitions go by the file's rows, and not by how `totals` adds them up.
 
 // A part and its alternatives.
 type Approved = (Text, List<Text>)
 
-// The pieces that a line uses up in making this many of its assembly.
-spec fn Line.uses(self, assemblies: Int) -> Int {
+// The pieces that a row uses up in making this many of its assembly.
+spec fn Row.uses(self, assemblies: Int) -> Int {
   (assemblies * @quantity * (10_000 + @waste_percent.units)).ceil_div(10_000) + @setup_loss
 }
 
-// How many of an assembly a run makes, which is what all the lines that name it use up.
+// How many of an assembly a run makes, which is what all the rows that name it use up.
 spec fn PartsList.made(self, assembly: Text, modules: Int) -> Int {
-  @made_for(@lines.size, assembly, modules)
+  @made_for(@rows.size, assembly, modules)
 }
 
-// The same, for just the first `count` lines that may name it.
+// The same, for just the first `count` rows that may name it.
 spec fn PartsList.made_for(self, count: Int, assembly: Text, modules: Int) -> Int {
   decreases (@assemblies.position(assembly) else @assemblies.size, count)
 
   if assembly == the_module { return modules }
-  if not 0 < count <= @lines.size { return 0 }
-  line = @lines[count - 1]
+  if not 0 < count <= @rows.size { return 0 }
+  row = @rows[count - 1]
   earlier = @made_for(count - 1, assembly, modules)
-  if line.part != assembly { return earlier }
-  earlier + line.uses(@made_for(@lines.size, line.assembly, modules))
+  if row.part != assembly { return earlier }
+  earlier + row.uses(@made_for(@rows.size, row.assembly, modules))
 }
 
-// What a line uses up in the whole run if it approves exactly these parts, and otherwise 0.
-spec fn PartsList.share(self, line: Line, key: Approved, modules: Int) -> Int {
-  if (line.part, line.alternatives) == key { line.uses(@made(line.assembly, modules)) } else { 0 }
+// What a row uses up in the whole run if it approves exactly these parts, and otherwise 0.
+spec fn PartsList.share(self, row: Row, key: Approved, modules: Int) -> Int {
+  if (row.part, row.alternatives) == key { row.uses(@made(row.assembly, modules)) } else { 0 }
 }
 
 spec fn PartsList.used(self, key: Approved, modules: Int) -> Int {
-  @lines.sum(line => @share(line, key, modules))
+  @rows.sum(row => @share(row, key, modules))
 }
 
-// The setup loss is that of the need's own lines, and any one of them can forbid a split.
-spec fn Handling.is_for(self, key: Approved, lines: [Line]) -> Bool {
+// The setup loss is that of the need's own rows, and any one of them can forbid a split.
+spec fn Handling.is_for(self, key: Approved, rows: [Row]) -> Bool {
   @setup_loss
-      == lines.sum(line => if (line.part, line.alternatives) == key { line.setup_loss } else { 0 })
-    and @one_offer == lines.any(line => (line.part, line.alternatives) == key and line.one_offer)
+      == rows.sum(row => if (row.part, row.alternatives) == key { row.setup_loss } else { 0 })
+    and @one_offer == rows.any(row => (row.part, row.alternatives) == key and row.one_offer)
 }
 
-// Each need is the sum of its lines, and each line of a bought part is in exactly one need.
+// Each need is the sum of its rows, and each row of a bought part is in exactly one need.
 pub spec fn PartsList.adds_up_to(self, needs: [Need], modules: Int) -> Bool {
   needs.all_distinct(need => (need.part, need.alternatives))
     and (every need in needs {
@@ -320,20 +326,20 @@ pub spec fn PartsList.adds_up_to(self, needs: [Need], modules: Int) -> Bool {
         and need.pieces == @used((need.part, need.alternatives), modules)
         and Handling { setup_loss: need.setup_loss, one_offer: need.one_offer }.is_for(
           (need.part, need.alternatives),
-          @lines,
+          @rows,
         )
     })
-    and every line in @lines {
-      @assemblies.has(line.part) or any need in needs {
-        need.part == line.part and need.alternatives == line.alternatives
+    and every row in @rows {
+      @assemblies.has(row.part) or any need in needs {
+        need.part == row.part and need.alternatives == row.alternatives
       }
     }
 }
 
 // ## Expanding the list
 
-// Returns the pieces that a line uses up in making this many of its assembly.
-fn Line.pieces(self, assemblies: Count) -> Count? {
+// Returns the pieces that a row uses up in making this many of its assembly.
+fn Row.pieces(self, assemblies: Count) -> Count? {
   claim if result is some(pieces) { pieces == @uses(assemblies) }
 
   // The waste is rounded up to a whole piece, and the setup loss comes on top.
@@ -344,7 +350,7 @@ fn Line.pieces(self, assemblies: Count) -> Count? {
     ten_thousandths > (1_000_000_000_000 - @setup_loss) * 10_000
   }
 
-  // Waste never leaves the line with fewer pieces than the assemblies hold.
+  // Waste never leaves the row with fewer pieces than the assemblies hold.
   claim if result is some(pieces) { pieces >= assemblies * @quantity }
 
   with_waste = (i128(assemblies) * @quantity * (10_000 + @waste_percent.units) + 9_999) / 10_000
@@ -360,8 +366,8 @@ fn PartsList.totals(self, modules: PositiveCount) -> Map<Approved, Count> {
   }
 
   claim if succeeds {
-    every line in @lines {
-      (result.get((line.part, line.alternatives)) else 0) >= modules * line.quantity
+    every row in @rows {
+      (result.get((row.part, row.alternatives)) else 0) >= modules * row.quantity
     }
   }
 
@@ -375,21 +381,21 @@ fn PartsList.totals(self, modules: PositiveCount) -> Map<Approved, Count> {
     }
 
     name = @assemblies.key_at(at)
-    lines = @assemblies.value_at(at)
+    rows = @assemblies.value_at(at)
     built = totals.get((name, [])) else panic("an assembly comes after those that it goes into")
     prove built == @made(name, modules) by { is_complete_in_turn(self, at, modules) }
-    for done, line in lines {
+    for done, row in rows {
       invariant every _, total in totals { total >= modules }
       invariant every key: Approved {
         (totals.get(key) else 0)
           == at_start(key, modules)
             + @used_before(at, key, modules)
-            + lines[..done].sum(earlier => @share(earlier, key, modules))
+            + rows[..done].sum(earlier => @share(earlier, key, modules))
       }
 
-      pieces = line.pieces(built) else fail Problem.too_many(line.part)
-      edit total = totals.get_or_insert((line.part, line.alternatives), 0)
-      total = Count.of(total + pieces) else fail Problem.too_many(line.part)
+      pieces = row.pieces(built) else fail Problem.too_many(row.part)
+      edit total = totals.get_or_insert((row.part, row.alternatives), 0)
+      total = Count.of(total + pieces) else fail Problem.too_many(row.part)
     }
   }
 
@@ -399,11 +405,11 @@ fn PartsList.totals(self, modules: PositiveCount) -> Map<Approved, Count> {
     assemblies_add_up(self, key, modules)
   }
 
-  prove every line in @lines { @made(line.assembly, modules) >= modules }
-  prove every line in @lines {
-    @used((line.part, line.alternatives), modules) >= modules * line.quantity
+  prove every row in @rows { @made(row.assembly, modules) >= modules }
+  prove every row in @rows {
+    @used((row.part, row.alternatives), modules) >= modules * row.quantity
   } by {
-    no_line_is_lost(self, line, modules)
+    no_row_is_lost(self, row, modules)
   }
 
   totals
@@ -411,14 +417,14 @@ fn PartsList.totals(self, modules: PositiveCount) -> Map<Approved, Count> {
 
 // Returns what to buy to make this many modules. Rows that approve the same parts are added up.
 pub fn PartsList.needs(self, modules: PositiveCount) -> List<Need> {
-  // **The needs add up every line, through every assembly, with all of the waste on the way.**
+  // **The needs add up every row, through every assembly, with all of the waste on the way.**
   claim if succeeds { @adds_up_to(result, modules) }
 
-  // However deep a line is, no module goes without its pieces.
+  // However deep a row is, no module goes without its pieces.
   claim if succeeds {
-    every line in @lines {
-      @assemblies.has(line.part) or any need in result {
-        need.part == line.part and need.pieces >= modules * line.quantity
+    every row in @rows {
+      @assemblies.has(row.part) or any need in result {
+        need.part == row.part and need.pieces >= modules * row.quantity
       }
     }
   }
@@ -436,29 +442,29 @@ pub fn PartsList.needs(self, modules: PositiveCount) -> List<Need> {
 
 pub fn PartsList.is_assembly(self, name: Str) -> Bool { @assemblies.has(name) }
 
-spec fn PartsList.is_asked_about(self, line: Line, names: [Text]) -> Bool {
-  (@assemblies.has(line.part) or names.has(line.part))
-    and every name in line.alternatives { names.has(name) }
+spec fn PartsList.is_asked_about(self, row: Row, names: [Text]) -> Bool {
+  (@assemblies.has(row.part) or names.has(row.part))
+    and every name in row.alternatives { names.has(name) }
 }
 
 // Returns each part that may be bought, once.
 pub fn PartsList.purchasable(self) -> List<Text> {
   // No part or alternative is left out of the questions.
-  claim every line in @lines { @is_asked_about(line, result) }
+  claim every row in @rows { @is_asked_about(row, result) }
 
   var names = Set<Text>()
-  for _, lines in @assemblies {
-    invariant every line in @lines {
-      _rest.has(line.assembly) or @is_asked_about(line, names.keys())
+  for _, rows in @assemblies {
+    invariant every row in @rows {
+      _rest.has(row.assembly) or @is_asked_about(row, names.keys())
     }
 
     spec before = names.keys()
-    for done, line in lines {
+    for done, row in rows {
       invariant every name in before { names.has(name) }
-      invariant every earlier in lines[..done] { @is_asked_about(earlier, names.keys()) }
+      invariant every earlier in rows[..done] { @is_asked_about(earlier, names.keys()) }
 
-      if not @assemblies.has(line.part) { names.add(line.part) }
-      names.extend(line.alternatives)
+      if not @assemblies.has(row.part) { names.add(row.part) }
+      names.extend(row.alternatives)
     }
   }
 

@@ -49,10 +49,10 @@ test "a list that can't be expanded is refused" {
 }
 
 test "the check on the order refuses an assembly that's too early, or missing" {
-  line = read_lines(header + "probe,filter,1,,,")[0]
+  row = read_rows(header + "probe,filter,1,,,")[0]
   order = each((["probe", "filter"], true), (["filter", "probe"], false), (["filter", "x"], false))
-  assemblies = Map.of(order.0, name => ("{name}", List<Line>()))
-  expect line.is_in_order(assemblies) == order.1
+  assemblies = Map.of(order.0, name => ("{name}", List<Row>()))
+  expect row.is_in_order(assemblies) == order.1
 }
 
 test "a number that's out of range is refused" {

@@ -1,4 +1,4 @@
-// One line of a purchase list. Only this module can make one, so its claims hold for them all.
+// One order on a purchase list. Only this module can make one, so its claims hold for them all.
 import unicode
 import ./money { Count, Fen, PositiveCount }
 import ./offers { Offer, Order }
