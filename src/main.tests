@@ -597,7 +597,7 @@ test "case B: whole reels, and the rest loose" {
   expect results(run)[1..].map(row => "{row.words().list()[5]}").join(" ") == bought
 }
 
-test "case C: a split has to save more than its handling" {
+test "case C: a split has to save more than --min-saving" {
   Peers.items = [Item { ..sold("A", "R", 0.01), multiple: 1_000 }, sold("B", "R", 0.1)]
   (option, total) = each(("", "¥20.00"), ("--min-saving 9", "¥20.00"), ("--min-saving 8", "¥11.00"))
   expect_firm(quote_rows(",R,1,,,,", "1010 {option}"), total)

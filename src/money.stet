@@ -42,8 +42,8 @@ pub fn order_cost(price: Price, pieces: Count) -> Fen {
   to_fen(exact_cost(price, pieces))
 }
 
-// Returns one module's share of a total.
-pub fn share(total: Fen, modules: PositiveCount) -> Fen {
+// Divides a total between the modules.
+pub fn per_module(total: Fen, modules: PositiveCount) -> Fen {
   claim (result - 1) * modules < total <= result * modules
 
   if total % modules == 0 { total / modules } else { total / modules + 1 }

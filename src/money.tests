@@ -9,7 +9,7 @@ test "the largest order is exact" {
     == "¥1,000,000,000,000,000,000,000.00"
 }
 
-test share {
+test per_module {
   1_000, 10 => 100
   1_001, 10 => 101
   1, 5_000  => 1

@@ -39,7 +39,7 @@ data Row {
 }
 
 // What the rows of one need say about splitting it between offers.
-data Handling { setup_loss: Count = 0, one_offer: Bool = false }
+data SplitRules { setup_loss: Count = 0, one_offer: Bool = false }
 
 pub type PartsList {
   // The file's rows, as they were read.
@@ -47,7 +47,7 @@ pub type PartsList {
   // The rows of each assembly.
   assemblies: Map<Text, List<Row>>,
   // This leaves out the needs whose rows say nothing about it.
-  handling: Map<Approved, Handling>,
+  split_rules: Map<Approved, SplitRules>,
 }
   // **Each row is filed once, under its assembly.**
   claim every row in @rows { @assemblies.has(row.assembly) }
@@ -65,7 +65,9 @@ pub type PartsList {
       and every name in row.alternatives { not @assemblies.has(name) }
   }
 
-  claim every key: Approved { (@handling.get(key) else Handling {}).is_for(key, @rows) }
+  claim every key: Approved {
+    (@split_rules.get(key) else SplitRules {}).is_for(key, @rows)
+  }
 
 // A line's pieces, of `part` or its alternatives. They include `setup_loss` once, and each offer
 // after the first adds it again. Once the shelf has come off, they may be fewer than `setup_loss`.
@@ -220,22 +222,22 @@ fn sort_assemblies(
   }
 }
 
-fn handling_of(rows: [Row]) -> Map<Approved, Handling> {
+fn split_rules_of(rows: [Row]) -> Map<Approved, SplitRules> {
   claim if succeeds {
-    every key: Approved { (result.get(key) else Handling {}).is_for(key, rows) }
+    every key: Approved { (result.get(key) else SplitRules {}).is_for(key, rows) }
   }
 
-  var by_need = Map<Approved, Handling>()
+  var by_need = Map<Approved, SplitRules>()
   for done, row in rows {
     invariant every key: Approved {
-      (by_need.get(key) else Handling {}).is_for(key, rows[..done])
+      (by_need.get(key) else SplitRules {}).is_for(key, rows[..done])
     }
 
     if row.setup_loss == 0 and not row.one_offer { continue }
-    edit handling = by_need.get_or_insert((row.part, row.alternatives), Handling {})
-    handling.setup_loss =
-      Count.of(handling.setup_loss + row.setup_loss) else fail Problem.too_many(row.part)
-    if row.one_offer { handling.one_offer = true }
+    edit rules = by_need.get_or_insert((row.part, row.alternatives), SplitRules {})
+    rules.setup_loss =
+      Count.of(rules.setup_loss + row.setup_loss) else fail Problem.too_many(row.part)
+    if row.one_offer { rules.one_offer = true }
   }
 
   by_need
@@ -271,7 +273,7 @@ pub fn read(text: Str) -> PartsList {
 
   // The sort has no claims, and a wrong order would leave parts uncounted.
   if not rows.all(row => row.is_in_order(assemblies)) { panic("the assemblies are sorted") }
-  PartsList { rows: proof_only(rows), assemblies, handling: handling_of(rows) }
+  PartsList { rows: proof_only(rows), assemblies, split_rules: split_rules_of(rows) }
 }
 
 // ## What a run needs
@@ -303,16 +305,16 @@ spec fn PartsList.made_for(self, count: Int, assembly: Text, modules: Int) -> In
 }
 
 // What a row uses up in the whole run if it approves exactly these parts, and otherwise 0.
-spec fn PartsList.share(self, row: Row, key: Approved, modules: Int) -> Int {
+spec fn PartsList.used_by(self, row: Row, key: Approved, modules: Int) -> Int {
   if (row.part, row.alternatives) == key { row.uses(@made(row.assembly, modules)) } else { 0 }
 }
 
 spec fn PartsList.used(self, key: Approved, modules: Int) -> Int {
-  @rows.sum(row => @share(row, key, modules))
+  @rows.sum(row => @used_by(row, key, modules))
 }
 
 // The setup loss is that of the need's own rows, and any one of them can forbid a split.
-spec fn Handling.is_for(self, key: Approved, rows: [Row]) -> Bool {
+spec fn SplitRules.is_for(self, key: Approved, rows: [Row]) -> Bool {
   @setup_loss
       == rows.sum(row => if (row.part, row.alternatives) == key { row.setup_loss } else { 0 })
     and @one_offer == rows.any(row => (row.part, row.alternatives) == key and row.one_offer)
@@ -324,7 +326,7 @@ pub spec fn PartsList.adds_up_to(self, needs: [Need], modules: Int) -> Bool {
     and (every need in needs {
       not @assemblies.has(need.part)
         and need.pieces == @used((need.part, need.alternatives), modules)
-        and Handling { setup_loss: need.setup_loss, one_offer: need.one_offer }.is_for(
+        and SplitRules { setup_loss: need.setup_loss, one_offer: need.one_offer }.is_for(
           (need.part, need.alternatives),
           @rows,
         )
@@ -390,7 +392,7 @@ fn PartsList.totals(self, modules: PositiveCount) -> Map<Approved, Count> {
         (totals.get(key) else 0)
           == at_start(key, modules)
             + @used_before(at, key, modules)
-            + rows[..done].sum(earlier => @share(earlier, key, modules))
+            + rows[..done].sum(earlier => @used_by(earlier, key, modules))
       }
 
       pieces = row.pieces(built) else fail Problem.too_many(row.part)
@@ -432,8 +434,8 @@ pub fn PartsList.needs(self, modules: PositiveCount) -> List<Need> {
   var needs = List<Need>()
   for (part, alternatives), pieces in @totals(modules) {
     if @assemblies.has(part) { continue }
-    handling = @handling.get((part, alternatives)) else Handling {}
-    Handling { setup_loss, one_offer } = handling
+    rules = @split_rules.get((part, alternatives)) else SplitRules {}
+    SplitRules { setup_loss, one_offer } = rules
     needs.push(Need { part, alternatives, pieces, setup_loss, one_offer })
   }
 

@@ -64,7 +64,7 @@ pub fn Quote.cost_per_module(self) -> Fen {
     < @plan.purchases.sum(purchase => purchase.cost())
     <= result * @modules
 
-  money.share(@total(), @modules)
+  money.per_module(@total(), @modules)
 }
 
 // Returns the purchases that arrive last, which set the delivery date.

@@ -9,7 +9,7 @@ spec fn at_start(key: Approved, modules: Int) -> Int {
 // What the rows of the first `count` assemblies use.
 spec fn PartsList.used_before(self, count: Int, key: Approved, modules: Int) -> Int {
   @assemblies.entry_list()[..count.clamp(0, @assemblies.size)]
-    .sum(entry => entry.value.sum(row => @share(row, key, modules)))
+    .sum(entry => entry.value.sum(row => @used_by(row, key, modules)))
 }
 
 // Adding up the assemblies counts each row once.
@@ -20,7 +20,7 @@ proof fn assemblies_add_up(list: PartsList, key: Approved, modules: Int) {
     list.rows,
     row => row.assembly,
     list.assemblies,
-    row => list.share(row, key, modules),
+    row => list.used_by(row, key, modules),
   )
 }
 
@@ -28,7 +28,7 @@ proof fn assemblies_add_up(list: PartsList, key: Approved, modules: Int) {
 proof fn made_is_a_sum(list: PartsList, count: Int, name: Text, modules: Int) {
   require 0 <= count <= list.rows.size, list.assemblies.has(name), name != the_module
   claim list.made_for(count, name, modules)
-    == list.rows[..count].sum(row => list.share(row, (name, []), modules))
+    == list.rows[..count].sum(row => list.used_by(row, (name, []), modules))
 
   if count > 0 { made_is_a_sum(list, count - 1, name, modules) }
 }

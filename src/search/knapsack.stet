@@ -11,12 +11,12 @@ Tally is Ordered
 // The best orders so far that supply just the cell's number of pieces, after their setup losses.
 type Row = List<Tally?>
 
-// `handling` is what each order counts as, on top of its price.
-data Terms { offer: read Offer, setup_loss: Count, handling: i128 }
+// `penalty` is what each order counts as, on top of its price.
+data Terms { offer: read Offer, setup_loss: Count, penalty: i128 }
 
 fn Terms.added_to(self, tally: Tally, cost: i128) -> Tally {
   Tally {
-    cost: tally.cost + cost + @handling,
+    cost: tally.cost + cost + @penalty,
     orders: tally.orders + 1,
     days: max(tally.days, @offer.lead_days),
   }
@@ -58,13 +58,13 @@ fn Terms.add_range(
 }
 
 // Returns each offer's share of the line, or none if they can't meet it. The best split costs the
-// least with `handling` for each order, then has the fewest orders, then arrives the soonest, and
+// least with `penalty` for each order, then has the fewest orders, then arrives the soonest, and
 // then doesn't need the later offers.
 pub fn best_shares(
   offers: [Offer],
   pieces: Count,
   setup_loss: Count,
-  handling: i128,
+  penalty: i128,
 ) -> List<Count>? {
   require setup_loss < pieces
 
@@ -77,7 +77,7 @@ pub fn best_shares(
   // Only the last order has spare pieces. This has its offer, and the cell that it starts from.
   var best: (Tally, Size, Size)? = none
   for at, offer in offers {
-    terms = Terms { offer, setup_loss, handling }
+    terms = Terms { offer, setup_loss, penalty }
     for from, cell in row {
       tally = cell else continue
       order = offer.cheapest_order(pieces - from) else continue

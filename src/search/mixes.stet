@@ -158,7 +158,7 @@ fn Mixer.score(self, draft: Draft, uses: [Use], exact_cost: i128) -> Score {
 
   extra_offers = max(@goal.fewest_extra_offers, usages.sum(usage => max(usage.offers - 1, 0)))
   score.on_expired_offers += usages.count(usage => usage.is_expired)
-  score.cost += money.to_fen(exact_cost) + draft.handling_cost(extra_offers)
+  score.cost += money.to_fen(exact_cost) + draft.split_penalty(extra_offers)
   score.extra_offers += extra_offers
   score.replaced += usages.count(usage => usage.is_replaced)
   score
@@ -215,8 +215,8 @@ fn Mixer.doubtful_link(self, draft: Draft, uses: [Use], spans: [Span]) -> (Size,
     gap = if is_expired or (is_split and open.one_offer) {
       i128.max_value()
     } else {
-      handling = draft.handling_cost(if is_split { 1 } else { 0 })
-      handling * money.millionths_per_fen + spans[link.supply].slope * open.setup_loss
+      penalty = draft.split_penalty(if is_split { 1 } else { 0 })
+      penalty * money.millionths_per_fen + spans[link.supply].slope * open.setup_loss
     }
 
     doubt = (gap, @flow.carried[at], at)

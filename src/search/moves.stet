@@ -55,8 +55,8 @@ fn Draft.has_room_for(self, sourcing: Sourcing) -> Bool {
     and sourcing.from_shelf.all(portion => portion.pieces <= @shelf_left[portion.part])
 }
 
-// What this many extra offers count as when lists are compared.
-fn Draft.handling_cost(self, extra_offers: Size) -> Fen { i128(extra_offers) * @min_saving * 100 }
+// What this many extra offers count as when lists are compared, which is --min-saving each.
+fn Draft.split_penalty(self, extra_offers: Size) -> Fen { i128(extra_offers) * @min_saving * 100 }
 
 // Adds a line's sourcing to the totals, or takes it off if `sign` is -1.
 fn Draft.tally(edit self, line: Size, sourcing: Sourcing, sign: Int) {
@@ -82,7 +82,7 @@ fn Draft.tally(edit self, line: Size, sourcing: Sourcing, sign: Int) {
   extra_offers = max(sourcing.bought.size - 1, 0)
   @score.short -= sign
   if is_expired { @score.on_expired_offers += sign }
-  @score.cost += sign * @handling_cost(extra_offers)
+  @score.cost += sign * @split_penalty(extra_offers)
   @score.extra_offers += sign * extra_offers
   @score.days = @portions_by_days.last()?.key else 0
   if is_replaced { @score.replaced += sign }

@@ -6,7 +6,7 @@
 part of search
 
 // What the searches of all the groups have in common.
-type Sharer {
+type ShelfSearch {
   shelf: read Shelf,
   listings: [Listing],
   by_part: Map<Text, List<Size>>,
@@ -27,7 +27,7 @@ fn usable_parts(need: Need, shelf: Shelf) -> List<Size> {
 }
 
 // Returns the lines with their whole needs, and with every source that some sharing could use.
-fn Sharer.open_needs(self, needs: [Need], shelf: Shelf) -> List<Open> {
+fn ShelfSearch.open_needs(self, needs: [Need], shelf: Shelf) -> List<Open> {
   var opens = open_needs(needs, @listings, @by_part)
   for edit open in opens {
     need = needs[open.position]
@@ -41,7 +41,7 @@ fn Sharer.open_needs(self, needs: [Need], shelf: Shelf) -> List<Open> {
 }
 
 // Returns the list that this allocation leads to. A short line's picks are left free for others.
-fn Sharer.draft(self, opens: [Open], shelf: Shelf, allocation: Allocation) -> Draft {
+fn ShelfSearch.draft(self, opens: [Open], shelf: Shelf, allocation: Allocation) -> Draft {
   var sourcings = List.filled(opens.size, Sourcing {})
   for pick in allocation.picks {
     part = shelf.position(pick.part) else panic("a pick is from the shelf")
@@ -105,7 +105,7 @@ fn Draft.reshare(edit self, shelf: Shelf, steps: Size) -> Bool {
 }
 
 // Returns the picks for one group's needs, and false if there may be better ones.
-fn Sharer.share_group(self, needs: [Need]) -> (List<Pick>, Bool) {
+fn ShelfSearch.group_picks(self, needs: [Need]) -> (List<Pick>, Bool) {
   usable = needs.flat_map(need => usable_parts(need, @shelf))
   shelf: Shelf = Map.of(usable, at => (@shelf.key_at(at), @shelf.value_at(at)))
   usual = shelves.allocate(shelf, needs)
@@ -140,12 +140,12 @@ fn Draft.picks(self, shelf: Shelf) -> List<Pick> {
 }
 
 // Returns the picks for all of the needs, and false if there may be better ones.
-fn Sharer.share(self, needs: [Need]) -> (List<Pick>, Bool) {
+fn ShelfSearch.best_picks(self, needs: [Need]) -> (List<Pick>, Bool) {
   var picks = List<Pick>(), is_best = true
   for group in independent_groups(@open_needs(needs, @shelf), open => open.sources()) {
     // The usual sharing settles its ties by the order of the lines.
     lines = group.map(open => open.position).sorted()
-    (chosen, is_complete) = @share_group(lines.map(line => needs[line]))
+    (chosen, is_complete) = @group_picks(lines.map(line => needs[line]))
     for pick in chosen { picks.push(Pick { ..pick, line: lines[pick.line] }) }
     if not is_complete { is_best = false }
   }
@@ -174,7 +174,8 @@ pub fn best_with_shelf(
   var allocation = shelves.allocate(shelf, needs), sharing_end = SearchEnd.finished
   if is_contested(needs, allocation.picks) {
     by_part = positions_by_part(listings)
-    (picks, is_complete) = Sharer { shelf, listings, by_part, now, steps, min_saving }.share(needs)
+    (picks, is_complete) =
+      ShelfSearch { shelf, listings, by_part, now, steps, min_saving }.best_picks(needs)
     allocation = shelves.allocate(shelf, needs, picks)
     if not is_complete { sharing_end = :stopped_on_several_lines }
   }

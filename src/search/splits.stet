@@ -51,11 +51,11 @@ const max_table_cells = 800_000
 // Gives a line that shares no offer its best split, however close the prices are.
 fn Draft.split_by_table(edit self, line: Size) {
   open = @group[line]
-  handling = @handling_cost(1) * money.millionths_per_fen
+  penalty = @split_penalty(1) * money.millionths_per_fen
   live = open.listings.filter(listing => not @listings[listing].offer.is_expired(@now))
   for listings in [live, copy open.listings] {
     offers = listings.map(listing => @listings[listing].offer)
-    shares = knapsack.best_shares(offers, open.pieces, open.setup_loss, handling) else continue
+    shares = knapsack.best_shares(offers, open.pieces, open.setup_loss, penalty) else continue
     var portions = List<Portion>()
     for at, pieces in shares {
       if pieces > 0 { portions.push(Portion { listing: listings[at], pieces }) }
