@@ -14,6 +14,9 @@ with scenarios
 
 data Limits { batch_size: Int, calls_per_minute: Int }
 
+// What README.md says the program assumes.
+const default_limits = Limits { batch_size: 20, calls_per_minute: 30 }
+
 // The two differ, so that neither can be held to the other's limits unnoticed.
 fn usual_limits() -> Map<Text, Limits> {
   Map.of_pairs([
@@ -138,6 +141,10 @@ fn Sellers.asked_of(self, seller: Str) -> List<Text> {
   @calls.filter(call => call.seller == seller).map(call => call.parts.join(" "))
 }
 
+fn Sellers.use_default_limits(edit self) {
+  for _, edit limits in @limits { limits = default_limits }
+}
+
 fn Sellers.change(edit self, sku: Str, how: nonblocking fn(edit Item)) {
   for edit item in @items {
     if item.sku == sku { how(edit item) }
@@ -187,26 +194,32 @@ fn expect_limits_kept(since: Checkpoint) {
 
 const header = "assembly,part,quantity,waste_percent,setup_loss,alternatives\n"
 const full_header = "assembly,part,quantity,waste_percent,setup_loss,alternatives,one_offer\n"
-const rows = ",R,4,2,10,\n,C,1,,,\n,probe,2,,,\nprobe,U,1,,,V\nprobe,J,1,,,\n"
+const usual_rows = ",R,4,2,10,\n,C,1,,,\n,probe,2,,,\nprobe,U,1,,,V\nprobe,J,1,,,\n"
 
+// The program is only told the limits that aren't its defaults.
 fn limit_settings(seller: Str) -> List<Text> {
   limits = Peers.limits[seller]
+  if limits == default_limits { return [] }
   [
     "DISTRIBUTOR_{seller}_BATCH_SIZE={limits.batch_size}",
     "DISTRIBUTOR_{seller}_CALLS_PER_MINUTE={limits.calls_per_minute}",
   ]
 }
 
-// The program is only told the limits of the sellers in `configured`.
-fn with_sellers(scene: fn(), configured: [Str] = ["A", "B"]) {
-  variables = configured.flat_map(limit_settings) + ["A", "B"].flat_map(seller => [
-    "DISTRIBUTOR_{seller}_URL={peer_address(seller)}",
-    "DISTRIBUTOR_{seller}_TOKEN=token-of-{seller}",
-  ])
+fn with_sellers(scene: fn()) {
+  variables = ["A", "B"].flat_map(
+    seller => limit_settings(seller) + [
+      "DISTRIBUTOR_{seller}_URL={peer_address(seller)}",
+      "DISTRIBUTOR_{seller}_TOKEN=token-of-{seller}",
+    ]
+  )
   settings: List<Str> = variables.map(variable => variable[..])
-  list = header + rows
+  list = header + usual_rows
   scenarios.run(main, autostart: false, settings: settings, files: [("parts.csv", list)], scene)
 }
+
+// No distributor is set, so input that's accepted is refused for want of DISTRIBUTOR_A_URL.
+fn without_sellers(scene: fn()) { scenarios.run(main, autostart: false, scene) }
 
 // Runs the program once, and checks that it kept to both sellers' limits.
 fn run_within_limits(arguments: Str) -> CommandResult {
@@ -217,20 +230,29 @@ fn run_within_limits(arguments: Str) -> CommandResult {
   CommandResult { exit_code, stdout: process.stdout(), stderr: process.stderr() }
 }
 
-// Quotes 10 modules with these rows, at the default batch size and rate.
-fn quote_ten(list_rows: Str, options: Str = "", a: Behavior = Behavior {}) -> CommandResult {
-  for seller in ["A", "B"] {
-    Peers.limits[seller] = Limits { batch_size: 20, calls_per_minute: 30 }
-  }
+// Adds a header to these rows. It has a one_offer column if the first row does.
+fn list_of(rows: Str) -> Text {
+  (if rows.lines()[0].count(",") == 6 { full_header } else { header }) + rows
+}
 
+// `arguments` begins with the number of modules.
+fn quote_rows(rows: Str, arguments: Str, a: Behavior = Behavior {}) -> CommandResult {
   var run = CommandResult {}
-  with_sellers(configured: [], scene: () => {
+  with_sellers(() => {
     set_peer_behavior("A", a)
-    write_file("ten.csv", header + list_rows)
-    run = run_within_limits("ten.csv 10 {options}")
+    write_file("rows.csv", list_of(rows))
+    run = run_within_limits("rows.csv {arguments}")
   })
 
   run
+}
+
+// Runs the program on this list, in a scene, and checks that it refuses with all of these phrases.
+fn expect_refused(list: Str, arguments: Str, phrases: [Str]) {
+  write_file("list.csv", list)
+  run = run_within_limits("list.csv {arguments}")
+  expect run.exit_code == 2 and run.stdout == ""
+  for phrase in phrases { expect run.stderr.contains(phrase) }
 }
 
 fn sold(seller: Str, part: Str, price: money.Price) -> Item {
@@ -359,12 +381,6 @@ test "bad input is refused before any call is made" {
   })
 }
 
-fn expect_refused(modules: Str, row: Str, message: Str) {
-  write_file("one.csv", header + row)
-  run = run_within_limits("one.csv {modules}")
-  expect run.exit_code == 2 and run.stdout == "" and run.stderr.contains(message)
-}
-
 test "a number that's out of range is refused with its true range" {
   (modules, row, message) = each(
     ("-5", ",R,1,,,", "MODULES must be 1 to 1000000000000"),
@@ -381,7 +397,7 @@ test "a number that's out of range is refused with its true range" {
     ("10", ",R,1.5,,,", "quantity: must be a whole number"),
     ("10", ",R,-,,,", "quantity: must be a whole number"),
   )
-  with_sellers(() => expect_refused(modules, row, message))
+  with_sellers(() => expect_refused(header + row, modules, [message]))
 }
 
 test "a whole number gets the same refusal however far out of range it is" {
@@ -389,13 +405,21 @@ test "a whole number gets the same refusal however far out of range it is" {
     for sign in ["", "+", "-"] {
       for digits in [13, 18, 19, 20, 40, 400] {
         number = sign + "9".repeat(digits)
-        expect_refused(number, ",R,1,,,", "MODULES must be 1 to 1000000000000 (see --help)")
+        expect_refused(header + ",R,1,,,", number, [
+          "MODULES must be 1 to 1000000000000 (see --help)",
+        ])
         for option in ["--min-saving {number}", "--min-saving={number}"] {
-          expect_refused("1 {option}", ",R,1,,,", "--min-saving must be 0 to 1000000 (see --help)")
+          expect_refused(header + ",R,1,,,", "1 {option}", [
+            "--min-saving must be 0 to 1000000 (see --help)",
+          ])
         }
 
-        expect_refused("1", ",R, {number} ,,,", "quantity: must be 1 to 1000000000000, on line 2")
-        expect_refused("1", ",R,1,,{number},", "setup_loss: must be 0 to 1000000000000, on line 2")
+        expect_refused(header + ",R, {number} ,,,", "1", [
+          "quantity: must be 1 to 1000000000000, on line 2",
+        ])
+        expect_refused(header + ",R,1,,{number},", "1", [
+          "setup_loss: must be 0 to 1000000000000, on line 2",
+        ])
       }
     }
   })
@@ -403,11 +427,7 @@ test "a whole number gets the same refusal however far out of range it is" {
 
 test "a one_offer that makes no sense is refused by name" {
   list = each(",R,1,,,,maybe\n", ",probe,2,,,,yes\nprobe,R,1,,,,\n")
-  with_sellers(() => {
-    write_file("one.csv", full_header + list)
-    run = run_within_limits("one.csv 10")
-    expect run.exit_code == 2 and run.stdout == "" and run.stderr.contains("one_offer")
-  })
+  with_sellers(() => expect_refused(full_header + list, "10", ["one_offer"]))
 }
 
 test "the ends of --min-saving's range, and one_offer's words, are accepted" {
@@ -415,23 +435,11 @@ test "the ends of --min-saving's range, and one_offer's words, are accepted" {
     (full_header + ",probe,2,,,,no\nprobe,R,1,,,,Yes\n,S,1,,,,\n", 0),
     (header + ",R,1,,,\n", 1_000_000),
   )
-  scenarios.run(main, autostart: false, files: [("parts.csv", list)], () => {
-    run = run_within_limits("parts.csv 10 --min-saving {saving}")
-    expect run.exit_code == 2 and run.stdout == "" and run.stderr.contains("DISTRIBUTOR_A_URL")
-  })
+  without_sellers(() => expect_refused(list, "10 --min-saving {saving}", ["DISTRIBUTOR_A_URL"]))
 }
 
 const described_header =
   "assembly,part,quantity,waste_percent,setup_loss,alternatives,description\n"
-
-// No distributor is set, so a list that's accepted gets as far as that.
-fn expect_list_message(list: Str, phrases: [Str]) {
-  scenarios.run(main, autostart: false, files: [("parts.csv", list)], () => {
-    run = run_within_limits("parts.csv 10")
-    expect run.exit_code == 2 and run.stdout == ""
-    for phrase in phrases { expect run.stderr.contains(phrase) }
-  })
-}
 
 test "ditto marks that join two rows are refused, with the line of the first" {
   reordered = "assembly,part,description,quantity,waste_percent,setup_loss,alternatives\n"
@@ -446,26 +454,27 @@ test "ditto marks that join two rows are refused, with the line of the first" {
     ((header + ",R,1,,,X\n,S,1,,,\"\n,T,1,,,\"\n").replace("\n", "\r\n"), 3),
     (described_header + ",R,8,,,,\"R1\nR2,R3,R4,R5,R6,R7,R8\"\n", 2),
   )
-  expect_list_message(list, ["line {line}:", "stray quote"])
+  without_sellers(() => expect_refused(list, "10", ["line {line}:", "stray quote"]))
 }
 
 test "a cell may have several lines, if only one line of its row has the header's commas" {
-  list_rows = each(
+  rows = each(
     ",R,1,,,,\"resistor, 10K\nfit by hand\"\n,S,1,,,,\n",
     ",R,7,,,,\"R1\nR2,R3,R4,R5,R6,R7\"\n",
     ",R,8,,,,\"R1,R2,R3,R4,R5,R6,R7,R8\nfit by hand\"\n",
   )
-  expect_list_message(described_header + list_rows, ["DISTRIBUTOR_A_URL"])
+  without_sellers(() => expect_refused(described_header + rows, "10", ["DISTRIBUTOR_A_URL"]))
 }
 
 test "only the commas between the header's columns count, and not one in a heading" {
   list = described_header.replace("description", "\"value, size\"")
     + ",R,1,,,,10K\n,S,1,,,,\"\n,T,1,,,,\"\n"
-  expect_list_message(list, ["line 3:", "stray quote"])
+  without_sellers(() => expect_refused(list, "10", ["line 3:", "stray quote"]))
 }
 
 test "a mistake after a cell of several lines is given its line in the file" {
-  expect_list_message(described_header + ",R,1,,,,\"10K\nfit by hand\"\n,,1,,,,\n", ["line 4:"])
+  list = described_header + ",R,1,,,,\"10K\nfit by hand\"\n,,1,,,,\n"
+  without_sellers(() => expect_refused(list, "10", ["line 4:"]))
 }
 
 test "a lead time, a waste or a need that's beyond its limit is refused, whatever is on the shelf" {
@@ -474,15 +483,12 @@ test "a lead time, a waste or a need that's beyond its limit is refused, whateve
     (",R,1,0.125,,\n", "10", "at most 2 decimal places"),
     (",R,2,,,\n", "1000000000000 --have R=1000000000000", "more than a trillion of R"),
   )
-  scenarios.run(main, autostart: false, () => expect_refused(arguments, row, message))
+  without_sellers(() => expect_refused(header + row, arguments, [message]))
 }
 
 test "the most days and the most waste are accepted, and a column headed One_Offer is ignored" {
   list = full_header.replace("one_offer", "One_Offer") + ",R,1,100,,,maybe\n"
-  scenarios.run(main, autostart: false, files: [("parts.csv", list)], () => {
-    run = run_within_limits("parts.csv 10 --max-days 36500")
-    expect run.exit_code == 2 and run.stdout == "" and run.stderr.contains("DISTRIBUTOR_A_URL")
-  })
+  without_sellers(() => expect_refused(list, "10 --max-days 36500", ["DISTRIBUTOR_A_URL"]))
 }
 
 test "one service can't stand for both distributors" {
@@ -532,17 +538,6 @@ test "output that's lost is reported" {
 
 fn stocked(seller: Str, part: Str, price: money.Price, stock: Int) -> Item {
   Item { ..sold(seller, part, price), stock }
-}
-
-// These rows have a one_offer column. `arguments` begins with the number of modules.
-fn quote_rows(list_rows: Str, arguments: Str) -> CommandResult {
-  var run = CommandResult {}
-  with_sellers(() => {
-    write_file("rows.csv", full_header + list_rows)
-    run = run_within_limits("rows.csv {arguments}")
-  })
-
-  run
 }
 
 // Returns the summary's first row, and then the lines under the purchase list's header, unpadded.
@@ -684,14 +679,7 @@ test "case G: a dearer share that's live beats one that has expired" {
 
 // ## Parts on the shelf
 
-// No distributor is set, so options that are accepted get as far as that.
-fn expect_shelf_message(options: Str, message: Str) {
-  list = header + ",probe,2,,,\nprobe,RC0402,1,,,WGF1002\n,R=10K,1,,,\n"
-  scenarios.run(main, autostart: false, files: [("parts.csv", list)], () => {
-    run = run_within_limits("parts.csv 10 {options}")
-    expect run.exit_code == 2 and run.stdout == "" and run.stderr.contains(message)
-  })
-}
+const probe_list = header + ",probe,2,,,\nprobe,RC0402,1,,,WGF1002\n,R=10K,1,,,\n"
 
 test "a --have in any other form is refused" {
   entry = each(
@@ -706,7 +694,9 @@ test "a --have in any other form is refused" {
     "RC0402=1000000000001",
     "RC0402=99999999999999999999999",
   )
-  expect_shelf_message("--have {entry}", "parts-quote: --have takes PART=COUNT")
+  without_sellers(() => expect_refused(probe_list, "10 --have {entry}", [
+    "parts-quote: --have takes PART=COUNT",
+  ]))
 }
 
 test "a part that's given twice, is an assembly or isn't on the list is refused by name" {
@@ -718,12 +708,12 @@ test "a part that's given twice, is an assembly or isn't on the list is refused 
     ("--have RC0403=5", "--have gives RC0403, which isn't a part or an alternative"),
     ("--have rc0402=0", "--have gives rc0402, which isn't a part or an alternative"),
   )
-  expect_shelf_message(options, message)
+  without_sellers(() => expect_refused(probe_list, "10 {options}", [message]))
 }
 
 test "the ends of --have's range, an alternative and a name with = in it are accepted" {
   options = "--have RC0402=0 --have WGF1002=1000000000000 --have R=10K=7"
-  expect_shelf_message(options, "DISTRIBUTOR_A_URL")
+  without_sellers(() => expect_refused(probe_list, "10 {options}", ["DISTRIBUTOR_A_URL"]))
 }
 
 test "shelf case A: the shelf comes off the need with its waste" {
@@ -842,8 +832,8 @@ fn taken_from_shelf(run: CommandResult) -> List<Text> {
 }
 
 // Quotes 100 modules, and checks that the search finished with this total and these picks.
-fn expect_sharing(list_rows: Str, shelf: Str, total: Str, picks: Str) {
-  run = quote_rows(list_rows, "100 {shelf}")
+fn expect_sharing(rows: Str, shelf: Str, total: Str, picks: Str) {
+  run = quote_rows(rows, "100 {shelf}")
   expect_firm(run, total)
   expect taken_from_shelf(run).join(", ") == picks and not run.stdout.contains("better list")
 }
@@ -859,8 +849,8 @@ test "sharing case C: one more piece on the shelf doesn't leave a line short" {
 test "sharing case D: the pieces go to the line that's dearer or can't be bought" {
   Peers.items = [sold("A", "P", 1)]
   if each(true, false) { Peers.items.push(sold("A", "Q", 20)) }
-  list_rows = each(p_and_q, ",Q,1,,,X,\n,P,1,,,X,")
-  expect_sharing(list_rows, "--have X=100", "¥100.00", "100 of X for Q")
+  rows = each(p_and_q, ",Q,1,,,X,\n,P,1,,,X,")
+  expect_sharing(rows, "--have X=100", "¥100.00", "100 of X for Q")
 }
 
 test "sharing case D: the usual sharing wins a tie" {
@@ -875,11 +865,11 @@ test "sharing case E: the pieces are divided between two lines" {
 
 test "sharing case F: a line leaves its first choice to another" {
   Peers.items = ["R", "P", "Q"].map(part => sold("A", part, 1))
-  (list_rows, shelf, picks) = each(
+  (rows, shelf, picks) = each(
     (",R,1,,,X,\n,R,1,,,,", "--have R=100 --have X=100", "100 of X for R, 100 of R"),
     (",P,1,,,X|Y,\n,Q,1,,,X,", "--have X=100 --have Y=100", "100 of Y for P, 100 of X for Q"),
   )
-  expect_sharing(list_rows, shelf, "¥0.00", picks)
+  expect_sharing(rows, shelf, "¥0.00", picks)
 }
 
 test "a sharing whose own lines arrive sooner wins, though another part limits the delivery" {
@@ -896,8 +886,8 @@ test "a sharing whose own lines arrive sooner wins, though another part limits t
 
 test "the module's own rows win a tie for the shelf, though an assembly's come first in the file" {
   Peers.items = [sold("A", "P", 1), sold("A", "Q", 1)]
-  list_rows = ",probe,1,,,,\nprobe,P,1,,,X,\n,Q,1,,,X,"
-  expect_sharing(list_rows, "--have X=100", "¥100.00", "100 of X for Q")
+  rows = ",probe,1,,,,\nprobe,P,1,,,X,\n,Q,1,,,X,"
+  expect_sharing(rows, "--have X=100", "¥100.00", "100 of X for Q")
 }
 
 // ## Batch sizes and rate limits
@@ -928,8 +918,8 @@ test "each distributor is asked up to its own limits, and no further" {
 test "a distributor whose limits aren't set gets the defaults, and not the other's" {
   (configured, other) = each(("A", "B"), ("B", "A"))
   Peers.limits[configured] = Limits { batch_size: 50, calls_per_minute: 5 }
-  Peers.limits[other] = Limits { batch_size: 20, calls_per_minute: 30 }
-  with_sellers(configured: [configured], scene: () => {
+  Peers.limits[other] = default_limits
+  with_sellers(() => {
     _ = write_long_list(20 * 31)
     start = checkpoint()
     expect run_within_limits("long.csv 1").exit_code == 1
@@ -999,8 +989,7 @@ test "a call waits for up to five minutes, and no longer" {
   (seconds, calls) = each((290, 2), (310, 1))
   Peers.limits["A"] = Limits { batch_size: 5, calls_per_minute: 2 }
   with_sellers(() => {
-    headers: List<(Text, Text)> = [("retry-after", "{seconds}")]
-    set_peer_behavior("A", Behavior { response: :status(429), headers })
+    set_peer_behavior("A", asking_to_wait(429, seconds))
     start = checkpoint()
     process = start_command("parts.csv 10")
     wait(1s)
@@ -1013,7 +1002,7 @@ test "a call waits for up to five minutes, and no longer" {
 
 test "a wait that's longer than a call may take is obeyed by the later batches too" {
   with_sellers(() => {
-    set_peer_behavior("A", Behavior { response: :status(429), headers: [("retry-after", "3600")] })
+    set_peer_behavior("A", asking_to_wait(429, 3600))
     start = checkpoint()
     run = run_within_limits("parts.csv 10")
     expect run.exit_code == 0 and run.stdout.contains("Warning: A gave no answer for 5 of 5 parts")
@@ -1126,7 +1115,7 @@ test "an offer that expires while the other distributor is awaited isn't firm" {
 }
 
 test "offers that expire while the other distributor is awaited are renewed" {
-  Peers.limits["A"] = Limits { batch_size: 20, calls_per_minute: 30 }
+  Peers.limits["A"] = default_limits
   Peers.limits["B"] = Limits { batch_size: 2, calls_per_minute: 1 }
   Peers.items.retain(item => item.sku != "b-v")
   for edit item in Peers.items { item.life = 45s }
@@ -1231,7 +1220,7 @@ test "a list whose offers fit in one call gets a firm quote, whenever they expir
 
 test "a distributor that asks for a wait gets it, and is then asked again" {
   with_sellers(() => {
-    set_peer_behavior("A", Behavior { response: :status(429), headers: [("retry-after", "100")] })
+    set_peer_behavior("A", asking_to_wait(429, 100))
     start = Clock.now()
     process = start_command("parts.csv 10")
     wait(1s)
@@ -1278,7 +1267,8 @@ test "a distributor that's busy for a while is waited for" {
   Peers.items = [sold("A", "R", 1), sold("B", "R", 2)]
   Peers.faults["A"] = Fault { phases: [phase] }
   if each(false, true) { Peers.faults["B"] = Fault { phases: [phase] } }
-  run = quote_ten(",R,1,,,")
+  Peers.use_default_limits()
+  run = quote_rows(",R,1,,,", "10")
   expect_firm(run, "¥10.00")
   expect warnings_of(run).is_empty() and run.stderr == ""
 }
@@ -1410,7 +1400,8 @@ test "at the default rate, a distributor that never recovers costs two minutes a
   Peers.faults["A"] = Fault { phases, delay: 1s * (delay - 1), retry_after }
   Peers.items = [sold("A", "R", 1), sold("B", "R", 2)]
   unsold = List.filled_by(20 * batches - 1, n => "P{n}")
-  run = quote_ten(",R,1,,,{unsold.join("|")}")
+  Peers.use_default_limits()
+  run = quote_rows(",R,1,,,{unsold.join("|")}", "10")
   expect_firm(run, "¥20.00")
   expect warnings_of(run).size == 1 and Clock.now() <= Peers.calls[0].at + 2m
 }
@@ -1426,7 +1417,7 @@ test "other failures, and those with a long Retry-After, get no extra tries or t
     (asking_to_wait(429, 65), 9, 521s),
     (asking_to_wait(500, 15), 9, 121s),
   )
-  for _, edit limits in Peers.limits { limits = Limits { batch_size: 20, calls_per_minute: 30 } }
+  Peers.use_default_limits()
   with_sellers(() => {
     set_peer_behavior("A", behavior)
     start = checkpoint()
@@ -1439,7 +1430,8 @@ test "case H: a distributor that asks for short waits has the same time to recov
   (length, total, warnings) = each((20s, "¥10.00", 0), (65s, "¥10.00", 0), (24h, "¥20.00", 1))
   Peers.items = [sold("A", "R", 1), sold("B", "R", 2)]
   Peers.faults["A"] = Fault { phases: [(429, length)], retry_after: 1 }
-  run = quote_ten(",R,1,,,")
+  Peers.use_default_limits()
+  run = quote_rows(",R,1,,,", "10")
   expect_firm(run, total)
   expect warnings_of(run).size == warnings and Clock.now() <= Peers.calls[0].at + 2m
 }
@@ -1459,7 +1451,7 @@ test "every short wait is obeyed, for the time to recover and for at least eight
 }
 
 test "a Retry-After is obeyed in the middle of a busy spell" {
-  Peers.limits["A"] = Limits { batch_size: 20, calls_per_minute: 30 }
+  Peers.limits["A"] = default_limits
   with_sellers(() => {
     set_peer("A", :status(429))
     process = start_command("parts.csv 10")
@@ -1476,7 +1468,7 @@ test "a Retry-After is obeyed in the middle of a busy spell" {
 
 test "case I: a long Retry-After on a 502 is obeyed between batches too" {
   Peers.items = [sold("A", "R", 1), sold("B", "R", 2)]
-  Peers.limits["A"] = Limits { batch_size: 20, calls_per_minute: 30 }
+  Peers.limits["A"] = default_limits
   Peers.faults["A"] = Fault { phases: [(502, 150s)], retry_after: 20 }
   with_sellers(() => {
     write_file("one.csv", header + ",R,1,,,")
@@ -1489,7 +1481,7 @@ test "case I: a long Retry-After on a 502 is obeyed between batches too" {
 
 test "case I: a 500 that asks for too long a wait gets one call" {
   Peers.items = [sold("A", "R", 1), sold("B", "R", 2)]
-  Peers.limits["A"] = Limits { batch_size: 20, calls_per_minute: 30 }
+  Peers.limits["A"] = default_limits
   Peers.faults["A"] = Fault { phases: [(500, 24h)], retry_after: 600 }
   with_sellers(() => {
     write_file("one.csv", header + ",R,1,,,")
@@ -1543,22 +1535,24 @@ fn add_dead_offers(seller: Str, count: Size) {
 
 test "dead offers don't cost the live ones on a long list" {
   (size, dead, total) = each<(Size, Size, Str)>((560, 1, "¥5,600.00"), (160, 160, "¥1,600.00"))
-  list_rows = sell_long_list(size, 30s)
+  rows = sell_long_list(size, 30s)
   add_dead_offers("A", dead)
-  expect_firm(quote_ten(list_rows), total)
+  Peers.use_default_limits()
+  expect_firm(quote_rows(rows, "10"), total)
 }
 
 test "half a minute of 429s doesn't cost any offers on a long list" {
   (size, life, after, total) =
     each<(Size, Duration, Int, Str)>((600, 30s, 0, "¥6,000.00"), (400, 20s, 11, "¥4,000.00"))
   Peers.faults["A"] = Fault { phases: [(429, 30s)], after }
-  run = quote_ten(sell_long_list(size, life))
+  Peers.use_default_limits()
+  run = quote_rows(sell_long_list(size, life), "10")
   expect_firm(run, total)
   expect warnings_of(run).is_empty()
 }
 
 test "the wait for a prompt seller's turns doesn't cost a slow one's offers" {
-  list_rows = sell_long_list(6, 20s, b_life: 30s)
+  rows = sell_long_list(6, 20s, b_life: 30s)
   add_dead_offers("A", 1)
   Peers.items.retain(item => item.sku != "A-P6")
   Peers.limits["A"] = Limits { batch_size: 2, calls_per_minute: each(3..8) }
@@ -1566,7 +1560,7 @@ test "the wait for a prompt seller's turns doesn't cost a slow one's offers" {
   if each(false, true) { Peers.faults["A"] = Fault { phases: [(429, 30s)] } }
   with_sellers(() => {
     set_peer("B", :slow(2s))
-    write_file("long.csv", header + list_rows)
+    write_file("long.csv", header + rows)
     expect_firm(run_within_limits("long.csv 1"), "¥7.00")
   })
 }
@@ -1590,7 +1584,7 @@ fn expect_no_offer_lost(seed: u32) {
   var rng = random.new(seed)
   batches = 1 + rng.below(6)
   size: Size = 2 * batches
-  list_rows = sell_long_list(size, 20s, b_life: 20s + 10s * rng.below(9))
+  rows = sell_long_list(size, 20s, b_life: 20s + 10s * rng.below(9))
   spread = [1, 30, 400][rng.below(3)]
   for edit item in Peers.items { item.life += 1s * rng.below(spread) }
   for seller in ["A", "B"] {
@@ -1611,7 +1605,7 @@ fn expect_no_offer_lost(seed: u32) {
 
   with_sellers(() => {
     if not is_b_prompt { set_peer("B", :slow(1s * rng.below(9))) }
-    write_file("long.csv", header + list_rows)
+    write_file("long.csv", header + rows)
     expect_firm(run_within_limits("long.csv 1"), "¥{size + if is_b_prompt { 1 } else { 0 }}.00")
   })
 }
@@ -1629,7 +1623,8 @@ test "an odd entry for one part doesn't lose the others in its batch" {
     each(("null", ""), (`"none"`, "A's offer for R was left out: it isn't a list of offers"))
   Peers.items = [sold("A", "S", 1), sold("B", "R", 2), sold("B", "S", 2)]
   Peers.odd_entries[("A", "R")] = entry
-  run = quote_ten(",R,1,,,\n,S,1,,,")
+  Peers.use_default_limits()
+  run = quote_rows(",R,1,,,\n,S,1,,,", "10")
   expect_firm(run, "¥30.00")
   expect warnings_of(run).join("\n") == warnings
 }
@@ -1637,7 +1632,8 @@ test "an odd entry for one part doesn't lose the others in its batch" {
 test "an offer with a blank SKU is left out" {
   sku = each(" ", "", "\u{3000} ", `\t`)
   Peers.items = [Item { ..sold("A", "R", 1), sku }, sold("B", "R", 2)]
-  run = quote_ten(",R,1,,,")
+  Peers.use_default_limits()
+  run = quote_rows(",R,1,,,", "10")
   expect_firm(run, "¥20.00")
   expect warnings_of(run) == ["A's offer for R was left out: has a blank SKU"]
 }
@@ -1647,7 +1643,8 @@ test "a listing that has expired or is too slow doesn't hide a good one with its
   (dead, options) =
     each((Item { ..first, life: 0s }, ""), (Item { ..first, lead_days: 30 }, "--max-days 7"))
   Peers.items = [dead, sold("A", "R", 1.2)]
-  run = quote_ten(",R,1,,,", options)
+  Peers.use_default_limits()
+  run = quote_rows(",R,1,,,", "10 {options}")
   expect_firm(run, "¥12.00")
   expect warnings_of(run).has("A's offer for R was left out: it repeats the SKU A-R")
   expect warnings_of(run).has("--max-days ruled out 1 offer") == (options != "")
@@ -1656,7 +1653,8 @@ test "a listing that has expired or is too slow doesn't hide a good one with its
 test "a SKU that's listed again with a trailing space has just one stock" {
   first = stocked("A", "R", 1, 6)
   Peers.items = [first, Item { ..first, sku: "A-R " }]
-  run = quote_ten(",R,1,,,")
+  Peers.use_default_limits()
+  run = quote_rows(",R,1,,,", "10")
   expect results(run)[1..] == ["Short: need 10 of R, and 6 can be had"] and run.exit_code == 1
   expect warnings_of(run) == ["A's offer for R was left out: it repeats the SKU A-R"]
 }
@@ -1677,7 +1675,8 @@ test "of a SKU's listings that are in time, the first live one is used, or else 
     life: if repeats[at].is_live { 1h } else { 0s },
   })
 
-  run = quote_ten(",R,1,,,S", "--max-days 7")
+  Peers.use_default_limits()
+  run = quote_rows(",R,1,,,S", "10 --max-days 7")
   expect warnings_of(run).count(warning => warning.ends_with("it repeats the SKU same")) == 3
   if repeats.find_where(repeat => repeat.is_in_time and repeat.is_live) is some(at) {
     expect_firm(run, "¥{4 - at}0.00")
@@ -1693,7 +1692,8 @@ test "of a SKU's listings that are in time, the first live one is used, or else 
 // Has A sell R at ¥1 and B at ¥2, and checks that A's behavior loses its offer with this reason.
 fn expect_reason(behavior: Behavior, reason: Str) {
   Peers.items = [sold("A", "R", 1), sold("B", "R", 2)]
-  run = quote_ten(",R,1,,,", a: behavior)
+  Peers.use_default_limits()
+  run = quote_rows(",R,1,,,", "10", a: behavior)
   expect_firm(run, "¥20.00")
   expect warnings_of(run) == ["A gave no answer for 1 of 1 part: {reason}"] and run.stderr == ""
 }
@@ -1706,10 +1706,7 @@ test "a redirect is explained in a buyer's words" {
 }
 
 test "a wait that's too long is refused at once, and explained in a buyer's words" {
-  expect_reason(
-    Behavior { response: :status(429), headers: [("retry-after", "600")] },
-    "it was busy (429) and asked for too long a wait",
-  )
+  expect_reason(asking_to_wait(429, 600), "it was busy (429) and asked for too long a wait")
   expect Clock.now() < Peers.calls[0].at + 1s
 }
 
