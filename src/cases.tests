@@ -32,7 +32,7 @@ pub fn model_fen(offer: Offer, pieces: Int) -> Int? {
   costs.min()
 }
 
-// Returns none if the ticket's rules don't allow this list.
+// Returns none if the rules don't allow this list.
 pub fn Case.rank(self, grid: Grid) -> Rank? {
   var short = 0, expired = 0, fen = 0, extra = 0, days = 0, replaced = 0
   for line, wanted in @needs {

@@ -554,7 +554,7 @@ fn sell_600_each(b_days: Int) {
   ]
 }
 
-test "case A: two offers cover a line that neither could" {
+test "two offers cover a line that neither could" {
   (days, date) = each((9, "2027-03-10"), (3, "2027-03-04"))
   sell_600_each(days)
   run = quote_rows(",R,1,,,,", "1000")
@@ -566,7 +566,7 @@ test "case A: two offers cover a line that neither could" {
     ]
 }
 
-test "case A: a short line says how many can be had" {
+test "a short line says how many can be had" {
   sell_600_each(9)
   (row, arguments, line) = each(
     (",R,1,,,,", "1000 --max-days 7", "Short: need 1,000 of R, and 600 can be had"),
@@ -577,7 +577,7 @@ test "case A: a short line says how many can be had" {
   expect run.exit_code == 1 and results(run)[1..] == [line]
 }
 
-test "case B: whole reels, and the rest loose" {
+test "a line is bought as whole reels, and the rest loose" {
   Peers.items = [
     Item { ..stocked("A", "U", 2.75, 10_000_000_000), multiple: 2_500 },
     stocked("B", "U", 4.6, 10_000_000_000),
@@ -592,7 +592,7 @@ test "case B: whole reels, and the rest loose" {
   expect results(run)[1..].map(row => "{row.words().list()[5]}").join(" ") == bought
 }
 
-test "case C: a split has to save more than --min-saving" {
+test "a split has to save more than --min-saving" {
   Peers.items = [Item { ..sold("A", "R", 0.01), multiple: 1_000 }, sold("B", "R", 0.1)]
   (option, total) = each(("", "¥20.00"), ("--min-saving 9", "¥20.00"), ("--min-saving 8", "¥11.00"))
   expect_firm(quote_rows(",R,1,,,,", "1010 {option}"), total)
@@ -612,7 +612,7 @@ fn sell_r_and_x(x_stock: Int) {
   ]
 }
 
-test "case D: each extra offer adds the setup loss again" {
+test "each extra offer adds the setup loss again" {
   sell_r_and_x(each(220, 10_000))
   run = quote_rows(",R,1,,10,X,", "990")
   expect_firm(run, "¥1,280.00")
@@ -623,13 +623,13 @@ test "case D: each extra offer adds the setup loss again" {
   ]
 }
 
-test "case D: what can be had is less the repeated setup loss" {
+test "what can be had is less the repeated setup loss" {
   sell_r_and_x(219)
   expect results(quote_rows(",R,1,,10,X,", "990"))[1..]
     == ["Short: need 1,000 of R or X, and 999 can be had"]
 }
 
-test "case E: the cheaper offer gives up pieces, so that the other reaches its discount" {
+test "the cheaper offer gives up pieces, so that the other reaches its discount" {
   Peers.items = [stocked("A", "R", 1, 600), Item { ..sold("B", "R", 2), discount: (500, 1.1) }]
   run = quote_rows(",R,1,,,,", "1000")
   expect_firm(run, "¥1,050.00")
@@ -641,7 +641,7 @@ fn quote_p_and_q(x_stock: Int) -> CommandResult {
   quote_rows(",P,1,,,X,\n,Q,1,,,X,", "100")
 }
 
-test "case F: two split lines make one purchase of their alternative" {
+test "two split lines make one purchase of their alternative" {
   run = quote_p_and_q(80)
   expect_firm(run, "¥280.00")
   expect results(run)[1..] == [
@@ -652,7 +652,7 @@ test "case F: two split lines make one purchase of their alternative" {
   ]
 }
 
-test "case F: a line is short because the other takes the stock" {
+test "a line is short because the other takes the stock" {
   run = quote_p_and_q(79)
   expect run.exit_code == 1
     and results(run)[1..] == [
@@ -662,7 +662,7 @@ test "case F: a line is short because the other takes the stock" {
     ]
 }
 
-test "case G: one share on an expired offer is enough to stop a quote being firm" {
+test "one share on an expired offer is enough to stop a quote being firm" {
   sell_600_each(9)
   Peers.change("B-R", item => item.life = 0s)
   run = quote_rows(",R,1,,,,", "1000")
@@ -670,7 +670,7 @@ test "case G: one share on an expired offer is enough to stop a quote being firm
   expect results(run)[2].ends_with("split: 400 of 1,000 R; EXPIRED")
 }
 
-test "case G: a dearer share that's live beats one that has expired" {
+test "a dearer share that's live beats one that has expired" {
   sell_600_each(9)
   Peers.change("B-R", item => item.life = 0s)
   Peers.items.push(Item { ..stocked("B", "R", 3, 400), sku: "live" })
@@ -716,7 +716,7 @@ test "the ends of --have's range, an alternative and a name with = in it are acc
   without_sellers(() => expect_refused(probe_list, "10 {options}", ["DISTRIBUTOR_A_URL"]))
 }
 
-test "shelf case A: the shelf comes off the need with its waste" {
+test "the shelf comes off the need with its waste" {
   Peers.items = [sold("A", "R", 1)]
   expect results(quote_rows(",R,1,2,50,,", "1000 --have R=300")) == [
     "1,000 ¥0.77 ¥770.00 2027-03-04 R firm until 2027-03-01 18:00:00",
@@ -725,14 +725,14 @@ test "shelf case A: the shelf comes off the need with its waste" {
   ]
 }
 
-test "shelf case A: a count of 0 changes nothing" {
+test "a count of 0 on the shelf changes nothing" {
   Peers.items = [sold("A", "R", 1)]
   run = quote_rows(",R,1,2,50,,", "1000 --have R=0")
   expect_firm(run, "¥1,070.00")
   expect not run.stdout.contains("shelf")
 }
 
-test "shelf case B: each quantity starts with the whole shelf" {
+test "each quantity starts with the whole shelf" {
   Peers.items = [sold("A", "R", 1)]
   stdout = """
     Quoted at 2027-03-01 17:00:00, China time
@@ -753,7 +753,7 @@ test "shelf case B: each quantity starts with the whole shelf" {
   expect quote_rows(",R,1,,,,", "100 1000 --have R=150") == CommandResult { stdout }
 }
 
-test "shelf case C: the line's own part goes first, and the distributors are still asked" {
+test "the line's own part goes first, and the distributors are still asked" {
   Peers.items = [sold("A", "R", 1)]
   (count, total, taken) = each((900, "¥0.00", 700), (200, "¥500.00", 200))
   run = quote_rows(",R,1,,,X,", "1000 --have X={count} --have R=300")
@@ -767,21 +767,21 @@ test "alternatives go in order of part number, however the list and the options 
     == ["From shelf: 1,300 of A for R", "From shelf: 700 of Y for R"]
 }
 
-test "shelf case D: more than the rest is bought where that's cheaper" {
+test "more than the rest is bought where that's cheaper" {
   Peers.items = [Item { ..sold("A", "R", 2), discount: (500, 1.1) }]
   run = quote_rows(",R,1,,,,", "1000 --have R=600")
   expect_firm(run, "¥550.00")
   expect results(run)[1] == "R A A-R bag 400 500 ¥1.10 ¥550.00 3"
 }
 
-test "shelf case E: a split counts only the rest" {
+test "a split counts only the rest" {
   sell_600_each(3)
   run = quote_rows(",R,1,,,,", "1300 --have R=300")
   expect_firm(run, "¥1,080.00")
   expect results(run)[1] == "R A A-R bag 600 600 ¥1.00 ¥600.00 3 split: 600 of 1,000 R"
 }
 
-test "shelf case E: a short line keeps what it takes" {
+test "a short line keeps what it takes" {
   sell_600_each(3)
   run = quote_rows(",R,1,,,,", "1300 --have R=99")
   expect run.exit_code == 1
@@ -792,7 +792,7 @@ test "shelf case E: a short line keeps what it takes" {
     ]
 }
 
-test "shelf case F: a one_offer line takes all of its pieces or none" {
+test "a one_offer line takes all of its pieces or none" {
   Peers.items = [sold("A", "R", 1)]
   (count, total, line) = each(
     (999, "¥1,000.00", "R A A-R bag 1,000 1,000 ¥1.00 ¥1,000.00 3"),
@@ -840,30 +840,30 @@ fn expect_sharing(rows: Str, shelf: Str, total: Str, picks: Str) {
 
 const p_and_q = ",P,1,,,X,\n,Q,1,,,X,"
 
-test "sharing case C: one more piece on the shelf doesn't leave a line short" {
+test "one more piece on the shelf doesn't leave a line short" {
   Peers.items = [sold("A", "P", 1), stocked("A", "X", 1, 120)]
   (count, total) = each((99, "¥201.00"), (100, "¥200.00"))
   expect_firm(quote_rows(",P,1,,,X,\n,X,2,,,,", "100 --have X={count}"), total)
 }
 
-test "sharing case D: the pieces go to the line that's dearer or can't be bought" {
+test "the pieces go to the line that's dearer or can't be bought" {
   Peers.items = [sold("A", "P", 1)]
   if each(true, false) { Peers.items.push(sold("A", "Q", 20)) }
   rows = each(p_and_q, ",Q,1,,,X,\n,P,1,,,X,")
   expect_sharing(rows, "--have X=100", "¥100.00", "100 of X for Q")
 }
 
-test "sharing case D: the usual sharing wins a tie" {
+test "the usual sharing wins a tie" {
   Peers.items = [sold("A", "P", 1), sold("A", "Q", 1)]
   expect_sharing(p_and_q, "--have X=100", "¥100.00", "100 of X for P")
 }
 
-test "sharing case E: the pieces are divided between two lines" {
+test "the pieces are divided between two lines" {
   Peers.items = [stocked("A", "P", 1, 60), stocked("A", "Q", 1, 60)]
   expect_sharing(p_and_q, "--have X=80", "¥120.00", "40 of X for P, 40 of X for Q")
 }
 
-test "sharing case F: a line leaves its first choice to another" {
+test "a line leaves its first choice to another" {
   Peers.items = ["R", "P", "Q"].map(part => sold("A", part, 1))
   (rows, shelf, picks) = each(
     (",R,1,,,X,\n,R,1,,,,", "--have R=100 --have X=100", "100 of X for R, 100 of R"),
@@ -1426,7 +1426,7 @@ test "other failures, and those with a long Retry-After, get no extra tries or t
   })
 }
 
-test "case H: a distributor that asks for short waits has the same time to recover" {
+test "a distributor that asks for short waits has the same time to recover" {
   (length, total, warnings) = each((20s, "¥10.00", 0), (65s, "¥10.00", 0), (24h, "¥20.00", 1))
   Peers.items = [sold("A", "R", 1), sold("B", "R", 2)]
   Peers.faults["A"] = Fault { phases: [(429, length)], retry_after: 1 }
@@ -1466,7 +1466,7 @@ test "a Retry-After is obeyed in the middle of a busy spell" {
   })
 }
 
-test "case I: a long Retry-After on a 502 is obeyed between batches too" {
+test "a long Retry-After on a 502 is obeyed between batches too" {
   Peers.items = [sold("A", "R", 1), sold("B", "R", 2)]
   Peers.limits["A"] = default_limits
   Peers.faults["A"] = Fault { phases: [(502, 150s)], retry_after: 20 }
@@ -1479,7 +1479,7 @@ test "case I: a long Retry-After on a 502 is obeyed between batches too" {
   })
 }
 
-test "case I: a 500 that asks for too long a wait gets one call" {
+test "a 500 that asks for too long a wait gets one call" {
   Peers.items = [sold("A", "R", 1), sold("B", "R", 2)]
   Peers.limits["A"] = default_limits
   Peers.faults["A"] = Fault { phases: [(500, 24h)], retry_after: 600 }

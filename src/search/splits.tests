@@ -144,7 +144,9 @@ fn Case.moves(self, grid: Grid) -> List<Grid> {
   grids
 }
 
-test "wherever the search stops, its list keeps the ticket's promises" (seed: u32) {
+test "wherever the search stops, no move or unsplit list is better, and its shortages are true" (
+  seed: u32,
+) {
   case = draw_case(seed, 3 + seed % 8, 5, 6)
   unmixed = Case { ..case, needs: case.needs.map(wanted => Need { ..wanted, one_offer: true }) }
   for steps in [0, 10, 1_000] {

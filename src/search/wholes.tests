@@ -318,7 +318,7 @@ fn offers_chosen(plan: Plan, needs: [SmallNeed], offers: [SmallOffer]) -> List<I
   })
 }
 
-// Returns every list that one of the ticket's two moves leads to, even those that can't be bought.
+// Returns every list that one of the two moves leads to, even those that can't be bought.
 fn after_one_move(chosen: [Int], needs: [SmallNeed], offers: [SmallOffer]) -> List<List<Int>> {
   var lists = List<List<Int>>()
   for target, offer in offers {
