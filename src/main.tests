@@ -1,5 +1,7 @@
-// These tests run the real main against two fake distributors, on a simulated network and clock.
-// Each test begins on 2027-03-01 at 17:00, China time.
+// Runs the real main against two fake distributors, on a simulated network and clock. Each test
+// begins on 2027-03-01 at 17:00, China time.
+//
+// This file has the helpers and the tests of the main job. Each other subject is in scenes/.
 import random
 import time
 import server/scenarios {
@@ -16,8 +18,8 @@ with Peers = Sellers {}
 
 // ## Running the tool
 
-const header = "assembly,part,quantity,waste_percent,setup_loss,alternatives\n"
-const full_header = "assembly,part,quantity,waste_percent,setup_loss,alternatives,one_offer\n"
+pub const header = "assembly,part,quantity,waste_percent,setup_loss,alternatives\n"
+pub const full_header = "assembly,part,quantity,waste_percent,setup_loss,alternatives,one_offer\n"
 const usual_rows = ",R,4,2,10,\n,C,1,,,\n,probe,2,,,\nprobe,U,1,,,V\nprobe,J,1,,,\n"
 
 // The program is only told the limits that aren't its defaults.
@@ -30,7 +32,7 @@ fn limit_settings(seller: Str) -> List<Text> {
   ]
 }
 
-fn with_sellers(scene: fn()) {
+pub fn with_sellers(scene: fn()) {
   variables = ["A", "B"].flat_map(
     seller => limit_settings(seller) + [
       "DISTRIBUTOR_{seller}_URL={peer_address(seller)}",
@@ -43,10 +45,10 @@ fn with_sellers(scene: fn()) {
 }
 
 // No distributor is set, so input that's accepted is refused for want of DISTRIBUTOR_A_URL.
-fn without_sellers(scene: fn()) { scenarios.run(main, autostart: false, scene) }
+pub fn without_sellers(scene: fn()) { scenarios.run(main, autostart: false, scene) }
 
 // Runs the program once, and checks that it kept to both sellers' limits.
-fn run_within_limits(arguments: Str) -> CommandResult {
+pub fn run_within_limits(arguments: Str) -> CommandResult {
   start = checkpoint()
   process = start_command(arguments)
   exit_code = process.wait_for_exit(2h) else panic("the run ends")
@@ -60,7 +62,7 @@ fn list_of(rows: Str) -> Text {
 }
 
 // `arguments` begins with the number of modules.
-fn quote_rows(rows: Str, arguments: Str, a: Behavior = Behavior {}) -> CommandResult {
+pub fn quote_rows(rows: Str, arguments: Str, a: Behavior = Behavior {}) -> CommandResult {
   var run = CommandResult {}
   with_sellers(() => {
     set_peer_behavior("A", a)
@@ -72,14 +74,14 @@ fn quote_rows(rows: Str, arguments: Str, a: Behavior = Behavior {}) -> CommandRe
 }
 
 // Runs the program on this list, in a scene, and checks that it refuses with all of these phrases.
-fn expect_refused(list: Str, arguments: Str, phrases: [Str]) {
+pub fn expect_refused(list: Str, arguments: Str, phrases: [Str]) {
   write_file("list.csv", list)
   run = run_within_limits("list.csv {arguments}")
   expect run.exit_code == 2 and run.stdout == ""
   for phrase in phrases { expect run.stderr.contains(phrase) }
 }
 
-fn expect_firm(run: CommandResult, total: Str) {
+pub fn expect_firm(run: CommandResult, total: Str) {
   expect run.exit_code == 0
   summary = run.stdout.lines()[3].words().list()
   expect summary[2] == total and summary.has("firm")
@@ -87,6 +89,13 @@ fn expect_firm(run: CommandResult, total: Str) {
 
 fn warnings_of(run: CommandResult) -> List<Text> {
   run.stdout.lines().filter_map(line => line.strip_prefix("Warning: ").map(rest => "{rest}"))
+}
+
+// Returns the summary's first row, and then the lines under the purchase list's header, unpadded.
+pub fn results(run: CommandResult) -> List<Text> {
+  lines = run.stdout.lines().map(line => line.words().list().join(" "))
+  start = lines.find_where(line => line.starts_with("Purchases for")) else panic("there's a list")
+  [lines[3]] + lines[start + 1..].filter(line => not line.starts_with("Part Seller"))
 }
 
 const usual_report = """
@@ -184,526 +193,12 @@ test "a SKU's stock is spent once, but the same SKU at the other seller has its 
   })
 }
 
-test "bad input is refused before any call is made" {
-  with_sellers(() => {
-    write_file("typo.csv", header + ",R,two,,,")
-    (arguments, message) = each(
-      ("parts.csv", "MODULES"),
-      ("parts.csv 0", "MODULES"),
-      ("missing.csv 1", "no such file"),
-      ("typo.csv 1", "line 2"),
-      ("parts.csv 1 1000000000000", "more than a trillion of R"),
-      ("DISTRIBUTOR_B_URL=nowhere parts.csv 1", "DISTRIBUTOR_B_URL"),
-      ("DISTRIBUTOR_A_BATCH_SIZE=0 parts.csv 1", "DISTRIBUTOR_A_BATCH_SIZE"),
-    )
-    run = run_within_limits(arguments)
-    expect run.exit_code == 2 and run.stderr.contains(message) and Peers.calls.is_empty()
-  })
-}
-
-test "a number that's out of range is refused with its true range" {
-  (modules, row, message) = each(
-    ("-5", ",R,1,,,", "MODULES must be 1 to 1000000000000"),
-    ("10 0", ",R,1,,,", "MODULES must be 1 to 1000000000000"),
-    ("1000000000001", ",R,1,,,", "MODULES must be 1 to 1000000000000"),
-    ("10", ",R,-1,,,", "quantity: must be 1 to 1000000000000"),
-    ("10", ",R,0,,,", "quantity: must be 1 to 1000000000000"),
-    ("10", ",R,1,,-1,", "setup_loss: must be 0 to 1000000000000"),
-    ("--max-days 7 1 -- 99999999999999999999", ",R,1,,,", "MODULES must be 1 to 1000000000000"),
-    ("10 --min-saving -1", ",R,1,,,", "must be 0 to 1000000"),
-    ("10 --min-saving 1000001", ",R,1,,,", "must be 0 to 1000000"),
-    ("10 --min-saving 0.5", ",R,1,,,", "--min-saving has to be an integer"),
-    ("1.5", ",R,1,,,", "MODULES has to be an integer"),
-    ("10", ",R,1.5,,,", "quantity: must be a whole number"),
-    ("10", ",R,-,,,", "quantity: must be a whole number"),
-  )
-  with_sellers(() => expect_refused(header + row, modules, [message]))
-}
-
-test "a whole number gets the same refusal however far out of range it is" {
-  with_sellers(() => {
-    for sign in ["", "+", "-"] {
-      for digits in [13, 18, 19, 20, 40, 400] {
-        number = sign + "9".repeat(digits)
-        expect_refused(header + ",R,1,,,", number, [
-          "MODULES must be 1 to 1000000000000 (see --help)",
-        ])
-        for option in ["--min-saving {number}", "--min-saving={number}"] {
-          expect_refused(header + ",R,1,,,", "1 {option}", [
-            "--min-saving must be 0 to 1000000 (see --help)",
-          ])
-        }
-
-        expect_refused(header + ",R, {number} ,,,", "1", [
-          "quantity: must be 1 to 1000000000000, on line 2",
-        ])
-        expect_refused(header + ",R,1,,{number},", "1", [
-          "setup_loss: must be 0 to 1000000000000, on line 2",
-        ])
-      }
-    }
-  })
-}
-
-test "a one_offer that makes no sense is refused by name" {
-  list = each(",R,1,,,,maybe\n", ",probe,2,,,,yes\nprobe,R,1,,,,\n")
-  with_sellers(() => expect_refused(full_header + list, "10", ["one_offer"]))
-}
-
-test "the ends of --min-saving's range, and one_offer's words, are accepted" {
-  (list, saving) = each(
-    (full_header + ",probe,2,,,,no\nprobe,R,1,,,,Yes\n,S,1,,,,\n", 0),
-    (header + ",R,1,,,\n", 1_000_000),
-  )
-  without_sellers(() => expect_refused(list, "10 --min-saving {saving}", ["DISTRIBUTOR_A_URL"]))
-}
-
-const described_header =
-  "assembly,part,quantity,waste_percent,setup_loss,alternatives,description\n"
-
-test "ditto marks that join two rows are refused, with the line of the first" {
-  reordered = "assembly,part,description,quantity,waste_percent,setup_loss,alternatives\n"
-  wide = described_header.replace("description", "maker,package,description")
-  (list, line) = each(
-    (described_header + ",R,1,,,,resistor\n,S,1,,,,\"\n,T,1,,,,\"\n", 3),
-    (
-      reordered + ",Q,sensor,1,,,\n,R,resistor,1,,,\n,S,\",1,,,\n,C,capacitor,2,,,\n,T,\",5,,,\n",
-      4,
-    ),
-    (wide + ",R,1,,,,Yageo,0402,resistor\n,S,1,,,,\",\",\"\n,T,1,,,,\",\",\"\n", 3),
-    ((header + ",R,1,,,X\n,S,1,,,\"\n,T,1,,,\"\n").replace("\n", "\r\n"), 3),
-    (described_header + ",R,8,,,,\"R1\nR2,R3,R4,R5,R6,R7,R8\"\n", 2),
-  )
-  without_sellers(() => expect_refused(list, "10", ["line {line}:", "stray quote"]))
-}
-
-test "a cell may have several lines, if only one line of its row has the header's commas" {
-  rows = each(
-    ",R,1,,,,\"resistor, 10K\nfit by hand\"\n,S,1,,,,\n",
-    ",R,7,,,,\"R1\nR2,R3,R4,R5,R6,R7\"\n",
-    ",R,8,,,,\"R1,R2,R3,R4,R5,R6,R7,R8\nfit by hand\"\n",
-  )
-  without_sellers(() => expect_refused(described_header + rows, "10", ["DISTRIBUTOR_A_URL"]))
-}
-
-test "only the commas between the header's columns count, and not one in a heading" {
-  list = described_header.replace("description", "\"value, size\"")
-    + ",R,1,,,,10K\n,S,1,,,,\"\n,T,1,,,,\"\n"
-  without_sellers(() => expect_refused(list, "10", ["line 3:", "stray quote"]))
-}
-
-test "a mistake after a cell of several lines is given its line in the file" {
-  list = described_header + ",R,1,,,,\"10K\nfit by hand\"\n,,1,,,,\n"
-  without_sellers(() => expect_refused(list, "10", ["line 4:"]))
-}
-
-test "a lead time, a waste or a need that's beyond its limit is refused, whatever is on the shelf" {
-  (row, arguments, message) = each(
-    (",R,1,,,\n", "10 --max-days 36501", "must be 0 to 36500"),
-    (",R,1,0.125,,\n", "10", "at most 2 decimal places"),
-    (",R,2,,,\n", "1000000000000 --have R=1000000000000", "more than a trillion of R"),
-  )
-  without_sellers(() => expect_refused(header + row, arguments, [message]))
-}
-
-test "the most days and the most waste are accepted, and a column headed One_Offer is ignored" {
-  list = full_header.replace("one_offer", "One_Offer") + ",R,1,100,,,maybe\n"
-  without_sellers(() => expect_refused(list, "10 --max-days 36500", ["DISTRIBUTOR_A_URL"]))
-}
-
-test "one service can't stand for both distributors" {
-  with_sellers(() => {
-    // A has 10,000 of C, and these rows need 12,000.
-    write_file("two.csv", header + ",C,1,,,\n,X,1,,,C\n")
-    settings = "DISTRIBUTOR_B_URL={peer_address("A")} DISTRIBUTOR_B_TOKEN=token-of-A"
-    run = run_within_limits("{settings} two.csv 6000")
-    expect run.stdout == "" and run.exit_code == 2 and Peers.calls.is_empty()
-    expect run.stderr.contains("DISTRIBUTOR_A_URL and DISTRIBUTOR_B_URL")
-  })
-}
-
-// The addresses in each list are spellings of one service's.
-const services: List<List<Text>> = [
-  ["https://parts.example", "HTTPS://PARTS.example/", "https://parts.example.:443"],
-  ["https://parts.example:8443"],
-  ["https://parts.example/b", "https://parts.example/b/"],
-  ["https://parts.example?seller=b"],
-  ["https://parts.example/100%"],
-  ["https://other.example"],
-  ["http://127.0.0.1", "http://127.0.0.1:80"],
-]
-
-test "two addresses are refused just when they're for one service, however they're spelled" {
-  with_sellers(() => {
-    addresses = services.flat_map(spellings => spellings)
-    for a in addresses {
-      for b in addresses {
-        run = run_within_limits("DISTRIBUTOR_A_URL={a} DISTRIBUTOR_B_URL={b} parts.csv 1")
-        is_same = services.any(spellings => spellings.has(a) and spellings.has(b))
-        expect run.exit_code == if is_same { 2 } else { 3 }
-      }
-    }
-  })
-}
-
 test "output that's lost is reported" {
   with_sellers(() => {
     process = start_command("parts.csv 10")
     process.close_output()
     expect process.wait_for_exit(10m) == 4
   })
-}
-
-// ## Splitting a line
-
-// Returns the summary's first row, and then the lines under the purchase list's header, unpadded.
-fn results(run: CommandResult) -> List<Text> {
-  lines = run.stdout.lines().map(line => line.words().list().join(" "))
-  start = lines.find_where(line => line.starts_with("Purchases for")) else panic("there's a list")
-  [lines[3]] + lines[start + 1..].filter(line => not line.starts_with("Part Seller"))
-}
-
-fn sell_600_each(b_days: Int) {
-  Peers.items = [
-    stocked("A", "R", 1, 600),
-    Item { ..stocked("B", "R", 1.2, 600), lead_days: b_days },
-  ]
-}
-
-test "two offers cover a line that neither could" {
-  (days, date) = each((9, "2027-03-10"), (3, "2027-03-04"))
-  sell_600_each(days)
-  run = quote_rows(",R,1,,,,", "1000")
-  expect run.exit_code == 0
-    and results(run) == [
-      "1,000 ¥1.08 ¥1,080.00 {date} R firm until 2027-03-01 18:00:00",
-      "R A A-R bag 600 600 ¥1.00 ¥600.00 3 split: 600 of 1,000 R",
-      "R B B-R bag 400 400 ¥1.20 ¥480.00 {days} split: 400 of 1,000 R",
-    ]
-}
-
-test "a short line says how many can be had" {
-  sell_600_each(9)
-  (row, arguments, line) = each(
-    (",R,1,,,,", "1000 --max-days 7", "Short: need 1,000 of R, and 600 can be had"),
-    (",R,1,,,,yes", "1000", "Short: need 1,000 of R, and 600 can be had"),
-    (",R,1,,,,", "1300", "Short: need 1,300 of R, and 1,200 can be had"),
-  )
-  run = quote_rows(row, arguments)
-  expect run.exit_code == 1 and results(run)[1..] == [line]
-}
-
-test "a line is bought as whole reels, and the rest loose" {
-  Peers.items = [
-    Item { ..stocked("A", "U", 2.75, 10_000_000_000), multiple: 2_500 },
-    stocked("B", "U", 4.6, 10_000_000_000),
-  ]
-  (loss, modules, total, bought) = each(
-    ("", "2513", "¥6,934.80", "2,500 13"),
-    ("20", "2513", "¥7,118.80", "2,500 53"),
-    ("", "1000000013", "¥2,750,000,059.80", "1,000,000,000 13"),
-  )
-  run = quote_rows(",U,1,,{loss},,", modules)
-  expect_firm(run, total)
-  expect results(run)[1..].map(row => "{row.words().list()[5]}").join(" ") == bought
-}
-
-test "a split has to save more than --min-saving" {
-  Peers.items = [Item { ..sold("A", "R", 0.01), multiple: 1_000 }, sold("B", "R", 0.1)]
-  (option, total) = each(("", "¥20.00"), ("--min-saving 9", "¥20.00"), ("--min-saving 8", "¥11.00"))
-  expect_firm(quote_rows(",R,1,,,,", "1010 {option}"), total)
-}
-
-test "by default, a split has to save more than ¥10" {
-  (price, total) = each<(money.Price, Str)>((1, "¥40.00"), (0.999, "¥29.99"))
-  Peers.items = [Item { ..sold("A", "R", 0.02), multiple: 1_000 }, sold("B", "R", price)]
-  expect_firm(quote_rows(",R,1,,,,", "1010"), total)
-}
-
-fn sell_r_and_x(x_stock: Int) {
-  Peers.items = [
-    stocked("A", "R", 1, 400),
-    stocked("B", "R", 1.1, 400),
-    stocked("B", "X", 2, x_stock),
-  ]
-}
-
-test "each extra offer adds the setup loss again" {
-  sell_r_and_x(each(220, 10_000))
-  run = quote_rows(",R,1,,10,X,", "990")
-  expect_firm(run, "¥1,280.00")
-  expect results(run)[1..] == [
-    "R A A-R bag 400 400 ¥1.00 ¥400.00 3 split: 400 of 1,020 R",
-    "R B B-R bag 400 400 ¥1.10 ¥440.00 3 split: 400 of 1,020 R",
-    "X B B-X bag 220 220 ¥2.00 ¥440.00 3 split: 220 of 1,020 R; replaces 220 of R",
-  ]
-}
-
-test "what can be had is less the repeated setup loss" {
-  sell_r_and_x(219)
-  expect results(quote_rows(",R,1,,10,X,", "990"))[1..]
-    == ["Short: need 1,000 of R or X, and 999 can be had"]
-}
-
-test "the cheaper offer gives up pieces, so that the other reaches its discount" {
-  Peers.items = [stocked("A", "R", 1, 600), Item { ..sold("B", "R", 2), discount: (500, 1.1) }]
-  run = quote_rows(",R,1,,,,", "1000")
-  expect_firm(run, "¥1,050.00")
-  expect results(run)[1..].all(row => row.ends_with("split: 500 of 1,000 R"))
-}
-
-fn quote_p_and_q(x_stock: Int) -> CommandResult {
-  Peers.items = [stocked("A", "P", 1, 60), stocked("A", "Q", 1, 60), stocked("A", "X", 2, x_stock)]
-  quote_rows(",P,1,,,X,\n,Q,1,,,X,", "100")
-}
-
-test "two split lines make one purchase of their alternative" {
-  run = quote_p_and_q(80)
-  expect_firm(run, "¥280.00")
-  expect results(run)[1..] == [
-    "P A A-P bag 60 60 ¥1.00 ¥60.00 3 split: 60 of 100 P",
-    "X A A-X bag 80 80 ¥2.00 ¥160.00 3 split: 40 of 100 P; replaces 40 of P; "
-      + "split: 40 of 100 Q; replaces 40 of Q",
-    "Q A A-Q bag 60 60 ¥1.00 ¥60.00 3 split: 60 of 100 Q",
-  ]
-}
-
-test "a line is short because the other takes the stock" {
-  run = quote_p_and_q(79)
-  expect run.exit_code == 1
-    and results(run)[1..] == [
-      "P A A-P bag 60 60 ¥1.00 ¥60.00 3 split: 60 of 100 P",
-      "X A A-X bag 40 40 ¥2.00 ¥80.00 3 split: 40 of 100 P; replaces 40 of P",
-      "Short: need 100 of Q or X, and 99 can be had, as other lines take the stock",
-    ]
-}
-
-test "one share on an expired offer is enough to stop a quote being firm" {
-  sell_600_each(9)
-  Peers.change("B-R", item => item.life = 0s)
-  run = quote_rows(",R,1,,,,", "1000")
-  expect run.exit_code == 1 and results(run)[0].contains("¥1,080.00 2027-03-10 R indicative")
-  expect results(run)[2].ends_with("split: 400 of 1,000 R; EXPIRED")
-}
-
-test "a dearer share that's live beats one that has expired" {
-  sell_600_each(9)
-  Peers.change("B-R", item => item.life = 0s)
-  Peers.items.push(Item { ..stocked("B", "R", 3, 400), sku: "live" })
-  expect_firm(quote_rows(",R,1,,,,", "1000"), "¥1,800.00")
-}
-
-// ## Parts on the shelf
-
-const probe_list = header + ",probe,2,,,\nprobe,RC0402,1,,,WGF1002\n,R=10K,1,,,\n"
-
-test "a --have in any other form is refused" {
-  entry = each(
-    "RC0402",
-    "RC0402=",
-    "=5",
-    "R=10K",
-    "RC0402=-1",
-    "RC0402=+1",
-    "RC0402=1.0",
-    "RC0402=1,000",
-    "RC0402=1000000000001",
-    "RC0402=99999999999999999999999",
-  )
-  without_sellers(() => expect_refused(probe_list, "10 --have {entry}", [
-    "parts-quote: --have takes PART=COUNT",
-  ]))
-}
-
-test "a part that's given twice, is an assembly or isn't on the list is refused by name" {
-  (options, message) = each(
-    ("--have RC0402=5 --have RC0402=5", "--have gives RC0402 twice"),
-    ("--have RC0402=0 --have=RC0402=5", "--have gives RC0402 twice"),
-    ("--have RC0402=5 --have ' RC0402\u{3000}=5'", "--have gives RC0402 twice"),
-    ("--have probe=5", "--have gives probe, which is an assembly"),
-    ("--have RC0403=5", "--have gives RC0403, which isn't a part or an alternative"),
-    ("--have rc0402=0", "--have gives rc0402, which isn't a part or an alternative"),
-  )
-  without_sellers(() => expect_refused(probe_list, "10 {options}", [message]))
-}
-
-test "the ends of --have's range, an alternative and a name with = in it are accepted" {
-  options = "--have RC0402=0 --have WGF1002=1000000000000 --have R=10K=7"
-  without_sellers(() => expect_refused(probe_list, "10 {options}", ["DISTRIBUTOR_A_URL"]))
-}
-
-test "the shelf comes off the need with its waste" {
-  Peers.items = [sold("A", "R", 1)]
-  expect results(quote_rows(",R,1,2,50,,", "1000 --have R=300")) == [
-    "1,000 ¥0.77 ¥770.00 2027-03-04 R firm until 2027-03-01 18:00:00",
-    "R A A-R bag 770 770 ¥1.00 ¥770.00 3",
-    "From shelf: 300 of R",
-  ]
-}
-
-test "a count of 0 on the shelf changes nothing" {
-  Peers.items = [sold("A", "R", 1)]
-  run = quote_rows(",R,1,2,50,,", "1000 --have R=0")
-  expect_firm(run, "¥1,070.00")
-  expect not run.stdout.contains("shelf")
-}
-
-test "each quantity starts with the whole shelf" {
-  Peers.items = [sold("A", "R", 1)]
-  stdout = """
-    Quoted at 2027-03-01 17:00:00, China time
-
-    Modules  Per module    Total  Parts by    Limited by  Status
-        100       ¥0.00    ¥0.00  2027-03-01  -           firm
-      1,000       ¥0.85  ¥850.00  2027-03-04  R           firm until 2027-03-01 18:00:00
-
-    Purchases for 100 modules
-    From shelf: 100 of R
-
-    Purchases for 1,000 modules
-    Part  Seller  SKU  Packaging  Need  Buy   Each     Cost  Days  Note
-    R     A       A-R  bag         850  850  ¥1.00  ¥850.00     3
-    From shelf: 150 of R
-
-    """
-  expect quote_rows(",R,1,,,,", "100 1000 --have R=150") == CommandResult { stdout }
-}
-
-test "the line's own part goes first, and the distributors are still asked" {
-  Peers.items = [sold("A", "R", 1)]
-  (count, total, taken) = each((900, "¥0.00", 700), (200, "¥500.00", 200))
-  run = quote_rows(",R,1,,,X,", "1000 --have X={count} --have R=300")
-  expect_firm(run, total)
-  expect run.stdout.ends_with("From shelf: 300 of R\nFrom shelf: {taken} of X for R\n")
-  expect Peers.asked_of("A") == ["R X"] and Peers.asked_of("B") == ["R X"]
-}
-
-test "alternatives go in order of part number, however the list and the options have them" {
-  expect results(quote_rows(",R,1,,,Y|A,", "2000 --have Y=900 --have A=1300"))[1..]
-    == ["From shelf: 1,300 of A for R", "From shelf: 700 of Y for R"]
-}
-
-test "more than the rest is bought where that's cheaper" {
-  Peers.items = [Item { ..sold("A", "R", 2), discount: (500, 1.1) }]
-  run = quote_rows(",R,1,,,,", "1000 --have R=600")
-  expect_firm(run, "¥550.00")
-  expect results(run)[1] == "R A A-R bag 400 500 ¥1.10 ¥550.00 3"
-}
-
-test "a split counts only the rest" {
-  sell_600_each(3)
-  run = quote_rows(",R,1,,,,", "1300 --have R=300")
-  expect_firm(run, "¥1,080.00")
-  expect results(run)[1] == "R A A-R bag 600 600 ¥1.00 ¥600.00 3 split: 600 of 1,000 R"
-}
-
-test "a short line keeps what it takes" {
-  sell_600_each(3)
-  run = quote_rows(",R,1,,,,", "1300 --have R=99")
-  expect run.exit_code == 1
-    and results(run) == [
-      "1,300 - - - - incomplete: a part is short",
-      "From shelf: 99 of R",
-      "Short: need 1,201 of R, and 1,200 can be had",
-    ]
-}
-
-test "a one_offer line takes all of its pieces or none" {
-  Peers.items = [sold("A", "R", 1)]
-  (count, total, line) = each(
-    (999, "¥1,000.00", "R A A-R bag 1,000 1,000 ¥1.00 ¥1,000.00 3"),
-    (1_000, "¥0.00", "From shelf: 1,000 of R"),
-  )
-  run = quote_rows(",R,1,,,,yes", "1000 --have R={count}")
-  expect_firm(run, total)
-  expect results(run)[1..] == [line]
-}
-
-test "the shelf adds no setup loss, but a second offer for the rest adds all of it" {
-  Peers.items = [stocked("A", "R", 1, 60), stocked("B", "R", 2, 60)]
-  (count, total) = each((149, "¥1.00"), (100, "¥50.00"), (90, "¥60.00"), (89, "¥162.00"))
-  expect_firm(quote_rows(",R,1,,50,,", "100 --have R={count} --min-saving 1000000"), total)
-}
-
-test "a line that the shelf covers needs no offer, and doesn't limit the delivery" {
-  Peers.items = [sold("A", "R", 1), Item { ..sold("A", "S", 1), lead_days: 30, life: 0s }]
-  run = quote_rows(",R,1,,,,\n,S,1,,,,\n,T,1,,,,", "10 --have S=10 --have T=10")
-  expect_firm(run, "¥10.00")
-  expect results(run)[0].contains("2027-03-04 R firm until")
-}
-
-test "if both distributors fail there's no quote, even with nothing to buy" {
-  with_sellers(() => {
-    for seller in ["A", "B"] { set_peer(seller, :down) }
-    write_file("one.csv", header + ",R,1,,,")
-    run = run_within_limits("one.csv 10 --have R=10")
-    expect run.exit_code == 3 and run.stdout == ""
-  })
-}
-
-// ## Pieces on the shelf that several lines may use
-
-fn taken_from_shelf(run: CommandResult) -> List<Text> {
-  run.stdout.lines().filter_map(line => line.strip_prefix("From shelf: ").map(rest => "{rest}"))
-}
-
-// Quotes 100 modules, and checks that the search finished with this total and these picks.
-fn expect_sharing(rows: Str, shelf: Str, total: Str, picks: Str) {
-  run = quote_rows(rows, "100 {shelf}")
-  expect_firm(run, total)
-  expect taken_from_shelf(run).join(", ") == picks and not run.stdout.contains("better list")
-}
-
-const p_and_q = ",P,1,,,X,\n,Q,1,,,X,"
-
-test "one more piece on the shelf doesn't leave a line short" {
-  Peers.items = [sold("A", "P", 1), stocked("A", "X", 1, 120)]
-  (count, total) = each((99, "¥201.00"), (100, "¥200.00"))
-  expect_firm(quote_rows(",P,1,,,X,\n,X,2,,,,", "100 --have X={count}"), total)
-}
-
-test "the pieces go to the line that's dearer or can't be bought" {
-  Peers.items = [sold("A", "P", 1)]
-  if each(true, false) { Peers.items.push(sold("A", "Q", 20)) }
-  rows = each(p_and_q, ",Q,1,,,X,\n,P,1,,,X,")
-  expect_sharing(rows, "--have X=100", "¥100.00", "100 of X for Q")
-}
-
-test "the usual sharing wins a tie" {
-  Peers.items = [sold("A", "P", 1), sold("A", "Q", 1)]
-  expect_sharing(p_and_q, "--have X=100", "¥100.00", "100 of X for P")
-}
-
-test "the pieces are divided between two lines" {
-  Peers.items = [stocked("A", "P", 1, 60), stocked("A", "Q", 1, 60)]
-  expect_sharing(p_and_q, "--have X=80", "¥120.00", "40 of X for P, 40 of X for Q")
-}
-
-test "a line leaves its first choice to another" {
-  Peers.items = ["R", "P", "Q"].map(part => sold("A", part, 1))
-  (rows, shelf, picks) = each(
-    (",R,1,,,X,\n,R,1,,,,", "--have R=100 --have X=100", "100 of X for R, 100 of R"),
-    (",P,1,,,X|Y,\n,Q,1,,,X,", "--have X=100 --have Y=100", "100 of Y for P, 100 of X for Q"),
-  )
-  expect_sharing(rows, shelf, "¥0.00", picks)
-}
-
-test "a sharing whose own lines arrive sooner wins, though another part limits the delivery" {
-  Peers.items = [("P", 3), ("Q", 9), ("S", 30)].map(((part, lead_days)) => Item {
-    ..sold("A", part, 1),
-    lead_days,
-  })
-
-  run = quote_rows(p_and_q + "\n,S,1,,,,", "100 --have X=100")
-  expect_firm(run, "¥200.00")
-  expect results(run)[0].contains("2027-03-31 S firm")
-  expect taken_from_shelf(run) == ["100 of X for Q"]
-}
-
-test "the module's own rows win a tie for the shelf, though an assembly's come first in the file" {
-  Peers.items = [sold("A", "P", 1), sold("A", "Q", 1)]
-  rows = ",probe,1,,,,\nprobe,P,1,,,X,\n,Q,1,,,X,"
-  expect_sharing(rows, "--have X=100", "¥100.00", "100 of X for Q")
 }
 
 // ## Batch sizes and rate limits

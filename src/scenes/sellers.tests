@@ -193,3 +193,12 @@ pub fn expect_limits_kept(since: Checkpoint) {
 pub fn asking_to_wait(status: Int, seconds: Int) -> Behavior {
   Behavior { response: :status(status), headers: [("retry-after", "{seconds}")] }
 }
+
+// ## Catalogs that several subjects use
+
+pub fn sell_600_each(b_days: Int) {
+  Peers.items = [
+    stocked("A", "R", 1, 600),
+    Item { ..stocked("B", "R", 1.2, 600), lead_days: b_days },
+  ]
+}
