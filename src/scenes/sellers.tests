@@ -72,6 +72,13 @@ pub data Fault {
 
 pub const stall = -1
 
+pub table ServerFault | status: Int {
+  broken              | 500
+  bad_gateway         | 502
+  unavailable         | 503
+  gateway_timeout     | 504
+}
+
 fn Fault.response(edit self, now: Moment) -> FakeResponse? {
   // No call comes sooner than the seller asked, in any test.
   expect now >= (@wait_end else now)
@@ -201,4 +208,23 @@ pub fn sell_600_each(b_days: Int) {
     stocked("A", "R", 1, 600),
     Item { ..stocked("B", "R", 1.2, 600), lead_days: b_days },
   ]
+}
+
+pub type Few = Int where 1 <= it <= 4
+pub type Lifetime = Int where 0 <= it <= 10  // in units of 20 s
+
+// Has the seller offer every part that the list needs, each for `shortest` plus its own lifetime.
+pub fn sell_everything(seller: Str, price: money.Price, lives: [Lifetime; 4], shortest: Duration) {
+  for at, part in ["R", "C", "U", "J"] {
+    life = shortest + 20s * lives[at]
+    Peers.items.push(Item { seller, part, sku: "{seller}-{part}", price, life })
+  }
+}
+
+// B's dead offer keeps the refreshing going to its end, so a fault can come in any round, or in
+// catching up.
+pub fn sell_brief_offers(lives: [Lifetime; 4]) {
+  Peers.limits["A"] = Limits { batch_size: 3, calls_per_minute: 30 }
+  Peers.items = [Item { ..sold("B", "V", 9), life: 0s }]
+  sell_everything("A", 1, lives, shortest: 5s)
 }
