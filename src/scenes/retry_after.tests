@@ -26,6 +26,18 @@ test "a distributor that asks for a wait gets it, and is then asked again" {
   })
 }
 
+test "a Retry-After is obeyed on just six statuses" {
+  status = each(400, 401, 403, 408, 413, 429, 500, 501, 502, 503, 504, 505, 506, 507, 508, 522)
+  Peers.use_default_limits()
+  with_sellers(() => {
+    set_peer_behavior("A", asking_to_wait(status, 100))
+    start = checkpoint()
+    expect run_within_limits("parts.csv 10").exit_code == 0
+    calls = calls_to("A", start)
+    expect (calls[1].at >= calls[0].at + 100_000) == (status is 429 | 500 | 502 | 503 | 504 | 507)
+  })
+}
+
 test "a call waits for up to five minutes, and no longer" {
   (seconds, calls) = each((290, 2), (310, 1))
   Peers.limits["A"] = Limits { batch_size: 5, calls_per_minute: 2 }
