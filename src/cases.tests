@@ -1,4 +1,5 @@
-// Drawn lists, and a plain model of the ranking, for the tests of the searches.
+// Drawn lists, and a plain model of the ranking, for the tests of the searches. The model calls
+// none of the code that it checks, so that one slip can't change both.
 import random
 import ./money { Price }
 import ./offers { Offer, PriceBreak }
@@ -17,6 +18,10 @@ pub data Case { needs: List<Need>, listings: List<Listing>, min_saving: MinSavin
 
 // The pieces that each line takes from each listing.
 pub type Grid = List<List<Int>>
+
+pub fn approves(wanted: Need, part: Str) -> Bool {
+  wanted.part == part or wanted.alternatives.has(part)
+}
 
 // Returns the fen for the cheapest order that has this many pieces, by trying every quantity.
 pub fn model_fen(offer: Offer, pieces: Int) -> Int? {
@@ -44,7 +49,7 @@ pub fn Case.rank(self, grid: Grid) -> Rank? {
 
     if grid[line].sum() != wanted.pieces + (used.size - 1) * wanted.setup_loss { return none }
     if wanted.one_offer and used.size > 1 { return none }
-    if not used.all(at => wanted.approves(@listings[at].part)) { return none }
+    if not used.all(at => approves(wanted, @listings[at].part)) { return none }
     if used.any(at => @listings[at].offer.expires_at <= now) { expired += 1 }
     if used.any(at => @listings[at].part != wanted.part) { replaced += 1 }
     extra += used.size - 1
@@ -56,6 +61,62 @@ pub fn Case.rank(self, grid: Grid) -> Rank? {
   }
 
   (short, expired, fen + 100 * @min_saving * extra, extra, days, replaced)
+}
+
+// Returns each way to meet a line from offers that have the stock, and one way to leave it short.
+fn Case.ways_to_meet(self, wanted: Need) -> Grid {
+  var ways: Grid = [[]]
+  for listing in @listings {
+    most = if approves(wanted, listing.part) { min(wanted.pieces, listing.offer.stock) } else { 0 }
+    ways = ways.flat_map(way => List.filled_by(most + 1, pieces => way + [Int(pieces)]))
+  }
+
+  ways.filter(way => {
+    offers = way.count(pieces => pieces > 0)
+    if wanted.one_offer and offers > 1 { return false }
+    offers == 0 or way.sum() == wanted.pieces + (offers - 1) * wanted.setup_loss
+  })
+}
+
+// Tries every way to meet every line.
+pub fn Case.best_rank(self) -> Rank {
+  var grids: List<Grid> = [[]]
+  for wanted in @needs {
+    ways = @ways_to_meet(wanted)
+    grids = grids.flat_map(grid => ways.map(way => grid + [copy way]))
+  }
+
+  grids.filter_map(grid => @rank(grid)).min() else panic("every line can be left short")
+}
+
+// Returns every list that one of the two moves of whole lines leads to.
+pub fn Case.moves(self, grid: Grid) -> List<Grid> {
+  whole = @needs.map(wanted => List.filled_by(@listings.size, target => {
+    List.filled_by(@listings.size, at => if at == target { Int(wanted.pieces) } else { 0 })
+  }))
+
+  var grids = List<Grid>()
+  for target, listing in @listings {
+    grids.push(List.filled_by(@needs.size, line => {
+      if approves(@needs[line], listing.part) { whole[line][target] } else { grid[line] }
+    }))
+
+    for line, row in grid {
+      var moved = copy grid
+      moved[line] = whole[line][target]
+      grids.push(moved)
+      for short in 0..@needs.size {
+        for freed in 0..@listings.size {
+          if grid[short].sum() > 0 or row[freed] == 0 { continue }
+          var both = copy moved
+          both[short] = whole[short][freed]
+          grids.push(both)
+        }
+      }
+    }
+  }
+
+  grids
 }
 
 pub fn Case.grid(self, plan: Plan) -> Grid {
@@ -71,8 +132,12 @@ pub fn Case.grid(self, plan: Plan) -> Grid {
   grid
 }
 
+// Returns the plan's rank, and checks that its own shortages and costs are the model's.
 pub fn Case.rank_of(self, plan: Plan) -> Rank {
-  @rank(@grid(plan)) else panic("the rules allow it")
+  rank = @rank(@grid(plan)) else panic("the rules allow it")
+  expect plan.shortages.size == rank.0
+  expect plan.purchases.sum(purchase => purchase.cost()) + 100 * @min_saving * rank.3 == rank.2
+  rank
 }
 
 // `size` is about the most pieces that a line needs.

@@ -106,9 +106,7 @@ fn Case.shared(self, shelf: Shelf, steps: Size = steps_per_group) -> (Allocation
 
 fn Case.buying(self, rest: [Need]) -> Case { Case { ..self, needs: rest } }
 
-fn Case.planned_rank(self, steps: Size = steps_per_group) -> Rank {
-  @rank_of(best(@needs, @listings, now, steps, @min_saving))
-}
+fn Case.planned_rank(self, steps: Size = steps_per_group) -> Rank { @rank_of(@plan(steps)) }
 
 test "unless there's a warning, no other sharing of the shelf gives a better list" (seed: u32) {
   (lines, offers, size) = each<(Size, Size, Int)>((2, 5, 7), (3, 4, 5), (4, 3, 4))

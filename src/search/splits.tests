@@ -1,35 +1,7 @@
-import ../cases { Case, Grid, Rank, draw_case, model_fen }
+import ../cases { Case, Grid, draw_case, model_fen }
 import ../samples { listed, loose, need, now }
 
-// ## A model that tries every way to share out every line
-
-// Returns each way to meet a line from offers that have the stock, and one way to leave it short.
-fn Case.rows(self, wanted: Need) -> Grid {
-  var rows: Grid = [[]]
-  for listing in @listings {
-    most = if wanted.approves(listing.part) { min(wanted.pieces, listing.offer.stock) } else { 0 }
-    rows = rows.flat_map(row => List.filled_by(most + 1, pieces => row + [Int(pieces)]))
-  }
-
-  rows.filter(row => {
-    offers = row.count(pieces => pieces > 0)
-    offers == 0 or row.sum() == wanted.pieces + (offers - 1) * wanted.setup_loss
-  })
-}
-
-fn Case.best_rank(self) -> Rank {
-  var grids: List<Grid> = [[]]
-  for wanted in @needs {
-    rows = @rows(wanted)
-    grids = grids.flat_map(grid => rows.map(row => grid + [copy row]))
-  }
-
-  grids.filter_map(grid => @rank(grid)).min() else panic("every line can be left short")
-}
-
-fn Case.plan(self, steps: Size = steps_per_group) -> Plan {
-  best(@needs, @listings, now, steps, @min_saving)
-}
+// ## Against a model that tries every way to share out every line
 
 // Returns true if the best list has a split.
 fn check_against_model(case: Case) -> Bool {
@@ -112,36 +84,6 @@ test "a line splits to leave stock for a short one, in a group that's too large 
     + ["P", "Q"].map(part => listed(part, Offer { ..loose(2), stock: 60 }))
   plan = best(others + [need(100, "P|X"), need(100, "Q|X")], listings, now, steps: 50_000)
   expect plan.shortages.is_empty() and plan.purchases.sum(purchase => purchase.cost()) == 60_000
-}
-
-// Returns every list that one of the two moves of whole lines leads to.
-fn Case.moves(self, grid: Grid) -> List<Grid> {
-  whole = @needs.map(wanted => List.filled_by(@listings.size, target => {
-    List.filled_by(@listings.size, at => if at == target { Int(wanted.pieces) } else { 0 })
-  }))
-
-  var grids = List<Grid>()
-  for target, listing in @listings {
-    grids.push(List.filled_by(@needs.size, line => {
-      if @needs[line].approves(listing.part) { whole[line][target] } else { grid[line] }
-    }))
-
-    for line, row in grid {
-      var moved = copy grid
-      moved[line] = whole[line][target]
-      grids.push(moved)
-      for short in 0..@needs.size {
-        for freed in 0..@listings.size {
-          if grid[short].sum() > 0 or row[freed] == 0 { continue }
-          var both = copy moved
-          both[short] = whole[short][freed]
-          grids.push(both)
-        }
-      }
-    }
-  }
-
-  grids
 }
 
 test "wherever the search stops, no move or unsplit list is better, and its shortages are true" (

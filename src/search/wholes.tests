@@ -1,4 +1,5 @@
 import random
+import ../cases { Case, approves, model_fen }
 import ../money { Price }
 import ../offers { Offer, PriceBreak }
 import ../plans { summary }
@@ -101,7 +102,7 @@ test "a line gives up scarce stock to one that would be short, however many othe
   expect plan.purchases.sum(p => p.cost()) == fen
 }
 
-// ## A model that tries every assignment and every quantity
+// ## Against a model that tries every assignment and every quantity
 
 type Few = Int where 1 <= it <= 6
 type Stock = Int where 0 <= it <= 15
@@ -109,7 +110,7 @@ type Part = r | s | t
 
 data SmallNeed { part: Part, alternative: Part, pieces: Few }
 
-// This model keeps every line whole. splits.tests has one that doesn't.
+// These lines stay whole. splits.tests has some that don't.
 fn SmallNeed.need(self) -> Need {
   Need { ..need(@pieces, "{@part.name}|{@alternative.name}"), one_offer: true }
 }
@@ -144,109 +145,48 @@ fn SmallOffer.listing(self, seller: Str) -> Listing {
   listed(@part.name, offer, seller)
 }
 
-fn SmallOffer.least_yuan(self, pieces: Int) -> Int? {
-  var costs = List<Int>()
-  for n in max(pieces, @minimum)..=@stock {
-    if n % @multiple == 0 {
-      costs.push(n * if n >= bulk { @bulk_yuan } else { @yuan })
-    }
+// Each offer has a seller of its own.
+fn case_of(needs: [SmallNeed], offers: [SmallOffer], arrive_together: Bool) -> Case {
+  var listings = List.filled_by(offers.size, at => offers[at].listing("{at}"))
+  if arrive_together {
+    for edit listing in listings { listing.offer.lead_days = 1 }
   }
 
-  costs.min()
-}
-
-// The needs that are short, those on expired offers, the fen and the days.
-type ModelScore = (Int, Int, Int, Int)
-
-// Returns the score, and how many needs are met by an alternative.
-// Each digit of `assignment` is one need's offer, or one past the last for a shortage.
-fn model_score(needs: [SmallNeed], offers: [SmallOffer], assignment: Int) -> (ModelScore, Int)? {
-  var digits = assignment, pieces = List.filled(offers.size, 0)
-  var short = 0, expired = 0, yuan = 0, days = 0, replaced = 0
-  for wanted in needs {
-    at = digits % (offers.size + 1)
-    digits /= offers.size + 1
-    if offers.get(at) is some(offer) {
-      if offer.part != wanted.part and offer.part != wanted.alternative { return none }
-      if offer.is_expired { expired += 1 }
-      if offer.part != wanted.part { replaced += 1 }
-      pieces[at] += wanted.pieces
-    } else {
-      short += 1
-    }
-  }
-
-  for at, offer in offers {
-    if pieces[at] == 0 { continue }
-    yuan += try offer.least_yuan(pieces[at])
-    days = max(days, offer.days)
-  }
-
-  ((short, expired, yuan * 100, days), replaced)
-}
-
-// Each offer has a seller of its own, who is named after its position.
-fn listings_of(offers: [SmallOffer]) -> List<Listing> {
-  List.filled_by(offers.size, at => offers[at].listing("{at}"))
-}
-
-fn score_of(plan: Plan) -> ModelScore {
-  (
-    plan.shortages.size,
-    plan.purchases.sum(p => if p.listing.offer.expires_at < now { p.shares.size } else { 0 }),
-    plan.purchases.sum(p => Int(p.cost())),
-    plan.purchases.map(p => Int(p.listing.offer.lead_days)).max() else 0,
-  )
+  Case { needs: needs.map(small => small.need()), listings, min_saving: default_min_saving }
 }
 
 // Checks what has to hold of a plan, whether or not it's the best.
-fn expect_sound(plan: Plan, needs: [Need], offers: [SmallOffer]) {
+fn expect_sound(case: Case, plan: Plan) {
   // Each need is settled once.
-  settled = plan.purchases.flat_map(p => p.shares.map(share => share.need))
-    + plan.shortages.map(short => short.need)
-  expect settled.size == needs.size
-  expect needs.all(n => settled.count(other => other == n) == needs.count(other => other == n))
+  settled = plan.purchases.flat_map(p => p.shares.map(share => (share.line, share.need)))
+    + plan.shortages.map(short => (short.line, short.need))
+  expect settled.size == case.needs.size
+  for line, wanted in case.needs { expect settled.has((line, wanted)) }
 
   // No offer's stock is spent twice.
-  expect Set.of(plan.purchases.map(p => p.listing.seller)).size == plan.purchases.size
-  for at, offer in offers {
-    bought = plan.purchases.filter(p => p.listing.seller == "{at}")
-    expect bought.sum(p => p.order.quantity) <= offer.stock
+  for listing in case.listings {
+    bought = plan.purchases.filter(p => p.listing.seller == listing.seller)
+    expect bought.size <= 1 and bought.sum(p => p.order.quantity) <= listing.offer.stock
 
     // No need is left short that the rest of this offer's stock could meet.
     for short in plan.shortages {
-      if ([short.need.part] + short.need.alternatives).has(offer.part.name) {
-        expect offer.least_yuan(bought.sum(p => p.needed) + short.need.pieces) is none
+      if approves(short.need, listing.part) {
+        expect model_fen(listing.offer, bought.sum(p => p.needed) + short.need.pieces) is none
       }
     }
   }
 }
 
 test "matches trying every assignment" (
-  all_needs: List<SmallNeed>,
-  all_offers: List<SmallOffer>,
+  needs: List<SmallNeed>,
+  offers: List<SmallOffer>,
   arrive_together: Bool,
 ) {
-  small_needs = all_needs.first_items(4)
-  small_offers = all_offers.first_items(5)
-    .map(offer => SmallOffer { ..offer, days: if arrive_together { 1 } else { offer.days } })
-  var scores = List<(ModelScore, Int)>()
-  for assignment in 0..(small_offers.size + 1).pow(small_needs.size) {
-    if model_score(small_needs, small_offers, assignment) is some(score) { scores.push(score) }
-  }
-
-  needs = small_needs.map(n => n.need())
-  plan = best(needs, listings_of(small_offers), now)
-  (least, fewest_replaced) = scores.min() else panic("every need can be left short")
-  expect plan.search_end is :finished and least == score_of(plan)
-
-  // An alternative that comes sooner may win, even if another part limits the delivery.
-  if arrive_together {
-    expect plan.purchases.sum(p => p.shares.count(met => met.need.part != p.listing.part))
-      == fewest_replaced
-  }
-
-  expect_sound(plan, needs, small_offers)
+  case = case_of(needs.first_items(4), offers.first_items(5), arrive_together)
+  plan = case.plan()
+  expect plan.search_end is :finished
+  expect case.judged(case.rank_of(plan)) == case.judged(case.best_rank())
+  expect_sound(case, plan)
 }
 
 // ## Searches that are cut short
@@ -254,7 +194,7 @@ test "matches trying every assignment" (
 type Seed = u32
 
 // Returns more needs than the stock can meet, which all compete for a few offers.
-fn scramble(seed: Seed) -> (List<SmallNeed>, List<SmallOffer>) {
+fn scramble(seed: Seed, arrive_together: Bool = false) -> Case {
   var rng = random.new(seed)
   needs = List.filled_by(5 + rng.below(10), _ => SmallNeed {
     pieces: 1 + rng.below(6),
@@ -273,19 +213,19 @@ fn scramble(seed: Seed) -> (List<SmallNeed>, List<SmallOffer>) {
     is_expired: rng.below(4) == 0,
   })
 
-  (needs, offers)
+  case_of(needs, offers, arrive_together)
 }
 
 // Checks the plans for several limits on the steps, and returns those that were cut short.
 fn check_scramble(seed: Seed) -> List<Plan> {
-  (small_needs, offers) = scramble(seed)
-  needs = small_needs.map(n => n.need())
-  plans = [0, 1, 5, 30, 300].map(steps => best(needs, listings_of(offers), now, steps))
+  case = scramble(seed)
+  plans = [0, 1, 5, 30, 300].map(steps => case.plan(steps))
+  ranks = plans.map(plan => case.judged(case.rank_of(plan)))
   for at, plan in plans {
-    expect_sound(plan, needs, offers)
-    for longer in plans[at..] {
-      expect score_of(longer) <= score_of(plan)
-      if plan.search_end is :finished { expect score_of(longer) == score_of(plan) }
+    expect_sound(case, plan)
+    for longer in ranks[at..] {
+      expect longer <= ranks[at]
+      if plan.search_end is :finished { expect longer == ranks[at] }
     }
   }
 
@@ -302,65 +242,16 @@ test "those searches often stop with some needs met and others short" {
   expect stopped.count(plan => plan.purchases.size > 1 and plan.shortages.size > 1) >= 40
 }
 
-// ## The moves that a buyer can see
-
-// Returns the position of each need's offer, or one past the last for a shortage.
-fn offers_chosen(plan: Plan, needs: [SmallNeed], offers: [SmallOffer]) -> List<Int> {
-  var unmatched = plan.shortages.map(short => (short.need, Int(offers.size)))
-  for purchase in plan.purchases {
-    at = purchase.listing.seller.to_int() else panic("a seller is named after its position")
-    for met in purchase.shares { unmatched.push((met.need, at)) }
-  }
-
-  needs.map(wanted => {
-    at = unmatched.find_where(pair => pair.0 == wanted.need()) else panic("each need is settled")
-    unmatched.remove(at).1
-  })
-}
-
-// Returns every list that one of the two moves leads to, even those that can't be bought.
-fn after_one_move(chosen: [Int], needs: [SmallNeed], offers: [SmallOffer]) -> List<List<Int>> {
-  var lists = List<List<Int>>()
-  for target, offer in offers {
-    lists.push(List.filled_by(needs.size, line => {
-      if needs[line].need().approves(offer.part.name) { target } else { chosen[line] }
-    }))
-
-    for line, freed in chosen {
-      for short in 0..needs.size {
-        if chosen[short] != offers.size { continue }
-        var list = copy chosen
-        list[line] = target
-        list[short] = freed
-        lists.push(list)
-      }
-    }
-  }
-
-  lists
-}
-
 test "wherever the search stops, neither move gives a better list" (
   seed: Seed,
   lines: Few?,
   arrive_together: Bool,
 ) {
-  (all_needs, all_offers) = scramble(seed)
-  needs = all_needs.first_items(lines else all_needs.size)
-  offers = all_offers.map(offer => SmallOffer {
-    ..offer,
-    days: if arrive_together { 1 } else { offer.days },
-  })
-
+  var case = scramble(seed, arrive_together)
+  if lines is some(count) { case.needs.truncate(count) }
   for steps in [0, 5, 300] {
-    plan = best(needs.map(n => n.need()), listings_of(offers), now, steps)
-    replaced = plan.purchases.sum(p => p.shares.count(met => met.need.part != p.listing.part))
-    for list in after_one_move(offers_chosen(plan, needs, offers), needs, offers) {
-      var assignment = 0
-      for at in reverse list { assignment = assignment * (offers.size + 1) + at }
-      moved = model_score(needs, offers, assignment) else continue
-      expect moved.0 >= score_of(plan)
-      if arrive_together { expect moved >= (score_of(plan), replaced) }
-    }
+    plan = case.plan(steps)
+    found = case.judged(case.rank_of(plan))
+    for moved in case.moves(case.grid(plan)) { expect (case.rank(moved) else found) >= found }
   }
 }
