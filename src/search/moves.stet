@@ -66,10 +66,10 @@ fn Draft.tally(edit self, line: Size, sourcing: Sourcing, sign: Int) {
   var is_expired = false, is_replaced = false
   for portion in sourcing.bought {
     offer = @listings[portion.listing].offer
-    before = @load(portion.listing)
-    after = Load.of(offer, before.pieces + sign * portion.pieces) else panic("the portion fits")
-    @loads[portion.listing] = after
-    @score.cost += after.cost - before.cost
+    edit load = @loads.get_or_insert(portion.listing, Load {})
+    after = Load.of(offer, load.pieces + sign * portion.pieces) else panic("the portion fits")
+    @score.cost += after.cost - load.cost
+    load = after
 
     edit arriving = @portions_by_days.get_or_insert(offer.lead_days, 0)
     arriving += sign
