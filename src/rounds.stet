@@ -41,10 +41,10 @@ pub fn Market.round_after(self, round: Round, now: Moment) -> Round? {
     :renewal(number) => [:renewal(number + 1)]
   }
 
-  candidates.first_where(next => @needs(next, now))
+  candidates.first_where(next => @should_run(next, now))
 }
 
-fn Market.needs(self, round: Round, now: Moment) -> Bool {
+fn Market.should_run(self, round: Round, now: Moment) -> Bool {
   match round {
     :first => true
     :refresh(number) =>

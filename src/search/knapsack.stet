@@ -9,7 +9,7 @@ data Tally { cost: i128 = 0, orders: Size = 0, days: Days = 0 }
 Tally is Ordered
 
 // The best orders so far that supply just the cell's number of pieces, after their setup losses.
-type Row = List<Tally?>
+type Cells = List<Tally?>
 
 // `penalty` is what each order counts as, on top of its price.
 data Terms { offer: read Offer, setup_loss: Count, penalty: i128 }
@@ -22,13 +22,13 @@ fn Terms.added_to(self, tally: Tally, cost: i128) -> Tally {
   }
 }
 
-// Improves the cells of `next` that an order in this range reaches from `row`, and records each
+// Improves the cells of `next` that an order in this range reaches from `cells`, and records each
 // order's quantity.
 fn Terms.add_range(
   self,
   range: OrderRange,
-  row: Row,
-  edit next: Row,
+  cells: Cells,
+  edit next: Cells,
   edit quantities: List<Count>,
 ) {
   least = range.least - @setup_loss
@@ -37,10 +37,10 @@ fn Terms.add_range(
   // The cells that are within reach, best first. Their costs leave out what their pieces would cost
   // in this range, so that they can be compared.
   var window = Deque<(Tally, Size)>()
-  for first in 0..min(@offer.multiple, row.size - least) {
+  for first in 0..min(@offer.multiple, cells.size - least) {
     window.clear()
-    for from in first..row.size - least by @offer.multiple {
-      if row[from] is some(tally) {
+    for from in first..cells.size - least by @offer.multiple {
+      if cells[from] is some(tally) {
         key = Tally { ..tally, cost: tally.cost - exact_cost(range.unit_price, from) }
         while window.last() is some(last) and last.0 >= key { _ = window.pop_back() }
         window.push_back((key, from))
@@ -68,8 +68,8 @@ pub fn best_shares(
 ) -> List<Count>? {
   require setup_loss < pieces
 
-  var row = Row.filled(pieces - setup_loss, none)
-  row[0] = Tally {}
+  var cells = Cells.filled(pieces - setup_loss, none)
+  cells[0] = Tally {}
 
   // For each offer, what's ordered from it to reach each cell.
   var history = List<List<Count>>()
@@ -78,19 +78,19 @@ pub fn best_shares(
   var best: (Tally, Size, Size)? = none
   for at, offer in offers {
     terms = Terms { offer, setup_loss, penalty }
-    for from, cell in row {
+    for from, cell in cells {
       tally = cell else continue
       order = offer.cheapest_order(pieces - from) else continue
       finish = (terms.added_to(tally, order.exact_cost()), at, from)
       best = min(best else finish, finish)
     }
 
-    var next = copy row, quantities = List<Count>.filled(row.size, 0)
+    var next = copy cells, quantities = List<Count>.filled(cells.size, 0)
     for range in offer.ranges(setup_loss + 1, pieces - 1) {
-      terms.add_range(range, row, edit next, edit quantities)
+      terms.add_range(range, cells, edit next, edit quantities)
     }
 
-    row = next
+    cells = next
     history.push(quantities)
   }
 
