@@ -242,6 +242,14 @@ test "those searches often stop with some needs met and others short" {
   expect stopped.count(plan => plan.purchases.size > 1 and plan.shortages.size > 1) >= 40
 }
 
+fn expect_no_better_move(case: Case) {
+  for steps in [0, 5, 300] {
+    plan = case.plan(steps)
+    found = case.judged(case.rank_of(plan))
+    for moved in case.moves(case.grid(plan)) { expect (case.rank(moved) else found) >= found }
+  }
+}
+
 test "wherever the search stops, neither move gives a better list" (
   seed: Seed,
   lines: Few?,
@@ -249,9 +257,10 @@ test "wherever the search stops, neither move gives a better list" (
 ) {
   var case = scramble(seed, arrive_together)
   if lines is some(count) { case.needs.truncate(count) }
-  for steps in [0, 5, 300] {
-    plan = case.plan(steps)
-    found = case.judged(case.rank_of(plan))
-    for moved in case.moves(case.grid(plan)) { expect (case.rank(moved) else found) >= found }
-  }
+  expect_no_better_move(case)
+}
+
+// Few drawn lists need that move, so the test above may not meet one.
+test "a search that's cut short still moves a line to free its stock for a short one" {
+  expect_no_better_move(scramble(2_053_590_608))
 }
